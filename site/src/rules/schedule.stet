@@ -1,0 +1,156 @@
+// One well's track on the timeline: its keyframes and its shutdown clips.
+import ./months { Month, Time }
+
+pub const max_rate = 2000
+
+// Cubic meters a day, at reservoir conditions.
+pub type Rate = Int where 0 <= it <= max_rate, "Enter a rate from 0 to 2,000."
+
+// How the rate gets to a keyframe from the one before it.
+pub type Approach = ramp | step
+
+pub data Keyframe { month: Month, rate: Rate, approach: Approach = :ramp }
+
+pub data Shutdown { from: Month, to: Time } where from < to
+
+pub fn Shutdown.covers(self, month: Int) -> Bool { @from <= month < @to }
+
+pub type Schedule {
+  pub readonly keyframes: List<Keyframe> = [],
+  pub shutdowns: List<Shutdown> = [],
+}
+  claim every later in 0..@keyframes.size {
+    every earlier in 0..later { @keyframes[earlier].month < @keyframes[later].month }
+  }
+
+pub fn Schedule.steady(rate: Rate, from: Month = 0) -> Schedule {
+  Schedule { keyframes: [Keyframe { month: from, rate }] }
+}
+
+pub fn Schedule.is_shut(self, month: Int) -> Bool {
+  claim result == any clip in @shutdowns { clip.from <= month < clip.to }
+
+  @shutdowns.any(clip => clip.covers(month))
+}
+
+// The rate at which the well really flows, for the whole of that month.
+pub fn Schedule.rate_in(self, month: Month) -> Rate {
+  claim if @is_shut(month) { result == 0 }
+
+  if @is_shut(month) { 0 } else { @keyed_rate_in(month) }
+}
+
+// The rate that the keyframes ask for. It's zero until the first, since holding that one's rate
+// backward would let an edit to it change the past.
+pub fn Schedule.keyed_rate_in(self, month: Month) -> Rate {
+  claim every keyframe in @keyframes {
+    if keyframe.month == month { result == keyframe.rate }
+  }
+
+  passed = count_up_to(@keyframes, month)
+  if passed == 0 { return 0 }
+  last = @keyframes[passed - 1]
+  next = @keyframes.get(passed) else return last.rate
+  if next.approach == :step { last.rate } else { ramp(last, next, month) }
+}
+
+fn ramp(from: Keyframe, to: Keyframe, month: Month) -> Rate {
+  require from.month <= month < to.month
+  claim min(from.rate, to.rate) <= result <= max(from.rate, to.rate)
+  claim if month == from.month { result == from.rate }
+
+  from.rate + (to.rate - from.rate) * (month - from.month) / (to.month - from.month)
+}
+
+// How many of the keyframes are in that month or before it.
+fn count_up_to(keyframes: [Keyframe], month: Int) -> Size {
+  keyframes.find_where(keyframe => keyframe.month > month) else keyframes.size
+}
+
+pub fn Schedule.has_keyframe(self, month: Int) -> Bool {
+  @keyframes.any(keyframe => keyframe.month == month)
+}
+
+// Adds a keyframe, or replaces the one in its month.
+pub fn Schedule.set_keyframe(edit self, keyframe: Keyframe) {
+  claim @keyframes.has(keyframe)
+
+  // Nothing changes up to the keyframe before this one.
+  claim every earlier in old @keyframes {
+    every month: Month {
+      if month <= earlier.month < keyframe.month { @rate_in(month) == (old self).rate_in(month) }
+    }
+  }
+
+  index = count_up_to(@keyframes, keyframe.month - 1)
+  if @keyframes.get(index)?.month == keyframe.month {
+    @keyframes[index] = keyframe
+  } else {
+    @keyframes.insert(index, keyframe)
+  }
+}
+
+pub fn Schedule.set_rate(edit self, index: Size, rate: Rate) {
+  require index < @keyframes.size
+  claim @keyframes[index].rate == rate
+
+  // A ramp begins to differ after the keyframe before it, and anything else in its own month.
+  spec edited = old @keyframes[index]
+  spec is_ramp = index > 0 and edited.approach == :ramp
+  spec first_affected = if is_ramp { (old @keyframes)[index - 1].month + 1 } else { edited.month }
+  claim every month: Month {
+    if month < first_affected { @rate_in(month) == (old self).rate_in(month) }
+  }
+
+  @keyframes[index].rate = rate
+}
+
+pub fn Schedule.remove_keyframe(edit self, index: Size) {
+  require index < @keyframes.size
+  claim every month: Month {
+    if index > 0 and month <= (old @keyframes)[index - 1].month {
+      @rate_in(month) == (old self).rate_in(month)
+    }
+  }
+
+  _ = @keyframes.remove(index)
+}
+
+// Moves a keyframe as far toward a month as it can go without reaching its neighbors.
+pub fn Schedule.slide_keyframe(edit self, index: Size, toward: Int) {
+  require index < @keyframes.size
+  claim every month: Month {
+    if index > 0 and month <= (old @keyframes)[index - 1].month {
+      @rate_in(month) == (old self).rate_in(month)
+    }
+  }
+
+  earliest = if index == 0 { 0 } else { @keyframes[index - 1].month + 1 }
+  latest = (@keyframes.get(index + 1)?.month else months.horizon) - 1
+  @keyframes[index].month = toward.clamp(earliest, latest)
+}
+
+pub fn Schedule.add_shutdown(edit self, clip: Shutdown) {
+  claim every month: Month {
+    @rate_in(month) == if clip.from <= month < clip.to { 0 } else { (old self).rate_in(month) }
+  }
+
+  @shutdowns.push(clip)
+}
+
+// The part of a clip that's being moved.
+pub type Grip = whole | start | end
+
+// The clip stays on the timeline, and at least a month long.
+pub fn Shutdown.moved(self, grip: Grip, shift: Int) -> Shutdown {
+  claim if grip == :whole { result.to - result.from == @to - @from }
+
+  match grip {
+    :start => Shutdown { from: (@from + shift).clamp(0, @to - 1), to: @to }
+    :end => Shutdown { from: @from, to: (@to + shift).clamp(@from + 1, months.horizon) }
+    :whole => {
+      allowed = shift.clamp(-@from, months.horizon - @to)
+      Shutdown { from: @from + allowed, to: @to + allowed }
+    }
+  }
+}

@@ -1,0 +1,46 @@
+fn ramp_then_step() -> Schedule {
+  var schedule = Schedule.steady(100, from: 10)
+  schedule.set_keyframe(Keyframe { month: 30, rate: 50, approach: :step })
+  schedule.set_keyframe(Keyframe { month: 20, rate: 300 })
+  schedule
+}
+
+fn rates(schedule: Schedule, wanted: [Month]) -> List<Int> {
+  wanted.map(month => schedule.rate_in(month))
+}
+
+test "a well is idle until its first keyframe, then ramps, steps and holds" {
+  expect rates(ramp_then_step(), [0, 9, 10, 11, 15, 20, 29, 30, 239])
+    == [0, 0, 100, 120, 200, 300, 300, 50, 50]
+}
+
+expect Schedule {}.rate_in(each(0, 239)) == 0
+
+test "shutdowns may overlap, and the ramp goes on beneath them" {
+  var schedule = ramp_then_step()
+  schedule.add_shutdown(Shutdown { from: 14, to: 17 })
+  schedule.add_shutdown(Shutdown { from: 12, to: 15 })
+  expect rates(schedule, [11, 12, 14, 16, 17]) == [120, 0, 0, 0, 240]
+}
+
+test "a second keyframe in a month replaces the first" {
+  var schedule = ramp_then_step()
+  schedule.set_keyframe(Keyframe { month: 20, rate: 0 })
+  expect schedule.keyframes.map(it => it.rate) == [100, 0, 50]
+}
+
+test "a keyframe slides no further than its neighbors or the timeline's ends" {
+  var schedule = ramp_then_step()
+  schedule.slide_keyframe(1, 99)
+  schedule.slide_keyframe(0, -5)
+  schedule.slide_keyframe(2, 999)
+  expect schedule.keyframes.map(it => it.month) == [0, 29, 239]
+}
+
+test "a clip keeps its length at the timeline's ends, and can't be turned inside out" {
+  clip = Shutdown { from: 12, to: 24 }
+  expect clip.moved(:whole, -50) == Shutdown { from: 0, to: 12 }
+  expect clip.moved(:whole, 500) == Shutdown { from: 228, to: 240 }
+  expect clip.moved(:start, 50) == Shutdown { from: 23, to: 24 }
+  expect clip.moved(:end, -50) == Shutdown { from: 12, to: 13 }
+}
