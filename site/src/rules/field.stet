@@ -1,0 +1,38 @@
+// The flat oil field. Distances are in meters, east and south from its northwest corner.
+import vectors { Vec2 }
+
+pub const width = 2000
+pub const height = 1200
+
+// Wells stay this far from the boundary.
+pub const setback = 40
+
+pub type Point = Vec2<F64>
+
+pub type East = Int where setback <= it <= width - setback, "Enter 40 to 1,960 meters."
+pub type South = Int where setback <= it <= height - setback, "Enter 40 to 1,160 meters."
+
+// A place where a well can be drilled.
+pub data Site { x: East, y: South }
+
+// Rounds to ten meters, so that wells are easy to line up.
+pub fn Site.nearest(point: Point) -> Site {
+  Site {
+    x: ((point.x / 10.0).round() * 10.0).to_int_clamped(setback, width - setback),
+    y: ((point.y / 10.0).round() * 10.0).to_int_clamped(setback, height - setback),
+  }
+}
+
+pub fn Site.point(self) -> Point { Point { x: F64(@x), y: F64(@y) } }
+
+pub fn contains(point: Point) -> Bool {
+  0.0 <= point.x < F64(width) and 0.0 <= point.y < F64(height)
+}
+
+pub type Thickness = Int where 5 <= it <= 100, "Enter 5 to 100 meters."
+pub type Porosity = Int where 10 <= it <= 40, "Enter 10 to 40 percent."
+
+pub data Rock { thickness: Thickness = 10, porosity: Porosity = 20 }
+
+// The cubic meters of pore space under each square meter of the field.
+pub fn Rock.pore_depth(self) -> F64 { F64(@thickness * @porosity) / 100.0 }

@@ -1,0 +1,78 @@
+// A plan is everything that the engineer decides: the rock, the wells and their schedules.
+import ./field { Rock, Site }
+import ./months { Month }
+import ./schedule { Rate, Schedule }
+import ./well { Role, Well, WellId }
+
+// Wells that were closer than this many meters would hide each other on the plan.
+pub const spacing = 60
+
+pub type Refusal = too_close(WellId) | too_many(Role)
+
+pub type Plan { pub rock: Rock = Rock {}, pub readonly wells: List<Well> = [] }
+  claim every later in 0..@wells.size {
+    every earlier in 0..later { @wells[earlier].id != @wells[later].id }
+  }
+
+pub fn Plan.new() -> Plan { Plan {} }
+
+pub fn Plan.find(self, id: WellId) -> Well? { @wells.first_where(it => it.id == id) }
+
+// The wells of one role, in the order of their numbers.
+pub fn Plan.with_role(self, role: Role) -> List<Well> {
+  @wells.filter(it => it.id.role == role).sorted_by(it => it.id.number)
+}
+
+// The new well gets the lowest number that's free.
+pub fn Plan.add(edit self, role: Role, site: Site, take track: Schedule) -> WellId {
+  claim if fails { identical(self, old self) }
+
+  if @crowding(site, none) is some(other) { fail Refusal.too_close(other) }
+  for number in 1..=role.limit {
+    id = WellId { role, number }
+    if @wells.any(it => it.id == id) { continue }
+    @wells.push(Well { id, site, schedule: track })
+    return id
+  }
+
+  fail Refusal.too_many(role)
+}
+
+pub fn Plan.move(edit self, id: WellId, site: Site) {
+  if @crowding(site, id) is some(other) { fail Refusal.too_close(other) }
+  if @wells.find_where(it => it.id == id) is some(index) { @wells[index].site = site }
+}
+
+pub fn Plan.reschedule(edit self, id: WellId, change: fn(edit Schedule)) {
+  if @wells.find_where(it => it.id == id) is some(index) { change(edit @wells[index].schedule) }
+}
+
+pub fn Plan.remove(edit self, id: WellId) { @wells.retain(it => it.id != id) }
+
+// Finds a well that's too close to the site, apart from the one that's being moved there.
+fn Plan.crowding(self, site: Site, moved: WellId?) -> WellId? {
+  @wells.first_where(it => {
+    it.id != moved and (it.site.point() - site.point()).length() < F64(spacing)
+  })?.id
+}
+
+pub data OpenWell { id: WellId, site: Site, rate: Rate } where rate > 0
+
+// All that the water is told about one month. It never sees the schedules, so it can't look ahead.
+pub data Conditions { rock: Rock, open: List<OpenWell> }
+
+pub fn Conditions.is_open(self, id: WellId) -> Bool { @open.any(it => it.id == id) }
+
+pub fn Plan.conditions_in(self, month: Month) -> Conditions {
+  claim every it in @wells { result.is_open(it.id) == (it.schedule.rate_in(month) > 0) }
+  claim every it in @wells {
+    if it.schedule.is_shut(month) { not result.is_open(it.id) }
+  }
+
+  Conditions { rock: @rock, open: @wells.filter_map(it => if_open(it, month)) }
+}
+
+fn if_open(candidate: Well, month: Month) -> OpenWell? {
+  rate = candidate.schedule.rate_in(month)
+  if rate == 0 { none } else { OpenWell { id: candidate.id, site: candidate.site, rate } }
+}
