@@ -1,0 +1,86 @@
+// The flow of one month, which is the sum of each open well's radial flow. Times are in months.
+import math { tau }
+import ./field { Point }
+import ./plan { Conditions, OpenWell }
+import ./sweep { Sweep, Visit }
+import ./well { WellId }
+
+const days_per_month = 365.25 / 12.0
+
+// Markers start this many meters from an injector, and are captured as close to a producer. If it
+// were wide, a weak producer would catch more water than it pumps.
+pub const wellbore = 1.0
+
+// A step goes at most this share of the way to the nearest well.
+const stride = 0.25
+
+// Nor does it go so far that it could jump over a cell.
+const longest_step = F64(sweep.cell_size) / 2.0
+
+// At r meters from the well, water moves away at `strength / r` meters a month.
+type Radial { id: WellId, x: F64, y: F64, strength: F64 }
+
+pub type Current { radials: List<Radial> }
+
+pub fn Current.new(conditions: Conditions) -> Current {
+  Current { radials: conditions.open.map(it => radial_of(it, conditions.rock.pore_depth())) }
+}
+
+fn radial_of(open: OpenWell, pore_depth: F64) -> Radial {
+  size = F64(open.rate) * days_per_month / (tau * pore_depth)
+  strength = if open.id.role == :injector { size } else { -size }
+  Radial { id: open.id, x: F64(open.site.x), y: F64(open.site.y), strength }
+}
+
+// `shear` is a bound on how much the velocity changes in a meter.
+type Probe { velocity: Point, shear: F64, nearest_well: F64 }
+
+fn Current.probe(self, point: Point) -> Probe {
+  var east = 0.0, south = 0.0, shear = 0.0, nearest = F64.infinity()
+  for radial in @radials {
+    dx = point.x - radial.x
+    dy = point.y - radial.y
+    square = max(dx * dx + dy * dy, wellbore * wellbore)
+    push = radial.strength / square
+    east += push * dx
+    south += push * dy
+    shear += push.abs()
+    if square < nearest { nearest = square }
+  }
+
+  Probe { velocity: Point { x: east, y: south }, shear, nearest_well: nearest.sqrt() }
+}
+
+fn Probe.safe_time(self) -> F64 {
+  distance = min(@nearest_well * stride, longest_step)
+  min(distance / @velocity.length_squared().sqrt(), stride / @shear)
+}
+
+fn Current.producer_at(self, point: Point) -> WellId? {
+  @radials.first_where(it => {
+    it.id.role == :producer and (it.x - point.x).hypot(it.y - point.y) <= wellbore
+  })?.id
+}
+
+// Where a marker is at the end of a month.
+pub type Fate = underground(Point) | produced(WellId) | beyond
+
+// Carries a marker along by the midpoint method, and sweeps the cells that it passes through.
+pub fn Current.carry(self, start: Point, time: F64, edit swept: Sweep, visit: Visit) -> Fate {
+  claim if result is :produced(id) { id.role == :producer and @radials.any(it => it.id == id) }
+  claim if result is :underground(point) { field.contains(point) }
+
+  var at = start, time_left = time
+  loop {
+    if not field.contains(at) { return :beyond }
+    swept.record(at, visit)
+    if time_left <= 0.0 { return :underground(at) }
+
+    here = @probe(at)
+    if here.nearest_well <= wellbore and @producer_at(at) is some(id) { return :produced(id) }
+    step = min(time_left, here.safe_time())
+    halfway = at + here.velocity * (step / 2.0)
+    at = at + @probe(halfway).velocity * step
+    time_left -= step
+  }
+}
