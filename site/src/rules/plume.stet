@@ -1,0 +1,168 @@
+// A plume is all the markers of one injector. No marker ever moves to another plume, which is how
+// it keeps its source.
+import math { pi }
+import ./current { Current }
+import ./field { Point, Rock, Site }
+import ./months { Time }
+import ./plan { Conditions, OpenWell }
+import ./sweep { Sweep, Visit }
+import ./well { WellId }
+
+// A marker's water fills the pores under this many square meters. Its size mustn't depend on the
+// rates, or an edit to a late one would change the early markers.
+const marker_area = 500
+
+pub fn marker_volume(rock: Rock) -> Int {
+  claim 250 <= result <= 20_000
+
+  marker_area * rock.thickness * rock.porosity / 100
+}
+
+// A month is 487/16 days, so injected water is counted exactly in sixteenths of a cubic meter.
+const month_in_sixteenths = 487
+
+// Turning by this between markers spreads any run of them evenly round the well.
+const golden_angle = pi * (3.0 - 5.0.sqrt())
+
+// A plume's markers are numbered from 0, in the order of their release.
+pub data Marker { number: Int, at: Point }
+
+pub data Capture { number: Int, producer: WellId }
+
+// What one month did to a plume. The markers that were underground when it began, and those that
+// it released, are each in one of the three lists.
+pub data Outcome {
+  underground: List<Marker> = [],
+  captured: List<Capture> = [],
+  escaped: List<Int> = [],
+}
+
+// How many times the marker with this number is listed.
+pub spec fn Outcome.listings(self, number: Int) -> Int {
+  @underground.count(it => it.number == number)
+    + @captured.count(it => it.number == number)
+    + @escaped.count(it => it == number)
+}
+
+pub type Plume {
+  pub readonly source: WellId,
+  pub readonly latest: Outcome = Outcome {},
+  pub readonly released: Int = 0,
+  pub readonly produced: Int = 0,
+  pub readonly beyond: Int = 0,
+  // The water that has gone in since the last marker, in sixteenths of a cubic meter.
+  unmarked: Size = 0,
+}
+  // Every marker is underground, produced or beyond the boundary.
+  claim @released == @latest.underground.size + @produced + @beyond
+
+pub fn Plume.new(source: WellId) -> Plume { Plume { source } }
+
+// The plume a month later, at `time`.
+pub fn Plume.after(self, conditions: Conditions, time: Time, edit swept: Sweep) -> Plume {
+  claim result.source == @source
+
+  // A shut well neither releases nor captures markers.
+  claim if not conditions.is_open(@source) { result.released == @released }
+  claim every it in result.latest.captured {
+    it.producer.role == :producer and conditions.is_open(it.producer)
+  }
+
+  // No marker is lost, doubled or made up.
+  claim every number: Int {
+    result.latest.listings(number)
+      == @latest.underground.count(it => it.number == number)
+        + if @released <= number < result.released { 1 } else { 0 }
+  }
+
+  claim result.produced == @produced + result.latest.captured.size
+  claim result.beyond == @beyond + result.latest.escaped.size
+
+  var departures = @latest.underground.map(it => Departure { marker: it, time_left: 1.0 })
+  var released = @released, unmarked = @unmarked
+  if conditions.open.first_where(it => it.id == @source) is some(open) {
+    fresh = release(open, conditions.rock, @released, edit unmarked)
+    released += fresh.size
+    departures.append(fresh)
+  }
+
+  latest = travel(departures, conditions, edit swept, Visit { source: u8(@source.number), time })
+  produced = @produced + latest.captured.size
+  beyond = @beyond + latest.escaped.size
+  Plume { source: @source, latest, released, produced, beyond, unmarked }
+}
+
+// A marker, and the share of the month for which it travels.
+type Departure { marker: Marker, time_left: F64 }
+
+fn release(open: OpenWell, rock: Rock, first: Int, edit unmarked: Size) -> List<Departure> {
+  claim every number: Int {
+    result.count(it => it.marker.number == number)
+      == if first <= number < first + result.size { 1 } else { 0 }
+  }
+
+  injected = open.rate * month_in_sixteenths
+  dose = marker_volume(rock) * 16
+  unmarked += injected
+  var fresh = List<Departure>()
+  while unmarked >= dose {
+    invariant every number: Int {
+      fresh.count(it => it.marker.number == number)
+        == if first <= number < first + fresh.size { 1 } else { 0 }
+    }
+
+    unmarked -= dose
+    marker = Marker { number: first + fresh.size, at: outlet(open.site, first + fresh.size) }
+
+    // It travels for as long as it takes to inject the water that follows it.
+    fresh.push(Departure { marker, time_left: F64(unmarked) / F64(injected) })
+  }
+
+  fresh
+}
+
+fn travel(
+  departures: [Departure],
+  conditions: Conditions,
+  edit swept: Sweep,
+  visit: Visit,
+) -> Outcome {
+  claim result.accounts_for(departures, conditions)
+
+  flow = Current(conditions)
+  var outcome = Outcome {}
+  for index, departure in departures {
+    invariant outcome.accounts_for(departures[..index], conditions)
+
+    number = departure.marker.number
+    match flow.carry(departure.marker.at, departure.time_left, edit swept, visit) {
+      :underground(at) => outcome.underground.push(Marker { number, at })
+      :produced(producer) => outcome.captured.push(Capture { number, producer })
+      :beyond => outcome.escaped.push(number)
+    }
+  }
+
+  outcome
+}
+
+spec fn Outcome.accounts_for(self, departures: [Departure], conditions: Conditions) -> Bool {
+  @underground.size + @captured.size + @escaped.size == departures.size
+    and (every number: Int {
+      @listings(number) == departures.count(it => it.marker.number == number)
+    })
+    and (every it in @captured {
+      it.producer.role == :producer and conditions.is_open(it.producer)
+    })
+}
+
+fn outlet(site: Site, number: Int) -> Point {
+  angle = (F64(number) * golden_angle).floor_mod(2.0 * pi)
+  site.point() + Point { x: angle.cos(), y: angle.sin() } * current.wellbore
+}
+
+// Where a marker is, if it's underground.
+pub fn Plume.position_of(self, number: Int) -> Point? {
+  markers = @latest.underground
+  found = try markers.get(markers.partition_point(it => it.number < number))
+  if found.number == number { found.at } else { none }
+}
