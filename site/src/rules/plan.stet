@@ -72,7 +72,7 @@ pub fn Plan.conditions_in(self, month: Month) -> Conditions {
   Conditions { rock: @rock, open: @wells.filter_map(it => if_open(it, month)) }
 }
 
-fn if_open(candidate: Well, month: Month) -> OpenWell? {
+pub fn if_open(candidate: Well, month: Month) -> OpenWell? {
   rate = candidate.schedule.rate_in(month)
   if rate == 0 { none } else { OpenWell { id: candidate.id, site: candidate.site, rate } }
 }

@@ -58,25 +58,30 @@ pub type Plume {
 
 pub fn Plume.new(source: WellId) -> Plume { Plume { source } }
 
-// The plume a month later, at `time`.
-pub fn Plume.after(self, conditions: Conditions, time: Time, edit swept: Sweep) -> Plume {
-  claim result.source == @source
-
-  // A shut well neither releases nor captures markers.
-  claim if not conditions.is_open(@source) { result.released == @released }
-  claim every it in result.latest.captured {
+// The rules that tie a plume to what it was a month before.
+pub spec fn Plume.follows(self, before: Plume, conditions: Conditions) -> Bool {
+  releases_only_if_open = conditions.is_open(@source) or @released == before.released
+  is_captured_only_by_open = every it in @latest.captured {
     it.producer.role == :producer and conditions.is_open(it.producer)
   }
 
-  // No marker is lost, doubled or made up.
-  claim every number: Int {
-    result.latest.listings(number)
-      == @latest.underground.count(it => it.number == number)
-        + if @released <= number < result.released { 1 } else { 0 }
+  keeps_each_marker = every number: Int {
+    @latest.listings(number)
+      == before.latest.underground.count(it => it.number == number)
+        + if before.released <= number < @released { 1 } else { 0 }
   }
 
-  claim result.produced == @produced + result.latest.captured.size
-  claim result.beyond == @beyond + result.latest.escaped.size
+  @source == before.source
+    and releases_only_if_open
+    and is_captured_only_by_open
+    and keeps_each_marker
+    and @produced == before.produced + @latest.captured.size
+    and @beyond == before.beyond + @latest.escaped.size
+}
+
+// The plume a month later, at `time`.
+pub fn Plume.after(self, conditions: Conditions, time: Time, edit swept: Sweep) -> Plume {
+  claim result.follows(self, conditions)
 
   var departures = @latest.underground.map(it => Departure { marker: it, time_left: 1.0 })
   var released = @released, unmarked = @unmarked

@@ -1,0 +1,57 @@
+// The whole field at one moment.
+import ./months { Time }
+import ./plan { Conditions }
+import ./plume { Plume }
+import ./sweep { Sweep }
+import ./well { WellId }
+
+// There's a plume for every injector that could be drilled, so adding one changes nothing until it
+// opens.
+pub type Flood { pub readonly plumes: List<Plume>, pub readonly swept: Sweep }
+  claim @plumes.size == well.max_injectors
+  claim every index, it in @plumes {
+    it.source.role == :injector and it.source.number == index + 1
+  }
+
+pub fn Flood.new() -> Flood {
+  plumes = List.filled_by(well.max_injectors, index => Plume(well.injector(index + 1)))
+  Flood { plumes, swept: Sweep() }
+}
+
+pub spec fn Flood.follows(self, before: Flood, conditions: Conditions) -> Bool {
+  every index, it in @plumes { it.follows(before.plumes[index], conditions) }
+}
+
+// The flood a month later, at `time`.
+pub fn Flood.after(self, conditions: Conditions, time: Time) -> Flood {
+  claim result.follows(self, conditions)
+
+  var plumes = List<Plume>(), swept = @swept
+  for index, before in @plumes {
+    invariant plumes.size == index
+    invariant every done, it in plumes { it.follows(@plumes[done], conditions) }
+
+    plumes.push(before.after(conditions, time, edit swept))
+  }
+
+  Flood { plumes, swept }
+}
+
+pub fn Flood.plume_of(self, source: WellId) -> read Plume {
+  require source.role == :injector
+
+  @plumes[source.number - 1]
+}
+
+pub data Tally { released: Int, underground: Int, produced: Int, beyond: Int }
+
+pub fn Flood.tally(self) -> Tally {
+  claim result.released == result.underground + result.produced + result.beyond
+
+  Tally {
+    released: @plumes.sum(it => it.released),
+    underground: @plumes.sum(it => it.latest.underground.size),
+    produced: @plumes.sum(it => it.produced),
+    beyond: @plumes.sum(it => it.beyond),
+  }
+}

@@ -1,0 +1,60 @@
+// Two of the brief's rules, stated all the way from the plan that's edited to the history that's
+// shown. The third, that every marker is counted, is on the type `Plume` and in `Plume.follows`.
+import ./history { History }
+import ./months { Month, Time }
+import ./plan { Plan, if_open }
+import ./well { Well }
+
+// In a month that one of its shutdown clips covers, a well neither releases nor captures markers.
+pub proof fn shut_wells_do_nothing(plan: Plan, run: History, shut: Well, month: Month) {
+  require run.is_of(plan) and month < run.end()
+  require plan.wells.has(shut) and shut.schedule.is_shut(month)
+  claim every index, it in run.floods[month + 1].plumes {
+    if it.source == shut.id { it.released == run.floods[month].plumes[index].released }
+  }
+
+  claim every it in run.floods[month + 1].plumes {
+    every capture in it.latest.captured { capture.producer != shut.id }
+  }
+
+  prove not run.conditions[month].is_open(shut.id)
+  prove run.floods[month + 1].follows(run.floods[month], run.conditions[month])
+}
+
+// If an edit changes no rate before some time, the flood at that time is just as it was.
+pub proof fn edits_leave_the_past(
+  plan: Plan,
+  edited: Plan,
+  run: History,
+  rerun: History,
+  time: Time,
+) {
+  require run.is_of(plan) and rerun.is_of(edited) and time <= min(run.end(), rerun.end())
+  require plan.rock == edited.rock
+  require every month in 0..time { flow_alike(plan.wells, edited.wells, month) }
+  claim identical(run.floods[time], rerun.floods[time])
+
+  if time > 0 {
+    edits_leave_the_past(plan, edited, run, rerun, time - 1)
+    open_alike(plan.wells, edited.wells, time - 1)
+    prove identical(run.conditions[time - 1], rerun.conditions[time - 1])
+  }
+}
+
+spec fn flow_alike(wells: [Well], others: [Well], month: Month) -> Bool {
+  wells.size == others.size and every index, it in wells {
+    other = others[index]
+    it.id == other.id
+      and it.site == other.site
+      and it.schedule.rate_in(month) == other.schedule.rate_in(month)
+  }
+}
+
+proof fn open_alike(wells: [Well], others: [Well], month: Month) {
+  require flow_alike(wells, others, month)
+  claim wells.filter_map(it => if_open(it, month)) == others.filter_map(it => if_open(it, month))
+
+  if wells.size > 0 {
+    open_alike(wells[..wells.size - 1], others[..others.size - 1], month)
+  }
+}
