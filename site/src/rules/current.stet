@@ -1,11 +1,10 @@
 // The flow of one month, which is the sum of each open well's radial flow. Times are in months.
 import math { tau }
 import ./field { Point }
+import ./months
 import ./plan { Conditions, OpenWell }
 import ./sweep { Sweep, Visit }
 import ./well { WellId }
-
-const days_per_month = 365.25 / 12.0
 
 // Markers start this many meters from an injector, and are captured as close to a producer. If it
 // were wide, a weak producer would catch more water than it pumps.
@@ -27,7 +26,7 @@ pub fn Current.new(conditions: Conditions) -> Current {
 }
 
 fn radial_of(open: OpenWell, pore_depth: F64) -> Radial {
-  size = F64(open.rate) * days_per_month / (tau * pore_depth)
+  size = F64(open.rate) * months.days_each / (tau * pore_depth)
   strength = if open.id.role == :injector { size } else { -size }
   Radial { id: open.id, x: F64(open.site.x), y: F64(open.site.y), strength }
 }

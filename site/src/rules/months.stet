@@ -2,6 +2,7 @@
 
 pub const years = 20
 pub const horizon = years * 12
+pub const days_each = 365.25 / 12.0
 
 // One of the timeline's months. Month 0 is the first.
 pub type Month = Int where 0 <= it < horizon

@@ -1,0 +1,49 @@
+import ./field { Site }
+import ./samples { in_a_row, pair }
+import ./schedule { Schedule, Shutdown }
+import ./well { Role, injector, producer }
+
+// Muskat's formula gives 82.6 months. The first marker is a hair off the straight line.
+test "a pair breaks through when the textbook says" {
+  expect Forecast(pair()).breakthrough(producer(1))
+    == Breakthrough { time: 83, sources: [injector(1)] }
+}
+
+test "a producer that's shut throughout stays dry, though water flows over it" {
+  var plan = in_a_row([(:injector, 900, 100), (:producer, 1000, 100)])
+  plan.reschedule(producer(1), it => it.add_shutdown(Shutdown { from: 0, to: 240 }))
+  forecast = Forecast(plan)
+  expect forecast.breakthrough(producer(1)) is none and forecast.links.is_empty()
+}
+
+test "the nearer injector's water comes first, and neither supplies more than it injects" {
+  forecast =
+    Forecast(in_a_row([(:injector, 800, 300), (:producer, 1000, 400), (:injector, 1100, 100)]))
+  expect forecast.breakthrough(producer(1))?.sources == [injector(2)]
+  expect forecast.water_cuts(producer(1), 0).is_empty()
+
+  // In a year the near one releases 36.5 markers, and the far one 109.6.
+  [far, near] = forecast.shares(producer(1), 228, 240) else panic("two injectors feed it")
+  expect 36 <= near.markers <= 37 < far.markers <= 110
+}
+
+// Water that leaves at an angle θ takes 3 (1 - θ cot θ) / sin² θ times as long as the first. Midway
+// through the last year that gives θ = 1.534, and a cut of θ / π.
+test "a pair's water cut is the textbook's" {
+  [cut] = Forecast(pair()).water_cuts(producer(1), 240) else panic("one injector feeds it")
+  expect (cut.fraction - 0.488).abs() < 0.01
+}
+
+test "the links hold every produced marker" (wells: [(Role, Site, u8); 5], time: Time) {
+  set_time_limit(2m)
+  var plan = Plan()
+  for (role, site, rate) in wells {
+    _ = plan.add(role, site, Schedule.steady(rate / 2)) catch _ { continue }
+  }
+
+  forecast = Forecast(plan)
+  for it in forecast.at(time).plumes {
+    expect it.produced
+      == forecast.links.filter(link => link.source == it.source).sum(link => link.markers_by(time))
+  }
+}
