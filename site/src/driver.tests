@@ -1,0 +1,34 @@
+// Steps that the page tests share.
+import test_tabs { BrowserTab, becomes_true, css, open_tab }
+
+// Waits for the flood to be worked out.
+pub fn settle(tab: BrowserTab) {
+  expect becomes_true(20s, () => tab.count(css("progress")) == 0)
+}
+
+pub fn open_example(title: Str) -> BrowserTab {
+  tab = open_tab("/")
+  tab.click("Examples")
+  tab.click(title)
+  settle(tab)
+  tab
+}
+
+// I1 is at 700 m east and P1 at 1,300 m, both 600 m south and at 300 m³ a day.
+pub fn open_pair() -> BrowserTab { open_example("Textbook pair") }
+
+pub fn clock(tab: BrowserTab) -> Text { tab.texts(css(".clock")).join("") }
+
+// The subpaths of an SVG path that's made of straight lines, each as its points.
+pub fn lines_of(tab: BrowserTab, selector: Str) -> List<List<(F64, F64)>> {
+  path = tab.attribute(css(selector), "d") else panic("it has no path data")
+  var lines = List<List<(F64, F64)>>()
+  for part in path.replace("h0", "").replace("Z", "").split('M') {
+    numbers = part.split(' ').list().filter_map(it => it.to_float())
+    if numbers.size > 0 {
+      lines.push(List.filled_by(numbers.size / 2, i => (numbers[2 * i], numbers[2 * i + 1])))
+    }
+  }
+
+  lines
+}

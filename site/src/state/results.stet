@@ -1,0 +1,55 @@
+// Keeps a forecast up to date with the plan, a little in each frame so that the page stays lively.
+import ../rules/forecast { Forecast }
+import ../rules/history { History }
+import ../rules/months { horizon }
+import ../rules/patches
+import ../rules/plan { Plan }
+import ./editor
+import ./playback
+
+// This is roughly ten milliseconds' worth of `last_months_work`.
+const work_per_frame = 500_000
+
+// The latest forecast that was finished. It stays on show while the next is worked out.
+pub var latest = Frozen.of(Forecast(Plan()))
+pub var months_done = 0
+
+pub live is_stale = @latest.plan != editor.current
+pub live now = @latest.at(playback.time)
+pub live never_swept = patches.find(cell => @latest.at(horizon).swept.is_swept(cell))
+
+task follow_plan {
+  loop {
+    await until @is_stale
+    var run = copy @latest.run, wanted = copy editor.current
+    run.rewind_for(wanted)
+    while not work_on(edit run, wanted) {
+      @months_done = run.end()
+      _ = await Window.next_frame()
+      if wanted != editor.current {
+        wanted = editor.current
+        run.rewind_for(wanted)
+      }
+    }
+
+    @latest = Frozen.of(Forecast(wanted, run))
+  }
+}
+
+// Does one frame's work, and returns whether that finished the history.
+fn work_on(edit run: History, wanted: Plan) -> Bool {
+  var work = 0
+  while work < work_per_frame and not run.is_complete() {
+    run.extend(wanted)
+    work += last_months_work(run)
+  }
+
+  run.is_complete()
+}
+
+// Most markers take one step a month, but one that's leaving or reaching a well takes dozens.
+fn last_months_work(run: History) -> Int {
+  (before, after) = (run.floods[run.end() - 1].tally(), run.floods[run.end()].tally())
+  steps = after.underground + 40 * (after.released - before.released)
+  steps * (4 + run.conditions[run.end() - 1].open.size)
+}

@@ -1,0 +1,66 @@
+// The field from above, with its wells.
+import ../rules/field { Point, height, width }
+import ../rules/well { Well }
+import ../state/editor
+import ../state/playback
+import ../state/results
+import ./layers
+
+pub view PlanView() {
+  <section class="stage" aria-label="Plan of the field">
+    <div class="ground">
+      <svg class="water" viewBox="0 0 {width} {height}" role="img" aria-label="The injected water">
+        <layers.Grid/>
+        <layers.Pools/>
+        <layers.Markers/>
+      </svg>
+      <span class="scale">"400 m"</span>
+      for it in editor.current.wells { <WellPin well={it}/> }
+    </div>
+  </section>
+}
+
+fn percent_across(point: Point) -> F64 { point.x * 100.0 / F64(width) }
+fn percent_down(point: Point) -> F64 { point.y * 100.0 / F64(height) }
+
+view WellPin(well: Well) {
+  is_shut = well.schedule.is_shut(playback.month)
+
+  <button
+    class="plain pin"
+    class.idle={well.schedule.rate_in(playback.month) == 0}
+    data-well={well.id.name()}
+    aria-label="{well.id.role.title} {well.id.name()}"
+    style.left="{percent_across(well.site.point())}%"
+    style.top="{percent_down(well.site.point())}%"
+  >
+    <svg viewBox="-16 -16 32 32" aria-hidden="true">
+      <circle class="pad" r="16"/>
+      match well.id.role {
+        :injector => <path class="core" d="M-9-6H9L0 10Z"/>
+        :producer => <CutRing well={well}/>
+      }
+    </svg>
+    <span class="name">
+      {well.id.name()} if is_shut { <em>" shut"</em> }
+    </span>
+  </button>
+}
+
+// A producer's ring is the color of oil, and fills with each injector's share of what it pumps.
+view CutRing(well: Well) {
+  cuts = results.latest.water_cuts(well.id, playback.time)
+
+  <circle class="core" r="4.5"/>
+  <circle class="ring" r="11"/>
+  for index, cut in cuts key cut.source {
+    <circle
+      class="ring cut"
+      r="11"
+      pathLength="100"
+      data-well={cut.source.name()}
+      stroke-dasharray="{(cut.fraction * 100.0).round_to(1)} 100"
+      transform="rotate({(cuts[..index].sum(it => it.fraction) * 360.0 - 90.0).round()})"
+    />
+  }
+}

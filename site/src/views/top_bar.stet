@@ -1,0 +1,18 @@
+import icons { Icon }
+import widgets/menus
+import ../rules/examples { Example }
+import ../state/editor
+
+pub view TopBar() {
+  <header class="top-bar">
+    <h1><Icon name={icons.droplets}/>"Water Flood Timeline"</h1>
+    <menus.Menu class="ghost">
+      view label() { "Examples" <Icon name={icons.chevron_down}/> }
+      for example in Example.all {
+        <menus.MenuItem aria-label={example.title} on.click={editor.replace_with(example.plan())}>
+          <span class="example">{example.title}<small>{example.summary}</small></span>
+        </menus.MenuItem>
+      }
+    </menus.Menu>
+  </header>
+}
