@@ -33,3 +33,11 @@ main {
 }
 
 .plan-pane { display: flex; flex-direction: column; gap: 8px; min-width: 0; padding: 10px 14px }
+
+.dock {
+  position: relative; grid-column: 1 / -1; display: flex; flex-direction: column; max-height: 65dvh;
+  border-top: 1px solid var(--border); background: var(--panel);
+}
+.dock-edge { position: absolute; inset: -4px 0 auto; height: 8px; z-index: 4; cursor: row-resize }
+.dock-edge::after { content: ""; display: block; width: 44px; height: 4px; margin: 1.5px auto; border-radius: 2px; background: #566273 }
+.dock-edge:is(:hover, .dragging)::after { background: var(--primary) }

@@ -1,4 +1,7 @@
+import extra/panes/divider { Divider }
+import widgets/tooltips
 import ./views/plan_view { PlanView }
+import ./views/timeline { Timeline }
 import ./views/top_bar { TopBar }
 import ./views/transport { Transport }
 
@@ -7,7 +10,32 @@ view Page() {
     <TopBar/>
     <main>
       <div class="plan-pane"><PlanView/></div>
-      <Transport/>
+      <Dock/>
     </main>
+    <tooltips.Tooltips/>
+  </div>
+}
+
+const least_dock_height = 160
+const most_dock_height = 640
+
+// The timeline sits along the bottom, and can be dragged taller.
+view Dock() {
+  var height = 324
+  var height_at_grab = 0
+
+  <div class="dock" style.height="{@height}px">
+    <Divider
+      class="dock-edge"
+      label="Timeline height"
+      is_stacked
+      size={@height}
+      least={least_dock_height}
+      most={most_dock_height}
+      on.grab={@height_at_grab = @height}
+      on.move={@height = (@height_at_grab - value).clamp(least_dock_height, most_dock_height)}
+    />
+    <Transport/>
+    <Timeline/>
   </div>
 }

@@ -1,0 +1,43 @@
+// The shapes on a well's track. They're drawn with months across, and the rate upward.
+import ../rules/forecast { Forecast }
+import ../rules/months { Month, horizon }
+import ../rules/plan { Plan }
+import ../rules/well { WellId }
+
+// The rate at the top of every track. They share it, so that their heights can be compared.
+pub fn ceiling(plan: Plan) -> Int {
+  highest = plan.wells.flat_map(it => it.schedule.keyframes.map(keyframe => keyframe.rate)).max()
+  max(highest else 0, 1).ceil_div(100) * 100
+}
+
+// A rate holds for a whole month, so even a ramp is a flight of small steps.
+pub fn steps(rate_in: fn(Month) -> Int) -> Text {
+  var level = rate_in(0)
+  var path = "M0 {level}"
+  for month in 1..horizon {
+    rate = rate_in(month)
+    if rate != level { path.add("H{month}V{rate}") }
+    level = rate
+  }
+
+  "{path}H{horizon}"
+}
+
+pub fn area(rate_in: fn(Month) -> Int) -> Text { "{steps(month => rate_in(month))}V0H0Z" }
+
+pub data Band { key source: WellId, path: Text }
+
+// The water in a producer's rate. Each band reaches down to zero, and the tallest comes first, so
+// that they stack when they're painted in order.
+pub fn water_bands(result: Forecast, producer: WellId) -> List<Band> {
+  track = result.plan.find(producer)?.schedule else return []
+  cuts = List.filled_by(horizon, month => result.water_cuts(producer, month + 1))
+  result.links.filter(it => it.producer == producer).reversed().map(link => {
+    path = area(month => {
+      stacked = cuts[month].filter(it => it.source.number <= link.source.number)
+      (stacked.sum(it => it.fraction) * F64(track.rate_in(month))).round().to_int_clamped()
+    })
+
+    Band { source: link.source, path }
+  })
+}

@@ -1,0 +1,48 @@
+import test_tabs { css, wait }
+import ../driver { clock, open_example, open_pair }
+
+with test_tabs
+
+test "the tracks and the plan show each well's state at the playhead" {
+  tab = open_example("Phased development")
+  tab.type("Playhead", "60")
+  expect clock(tab) == "5y 0m"
+  expect tab.texts(css(".head b")) == ["I1", "I2", "I3", "P1", "P2", "P3"]
+  expect tab.texts(css(".head .rate")) == ["300", "290", "268", "330", "shut", "160"]
+  expect tab.texts(css(".pin.idle")) == ["P2 shut"]
+  tab.type("Playhead", "24")
+  expect tab.texts(css(".head .rate")) == ["215", "290", "160", "330", "270", "0"]
+  expect tab.texts(css(".pin.idle")) == ["P3"]
+}
+
+test "scrubbing stops the playing" {
+  tab = open_pair()
+  tab.click("Play")
+  tab.type("Playhead", "7")
+  wait(1s)
+  expect clock(tab) == "0y 7m"
+}
+
+test "a track draws its steps, and a gap for a shutdown" {
+  tab = open_example("Shut-in producer")
+  expect tab.attribute(css("[data-well=P1] .graph"), "viewBox") == "0 0 240 400"
+  expect tab.attribute(css("[data-well=P1] .flow-area"), "d") == "M0 260H72V0H156V260H240V0H0Z"
+  expect tab.attribute(css("[data-well=P1] .curve"), "d") == "M0 260H240"
+  expect tab.attribute(css("[data-well=P2] .curve"), "d") == "M0 140H72V400H240"
+}
+
+// The textbook's water cut for the last year is 48.8%, or 146 m³ a day. One marker is 0.9%.
+test "a producer's track and ring fill with water, from its breakthrough on" {
+  tab = open_pair()
+  tab.click("Water from I1 reaches P1 at 6y 11m")
+  expect clock(tab) == "6y 11m"
+
+  band = tab.attribute(css("[data-well=P1] .band[data-well=I1]"), "d") else ""
+  expect band.starts_with("M0 0H82V")
+  last_rate = (band.strip_suffix("H240V0H0Z") else "").cut_last('V').1?.to_int() else 0
+  expect (last_rate - 146).abs() <= 3
+
+  tab.click("Skip to the end")
+  dashes = tab.attribute(css(".pin .cut[data-well=I1]"), "stroke-dasharray") else ""
+  expect ((dashes.cut(' ').0.to_float() else 0.0) - 48.8).abs() < 0.9
+}

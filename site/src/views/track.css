@@ -1,0 +1,31 @@
+.track {
+  flex: 1 0 36px; max-height: 120px;
+  display: grid; grid-template-columns: var(--head) minmax(0, 1fr); padding-right: var(--tail);
+  border-bottom: 1px solid #ffffff14;
+}
+.track.selected { background: color-mix(in srgb, var(--well) 9%, transparent); box-shadow: inset 3px 0 var(--well) }
+
+.head { display: flex; align-items: center; justify-content: space-between; height: auto; min-height: 0; padding: 0 18px 0 16px }
+.head b { color: var(--well) }
+.head .rate { color: var(--muted-foreground); font-size: 12.5px }
+.head em.rate { color: var(--shut); font-style: normal }
+
+.lane {
+  position: relative; margin-top: 7px;
+  background: linear-gradient(to right, #ffffff0d 1px, transparent 1px) 0 0 / 5% 100%;
+}
+.lane button { position: absolute; min-height: 0; min-width: 0; padding: 0 }
+
+/* An SVG counts downward, and a rate upward. */
+.graph { position: absolute; width: 100%; height: 100%; scale: 1 -1; overflow: visible; pointer-events: none }
+.flow-area { fill: var(--well); fill-opacity: 0.24 }
+.band { fill: color-mix(in srgb, var(--well) 78%, #0a0f16) }
+.curve { fill: none; stroke: var(--well); stroke-width: 1.5; vector-effect: non-scaling-stroke }
+
+.clip {
+  position: absolute; inset-block: -4px 1px; border-radius: 4px; box-shadow: inset 0 0 0 1px var(--shut);
+  background: repeating-linear-gradient(135deg, #4a2226e0 0 5px, #30191de0 5px 10px);
+}
+
+.drop { bottom: 1px; width: 17px; height: 17px; translate: -50% }
+.drop :global(svg) { display: block; width: 100%; height: 100%; fill: var(--well); stroke: #0a0f16 }
