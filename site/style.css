@@ -23,13 +23,25 @@
 [data-well="I7"] { --well: #e8f1ff }
 [data-well="I8"] { --well: #6484ff }
 
+.well-chip {
+  display: inline-block; min-width: 2.2em; margin: 1px; padding: 0 5px; border-radius: 4px;
+  background: color-mix(in srgb, var(--well) 18%, transparent); color: var(--well);
+  font-weight: 650; text-align: center;
+}
+.patch-number {
+  display: inline-grid; place-items: center; width: 20px; height: 20px; border-radius: 4px;
+  background: var(--oil); color: #1c1304; font-size: 12px; font-weight: 700; box-shadow: 0 0 0 2px #1c1304;
+}
+aside h2 { margin: 14px 0 6px; font-size: 13px; font-weight: 650 }
+.note { margin: 6px 0; color: var(--muted-foreground); font-size: 12px }
+
 .app { display: flex; flex-direction: column; height: 100dvh; min-height: 600px; background: #0a0f16 }
 
 main {
   flex: 1;
   min-height: 0;
   display: grid;
-  grid-template: minmax(0, 1fr) auto / minmax(0, 1fr);
+  grid-template: minmax(0, 1fr) auto / minmax(0, 1fr) 370px;
 }
 
 .plan-pane { display: flex; flex-direction: column; gap: 8px; min-width: 0; padding: 10px 14px }

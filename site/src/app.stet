@@ -1,6 +1,7 @@
 import extra/panes/divider { Divider }
 import widgets/tooltips
 import ./views/plan_view { PlanView }
+import ./views/report { Report }
 import ./views/timeline { Timeline }
 import ./views/top_bar { TopBar }
 import ./views/transport { Transport }
@@ -10,6 +11,7 @@ view Page() {
     <TopBar/>
     <main>
       <div class="plan-pane"><PlanView/></div>
+      <Report/>
       <Dock/>
     </main>
     <tooltips.Tooltips/>

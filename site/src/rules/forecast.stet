@@ -1,4 +1,5 @@
 // A forecast is a plan with its finished history, and says whose water reaches which producer.
+import ./field { Site }
 import ./flood { Flood }
 import ./history { History }
 import ./months { Time }
@@ -53,6 +54,10 @@ fn links_in(run: History) -> List<Link> {
 }
 
 pub fn Forecast.at(self, time: Time) -> Frozen<Flood> { @run.floods[time] }
+
+pub fn Forecast.site_of(self, id: WellId) -> Site {
+  @plan.find(id)?.site else panic("the well isn't in this forecast's plan")
+}
 
 // When water first reaches a producer. Several injectors' water may get there in the same month.
 pub data Breakthrough { time: Time, sources: List<WellId> }

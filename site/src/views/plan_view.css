@@ -36,3 +36,5 @@
   color: #fff; font-size: 11px; font-weight: 650; line-height: 1.3; white-space: nowrap;
 }
 .name em { color: var(--shut); font-style: normal }
+
+.patch-number { position: absolute; translate: -50% -50%; pointer-events: none }

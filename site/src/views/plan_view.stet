@@ -5,15 +5,21 @@ import ../state/editor
 import ../state/playback
 import ../state/results
 import ./layers
+import ./report
 
 pub view PlanView() {
+  <p class="note">{report.topic.caption}</p>
   <section class="stage" aria-label="Plan of the field">
     <div class="ground">
       <svg class="water" viewBox="0 0 {width} {height}" role="img" aria-label="The injected water">
         <layers.Grid/>
-        <layers.Pools/>
-        <layers.Markers/>
+        match report.topic {
+          :arrivals => { <layers.Pools/> <layers.Markers/> }
+          :sources => { <layers.Pools/> <layers.Routes/> }
+          :sweep => { <layers.SweptBands/> <layers.NeverSwept/> }
+        }
       </svg>
+      if report.topic == :sweep { <PatchNumbers/> }
       <span class="scale">"400 m"</span>
       for it in editor.current.wells { <WellPin well={it}/> }
     </div>
@@ -22,6 +28,18 @@ pub view PlanView() {
 
 fn percent_across(point: Point) -> F64 { point.x * 100.0 / F64(width) }
 fn percent_down(point: Point) -> F64 { point.y * 100.0 / F64(height) }
+
+view PatchNumbers() {
+  for index, patch in results.never_swept.patches key index {
+    <span
+      class="patch-number"
+      style.left="{percent_across(patch.heart)}%"
+      style.top="{percent_down(patch.heart)}%"
+    >
+      {index + 1}
+    </span>
+  }
+}
 
 view WellPin(well: Well) {
   is_shut = well.schedule.is_shut(playback.month)

@@ -1,0 +1,85 @@
+// When water first reaches each producer.
+import fields
+import extra/data_table { column }
+import ../rules/forecast { Link }
+import ../rules/months { Time }
+import ../rules/well { WellId }
+import ../state/playback
+import ../state/results
+import ./chips { WellChip, as_percent }
+
+data Row { producer: Int, first_water: Time?, water_cut: F64? }
+Row is fields.Fields
+
+fn row_for(id: WellId, is_pumping: Bool) -> Row {
+  cut = results.latest.water_cuts(id, playback.time).sum(it => it.fraction)
+  first_water = results.latest.breakthrough(id)?.time
+  Row { producer: id.number, first_water, water_cut: if is_pumping { cut } else { none } }
+}
+
+pub view ArrivalsReport() {
+  live rows = results.latest.plan.with_role(:producer)
+    .map(it => row_for(it.id, it.schedule.rate_in(playback.month) > 0))
+  live columns = [
+    column("producer", "Well", sortable: false),
+    column("first_water", "First water"),
+    column("from", "From", cell_class: "wrap", has_data: false),
+    column("water_cut", "Water cut"),
+  ]
+  live table = data_table.table(@rows, row => "{row.producer}", @columns)
+
+  <data_table.Table
+    table={@table}
+    label="First water"
+    class="first-water"
+    cards={false}
+    empty="There are no producers yet."
+  >
+    view cell(row, field) {
+      id = well.producer(row.producer)
+      match field {
+        "producer" => <WellChip id={id}/>
+        "first_water" => if row.first_water is some(time) {
+          <TimeLink time={time}/>
+        } else {
+          "stays dry"
+        }
+        "from" => for source in results.latest.breakthrough(id)?.sources else [] key source {
+          <WellChip id={source}/>
+        }
+        else => if row.water_cut is some(cut) { {as_percent(cut)} } else { "no flow" }
+      }
+    }
+  </data_table.Table>
+  <p class="note">
+    "Water cut is water's share of what was pumped in the year before the playhead."
+  </p>
+  if not results.latest.links.is_empty() {
+    <h2>"Every injector's first arrival"</h2>
+    <ol class="events">
+      for link in results.latest.links.sorted_by(it => it.first_time())
+          key (link.source, link.producer) {
+        <FirstArrival link={link}/>
+      }
+    </ol>
+    <p class="note">"Each time is that of a marker, so it can trail the very first drop."</p>
+  }
+}
+
+view FirstArrival(link: Link) {
+  is_ahead = link.first_time() > playback.time
+
+  <li class.ahead={is_ahead}>
+    <TimeLink time={link.first_time()}/>" "
+    <WellChip id={link.source}/>
+    " reaches "
+    <WellChip id={link.producer}/>
+    if is_ahead { <small>" still to come"</small> }
+  </li>
+}
+
+view TimeLink(time: Time) {
+  <button class="link" data-tip="Move the playhead here" on.click={playback.seek(time)}>
+    {months.label(time)}
+  </button>
+}

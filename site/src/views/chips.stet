@@ -1,0 +1,15 @@
+// Small pieces that the reports share.
+import ../rules/well { WellId }
+
+pub view WellChip(id: WellId) {
+  <span class="well-chip" data-well={id.name()}>{id.name()}</span>
+}
+
+// Rounding never turns a little into nothing, or nearly all into all.
+pub fn as_percent(fraction: F64) -> Text {
+  if 0.0 < fraction < 0.01 { return "<1%" }
+  if 0.99 < fraction < 0.9999 { return ">99%" }
+  "{(fraction * 100.0).to_fixed(0)}%"
+}
+
+expect [0.0, 0.001, 0.486, 0.999, 1.0].map(as_percent) == ["0%", "<1%", "49%", ">99%", "100%"]

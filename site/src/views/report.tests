@@ -1,0 +1,88 @@
+import test_tabs { css }
+import ../driver { clock, lines_of, open_example, open_pair }
+
+with test_tabs
+
+// By the textbook, the cut is 28.1% over the tenth year and 48.8% over the last. Markers come
+// whole, and the tenth year gets 32 where its water is worth 30.8. The last gets 53 for 53.5.
+test "the pair's breakthrough and water cut are reported" {
+  tab = open_pair()
+  expect tab.texts(css(".first-water td")) == ["P1", "6y 11m", "I1", "29%"]
+  tab.click("Skip to the end")
+  expect tab.texts(css(".first-water td")) == ["P1", "6y 11m", "I1", "48%"]
+  tab.type("Playhead", "82")
+  expect tab.texts(css(".first-water td")) == ["P1", "6y 11m", "I1", "0%"]
+  expect tab.texts(css(".events li")) == ["6y 11m I1 reaches P1 still to come"]
+  tab.click(css(".events button"))
+  expect clock(tab) == "6y 11m" and tab.texts(css(".events li")) == ["6y 11m I1 reaches P1"]
+}
+
+// The injectors' markers leave at the same angles, so they aren't mirror images of each other.
+test "a five-spot's waters arrive within two months, and those that tie for first are all named" {
+  tab = open_example("Five-spot")
+  expect tab.texts(css(".first-water .well-chip")) == ["P1", "I1", "I2"]
+  expect tab.texts(css(".events button")) == ["6y 6m", "6y 6m", "6y 7m", "6y 8m"]
+}
+
+test "a shut producer has no water cut" {
+  tab = open_example("Shut-in producer")
+  expect tab.texts(css(".first-water td"))[3] == "no flow"
+}
+
+test "the pair's markers are counted by source, and the first took the straight way" {
+  tab = open_pair()
+  tab.click("Sources")
+  expect tab.texts(css(".produced-water td")) == ["P1", "72", "I1 100%"]
+  expect tab.texts(css(".injected-water td")) == ["I1", "1,023", "72", "0"]
+  expect lines_of(tab, ".first-route")[0].all(((_, y)) => (y - 600.0).abs() < 25.0)
+  routes = lines_of(tab, ".routes")
+  expect routes.size > 10
+    and routes.all(it => it[0] == (1300.0, 600.0) and it.last() == (700.0, 600.0))
+
+  tab.type("Playhead", "82")
+  expect tab.texts(css(".produced-water td")) == ["P1", "0", "no water so far"]
+  expect tab.count(css(".routes")) == 0
+}
+
+test "a five-spot's producer gets a quarter of its water from each injector" {
+  tab = open_example("Five-spot")
+  tab.click("Sources")
+  tab.click("Skip to the end")
+  expect tab.texts(css(".share")) == ["I1 25%", "I2 25%", "I3 25%", "I4 25%"]
+}
+
+fn hectares_in(text: Str) -> F64 {
+  (text.strip_suffix(" ha") else "").split(' ').list().last()?.to_float() else panic("no area")
+}
+
+fn hectares_inside(points: [(F64, F64)]) -> F64 {
+  var twice = 0.0
+  for index, (x, y) in points {
+    (next_x, next_y) = points[(index + 1) % points.size]
+    twice += x * next_y - next_x * y
+  }
+
+  twice / 20_000.0
+}
+
+// The textbook's water covers 51.2 ha after ten years and 83.1 after twenty. Counting whole cells
+// along a front of 3 km can add up to half a cell's width, or 4 ha.
+test "the pair's swept and never swept areas are reported and drawn" {
+  tab = open_pair()
+  tab.click("Sweep")
+  [swept, unswept] = tab.texts(css(".areas dd")).map(it => hectares_in(it)) else panic("two areas")
+  expect 51.2 < swept < 55.2 and 83.1 < 240.0 - unswept < 87.1
+  expect hectares_in(tab.texts(css(".patches td")).filter(it => it.ends_with("ha"))[0]) == unswept
+  expect tab.texts(css(".ground .patch-number")) == ["1"] and tab.count(css(".swept")) == 5
+  expect (lines_of(tab, ".never-swept").sum(it => hectares_inside(it)) - unswept).abs() < 1.0
+  expect (lines_of(tab, ".grid + .swept").sum(it => hectares_inside(it)) - swept).abs() < 1.0
+}
+
+test "an empty field's reports say so" {
+  tab = open_example("Empty field")
+  expect tab.is_visible("There are no producers yet.")
+  tab.click("Sources")
+  expect tab.is_visible("There are no injectors yet.")
+  tab.click("Sweep")
+  expect tab.texts(css(".areas dd")) == ["0% 0.0 ha", "100% 240.0 ha"]
+}
