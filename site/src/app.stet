@@ -1,5 +1,9 @@
 import extra/panes/divider { Divider }
+import widgets/toasts
 import widgets/tooltips
+import ./state/gestures
+import ./state/placing
+import ./views/plan_tools { PlanTools }
 import ./views/plan_view { PlanView }
 import ./views/report { Report }
 import ./views/timeline { Timeline }
@@ -7,13 +11,22 @@ import ./views/top_bar { TopBar }
 import ./views/transport { Transport }
 
 view Page() {
-  <div class="app dark">
+  <div
+    class="app dark"
+    on.pointerup={gestures.release(event)}
+    on.pointercancel={gestures.cancel()}
+    on.keydown.escape={
+      gestures.cancel()
+      placing.stop()
+    }
+  >
     <TopBar/>
     <main>
-      <div class="plan-pane"><PlanView/></div>
+      <div class="plan-pane"><PlanTools/><PlanView/></div>
       <Report/>
       <Dock/>
     </main>
+    <toasts.ToastList/>
     <tooltips.Tooltips/>
   </div>
 }

@@ -32,3 +32,9 @@ pub fn lines_of(tab: BrowserTab, selector: Str) -> List<List<(F64, F64)>> {
 
   lines
 }
+
+// Points at a place in an element, given as shares of its width and height.
+pub fn point_in(tab: BrowserTab, selector: Str, across: F64, down: F64) {
+  box = tab.bounding_box(css(selector))
+  tab.point_at(css(selector), across * box.width, down * box.height)
+}

@@ -25,6 +25,11 @@ pub fn Site.nearest(point: Point) -> Site {
 
 pub fn Site.point(self) -> Point { Point { x: F64(@x), y: F64(@y) } }
 
+// The distance is rounded down.
+pub fn Site.meters_to(self, other: Site) -> Int {
+  (@point() - other.point()).length().to_int_clamped()
+}
+
 pub fn contains(point: Point) -> Bool {
   0.0 <= point.x < F64(width) and 0.0 <= point.y < F64(height)
 }

@@ -49,11 +49,15 @@ pub fn Plan.reschedule(edit self, id: WellId, change: fn(edit Schedule)) {
 
 pub fn Plan.remove(edit self, id: WellId) { @wells.retain(it => it.id != id) }
 
+// A site that's well clear of the other wells, for someone who can't point at one.
+pub fn Plan.roomiest_site(self) -> Site {
+  sites = List.filled_by(45, index => Site { x: 200 + index % 9 * 200, y: 200 + index / 9 * 200 })
+  sites.max_by(site => @wells.map(it => it.site.meters_to(site)).min() else 0) else sites[0]
+}
+
 // Finds a well that's too close to the site, apart from the one that's being moved there.
 fn Plan.crowding(self, site: Site, moved: WellId?) -> WellId? {
-  @wells.first_where(it => {
-    it.id != moved and (it.site.point() - site.point()).length() < F64(spacing)
-  })?.id
+  @wells.first_where(it => it.id != moved and it.site.meters_to(site) < spacing)?.id
 }
 
 pub data OpenWell { id: WellId, site: Site, rate: Rate } where rate > 0

@@ -1,7 +1,79 @@
-// The plan that's being edited.
+// The plan that's being edited, its undo history, and the well that's selected.
+import extra/undo
+import widgets/toasts
 import ../rules/examples { Example }
-import ../rules/plan { Plan }
+import ../rules/plan { Plan, Refusal }
+import ../rules/well { WellId }
 
-pub var current = Example.phased.plan()
+var kept = Example.phased.plan()
+var steps = undo.History<Plan>.new()
 
-pub fn replace_with(take next: Plan) { @current = next }
+// What a drag would make of the plan if it ended now. Any other edit abandons it.
+var draft: Plan? = none
+
+pub var selection: WellId? = none
+
+pub live current = @draft else @kept
+pub live is_drafting = @draft is not none
+pub live selected = @current.wells.first_where(it => it.id == @selection)
+pub live can_undo = @steps.can_undo()
+pub live can_redo = @steps.can_redo()
+
+pub fn select(id: WellId?) { @selection = id }
+
+// Makes one step that can be undone, or else tells the person why it can't.
+pub fn change(make_change: fn(edit Plan) fails Refusal) {
+  @draft = none
+  var next = @kept
+  make_change(edit next) catch refusal {
+    toasts.show(explain(refusal))
+    return
+  }
+
+  keep(next)
+}
+
+fn explain(refusal: Refusal) -> Text {
+  match refusal {
+    :too_close(other) => "That's too close to {other.name()}. Keep wells {plan.spacing} m apart."
+    :too_many(role) => "A plan has room for {role.limit} {role.name}s."
+  }
+}
+
+fn keep(take next: Plan) {
+  @draft = none
+  if next == @kept { return }
+  @steps.record(@kept)
+  @kept = next
+}
+
+pub fn replace_with(take next: Plan) {
+  keep(next)
+  @selection = none
+}
+
+pub fn remove(id: WellId) { change(it => it.remove(id)) }
+
+pub fn undo_step() {
+  @draft = none
+  @steps.undo(edit @kept)
+}
+
+pub fn redo_step() {
+  @draft = none
+  @steps.redo(edit @kept)
+}
+
+pub fn begin_draft() { @draft = @kept }
+
+// Each try starts from the plan as it was before the drag. If it's refused, the last one stands.
+pub fn redraft(make_change: fn(edit Plan) fails Refusal) {
+  if @draft is none { return }
+  var next = @kept
+  make_change(edit next) catch _ { return }
+  @draft = next
+}
+
+pub fn keep_draft() { keep(@draft else return) }
+
+pub fn drop_draft() { @draft = none }

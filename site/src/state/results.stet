@@ -26,7 +26,9 @@ task follow_plan {
     while not work_on(edit run, wanted) {
       @months_done = run.end()
       _ = await Window.next_frame()
-      if wanted != editor.current {
+
+      // Starting over at each move of a drag would never finish, and the water wouldn't follow it.
+      if wanted != editor.current and not editor.is_drafting {
         wanted = editor.current
         run.rewind_for(wanted)
       }

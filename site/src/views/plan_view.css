@@ -38,3 +38,7 @@
 .name em { color: var(--shut); font-style: normal }
 
 .patch-number { position: absolute; translate: -50% -50%; pointer-events: none }
+
+.ground.placing { cursor: crosshair; outline: 2px solid var(--primary) }
+.placing .pin { pointer-events: none }
+.hint { position: absolute; inset: 0; display: grid; place-items: center; margin: 0; color: #e6d3b3; pointer-events: none }

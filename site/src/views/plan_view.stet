@@ -1,16 +1,22 @@
 // The field from above, with its wells.
-import ../rules/field { Point, height, width }
+import ../rules/field { Point, Site, height, width }
 import ../rules/well { Well }
 import ../state/editor
+import ../state/gestures
+import ../state/placing
 import ../state/playback
 import ../state/results
 import ./layers
 import ./report
 
 pub view PlanView() {
-  <p class="note">{report.topic.caption}</p>
   <section class="stage" aria-label="Plan of the field">
-    <div class="ground">
+    <div
+      class="ground"
+      class.placing={placing.role is not none}
+      on.click={if event.target_is_self { click_ground(event) }}
+      on.pointermove={gestures.follow(event)}
+    >
       <svg class="water" viewBox="0 0 {width} {height}" role="img" aria-label="The injected water">
         <layers.Grid/>
         match report.topic {
@@ -21,9 +27,18 @@ pub view PlanView() {
       </svg>
       if report.topic == :sweep { <PatchNumbers/> }
       <span class="scale">"400 m"</span>
+      if editor.current.wells.is_empty() and report.topic != :sweep {
+        <p class="hint">"Add an injector and a producer to begin."</p>
+      }
       for it in editor.current.wells { <WellPin well={it}/> }
     </div>
   </section>
+}
+
+fn click_ground(event: PointerEvent) {
+  role = placing.role else return editor.select(none)
+  point = Point { x: event.x / event.width * F64(width), y: event.y / event.height * F64(height) }
+  placing.place(role, Site.nearest(point))
 }
 
 fn percent_across(point: Point) -> F64 { point.x * 100.0 / F64(width) }
@@ -51,6 +66,11 @@ view WellPin(well: Well) {
     aria-label="{well.id.role.title} {well.id.name()}"
     style.left="{percent_across(well.site.point())}%"
     style.top="{percent_down(well.site.point())}%"
+    aria-pressed={editor.selection == well.id}
+    on.click={editor.select(well.id)}
+    on.pointerdown={gestures.grab(event, well.id, :site)}
+    on.pointermove={}
+    on.keydown={gestures.press(event, well.id, :site)}
   >
     <svg viewBox="-16 -16 32 32" aria-hidden="true">
       <circle class="pad" r="16"/>

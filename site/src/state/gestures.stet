@@ -1,0 +1,67 @@
+// Dragging and nudging. A whole drag is one step to undo, and one that's interrupted is dropped.
+import ../rules/field { Point }
+import ../rules/moves { Piece }
+import ../rules/well { WellId }
+import ./editor
+
+// A hand wobbles by this many pixels, so a click mustn't move anything.
+const slack = 4.0
+
+type Grab { id: WellId, piece: Piece, pointer: Int, origin: Point, has_moved: Bool = false }
+
+var held: Grab? = none
+
+pub fn grab(event: PointerEvent, id: WellId, piece: Piece) {
+  if event.button != 0 { return }
+  origin = Point { x: event.client_x, y: event.client_y }
+  @held = Grab { id, piece, pointer: event.id, origin }
+  editor.select(id)
+  editor.begin_draft()
+}
+
+// The event has to be heard by the box that the piece moves in, since its size sets the scale.
+pub fn follow(event: PointerEvent) {
+  var grabbed = @held else return
+  if grabbed.pointer != event.id { return }
+  pixels = Point { x: event.client_x, y: event.client_y } - grabbed.origin
+  if pixels.length() < slack and not grabbed.has_moved { return }
+  grabbed.has_moved = true
+  span = Point { x: F64(field.width), y: F64(field.height) }
+  distance = pixels.over(Point { x: event.width, y: event.height }).times(span)
+  editor.redraft(it => moves.shift(edit it, grabbed.id, grabbed.piece, distance))
+  @held = grabbed
+}
+
+pub fn release(event: PointerEvent) {
+  if @held?.pointer != event.id { return }
+  @held = none
+  editor.keep_draft()
+}
+
+pub fn cancel() {
+  @held = none
+  editor.drop_draft()
+}
+
+// A button that's let go in another window may never be reported.
+task cancel_on_leaving {
+  loop {
+    await Window.wait_for(["blur"])
+    cancel()
+  }
+}
+
+pub fn press(event: KeyEvent, id: WellId, piece: Piece) {
+  direction = match event.key {
+    "ArrowLeft" => Point { x: -1.0, y: 0.0 }
+    "ArrowRight" => Point { x: 1.0, y: 0.0 }
+    "ArrowUp" => Point { x: 0.0, y: -1.0 }
+    "ArrowDown" => Point { x: 0.0, y: 1.0 }
+    "Delete" | "Backspace" => return editor.remove(id)
+    else => return
+  }
+
+  event.prevent_default()
+  event.stop_propagation()
+  editor.change(it => moves.shift(edit it, id, piece, direction * 10.0))
+}

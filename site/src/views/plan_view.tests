@@ -1,0 +1,79 @@
+import test_tabs { BrowserTab, css }
+import ../driver { open_example, open_pair, point_in, settle }
+
+with test_tabs
+
+fn point_to(tab: BrowserTab, x: F64, y: F64) { point_in(tab, ".ground", x / 2000.0, y / 1200.0) }
+
+fn click_at(tab: BrowserTab, x: F64, y: F64) {
+  point_to(tab, x, y)
+  tab.pointer_down()
+  tab.pointer_up()
+}
+
+// Leaves the pair's producer in mid-drag.
+fn pull_producer(tab: BrowserTab, stops: [F64]) {
+  point_to(tab, 1300.0, 600.0)
+  tab.pointer_down()
+  for x in stops { point_to(tab, x, 600.0) }
+}
+
+fn first_water(tab: BrowserTab) -> Text {
+  settle(tab)
+  tab.texts(css(".first-water td"))[1]
+}
+
+// At 250 m³ a day, Muskat's time for 300 m is 24.8 months.
+test "wells go where they're placed, but not on top of each other" {
+  tab = open_example("Empty field")
+  tab.click("Add producer")
+  click_at(tab, 1000.0, 300.0)
+  expect first_water(tab) == "stays dry"
+  tab.click("Add injector")
+  click_at(tab, 990.0, 300.0)
+  expect tab.is_visible("That's too close to P1. Keep wells 60 m apart.")
+  click_at(tab, 700.0, 300.0)
+  click_at(tab, 200.0, 900.0)
+  expect tab.texts(css(".pin")) == ["P1", "I1"] and first_water(tab) == "2y 1m"
+}
+
+// Half the distance takes a quarter of 82.6 months.
+test "the water follows a drag, which is one step to undo" {
+  tab = open_pair()
+  pull_producer(tab, [1200.0, 1000.0])
+  expect first_water(tab) == "1y 9m"
+
+  // This is on top of the injector, so the producer stays where it last fitted.
+  point_to(tab, 710.0, 600.0)
+  tab.pointer_up()
+  tab.click("Undo")
+  expect first_water(tab) == "6y 11m"
+  tab.click("Redo")
+  expect first_water(tab) == "1y 9m"
+}
+
+test "Escape abandons a drag, even if the pointer goes on moving" {
+  tab = open_pair()
+  pull_producer(tab, [1000.0])
+  tab.press("escape")
+  point_to(tab, 900.0, 600.0)
+  tab.pointer_up()
+  expect first_water(tab) == "6y 11m"
+}
+
+test "a well that's deleted in mid-drag stays deleted" {
+  tab = open_pair()
+  pull_producer(tab, [1000.0])
+  tab.press("delete")
+  point_to(tab, 900.0, 600.0)
+  tab.pointer_up()
+  expect tab.texts(css(".pin")) == ["I1"]
+}
+
+test "the keyboard can add and move wells, up to the limit" {
+  tab = open_pair()
+  for _ in 0..30 { tab.press_in("Producer P1", "left") }
+  expect first_water(tab) == "1y 9m"
+  for _ in 0..8 { tab.press_in("Add injector", "enter") }
+  expect tab.count(css(".pin")) == 9 and tab.is_visible("A plan has room for 8 injectors.")
+}
