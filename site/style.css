@@ -8,6 +8,7 @@
   --radius: 7px;
   --panel: #111822;
   --oil: #f0b254;
+  --unchanged: #86d993;
   --shut: #ff8a80;
   font-variant-numeric: tabular-nums;
 }

@@ -4,6 +4,9 @@ import ../rules/months { Month, horizon }
 import ../rules/plan { Plan }
 import ../rules/well { WellId }
 
+// How far along a lane a time is.
+pub fn percent(time: Int) -> F64 { F64(time) * 100.0 / F64(horizon) }
+
 // The rate at the top of every track. They share it, so that their heights can be compared.
 pub fn ceiling(plan: Plan) -> Int {
   highest = plan.wells.flat_map(it => it.schedule.keyframes.map(keyframe => keyframe.rate)).max()

@@ -1,15 +1,38 @@
-// What dragging a piece of the plan does to it, or nudging one with the arrow keys.
+// What dragging, nudging or deleting a piece of a well does to the plan.
 import ./field { Point, Site }
+import ./months { horizon }
 import ./plan { Plan }
+import ./schedule { Grip, Schedule, max_rate }
 import ./well { WellId }
 
-// A part of one well.
-pub type Piece = site
+// A keyframe or a shutdown is known by its place in the well's list.
+pub type Piece = site | keyframe(Size) | shutdown(Size, Grip)
 
-// For a site, the shift is in meters east and south.
-pub fn shift(edit edited: Plan, id: WellId, piece: Piece, by: Point) {
+// A site moves by meters east and south. On a track, the distance is months later and rate lower.
+pub fn shift(edit edited: Plan, id: WellId, piece: Piece, distance: Point) {
   moved = edited.find(id) else return
+  later = distance.x.round().to_int_clamped(-horizon, horizon)
   match piece {
-    :site => edited.move(id, Site.nearest(moved.site.point() + by))
+    :site => edited.move(id, Site.nearest(moved.site.point() + distance))
+    :keyframe(index) =>
+      edited.reschedule(id, it => shift_keyframe(edit it, index, later, -distance.y))
+    :shutdown(index, grip) =>
+      edited.reschedule(id, it => it.shutdowns[index] = it.shutdowns[index].moved(grip, later))
+  }
+}
+
+// The rate changes by tens.
+fn shift_keyframe(edit track: Schedule, index: Size, later: Int, higher: F64) {
+  (month, rate) = (track.keyframes[index].month, track.keyframes[index].rate)
+  tens = (higher / 10.0).round().to_int_clamped(-max_rate, max_rate)
+  track.slide_keyframe(index, month + later)
+  track.set_rate(index, (rate + tens * 10).clamp(0, max_rate))
+}
+
+pub fn delete(edit edited: Plan, id: WellId, piece: Piece) {
+  match piece {
+    :site => edited.remove(id)
+    :keyframe(index) => edited.reschedule(id, it => it.remove_keyframe(index))
+    :shutdown(index, _) => edited.reschedule(id, it => _ = it.shutdowns.remove(index))
   }
 }

@@ -1,6 +1,6 @@
 // A plan is everything that the engineer decides: the rock, the wells and their schedules.
 import ./field { Rock, Site }
-import ./months { Month }
+import ./months { Month, horizon }
 import ./schedule { Rate, Schedule }
 import ./well { Role, Well, WellId }
 
@@ -79,4 +79,19 @@ pub fn Plan.conditions_in(self, month: Month) -> Conditions {
 pub fn if_open(candidate: Well, month: Month) -> OpenWell? {
   rate = candidate.schedule.rate_in(month)
   if rate == 0 { none } else { OpenWell { id: candidate.id, site: candidate.site, rate } }
+}
+
+// The first month in which the water could tell the two plans apart.
+pub fn first_difference(one: Plan, other: Plan) -> Month? {
+  claim every month in 0..(result else horizon) {
+    one.conditions_in(month) == other.conditions_in(month)
+  }
+
+  claim if result is some(month) { one.conditions_in(month) != other.conditions_in(month) }
+
+  for month in 0..horizon {
+    if one.conditions_in(month) != other.conditions_in(month) { return month }
+  }
+
+  none
 }

@@ -90,6 +90,15 @@ pub fn Schedule.set_keyframe(edit self, keyframe: Keyframe) {
   }
 }
 
+// Adds a keyframe on the curve as it stands, unless that month has one.
+pub fn Schedule.split_at(edit self, month: Month) {
+  if @has_keyframe(month) { return }
+
+  // The well jumps to its first keyframe from nothing, and should still when that comes second.
+  if @keyframes.size > 0 and month < @keyframes[0].month { @keyframes[0].approach = :step }
+  @set_keyframe(Keyframe { month, rate: @keyed_rate_in(month) })
+}
+
 pub fn Schedule.set_rate(edit self, index: Size, rate: Rate) {
   require index < @keyframes.size
   claim @keyframes[index].rate == rate

@@ -44,3 +44,11 @@ test "a clip keeps its length at the timeline's ends, and can't be turned inside
   expect clip.moved(:start, 50) == Shutdown { from: 23, to: 24 }
   expect clip.moved(:end, -50) == Shutdown { from: 12, to: 13 }
 }
+
+test "a keyframe that's added on the curve changes no rate" {
+  var schedule = ramp_then_step()
+  schedule.split_at(each(0, 9, 10, 15, 25, 200))
+  for month in 0..240 {
+    expect schedule.rate_in(month) == ramp_then_step().rate_in(month)
+  }
+}

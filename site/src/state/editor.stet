@@ -2,14 +2,19 @@
 import extra/undo
 import widgets/toasts
 import ../rules/examples { Example }
+import ../rules/moves { Piece }
 import ../rules/plan { Plan, Refusal }
+import ../rules/schedule { Schedule }
 import ../rules/well { WellId }
 
-var kept = Example.phased.plan()
+pub var kept = Example.phased.plan()
 var steps = undo.History<Plan>.new()
 
 // What a drag would make of the plan if it ended now. Any other edit abandons it.
 var draft: Plan? = none
+
+// The plan before the latest edit, undo or redo. It's none if the whole plan has been replaced.
+var previous: Plan? = none
 
 pub var selection: WellId? = none
 
@@ -18,6 +23,14 @@ pub live is_drafting = @draft is not none
 pub live selected = @current.wells.first_where(it => it.id == @selection)
 pub live can_undo = @steps.can_undo()
 pub live can_redo = @steps.can_redo()
+
+pub live first_affected = if @draft is some(draft) {
+  plan.first_difference(@kept, draft)
+} else if @previous is some(previous) {
+  plan.first_difference(previous, @kept)
+} else {
+  none
+}
 
 pub fn select(id: WellId?) { @selection = id }
 
@@ -44,23 +57,31 @@ fn keep(take next: Plan) {
   @draft = none
   if next == @kept { return }
   @steps.record(@kept)
+  @previous = @kept
   @kept = next
 }
 
 pub fn replace_with(take next: Plan) {
   keep(next)
+  @previous = none
   @selection = none
 }
 
-pub fn remove(id: WellId) { change(it => it.remove(id)) }
+pub fn reschedule(id: WellId, make_change: fn(edit Schedule)) {
+  change(it => it.reschedule(id, track => make_change(edit track)))
+}
+
+pub fn delete(id: WellId, piece: Piece) { change(it => moves.delete(edit it, id, piece)) }
 
 pub fn undo_step() {
   @draft = none
+  @previous = @kept
   @steps.undo(edit @kept)
 }
 
 pub fn redo_step() {
   @draft = none
+  @previous = @kept
   @steps.redo(edit @kept)
 }
 

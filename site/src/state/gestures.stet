@@ -1,5 +1,7 @@
 // Dragging and nudging. A whole drag is one step to undo, and one that's interrupted is dropped.
+import ../drawing/tracks
 import ../rules/field { Point }
+import ../rules/months
 import ../rules/moves { Piece }
 import ../rules/well { WellId }
 import ./editor
@@ -26,10 +28,19 @@ pub fn follow(event: PointerEvent) {
   pixels = Point { x: event.client_x, y: event.client_y } - grabbed.origin
   if pixels.length() < slack and not grabbed.has_moved { return }
   grabbed.has_moved = true
-  span = Point { x: F64(field.width), y: F64(field.height) }
-  distance = pixels.over(Point { x: event.width, y: event.height }).times(span)
+  distance = distance_for(grabbed.piece, pixels, Point { x: event.width, y: event.height })
   editor.redraft(it => moves.shift(edit it, grabbed.id, grabbed.piece, distance))
   @held = grabbed
+}
+
+fn distance_for(piece: Piece, pixels: Point, box: Point) -> Point {
+  lane = Point { x: F64(months.horizon), y: F64(tracks.ceiling(editor.kept)) }
+  match piece {
+    :site => pixels.over(box).times(Point { x: F64(field.width), y: F64(field.height) })
+    :shutdown(_, _) => pixels.over(box).times(lane)
+    // Each direction has its own slack, so that a keyframe can change its time and keep its rate.
+    :keyframe(_) => pixels.map(it => it - it.clamp(-slack, slack)).over(box).times(lane)
+  }
 }
 
 pub fn release(event: PointerEvent) {
@@ -57,11 +68,12 @@ pub fn press(event: KeyEvent, id: WellId, piece: Piece) {
     "ArrowRight" => Point { x: 1.0, y: 0.0 }
     "ArrowUp" => Point { x: 0.0, y: -1.0 }
     "ArrowDown" => Point { x: 0.0, y: 1.0 }
-    "Delete" | "Backspace" => return editor.remove(id)
+    "Delete" | "Backspace" if not event.repeat => return editor.delete(id, piece)
     else => return
   }
 
   event.prevent_default()
   event.stop_propagation()
-  editor.change(it => moves.shift(edit it, id, piece, direction * 10.0))
+  step = Point { x: if piece == :site { 10.0 } else { 1.0 }, y: 10.0 }
+  editor.change(it => moves.shift(edit it, id, piece, direction.times(step)))
 }

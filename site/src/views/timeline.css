@@ -19,6 +19,8 @@
 .ticks input::-moz-range-thumb { width: 1px; border: 0 }
 .ticks:has(:focus-visible) { outline: 2px solid var(--ring); outline-offset: -2px }
 
+.unchanged { position: absolute; bottom: 0; height: 3px; background: var(--unchanged) }
+
 .thumb {
   position: absolute; bottom: 0; width: 13px; height: 14px; translate: -50%; pointer-events: none;
   background: #fff; clip-path: polygon(0 0, 100% 0, 100% 50%, 50% 100%, 0 50%);

@@ -1,13 +1,14 @@
 // The ruler, the playhead, and a track for each well.
-import ../drawing/tracks
+import ../drawing/tracks { percent }
 import ../rules/months { horizon, years }
 import ../rules/well { Role }
 import ../state/editor
 import ../state/playback
-import ./track { Track, percent }
+import ./track { Track }
 
 pub view Timeline() {
-  live ceiling = tracks.ceiling(editor.current)
+  // If the scale shrank during a drag, the keyframe would slip from under the pointer.
+  live ceiling = max(tracks.ceiling(editor.current), tracks.ceiling(editor.kept))
 
   <section class="timeline" aria-label="Timeline">
     <div class="sheet">
@@ -32,6 +33,9 @@ view Ruler(ceiling: Int) {
     <span class="units">"0–{ceiling.with_commas()} m³/day"</span>
     <div class="ticks">
       for year in 0..years { <span aria-hidden="true">"{year}y"</span> }
+      if editor.first_affected is some(month) {
+        <div class="unchanged" style.width="{percent(month)}%"></div>
+      }
       <input
         type="range"
         aria-label="Playhead"

@@ -22,10 +22,7 @@
 .band { fill: color-mix(in srgb, var(--well) 78%, #0a0f16) }
 .curve { fill: none; stroke: var(--well); stroke-width: 1.5; vector-effect: non-scaling-stroke }
 
-.clip {
-  position: absolute; inset-block: -4px 1px; border-radius: 4px; box-shadow: inset 0 0 0 1px var(--shut);
-  background: repeating-linear-gradient(135deg, #4a2226e0 0 5px, #30191de0 5px 10px);
-}
+.backdrop { position: absolute; inset: -7px 0 0; touch-action: pan-y }
 
 .drop { bottom: 1px; width: 17px; height: 17px; translate: -50% }
 .drop :global(svg) { display: block; width: 100%; height: 100%; fill: var(--well); stroke: #0a0f16 }

@@ -1,33 +1,67 @@
 // One well's row of the timeline.
 import icons { Icon }
-import ../drawing/tracks
-import ../rules/months { horizon }
+import ../drawing/tracks { percent }
+import ../rules/months { Time, horizon }
 import ../rules/well { Well, WellId }
+import ../state/editor
+import ../state/gestures
 import ../state/playback
 import ../state/results
-
-// How far along a lane a time is.
-pub fn percent(time: Int) -> F64 { F64(time) * 100.0 / F64(horizon) }
+import ./handles { KeyframeHandle, ShutdownClip }
 
 pub view Track(well: Well, ceiling: Int) {
-  <div class="track" data-well={well.id.name()}>
+  <div class="track" class.selected={editor.selection == well.id} data-well={well.id.name()}>
     <Head well={well}/>
-    <div class="lane">
+    <div class="lane" on.pointermove={gestures.follow(event)}>
+      <Backdrop id={well.id}/>
       <Graph well={well} ceiling={ceiling}/>
-      for index, clip in well.schedule.shutdowns key index {
-        <div
-          class="clip"
-          style.left="{percent(clip.from)}%"
-          style.width="{percent(clip.to - clip.from)}%"
-        ></div>
-      }
       <Arrivals producer={well.id}/>
+      for index, clip in well.schedule.shutdowns key index {
+        <ShutdownClip id={well.id} index={index} clip={clip}/>
+      }
+      for index, keyframe in well.schedule.keyframes key index {
+        <KeyframeHandle id={well.id} index={index} keyframe={keyframe} ceiling={ceiling}/>
+      }
     </div>
   </div>
 }
 
+// The empty part of a lane scrubs, and a double click on it adds a keyframe.
+view Backdrop(id: WellId) {
+  var is_scrubbing = false
+
+  <div
+    class="backdrop"
+    on.pointerdown={
+      if event.button != 0 { return }
+      @is_scrubbing = true
+
+      // A finger may only be starting to scroll the page.
+      if not event.touch { playback.seek(time_under(event)) }
+    }
+    on.pointermove={if @is_scrubbing { playback.seek(time_under(event)) }}
+    on.pointerup={
+      if not @is_scrubbing { return }
+      @is_scrubbing = false
+      playback.seek(time_under(event))
+      editor.select(id)
+    }
+    on.pointercancel={@is_scrubbing = false}
+    on.dblclick={editor.reschedule(id, it => it.split_at(min(time_under(event), horizon - 1)))}
+  ></div>
+}
+
+fn time_under(event: PointerEvent) -> Time {
+  (event.x / event.width * F64(horizon)).round().to_int_clamped(0, horizon)
+}
+
 view Head(well: Well) {
-  <button class="plain head" aria-label="{well.id.name()} track">
+  <button
+    class="plain head"
+    aria-label="{well.id.name()} track"
+    aria-pressed={editor.selection == well.id}
+    on.click={editor.select(well.id)}
+  >
     <b>{well.id.name()}</b>
     if well.schedule.is_shut(playback.month) {
       <em class="rate">"shut"</em>

@@ -1,6 +1,7 @@
-.transport { display: flex; flex-wrap: wrap; align-items: center; gap: 6px; padding: 8px 16px }
+.transport { display: flex; align-items: center; gap: 6px; padding: 8px 16px }
 .play { min-width: 92px }
 .clock { min-width: 5em; margin-left: 8px; font-size: 22px; font-weight: 650 }
+.reach { color: var(--unchanged); font-size: 12.5px; line-height: 1.1 }
 
 /* Most edits are worked out before this has faded in. */
 progress { width: 110px; animation: appear 0.3s 0.4s backwards }
