@@ -42,7 +42,7 @@ main {
   flex: 1;
   min-height: 0;
   display: grid;
-  grid-template: minmax(0, 1fr) auto / minmax(0, 1fr) 370px;
+  grid-template: minmax(0, 1fr) auto / 264px minmax(0, 1fr) 350px;
 }
 
 .plan-pane { display: flex; flex-direction: column; gap: 8px; min-width: 0; padding: 10px 14px }

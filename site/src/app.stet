@@ -3,6 +3,7 @@ import widgets/toasts
 import widgets/tooltips
 import ./state/gestures
 import ./state/placing
+import ./views/inspector { Inspector }
 import ./views/plan_tools { PlanTools }
 import ./views/plan_view { PlanView }
 import ./views/report { Report }
@@ -22,6 +23,7 @@ view Page() {
   >
     <TopBar/>
     <main>
+      <Inspector/>
       <div class="plan-pane"><PlanTools/><PlanView/></div>
       <Report/>
       <Dock/>

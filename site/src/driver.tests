@@ -38,3 +38,8 @@ pub fn point_in(tab: BrowserTab, selector: Str, across: F64, down: F64) {
   box = tab.bounding_box(css(selector))
   tab.point_at(css(selector), across * box.width, down * box.height)
 }
+
+pub fn enter(tab: BrowserTab, label: Str, text: Str) {
+  tab.type(label, text)
+  tab.press("enter")
+}

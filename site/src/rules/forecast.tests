@@ -3,7 +3,7 @@ import ./samples { in_a_row, pair }
 import ./schedule { Schedule, Shutdown }
 import ./well { Role, injector, producer }
 
-// Muskat's formula gives 82.6 months. The first marker is a hair off the straight line.
+// Muskat's formula gives 82.6 months. The first marker leaves due east, along the straight line.
 test "a pair breaks through when the textbook says" {
   expect Forecast(pair()).breakthrough(producer(1))
     == Breakthrough { time: 83, sources: [injector(1)] }
@@ -46,4 +46,20 @@ test "the links hold every produced marker" (wells: [(Role, Site, u8); 5], time:
     expect it.produced
       == forecast.links.filter(link => link.source == it.source).sum(link => link.markers_by(time))
   }
+}
+
+// Markers leave in only so many directions, and none may take the quickest. Following each one's
+// streamline by the textbook gives at worst 3.5% late at 600 m, and 9% at 300 m. The time is then
+// rounded up to a month.
+test "in any direction, first water is never early and only a little late" {
+  (meters, earliest, latest) = each((600.0, 83, 86), (300.0, 21, 23))
+  angle = F64(each(0..12) * 30).to_radians()
+  (x, y) = (
+    (angle.cos() * meters / 2.0).round().to_int_clamped(),
+    (angle.sin() * meters / 2.0).round().to_int_clamped(),
+  )
+  var plan = Plan()
+  _ = plan.add(:injector, Site { x: 1000 - x, y: 600 - y }, Schedule.steady(300))
+  _ = plan.add(:producer, Site { x: 1000 + x, y: 600 + y }, Schedule.steady(300))
+  expect earliest <= (Forecast(plan).breakthrough(producer(1))?.time else 0) <= latest
 }

@@ -13,12 +13,11 @@ type Grab { id: WellId, piece: Piece, pointer: Int, origin: Point, has_moved: Bo
 
 var held: Grab? = none
 
+// This doesn't select the well yet, since that would remove a field before its entry was kept.
 pub fn grab(event: PointerEvent, id: WellId, piece: Piece) {
   if event.button != 0 { return }
   origin = Point { x: event.client_x, y: event.client_y }
   @held = Grab { id, piece, pointer: event.id, origin }
-  editor.select(id)
-  editor.begin_draft()
 }
 
 // The event has to be heard by the box that the piece moves in, since its size sets the scale.
@@ -26,8 +25,13 @@ pub fn follow(event: PointerEvent) {
   var grabbed = @held else return
   if grabbed.pointer != event.id { return }
   pixels = Point { x: event.client_x, y: event.client_y } - grabbed.origin
-  if pixels.length() < slack and not grabbed.has_moved { return }
-  grabbed.has_moved = true
+  if not grabbed.has_moved {
+    if pixels.length() < slack { return }
+    grabbed.has_moved = true
+    editor.select(grabbed.id)
+    editor.begin_draft()
+  }
+
   distance = distance_for(grabbed.piece, pixels, Point { x: event.width, y: event.height })
   editor.redraft(it => moves.shift(edit it, grabbed.id, grabbed.piece, distance))
   @held = grabbed

@@ -62,7 +62,9 @@ pub view ArrivalsReport() {
         <FirstArrival link={link}/>
       }
     </ol>
-    <p class="note">"Each time is that of a marker, so it can trail the very first drop."</p>
+    <p class="note">
+      "These are the first markers. The very first drop can be some months ahead of them."
+    </p>
   }
 }
 

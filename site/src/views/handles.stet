@@ -3,6 +3,7 @@ import ../drawing/tracks { percent }
 import ../rules/months
 import ../rules/schedule { Grip, Keyframe, Shutdown }
 import ../rules/well { WellId }
+import ../state/editor
 import ../state/gestures
 
 pub view KeyframeHandle(id: WellId, index: Size, keyframe: Keyframe, ceiling: Int) {
@@ -14,6 +15,7 @@ pub view KeyframeHandle(id: WellId, index: Size, keyframe: Keyframe, ceiling: In
     style.bottom="{F64(keyframe.rate) * 100.0 / F64(ceiling)}%"
     on.pointerdown={gestures.grab(event, id, :keyframe(index))}
     on.pointermove={}
+    on.click={editor.select(id)}
     on.keydown={gestures.press(event, id, :keyframe(index))}
   >
     <span>"{keyframe.rate.with_commas()} at {months.label(keyframe.month)}"</span>
@@ -28,6 +30,7 @@ pub view ShutdownClip(id: WellId, index: Size, clip: Shutdown) {
     style.width="{percent(clip.to - clip.from)}%"
     on.pointerdown={if event.target_is_self { gestures.grab(event, id, :shutdown(index, :whole)) }}
     on.pointermove={}
+    on.click={editor.select(id)}
     on.keydown={gestures.press(event, id, :shutdown(index, :whole))}
   >
     <span>"{months.label(clip.from)} – {months.label(clip.to)}"</span>

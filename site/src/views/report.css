@@ -5,6 +5,7 @@
 .report :global(table) { font-size: 13px }
 .report :global(:is(th, td)) { height: auto; padding: 5px 6px; background: var(--panel) }
 .report :global(:is(th, td):first-child) { width: 1%; text-align: start }
+.report :global(td.wrap) { min-width: 0 }
 
 .report :global(.events) { margin: 0; padding: 0; list-style: none; font-size: 13px }
 .report :global(.events li) { margin: 0; padding: 3px 10px; border-left: 2px solid var(--primary) }

@@ -1,0 +1,94 @@
+// Exact figures for the selected well, or for the rock if no well is selected.
+import icons { Icon }
+import ../rules/field { Site }
+import ../rules/well { Role, Well }
+import ../state/editor
+import ../state/playback
+import ./schedule_form { Keyframes, Shutdowns }
+
+pub view Inspector() {
+  <aside class="inspector" aria-label="Inspector" tabindex="-1">
+    if editor.selected is some(well) { <WellForm well={well} key={well.id}/> } else { <FieldForm/> }
+  </aside>
+}
+
+view WellForm(well: Well) {
+  fn move_to(site: Site) { editor.change(it => it.move(well.id, site)) }
+
+  <div class="title" data-well={well.id.name()}>
+    <h2>"{well.id.role.title} {well.id.name()}"</h2>
+    <button
+      class="ghost icon small"
+      aria-label="Remove well"
+      data-tip="Remove well"
+      on.click={editor.delete(well.id, :site)}
+    >
+      <Icon name={icons.trash_2}/>
+    </button>
+    <button
+      class="ghost icon small"
+      aria-label="Deselect"
+      data-tip="Deselect"
+      on.click={editor.select(none)}
+    >
+      <Icon name={icons.x}/>
+    </button>
+  </div>
+  <div class="pair">
+    <label>
+      "East (m)"
+      <input
+        inputmode="numeric"
+        value={well.site.x}
+        on.change={move_to(Site { ..well.site, x: value })}
+      />
+    </label>
+    <label>
+      "South (m)"
+      <input
+        inputmode="numeric"
+        value={well.site.y}
+        on.change={move_to(Site { ..well.site, y: value })}
+      />
+    </label>
+  </div>
+  <Keyframes well={well}/>
+  <Shutdowns well={well}/>
+}
+
+view FieldForm() {
+  <h2>"Whose water gets where?"</h2>
+  <ul class="tips">
+    <li><b>"Play"</b>", or scrub through the years."</li>
+    <li><b>"Drag a well"</b>" to move it."</li>
+    <li><b>"Click a well"</b>" to keyframe its rate or shut it down."</li>
+  </ul>
+  <h2>"Rock"</h2>
+  <div class="pair">
+    <label>
+      "Thickness (m)"
+      <input
+        inputmode="numeric"
+        value={editor.current.rock.thickness}
+        on.change={editor.change(it => it.rock.thickness = value)}
+      />
+    </label>
+    <label>
+      "Porosity (%)"
+      <input
+        inputmode="numeric"
+        value={editor.current.rock.porosity}
+        on.change={editor.change(it => it.rock.porosity = value)}
+      />
+    </label>
+  </div>
+  <h2>"Field rates at the playhead"</h2>
+  <dl class="pair totals">
+    <div><dt>"Injected"</dt><dd><b>{total_rate(:injector).with_commas()}</b>" m³/day"</dd></div>
+    <div><dt>"Produced"</dt><dd><b>{total_rate(:producer).with_commas()}</b>" m³/day"</dd></div>
+  </dl>
+}
+
+fn total_rate(role: Role) -> Int {
+  editor.current.with_role(role).sum(it => it.schedule.rate_in(playback.month))
+}

@@ -1,0 +1,91 @@
+import test_tabs { BrowserTab, css }
+import ../driver { enter, open_example, open_pair, settle }
+
+with test_tabs
+
+fn ledger_at(tab: BrowserTab, time: Int) -> List<Text> {
+  settle(tab)
+  tab.type("Playhead", "{time}")
+  tab.texts(css(".ledger b"))
+}
+
+test "a shut injector releases no markers until it reopens" {
+  tab = open_pair()
+  tab.click("I1 track")
+  tab.click("Add shutdown")
+  expect tab.is_disabled("Add shutdown")
+  expect ledger_at(tab, 120)[0] == "1,095" and ledger_at(tab, 132)[0] == "1,095"
+  expect ledger_at(tab, 133)[0] == "1,104"
+}
+
+test "a shut producer captures no markers until it reopens" {
+  tab = open_pair()
+  tab.click("Producer P1")
+  tab.click("Add shutdown")
+  enter(tab, "Shutdown 1 end", "15")
+  expect ledger_at(tab, 120)[2] == "72" and ledger_at(tab, 180)[2] == "72"
+
+  // It's under water by then, so it pumps a month's worth of nothing else.
+  expect ledger_at(tab, 181)[2] is "80" | "81" | "82"
+}
+
+test "a new keyframe is ramped to from the one before, unless it's made a step" {
+  tab = open_pair()
+  tab.click("Injector I1")
+  tab.click("Add keyframe")
+  expect tab.is_disabled("Add keyframe")
+  enter(tab, "Keyframe 2 rate", "540")
+  expect tab.is_visible("That edit changed nothing before 0y 1m.")
+
+  // The rates are 300, 302 … 538, which average 419.
+  expect ledger_at(tab, 120)[0] == "1,530"
+  tab.type("Keyframe 2 approach", "step")
+  expect ledger_at(tab, 120) == ["1,095", "1,023", "72", "0"]
+  tab.click("Remove keyframe 1")
+  expect ledger_at(tab, 120)[0] == "0"
+}
+
+test "times that make no sense are turned down, with a reason" {
+  tab = open_example("Shut-in producer")
+  tab.click("P2 track")
+  enter(tab, "Keyframe 2 time", "0")
+  expect tab.is_visible("P2 already has a keyframe at 0y 0m.")
+  enter(tab, "Keyframe 2 time", "soon")
+  expect tab.is_visible("Enter a time from 0 to 20 years, such as 6y 3m.")
+  expect tab.value("Keyframe 2 time") == "6y 0m"
+
+  tab.click("P1 track")
+  enter(tab, "Shutdown 1 end", "6y")
+  expect tab.is_visible("A shutdown has to end after it starts.")
+  enter(tab, "Shutdown 1 start", "14.5")
+  expect tab.is_visible("P1 shutdown: 14y 6m to 20y 0m")
+}
+
+test "a rate that's left in its field goes to its own well, if it's a rate at all" {
+  tab = open_pair()
+  (typed, kept) = each(("75", "75"), ("2001", "300"), ("-5", "300"), ("", "300"))
+  tab.click("I1 track")
+  tab.type("Keyframe 1 rate", typed)
+  tab.click("Producer P1")
+  expect tab.texts(css(".head .rate")) == [kept, "300"] and tab.value("Keyframe 1 rate") == "300"
+}
+
+// Muskat's time of 82.6 months goes with the thickness, the porosity and the distance squared.
+test "the rock and the sites set the breakthrough" {
+  tab = open_pair()
+  enter(tab, "Thickness (m)", "20")
+  enter(tab, "Porosity (%)", "25")
+  tab.click("P1 track")
+  enter(tab, "South (m)", "900")
+  enter(tab, "East (m)", "1000")
+  tab.click("I1 track")
+  enter(tab, "South (m)", "900")
+  settle(tab)
+  expect tab.texts(css(".events button")) == ["4y 4m"]
+}
+
+test "the field's rates leave out a shut well" {
+  tab = open_example("Phased development")
+  tab.type("Playhead", "60")
+  expect tab.texts(css(".totals b")) == ["858", "490"]
+}
