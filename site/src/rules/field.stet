@@ -1,4 +1,5 @@
 // The flat oil field. Distances are in meters, east and south from its northwest corner.
+import json { Json }
 import vectors { Vec2 }
 
 pub const width = 2000
@@ -14,6 +15,7 @@ pub type South = Int where setback <= it <= height - setback, "Enter 40 to 1,160
 
 // A place where a well can be drilled.
 pub data Site { x: East, y: South }
+pub Site is Json
 
 // Rounds to ten meters, so that wells are easy to line up.
 pub fn Site.nearest(point: Point) -> Site {
@@ -25,9 +27,8 @@ pub fn Site.nearest(point: Point) -> Site {
 
 pub fn Site.point(self) -> Point { Point { x: F64(@x), y: F64(@y) } }
 
-// The distance is rounded down.
-pub fn Site.meters_to(self, other: Site) -> Int {
-  (@point() - other.point()).length().to_int_clamped()
+pub fn Site.distance_squared(self, other: Site) -> Int {
+  (@x - other.x) * (@x - other.x) + (@y - other.y) * (@y - other.y)
 }
 
 pub fn contains(point: Point) -> Bool {
@@ -38,6 +39,7 @@ pub type Thickness = Int where 5 <= it <= 100, "Enter 5 to 100 meters."
 pub type Porosity = Int where 10 <= it <= 40, "Enter 10 to 40 percent."
 
 pub data Rock { thickness: Thickness = 10, porosity: Porosity = 20 }
+pub Rock is Json
 
 // The cubic meters of pore space under each square meter of the field.
 pub fn Rock.pore_depth(self) -> F64 { F64(@thickness * @porosity) / 100.0 }

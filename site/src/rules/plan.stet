@@ -1,4 +1,5 @@
 // A plan is everything that the engineer decides: the rock, the wells and their schedules.
+import json { Json }
 import ./field { Rock, Site }
 import ./months { Month, horizon }
 import ./schedule { Rate, Schedule }
@@ -10,9 +11,16 @@ pub const spacing = 60
 pub type Refusal = too_close(WellId) | too_many(Role)
 
 pub type Plan { pub rock: Rock = Rock {}, pub readonly wells: List<Well> = [] }
+  // allow(slow-guard): There are only 20 ids, so a longer list fails by its 21st well.
   claim every later in 0..@wells.size {
-    every earlier in 0..later { @wells[earlier].id != @wells[later].id }
+    every earlier in 0..later {
+      @wells[earlier].id != @wells[later].id and are_apart(@wells[earlier].site, @wells[later].site)
+    }
   }
+
+pub Plan is Json
+
+fn are_apart(one: Site, other: Site) -> Bool { one.distance_squared(other) >= spacing * spacing }
 
 pub fn Plan.new() -> Plan { Plan {} }
 
@@ -52,12 +60,12 @@ pub fn Plan.remove(edit self, id: WellId) { @wells.retain(it => it.id != id) }
 // A site that's well clear of the other wells, for someone who can't point at one.
 pub fn Plan.roomiest_site(self) -> Site {
   sites = List.filled_by(45, index => Site { x: 200 + index % 9 * 200, y: 200 + index / 9 * 200 })
-  sites.max_by(site => @wells.map(it => it.site.meters_to(site)).min() else 0) else sites[0]
+  sites.max_by(site => @wells.map(it => it.site.distance_squared(site)).min() else 0) else sites[0]
 }
 
 // Finds a well that's too close to the site, apart from the one that's being moved there.
 fn Plan.crowding(self, site: Site, moved: WellId?) -> WellId? {
-  @wells.first_where(it => it.id != moved and it.site.meters_to(site) < spacing)?.id
+  @wells.first_where(it => it.id != moved and not are_apart(it.site, site))?.id
 }
 
 pub data OpenWell { id: WellId, site: Site, rate: Rate } where rate > 0

@@ -1,4 +1,5 @@
 // One well's track on the timeline: its keyframes and its shutdown clips.
+import json { Json }
 import ./months { Month, Time }
 
 pub const max_rate = 2000
@@ -8,10 +9,13 @@ pub type Rate = Int where 0 <= it <= max_rate, "Enter a rate from 0 to 2,000."
 
 // How the rate gets to a keyframe from the one before it.
 pub type Approach = ramp | step
+pub Approach is Json
 
 pub data Keyframe { month: Month, rate: Rate, approach: Approach = :ramp }
+pub Keyframe is Json
 
 pub data Shutdown { from: Month, to: Time } where from < to
+pub Shutdown is Json
 
 pub fn Shutdown.covers(self, month: Int) -> Bool { @from <= month < @to }
 
@@ -19,9 +23,12 @@ pub type Schedule {
   pub readonly keyframes: List<Keyframe> = [],
   pub shutdowns: List<Shutdown> = [],
 }
+  // allow(slow-guard): There are only 240 months, so a longer list fails by its 241st keyframe.
   claim every later in 0..@keyframes.size {
     every earlier in 0..later { @keyframes[earlier].month < @keyframes[later].month }
   }
+
+pub Schedule is Json
 
 pub fn Schedule.steady(rate: Rate, from: Month = 0) -> Schedule {
   Schedule { keyframes: [Keyframe { month: from, rate }] }

@@ -1,3 +1,4 @@
+import json { Json }
 import ./field { Site }
 import ./schedule { Schedule }
 
@@ -10,7 +11,10 @@ pub table Role | letter: Str | title: Str | limit: Int {
   producer     | "P"         | "Producer" | max_producers
 }
 
+pub Role is Json
+
 pub data WellId { role: Role, number: Int } where 1 <= number <= role.limit
+pub WellId is Json
 
 pub fn WellId.name(self) -> Text { "{@role.letter}{@number}" }
 
@@ -18,3 +22,4 @@ pub fn injector(number: Int) -> WellId { WellId { role: :injector, number } }
 pub fn producer(number: Int) -> WellId { WellId { role: :producer, number } }
 
 pub data Well { key id: WellId, site: Site, schedule: Schedule }
+pub Well is Json

@@ -1,4 +1,5 @@
 // The plan that's being edited, its undo history, and the well that's selected.
+import storage
 import extra/undo
 import widgets/toasts
 import ../rules/examples { Example }
@@ -7,7 +8,10 @@ import ../rules/plan { Plan, Refusal }
 import ../rules/schedule { Schedule }
 import ../rules/well { WellId }
 
-pub var kept = Example.phased.plan()
+live saved = storage.slot("plan", Example.phased.plan(), on.outside_change: adopt_saved())
+
+// This is apart from `saved` so that the page still works in a browser that won't save.
+pub var kept = @saved.value
 var steps = undo.History<Plan>.new()
 
 // What a drag would make of the plan if it ended now. Any other edit abandons it.
@@ -57,8 +61,21 @@ fn keep(take next: Plan) {
   @draft = none
   if next == @kept { return }
   @steps.record(@kept)
-  @previous = @kept
-  @kept = next
+  show(next)
+}
+
+fn show(take next: Plan) {
+  @draft = none
+  @saved.set(next)
+  @previous = replace(edit @kept, next)
+}
+
+// Another tab has changed the plan. Undoing a step of ours would now erase its work.
+fn adopt_saved() {
+  @kept = @saved.value
+  @draft = none
+  @previous = none
+  @steps.clear()
 }
 
 pub fn replace_with(take next: Plan) {
@@ -74,15 +91,13 @@ pub fn reschedule(id: WellId, make_change: fn(edit Schedule)) {
 pub fn delete(id: WellId, piece: Piece) { change(it => moves.delete(edit it, id, piece)) }
 
 pub fn undo_step() {
-  @draft = none
-  @previous = @kept
-  @steps.undo(edit @kept)
+  var next = @kept
+  if @steps.undo(edit next) { show(next) }
 }
 
 pub fn redo_step() {
-  @draft = none
-  @previous = @kept
-  @steps.redo(edit @kept)
+  var next = @kept
+  if @steps.redo(edit next) { show(next) }
 }
 
 pub fn begin_draft() { @draft = @kept }

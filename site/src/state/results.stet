@@ -7,7 +7,7 @@ import ../rules/plan { Plan }
 import ./editor
 import ./playback
 
-// This is roughly ten milliseconds' worth of `last_months_work`.
+// This is roughly twenty milliseconds' worth of `last_months_work`.
 const work_per_frame = 500_000
 
 // The latest forecast that was finished. It stays on show while the next is worked out.

@@ -26,6 +26,7 @@ pub view ArrivalsReport() {
     column("from", "From", cell_class: "wrap", has_data: false),
     column("water_cut", "Water cut"),
   ]
+  live in_order = results.latest.links.sorted_by(it => it.first_time())
   live table = data_table.table(@rows, row => "{row.producer}", @columns)
 
   <data_table.Table
@@ -54,11 +55,10 @@ pub view ArrivalsReport() {
   <p class="note">
     "Water cut is water's share of what was pumped in the year before the playhead."
   </p>
-  if not results.latest.links.is_empty() {
+  if not @in_order.is_empty() {
     <h2>"Every injector's first arrival"</h2>
     <ol class="events">
-      for link in results.latest.links.sorted_by(it => it.first_time())
-          key (link.source, link.producer) {
+      for link in @in_order key (link.source, link.producer) {
         <FirstArrival link={link}/>
       }
     </ol>

@@ -13,6 +13,7 @@ pub view PlanView() {
   <section class="stage" aria-label="Plan of the field">
     <div
       class="ground"
+      role="presentation"
       class.placing={placing.role is not none}
       on.click={if event.target_is_self { click_ground(event) }}
       on.pointermove={gestures.follow(event)}

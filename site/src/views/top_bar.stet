@@ -1,7 +1,9 @@
 import icons { Icon }
+import uploads
 import widgets/menus
 import ../rules/examples { Example }
 import ../state/editor
+import ../state/plan_file
 
 pub view TopBar() {
   <header class="top-bar">
@@ -32,5 +34,17 @@ pub view TopBar() {
         </menus.MenuItem>
       }
     </menus.Menu>
+    <uploads.FileButton
+      class="ghost"
+      aria-label="Open"
+      accept=".json"
+      multiple={false}
+      on.files={for file in value { plan_file.open(file) }}
+    >
+      <Icon name={icons.folder_open}/><span class="wide-only">"Open"</span>
+    </uploads.FileButton>
+    <button class="ghost" aria-label="Download" on.click={plan_file.download()}>
+      <Icon name={icons.download}/><span class="wide-only">"Download"</span>
+    </button>
   </header>
 }

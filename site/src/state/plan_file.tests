@@ -1,0 +1,56 @@
+import test_tabs { BrowserTab, css, open_tab, wait }
+import ../driver { open_pair }
+
+with test_tabs
+
+fn open_file(tab: BrowserTab, text: Str) {
+  tab.add_file("plan.json", "application/json", text.bytes)
+  tab.type(css("input[type=file]"), "plan.json")
+  wait(100ms)
+}
+
+test "a plan outlasts a reload, and goes to another browser as a file" {
+  tab = open_pair()
+  tab.click("P1 track")
+  tab.click("Add shutdown")
+  tab.reload()
+  tab.click("Download")
+
+  other = open_tab("/", browser: "colleague")
+  open_file(other, tab.downloads()[0].text())
+  expect other.texts(css(".pin")) == ["I1", "P1 shut"]
+}
+
+test "a file that breaks a plan's rules changes nothing" {
+  tab = open_pair()
+  tab.click("Download")
+  good = tab.downloads()[0].text()
+  open_file(
+    tab,
+    each(
+      "oil",
+      `{}`,
+      good.replace("1300", "700"),
+      good.replace("producer", "injector"),
+      good.replace(":300", ":-300"),
+    ),
+  )
+  expect tab.is_visible("That file isn't a water flood plan.")
+  expect tab.texts(css(".pin")) == ["I1", "P1"]
+}
+
+test "another tab's edit shows here, and can't be erased by Undo" {
+  tab = open_pair()
+  other = open_tab("/")
+  other.press_in("Injector I1", "delete")
+  wait(100ms)
+  expect tab.texts(css(".pin")) == ["P1"] and tab.is_disabled("Undo")
+}
+
+test "editing goes on when the browser won't save" {
+  tab = open_pair()
+  tab.set_storage_full(true)
+  tab.press_in("Injector I1", "delete")
+  wait(100ms)
+  expect tab.texts(css(".pin")) == ["P1"]
+}
