@@ -54,3 +54,16 @@ main {
 .dock-edge { position: absolute; inset: -4px 0 auto; height: 8px; z-index: 4; cursor: row-resize }
 .dock-edge::after { content: ""; display: block; width: 44px; height: 4px; margin: 1.5px auto; border-radius: 2px; background: #566273 }
 .dock-edge:is(:hover, .dragging)::after { background: var(--primary) }
+
+/* On a narrow screen the page scrolls, with the timeline just under the plan. */
+@media (width < 1100px) {
+  .app { height: auto; min-height: 100dvh }
+  main { grid-template: auto auto 1fr / repeat(2, minmax(0, 1fr)) }
+  .plan-pane { order: -2; grid-column: 1 / -1 }
+  .dock { order: -1; height: auto !important; max-height: none; border-bottom: 1px solid var(--border) }
+  .dock-edge { display: none }
+}
+
+@media (width < 700px) {
+  main { grid-template: none / minmax(0, 1fr) }
+}

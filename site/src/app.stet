@@ -1,8 +1,9 @@
 import extra/panes/divider { Divider }
 import widgets/toasts
 import widgets/tooltips
+import ./state/commands
 import ./state/gestures
-import ./state/placing
+import ./views/help { Help }
 import ./views/inspector { Inspector }
 import ./views/plan_tools { PlanTools }
 import ./views/plan_view { PlanView }
@@ -16,10 +17,7 @@ view Page() {
     class="app dark"
     on.pointerup={gestures.release(event)}
     on.pointercancel={gestures.cancel()}
-    on.keydown.escape={
-      gestures.cancel()
-      placing.stop()
-    }
+    on.keydown={commands.press(event)}
   >
     <TopBar/>
     <main>
@@ -28,6 +26,7 @@ view Page() {
       <Report/>
       <Dock/>
     </main>
+    if commands.shows_help { <Help/> }
     <toasts.ToastList/>
     <tooltips.Tooltips/>
   </div>
@@ -38,7 +37,7 @@ const most_dock_height = 640
 
 // The timeline sits along the bottom, and can be dragged taller.
 view Dock() {
-  var height = 324
+  var height = (Window.size().1 * 36 / 100).clamp(270, 400)
   var height_at_grab = 0
 
   <div class="dock" style.height="{@height}px">

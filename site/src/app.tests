@@ -1,4 +1,4 @@
-import test_tabs { css, wait }
+import test_tabs { css, role, wait }
 import ./driver { clock, lines_of, open_example, open_pair }
 
 with test_tabs
@@ -39,4 +39,46 @@ test "in a five-spot, each injector's color stays in its own quarter" {
     points = lines_of(tab, part).flat_map(it => it)
     expect points.size > 50 and points.all(((x, y)) => x >= 1000.0 and y <= 600.0)
   }
+}
+
+test "the shortcuts do what the help says" {
+  tab = open_pair()
+  tab.click("Injector I1")
+  tab.press("p")
+  expect tab.is_visible("Pause")
+  for key in ["p", "delete", "shift+right", "left"] { tab.press(key) }
+  expect clock(tab) == "10y 11m" and tab.count(css(".pin")) == 1
+  tab.press("ctrl+z")
+  expect tab.count(css(".pin")) == 2
+  tab.press("?")
+  expect tab.is_visible(role(:dialog, "How it works"))
+}
+
+test "a key that a tab or a menu uses doesn't also move the playhead" {
+  tab = open_pair()
+  tab.press_in("Arrivals", "right")
+  tab.click("Examples")
+  tab.press_in("Empty field", "space")
+  wait(1s)
+  expect tab.is_visible("There are no injectors yet.") and clock(tab) == "10y 0m"
+}
+
+test "neither the page nor a table is cut off, on a laptop or a phone" {
+  set_time_limit(3m)
+  tab = open_example("Shut-in producer")
+  for width in [1280, 375] {
+    tab.resize(width, 800)
+    for topic in ["Arrivals", "Sources", "Sweep"] {
+      tab.click(topic)
+      expect not tab.overflows_horizontally(css("html"))
+      expect tab.bounding_boxes(css("table")).all(it => it.x + it.width < F64(width))
+    }
+  }
+}
+
+test "random use never breaks the page" {
+  set_time_limit(3m)
+  tab = open_pair()
+  tab.click(each("I1 track", "P1 track", "Sources"))
+  tab.run_random_steps(80)
 }

@@ -59,6 +59,8 @@ pub fn Forecast.site_of(self, id: WellId) -> Site {
   @plan.find(id)?.site else panic("the well isn't in this forecast's plan")
 }
 
+pub fn Forecast.links_by_arrival(self) -> List<Link> { @links.sorted_by(it => it.first_time()) }
+
 // When water first reaches a producer. Several injectors' water may get there in the same month.
 pub data Breakthrough { time: Time, sources: List<WellId> }
 

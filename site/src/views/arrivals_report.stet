@@ -26,7 +26,7 @@ pub view ArrivalsReport() {
     column("from", "From", cell_class: "wrap", has_data: false),
     column("water_cut", "Water cut"),
   ]
-  live in_order = results.latest.links.sorted_by(it => it.first_time())
+  live in_order = results.latest.links_by_arrival()
   live table = data_table.table(@rows, row => "{row.producer}", @columns)
 
   <data_table.Table

@@ -42,3 +42,5 @@
 .ground.placing { cursor: crosshair; outline: 2px solid var(--primary) }
 .placing .pin { pointer-events: none }
 .hint { position: absolute; inset: 0; display: grid; place-items: center; margin: 0; color: #e6d3b3; pointer-events: none }
+
+@media (width < 1100px) { .stage { flex: none; height: min((100vw - 28px) * 0.6, max(55dvh, 260px)) } }

@@ -29,3 +29,9 @@
 .playhead { position: absolute; inset-block: 0; width: 1.5px; translate: -50%; background: #fff }
 
 .no-tracks { margin: auto; padding: 24px; color: var(--muted-foreground) }
+
+@media (width < 700px) {
+  .timeline { --head: 92px; --tail: 12px }
+  .units { padding-left: 8px; font-size: 10px }
+  .ticks span:not(:nth-child(4n + 1)) { visibility: hidden }
+}

@@ -2,6 +2,7 @@ import icons { Icon }
 import uploads
 import widgets/menus
 import ../rules/examples { Example }
+import ../state/commands
 import ../state/editor
 import ../state/plan_file
 
@@ -45,6 +46,9 @@ pub view TopBar() {
     </uploads.FileButton>
     <button class="ghost" aria-label="Download" on.click={plan_file.download()}>
       <Icon name={icons.download}/><span class="wide-only">"Download"</span>
+    </button>
+    <button class="ghost" aria-label="Help" on.click={commands.set_help(true)}>
+      <Icon name={icons.info}/><span class="wide-only">"Help"</span>
     </button>
   </header>
 }

@@ -1,5 +1,5 @@
 .track {
-  flex: 1 0 36px; max-height: 120px;
+  flex: 1 0 31px; max-height: 120px;
   display: grid; grid-template-columns: var(--head) minmax(0, 1fr); padding-right: var(--tail);
   border-bottom: 1px solid #ffffff14;
 }
@@ -26,3 +26,6 @@
 
 .drop { bottom: 1px; width: 17px; height: 17px; translate: -50% }
 .drop :global(svg) { display: block; width: 100%; height: 100%; fill: var(--well); stroke: #0a0f16 }
+
+@media (width < 1100px) { .track { flex-basis: 40px } }
+@media (width < 700px) { .head { padding: 0 14px 0 8px } }

@@ -7,7 +7,7 @@
 progress { width: 110px; animation: appear 0.3s 0.4s backwards }
 @keyframes appear { from { opacity: 0 } }
 
-.ledger { margin-left: auto; width: min(100%, 560px); color: var(--muted-foreground); font-size: 12.5px }
+.ledger { flex: none; margin-left: auto; width: min(100%, 520px); color: var(--muted-foreground); font-size: 12.5px }
 .ledger p { display: flex; flex-wrap: wrap; justify-content: space-between; gap: 0 4px; margin: 0 0 4px }
 .ledger b { color: var(--tone, var(--foreground)) }
 .underground { --tone: #8fd3ff }
@@ -15,3 +15,12 @@ progress { width: 110px; animation: appear 0.3s 0.4s backwards }
 .beyond { --tone: #a9b1bf }
 .bar { display: flex; height: 5px; border-radius: 3px; overflow: hidden; background: var(--border) }
 .bar i { background: var(--tone) }
+
+@media (width < 900px) {
+  .transport { flex-wrap: wrap }
+  .ledger { width: 100% }
+  .clock { min-width: 4em; font-size: 18px }
+  /* These two come and go, and mustn't push the tracks down in the middle of a drag. */
+  .reach, progress { flex: 1 1 0; min-width: 0 }
+}
+@media (width < 560px) { .reach { display: none } }
