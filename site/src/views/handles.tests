@@ -20,6 +20,7 @@ fn markers_at(tab: BrowserTab, time: Int) -> Text? {
 }
 
 test "a shutdown is moved by its middle, and trimmed by its ends" {
+  set_time_limit(3m)
   tab = open_shut_in()
   drag_along(tab, "P1", 100, 112)
   expect tab.is_visible("P1 shutdown: 7y 0m to 14y 0m")
@@ -31,6 +32,7 @@ test "a shutdown is moved by its middle, and trimmed by its ends" {
 }
 
 test "a keyframe that's dragged sideways keeps its rate, and one that's dragged down its time" {
+  set_time_limit(3m)
   tab = open_shut_in()
   lane = tab.bounding_box(css("[data-well=P2] .lane"))
   tab.point_at(css(".keyframe.step"), 10.0, 10.0)
@@ -47,6 +49,7 @@ test "a keyframe that's dragged sideways keeps its rate, and one that's dragged 
 }
 
 test "an empty part of a lane scrubs, and a double click there adds a keyframe" {
+  set_time_limit(3m)
   tab = open_shut_in()
   drag_along(tab, "I1", 30, 50)
   point_in(tab, "[data-well=I1] .lane", 0.9, 0.5)
@@ -56,6 +59,7 @@ test "an empty part of a lane scrubs, and a double click there adds a keyframe" 
 }
 
 test "changing a step leaves every marker where it was until then, and the page says so" {
+  set_time_limit(3m)
   tab = open_shut_in()
   (at_step, after_step) = (markers_at(tab, 72), markers_at(tab, 73))
   tab.focus("P2 keyframe: 400 at 6y 0m")

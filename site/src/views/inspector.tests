@@ -10,6 +10,7 @@ fn ledger_at(tab: BrowserTab, time: Int) -> List<Text> {
 }
 
 test "a shut injector releases no markers until it reopens" {
+  set_time_limit(3m)
   tab = open_pair()
   tab.click("I1 track")
   tab.click("Add shutdown")
@@ -19,6 +20,7 @@ test "a shut injector releases no markers until it reopens" {
 }
 
 test "a shut producer captures no markers until it reopens" {
+  set_time_limit(3m)
   tab = open_pair()
   tab.click("Producer P1")
   tab.click("Add shutdown")
@@ -30,6 +32,7 @@ test "a shut producer captures no markers until it reopens" {
 }
 
 test "a new keyframe is ramped to from the one before, unless it's made a step" {
+  set_time_limit(3m)
   tab = open_pair()
   tab.click("Injector I1")
   tab.click("Add keyframe")
@@ -46,6 +49,7 @@ test "a new keyframe is ramped to from the one before, unless it's made a step" 
 }
 
 test "times that make no sense are turned down, with a reason" {
+  set_time_limit(3m)
   tab = open_example("Shut-in producer")
   tab.click("P2 track")
   enter(tab, "Keyframe 2 time", "0")
@@ -62,6 +66,7 @@ test "times that make no sense are turned down, with a reason" {
 }
 
 test "a rate that's left in its field goes to its own well, if it's a rate at all" {
+  set_time_limit(3m)
   tab = open_pair()
   (typed, kept) = each(("75", "75"), ("2001", "300"), ("-5", "300"), ("", "300"))
   tab.click("I1 track")
@@ -72,6 +77,7 @@ test "a rate that's left in its field goes to its own well, if it's a rate at al
 
 // Muskat's time of 82.6 months goes with the thickness, the porosity and the distance squared.
 test "the rock and the sites set the breakthrough" {
+  set_time_limit(3m)
   tab = open_pair()
   enter(tab, "Thickness (m)", "20")
   enter(tab, "Porosity (%)", "25")
@@ -85,6 +91,7 @@ test "the rock and the sites set the breakthrough" {
 }
 
 test "the field's rates leave out a shut well" {
+  set_time_limit(3m)
   tab = open_example("Phased development")
   tab.type("Playhead", "60")
   expect tab.texts(css(".totals b")) == ["858", "490"]

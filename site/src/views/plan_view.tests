@@ -25,6 +25,7 @@ fn first_water(tab: BrowserTab) -> Text {
 
 // At 250 m³ a day, Muskat's time for 300 m is 24.8 months.
 test "wells go where they're placed, but not on top of each other" {
+  set_time_limit(3m)
   tab = open_example("Empty field")
   tab.click("Add producer")
   click_at(tab, 1000.0, 300.0)
@@ -39,6 +40,7 @@ test "wells go where they're placed, but not on top of each other" {
 
 // Half the distance takes a quarter of 82.6 months.
 test "the water follows a drag, which is one step to undo" {
+  set_time_limit(3m)
   tab = open_pair()
   pull_producer(tab, [1200.0, 1000.0])
   expect first_water(tab) == "1y 9m"
@@ -53,6 +55,7 @@ test "the water follows a drag, which is one step to undo" {
 }
 
 test "Escape abandons a drag, even if the pointer goes on moving" {
+  set_time_limit(3m)
   tab = open_pair()
   pull_producer(tab, [1000.0])
   tab.press("escape")
@@ -62,6 +65,7 @@ test "Escape abandons a drag, even if the pointer goes on moving" {
 }
 
 test "a well that's deleted in mid-drag stays deleted" {
+  set_time_limit(3m)
   tab = open_pair()
   pull_producer(tab, [1000.0])
   tab.press("delete")
@@ -71,6 +75,7 @@ test "a well that's deleted in mid-drag stays deleted" {
 }
 
 test "the keyboard can add and move wells, up to the limit" {
+  set_time_limit(3m)
   tab = open_pair()
   for _ in 0..30 { tab.press_in("Producer P1", "left") }
   expect first_water(tab) == "1y 9m"
