@@ -1,5 +1,5 @@
-import test_tabs { css }
-import ../driver { clock, lines_of, open_example, open_pair }
+import test_tabs { BrowserTab, css }
+import ../driver { clock, lines_of, open_example, open_pair, settle }
 
 with test_tabs
 
@@ -27,6 +27,31 @@ test "a five-spot's waters arrive within two months, and those that tie for firs
 test "a shut producer has no water cut" {
   tab = open_example("Shut-in producer")
   expect tab.texts(css(".first-water td"))[3] == "no flow"
+}
+
+fn cuts_at(tab: BrowserTab, time: Int) -> List<Text> {
+  tab.type("Playhead", "{time}")
+  tab.texts(css(".first-water td:last-child"))
+}
+
+fn is_within_5(reading: Str, truth: Int) -> Bool {
+  (reading.strip_suffix("%") else "").to_int() is some(percent) and (percent - truth).abs() <= 5
+}
+
+test "a producer has no water cut until it has pumped something" {
+  tab = open_pair()
+  expect cuts_at(tab, 0) == ["no flow"] and cuts_at(tab, 1) == ["0%"]
+}
+
+test "a wet producer isn't cured by a year's shutdown" {
+  set_time_limit(3m)
+  tab = open_pair()
+  tab.click("P1 track")
+  tab.click("Add shutdown")
+  settle(tab)
+  expect is_within_5(cuts_at(tab, 119)[0], 28)
+  for time in 120..=132 { expect cuts_at(tab, time) == ["no flow"] }
+  expect is_within_5(cuts_at(tab, 144)[0], 39)
 }
 
 test "the pair's markers are counted by source, and the first took the straight way" {
