@@ -89,6 +89,19 @@ pub fn Forecast.shares(self, producer: WellId, from: Time, to: Time) -> List<Sha
   found
 }
 
+// The figure that's reported for a producer, or none for "no flow".
+pub fn Forecast.water_cut(self, producer: WellId, time: Time) -> F64? {
+  // There's a figure just when the well is flowing, and has pumped something to take a share of.
+  claim every it in @plan.wells {
+    is_flowing = it.schedule.rate_in(min(time, months.horizon - 1)) > 0
+    has_pumped = any month in max(time - 12, 0)..time { it.schedule.rate_in(month) > 0 }
+    if it.id == producer { (result is not none) == (is_flowing and has_pumped) }
+  }
+
+  if not @run.conditions[min(time, months.horizon - 1)].is_open(producer) { return none }
+  @water_cuts(producer, time).sum(it => it.fraction)
+}
+
 // The fraction of what a producer pumps that is one injector's water.
 pub data Cut { source: WellId, fraction: F64 }
 

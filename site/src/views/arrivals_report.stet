@@ -11,15 +11,13 @@ import ./chips { WellChip, as_percent }
 data Row { producer: Int, first_water: Time?, water_cut: F64? }
 Row is fields.Fields
 
-fn row_for(id: WellId, is_pumping: Bool) -> Row {
-  cut = results.latest.water_cuts(id, playback.time).sum(it => it.fraction)
+fn row_for(id: WellId) -> Row {
   first_water = results.latest.breakthrough(id)?.time
-  Row { producer: id.number, first_water, water_cut: if is_pumping { cut } else { none } }
+  Row { producer: id.number, first_water, water_cut: results.latest.water_cut(id, playback.time) }
 }
 
 pub view ArrivalsReport() {
-  live rows = results.latest.plan.with_role(:producer)
-    .map(it => row_for(it.id, it.schedule.rate_in(playback.month) > 0))
+  live rows = results.latest.plan.with_role(:producer).map(it => row_for(it.id))
   live columns = [
     column("producer", "Well", sortable: false),
     column("first_water", "First water"),
