@@ -99,6 +99,7 @@ pub fn Forecast.water_cut(self, producer: WellId, time: Time) -> F64? {
   }
 
   if not @run.conditions[min(time, months.horizon - 1)].is_open(producer) { return none }
+  if not @run.conditions[max(time - 12, 0)..time].any(it => it.is_open(producer)) { return none }
   @water_cuts(producer, time).sum(it => it.fraction)
 }
 
