@@ -1,5 +1,7 @@
 // Steps that the page tests share.
-import test_tabs { BrowserTab, becomes_true, css, open_tab }
+import json
+import test_tabs { BrowserTab, becomes_true, css, open_tab, wait }
+import ./rules/plan { Plan }
 
 // Waits for the flood to be worked out.
 pub fn settle(tab: BrowserTab) {
@@ -16,6 +18,19 @@ pub fn open_example(title: Str) -> BrowserTab {
 
 // I1 is at 700 m east and P1 at 1,300 m, both 600 m south and at 300 m³ a day.
 pub fn open_pair() -> BrowserTab { open_example("Textbook pair") }
+
+pub fn open_file(tab: BrowserTab, text: Str) {
+  tab.add_file("plan.json", "application/json", text.bytes)
+  tab.type(css("input[type=file]"), "plan.json")
+  wait(100ms)
+}
+
+pub fn open_plan(wanted: Plan) -> BrowserTab {
+  tab = open_tab("/")
+  open_file(tab, "\{\"water_flood_plan\":{json.encode(wanted)}}")
+  settle(tab)
+  tab
+}
 
 pub fn clock(tab: BrowserTab) -> Text { tab.texts(css(".clock")).join("") }
 

@@ -1,6 +1,6 @@
-import ./field { Site }
-import ./samples { in_a_row, pair }
-import ./schedule { Schedule, Shutdown }
+import ./field { Rock, Site }
+import ./samples { drowned_well, in_a_row, pair, slow_trio, steady_plan }
+import ./schedule { Keyframe, Schedule, Shutdown }
 import ./well { Role, injector, producer }
 
 // Muskat's formula gives 82.6 months. The first marker leaves due east, along the straight line.
@@ -32,6 +32,55 @@ test "the nearer injector's water comes first, and neither supplies more than it
 test "a pair's water cut is the textbook's" {
   [cut] = Forecast(pair()).water_cuts(producer(1), 240) else panic("one injector feeds it")
   expect (cut.fraction - 0.488).abs() < 0.01
+}
+
+fn is_within_5(forecast: Forecast, number: Int, years: Int, percent: Int) -> Bool {
+  forecast.water_cut(producer(number), years * 12) is some(cut)
+    and (cut * 100.0 - F64(percent)).abs() <= 5.0
+}
+
+test "a steady flood's water cuts are true, though few markers arrive" {
+  forecast = Forecast(slow_trio())
+  for (years, first, second) in [(16, 58, 59), (17, 61, 61), (18, 64, 62)] {
+    expect is_within_5(forecast, 1, years, first) and is_within_5(forecast, 2, years, second)
+  }
+}
+
+test "a weak producer's water cut is true beside a strong one" {
+  forecast = Forecast(steady_plan(Rock {}, [
+    (:injector, 700, 600, 300), (:producer, 1000, 600, 50), (:producer, 500, 350, 250),
+  ]))
+  for (years, percent) in [(12, 81), (13, 83), (14, 84)] {
+    expect is_within_5(forecast, 1, years, percent)
+  }
+}
+
+test "a producer that pumps only water reads 100%" {
+  forecast = Forecast(drowned_well())
+  for years in 10..=20 { expect forecast.water_cut(producer(1), years * 12) == 1.0 }
+}
+
+fn monthly_cuts(forecast: Forecast) -> List<(F64?, F64?)> {
+  List.filled_by(
+    241,
+    time => (forecast.water_cut(producer(1), time), forecast.water_cut(producer(2), time)),
+  )
+}
+
+test "a step leaves every earlier water cut, and taking it back restores them all" {
+  var stepped = slow_trio()
+  stepped.reschedule(producer(2), it => it.set_keyframe(Keyframe {
+    month: 180,
+    rate: 500,
+    approach: :step,
+  }))
+
+  before = Forecast(slow_trio())
+  after = Forecast(stepped, before.run)
+  expect monthly_cuts(Forecast(stepped)) == monthly_cuts(after)
+  expect monthly_cuts(after)[..=180] == monthly_cuts(before)[..=180]
+  expect is_within_5(after, 1, 17, 53) and is_within_5(after, 2, 17, 52)
+  expect monthly_cuts(Forecast(slow_trio(), after.run)) == monthly_cuts(before)
 }
 
 test "the links hold every produced marker" (wells: [(Role, Site, u8); 5], time: Time) {

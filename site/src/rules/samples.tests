@@ -1,18 +1,36 @@
 // Plans and helpers that several files' tests share.
-import ./field { Site }
+import ./field { Rock, Site }
 import ./history { History }
 import ./plan { Plan }
 import ./schedule { Rate, Schedule }
 import ./well { Role }
 
-// Wells at steady rates along the field's middle line, each given by its role, east and rate.
-pub fn in_a_row(wells: [(Role, Int, Rate)]) -> Plan {
+// Wells at steady rates, each given by its role, east, south and rate.
+pub fn steady_plan(rock: Rock, wells: [(Role, Int, Int, Rate)]) -> Plan {
   var plan = Plan()
-  for (role, x, rate) in wells {
-    _ = plan.add(role, Site { x, y: 600 }, Schedule.steady(rate)) catch _ { panic("no room") }
+  plan.rock = rock
+  for (role, x, y, rate) in wells {
+    _ = plan.add(role, Site { x, y }, Schedule.steady(rate)) catch _ { panic("no room") }
   }
 
   plan
+}
+
+// Wells at steady rates along the field's middle line, each given by its role, east and rate.
+pub fn in_a_row(wells: [(Role, Int, Rate)]) -> Plan {
+  steady_plan(Rock {}, wells.map(((role, x, rate)) => (role, x, 600, rate)))
+}
+
+pub const thick_rock = Rock { thickness: 30, porosity: 25 }
+
+// Each producer catches only a few markers a year.
+pub fn slow_trio() -> Plan {
+  steady_plan(thick_rock, [(:injector, 900, 600, 400), (:producer, 1200, 600, 100), (:producer, 650, 450, 200)])
+}
+
+// The producer is under water from its seventh year, and a marker is six months of what it pumps.
+pub fn drowned_well() -> Plan {
+  steady_plan(thick_rock, [(:injector, 900, 600, 400), (:producer, 1100, 600, 20)])
 }
 
 pub fn pair() -> Plan { in_a_row([(:injector, 700, 300), (:producer, 1300, 300)]) }

@@ -1,13 +1,7 @@
-import test_tabs { BrowserTab, css, open_tab, wait }
-import ../driver { open_pair }
+import test_tabs { css, open_tab, wait }
+import ../driver { open_file, open_pair }
 
 with test_tabs
-
-fn open_file(tab: BrowserTab, text: Str) {
-  tab.add_file("plan.json", "application/json", text.bytes)
-  tab.type(css("input[type=file]"), "plan.json")
-  wait(100ms)
-}
 
 test "a plan outlasts a reload, and goes to another browser as a file" {
   tab = open_pair()

@@ -1,5 +1,6 @@
 import test_tabs { BrowserTab, css }
-import ../driver { clock, lines_of, open_example, open_pair, settle }
+import ../driver { clock, enter, lines_of, open_example, open_pair, open_plan, settle }
+import ../rules/samples { slow_trio }
 
 with test_tabs
 
@@ -52,6 +53,27 @@ test "a wet producer isn't cured by a year's shutdown" {
   expect is_within_5(cuts_at(tab, 119)[0], 28)
   for time in 120..=132 { expect cuts_at(tab, time) == ["no flow"] }
   expect is_within_5(cuts_at(tab, 144)[0], 39)
+}
+
+fn yearly_cuts(tab: BrowserTab) -> List<List<Text>> {
+  settle(tab)
+  List.filled_by(21, year => cuts_at(tab, year * 12))
+}
+
+test "a step in a rate changes only the later water cuts, and Undo brings them all back" {
+  set_time_limit(3m)
+  tab = open_plan(slow_trio())
+  before = yearly_cuts(tab)
+  tab.type("Playhead", "180")
+  tab.click("P2 track")
+  tab.click("Add keyframe")
+  tab.type("Keyframe 2 approach", "step")
+  enter(tab, "Keyframe 2 rate", "500")
+  after = yearly_cuts(tab)
+  expect after[..=15] == before[..=15]
+  expect is_within_5(after[17][0], 53) and is_within_5(after[17][1], 52)
+  tab.click("Undo")
+  expect yearly_cuts(tab) == before
 }
 
 test "the pair's markers are counted by source, and the first took the straight way" {

@@ -1,5 +1,6 @@
 import test_tabs { css, wait }
-import ../driver { clock, open_example, open_pair }
+import ../driver { clock, open_example, open_pair, open_plan }
+import ../rules/samples { drowned_well }
 
 with test_tabs
 
@@ -45,4 +46,11 @@ test "a producer's track and ring fill with water, from its breakthrough on" {
   tab.click("Skip to the end")
   dashes = tab.attribute(css(".pin .cut[data-well=I1]"), "stroke-dasharray") else ""
   expect ((dashes.cut(' ').0.to_float() else 0.0) - 48.8).abs() < 0.9
+}
+
+test "a producer that pumps only water has a full track and a full ring" {
+  tab = open_plan(drowned_well())
+  band = tab.attribute(css("[data-well=P1] .band[data-well=I1]"), "d") else ""
+  expect band.ends_with("V20H240V0H0Z")
+  expect tab.attribute(css(".pin .cut[data-well=I1]"), "stroke-dasharray") == "100 100"
 }
