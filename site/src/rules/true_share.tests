@@ -1,0 +1,160 @@
+// Checks the water cuts against a slow, plain model of the true share: the part of what a producer
+// pumped that came from an injector without crossing the boundary. It uses none of the page's flow.
+import math { tau }
+import random
+import ./field { Point, Rock, Site }
+import ./forecast { Forecast }
+import ./months { Time }
+import ./plan { Plan }
+import ./samples { drowned_well, pair, slow_trio }
+import ./schedule { Approach, Keyframe, Schedule, Shutdown }
+import ./well { Role, Well, WellId, injector, producer }
+
+// A well that puts this many square meters of fluid into the rock a month, or takes them out.
+type Spring { id: WellId, at: Point, area: F64 }
+
+fn springs_in(plan: Plan, month: Int) -> List<Spring> {
+  depth = F64(plan.rock.thickness) * F64(plan.rock.porosity) / 100.0
+  plan.wells.filter(it => it.schedule.rate_in(month) > 0).map(it => {
+    area = F64(it.schedule.rate_in(month)) * 365.25 / 12.0 / depth
+    Spring {
+      id: it.id,
+      at: it.site.point(),
+      area: if it.id.role == :injector { area } else { -area },
+    }
+  })
+}
+
+fn velocity(springs: [Spring], at: Point) -> Point {
+  var sum = Point { x: 0.0, y: 0.0 }
+  for it in springs {
+    sum = sum + (at - it.at) * (it.area / tau / (at - it.at).length_squared())
+  }
+
+  sum
+}
+
+// Runs the flow backward in small steps, none of which goes past the start of a month.
+fn source_of(flows: [List<Spring>], start: Point, last_month: Int, part: F64) -> WellId? {
+  var at = start
+  for month in reverse 0..=last_month {
+    springs = flows[month]
+    var left = if month == last_month { part } else { 1.0 }
+    while left > 0.0 {
+      if not (0.0 <= at.x < 2000.0 and 0.0 <= at.y < 1200.0) { return none }
+      var nearest = 100.0, top_speed = 0.0
+      for it in springs {
+        distance = (at - it.at).length_squared().sqrt()
+        if it.area > 0.0 and distance < 0.1 { return it.id }
+        nearest = min(nearest, distance)
+        top_speed += it.area.abs() / tau / distance
+      }
+
+      step = min(left, 0.15 * nearest / top_speed)
+      at = at - velocity(springs, at - velocity(springs, at) * (step / 2.0)) * step
+      left -= step
+    }
+  }
+
+  none
+}
+
+const drops_a_month = 89
+
+// Each injector's share of what the producer pumped in the year before `time`. The drops start so
+// close to the well that its own pull is all that counts.
+fn true_shares(plan: Plan, pump: Well, time: Time) -> Map<WellId, F64> {
+  flows = List.filled_by(time, month => springs_in(plan, month))
+  year = List.filled_by(min(time, 12), age => time - 1 - age)
+  pumped = year.sum(month => pump.schedule.rate_in(month))
+  var shares = Map<WellId, F64>()
+  for month in year {
+    rate = pump.schedule.rate_in(month)
+    if rate == 0 { continue }
+    for index in 0..drops_a_month {
+      angle = tau * (F64(index * 55) + F64(month * 7 % 12) / 12.0) / F64(drops_a_month)
+      start = pump.site.point() + Point { x: angle.cos(), y: angle.sin() } * (F64(rate) / 20_000.0)
+      part = (F64(index) + 0.5) / F64(drops_a_month)
+      source = source_of(flows, start, month, part) else continue
+      shares.get_or_insert(source, 0.0) += F64(rate) / F64(pumped * drops_a_month)
+    }
+  }
+
+  shares
+}
+
+// These shares were worked out apart from this program.
+test "the model gives the known shares" {
+  (plan, number, years, percent) = each(
+    (slow_trio(), 1, 17, 61.0),
+    (slow_trio(), 2, 16, 59.0),
+    (drowned_well(), 1, 10, 100.0),
+    (pair(), 1, 20, 49.0),
+  )
+  pump = plan.find(producer(number)) else panic("it's in the plan")
+  expect (true_shares(plan, pump, years * 12).values().sum() * 100.0 - percent).abs() < 1.0
+}
+
+fn expect_true_cuts(forecast: Forecast, pump: Well, time: Time) {
+  cut = forecast.water_cut(pump.id, time) else return
+  parts = forecast.water_cuts(pump.id, time)
+  expect 0.0 <= cut <= 1.0 and (parts.sum(it => it.fraction) - cut).abs() < 1e-9
+  if time < (forecast.breakthrough(pump.id)?.time else 241) {
+    expect cut == 0.0
+    return
+  }
+
+  truth = true_shares(forecast.plan, pump, time)
+  expect (cut - truth.values().sum()).abs() <= 0.05
+  for number in 1..=well.max_injectors {
+    part = parts.first_where(it => it.source == injector(number))?.fraction else 0.0
+    expect (part - (truth.get(injector(number)) else 0.0)).abs() <= 0.05
+  }
+}
+
+// Small numbers are as likely as large ones, by their number of digits.
+fn up_to(edit dice: random.Rng, low: Int, high: Int) -> Int {
+  (F64(low) * (F64(high) / F64(low)).pow(dice.float())).round().to_int_clamped()
+}
+
+// Up to five wells, near enough for water to get about, and sometimes near the boundary. They have
+// steady rates, or else ramps, steps and shutdowns.
+fn drawn_plan(edit dice: random.Rng) -> Plan {
+  var plan = Plan()
+  plan.rock = Rock { thickness: up_to(edit dice, 5, 100), porosity: 10 + dice.below(31) }
+  (room, changes) = (up_to(edit dice, 150, 700), dice.below(4))
+  (west, north) = (40 + dice.below(600), 40 + dice.below(400))
+  for role in [Role.injector, :producer, :producer, :injector, :producer] {
+    var track = Schedule.steady(up_to(edit dice, if role == :injector { 50 } else { 5 }, 2000))
+    for _ in 0..dice.below(changes + 1) {
+      approach = Approach.all[dice.below(2)]
+      track.set_keyframe(Keyframe {
+        month: dice.below(240),
+        rate: up_to(edit dice, 1, 2000),
+        approach,
+      })
+
+      from = dice.below(216)
+      track.add_shutdown(Shutdown { from, to: from + up_to(edit dice, 1, 24) })
+    }
+
+    site = Site { x: west + dice.below(room), y: north + dice.below(room) }
+    _ = plan.add(role, site, track) catch _ { continue }
+  }
+
+  plan
+}
+
+test "a water cut and its parts are within 5 points of the true shares" (seed: u32) {
+  set_time_limit(3m)
+  var dice = random.new(seed)
+  forecast = Forecast(drawn_plan(edit dice))
+  for pump in forecast.plan.with_role(:producer) {
+    // A cut is hardest to get right as the water arrives, and when the well has just reopened.
+    first_water = forecast.breakthrough(pump.id)?.time else 240
+    reopened = (pump.schedule.shutdowns.last()?.to else 0) + dice.below(3)
+    for time in [first_water - 1, first_water, reopened, dice.below(241)] {
+      expect_true_cuts(forecast, pump, time)
+    }
+  }
+}
