@@ -17,9 +17,9 @@ const stride = 0.25
 const longest_step = F64(sweep.cell_size) / 2.0
 
 // At r meters from the well, water moves away at `strength / r` meters a month.
-type Radial { id: WellId, x: F64, y: F64, strength: F64 }
+pub data Radial { id: WellId, x: F64, y: F64, strength: F64 }
 
-pub type Current { radials: List<Radial> }
+pub type Current { pub readonly radials: List<Radial> }
 
 pub fn Current.new(conditions: Conditions) -> Current {
   Current { radials: conditions.open.map(it => radial_of(it, conditions.rock.pore_depth())) }
@@ -32,9 +32,9 @@ fn radial_of(open: OpenWell, pore_depth: F64) -> Radial {
 }
 
 // `shear` is a bound on how much the velocity changes in a meter.
-type Probe { velocity: Point, shear: F64, nearest_well: F64 }
+pub data Probe { velocity: Point, shear: F64, nearest_well: F64 }
 
-fn Current.probe(self, point: Point) -> Probe {
+pub fn Current.probe(self, point: Point) -> Probe {
   var east = 0.0, south = 0.0, shear = 0.0, nearest = F64.infinity()
   for radial in @radials {
     dx = point.x - radial.x

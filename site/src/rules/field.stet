@@ -35,6 +35,11 @@ pub fn contains(point: Point) -> Bool {
   0.0 <= point.x < F64(width) and 0.0 <= point.y < F64(height)
 }
 
+// How far a point in the field is from the boundary.
+pub fn clearance(point: Point) -> F64 {
+  min(min(point.x, F64(width) - point.x), min(point.y, F64(height) - point.y))
+}
+
 pub type Thickness = Int where 5 <= it <= 100, "Enter 5 to 100 meters."
 pub type Porosity = Int where 10 <= it <= 40, "Enter 10 to 40 percent."
 

@@ -1,0 +1,183 @@
+// The flow in every month so far, through which a drop that a producer pumps can be followed back
+// to where it came from. Times are in months.
+import math { tau }
+import ./current { Current }
+import ./field { Point }
+import ./plan { Conditions }
+import ./well { WellId }
+
+// A step goes at most this share of the way to the nearest well, and stretches the water round the
+// drop by at most this share. Errors grow quickly from 0.6 up.
+const stride = 0.5
+
+// Near the boundary a step is at most this many meters, so a drop isn't out and back unnoticed.
+const step_at_boundary = 12.5
+
+// A step this brief is always taken, so that even a drop that's touching a well moves on.
+const briefest_step = 1e-9
+
+// What a well does in one step. `size` is its mean strength times the step's length. That would be
+// `size + trend` by its strength at the step's later end, and `size - trend` at the earlier.
+type Push { id: WellId, x: F64, y: F64, size: F64 = 0.0, trend: F64 = 0.0 }
+
+pub type Past {
+  conditions: List<Frozen<Conditions>> = [],
+  // Every well that has been open.
+  wells: List<Push> = [],
+  // At each whole time, each of those wells' strengths added up over the months before. With these
+  // one step can cover many months, even of a ramp.
+  totals: List<Frozen<List<F64>>>,
+}
+
+pub fn Past.new() -> Past {
+  Past { totals: [Frozen.of(List.filled(well.max_injectors + well.max_producers, 0.0))] }
+}
+
+// How many months it has.
+pub fn Past.end(self) -> Size { @conditions.size }
+
+pub fn Past.add(edit self, month: Conditions) {
+  var totals: List<F64> = copy @totals[@end()]
+  for it in Current(month).radials {
+    index = @wells.find_where(known => known.id == it.id) else @wells.size
+    if index == @wells.size { @wells.push(Push { id: it.id, x: it.x, y: it.y }) }
+    totals[index] += it.strength
+  }
+
+  @totals.push(Frozen.of(totals))
+  @conditions.push(Frozen.of(month))
+}
+
+// Where a drop was at some time, and how many months its next step back should try to cover.
+pub data Drop { at: Point, time: F64, span: F64 }
+
+// The flow close to a producer in one month: its own pull, and the other wells' drift and shear.
+pub type Inlet { site: Point, month: Int, pull: F64, drift: Point, shear: F64 }
+
+pub fn Past.inlet(self, producer: WellId, month: Int) -> Inlet {
+  all = @conditions[month]
+  own = Current(all).radials.first_where(it => it.id == producer) else panic("it wasn't pumping")
+  site = Point { x: own.x, y: own.y }
+  others = Conditions { rock: all.rock, open: all.open.filter(it => it.id != producer) }
+  probe = Current(others).probe(site)
+  Inlet { site, month, pull: -own.strength, drift: probe.velocity, shear: probe.shear }
+}
+
+// The drop that's pumped `part` of the way through the month, from `turn` of the way round the
+// well. Equal turns bring in equal volumes.
+pub fn Inlet.drop(self, part: F64, turn: F64) -> Drop {
+  // It starts `lead` months from the well, where the drift is at most a quarter of the pull and
+  // nearly even. That's close enough to allow for the drift to first order, and saves many steps.
+  lead = min(part, min(@pull / @drift.length_squared() / 32.0, 0.02 / @shear))
+  way = Point { x: (turn * tau).cos(), y: (turn * tau).sin() }
+  radius = (2.0 * @pull * lead).sqrt() + way.dot(@drift) * lead * 4.0 / 3.0
+  at = @site + way * radius - @drift * (2.0 * lead)
+  Drop { at, time: F64(@month) + part - lead, span: lead * 0.75 }
+}
+
+// The injector that a drop came from, unless it has been in the rock from the start or has crossed
+// the boundary. This carries it back by the Runge-Kutta method, and counts the steps that it tries.
+pub fn Past.trace(self, start: Drop, edit steps: Int) -> WellId? {
+  var at = start.at, time = start.time, span = start.span, pushes = @wells
+  while time > 0.0 and field.contains(at) {
+    steps += 1
+    span = min(max(span, briefest_step), time)
+    @weigh(edit pushes, time, span)
+    here = survey(pushes, at)
+    if here.injected_by(pushes[here.nearest], at) is some(source) { return source }
+
+    load = here.load(at)
+    if load > 1.0 and span > briefest_step {
+      span *= max(0.85 / load, 0.1)
+      continue
+    }
+
+    // Exactly on a well this gives NaN, which isn't in the field, and so ends the trace.
+    first = here.shift + here.trend
+    second = shift(pushes, at - first / 2.0, 0.0)
+    third = shift(pushes, at - second / 2.0, 0.0)
+    fourth = shift(pushes, at - third, -1.0)
+    at = at - (first + (second + third) * 2.0 + fourth) / 6.0
+    time -= span
+    span *= min(1.0 / load, 5.0)
+  }
+
+  none
+}
+
+// Sets the pushes for the `span` months before `time`. Each well's strength is taken to change
+// evenly, in the way that gives both halves of the step their true totals.
+fn Past.weigh(self, edit pushes: List<Push>, time: F64, span: F64) {
+  (late, middle, early) = (@instant(time), @instant(time - span / 2.0), @instant(time - span))
+  for index in 0..pushes.size {
+    (last, first) = (late.total(index), early.total(index))
+    pushes[index].size = last - first
+    pushes[index].trend = 2.0 * (last + first - 2.0 * middle.total(index))
+  }
+}
+
+// A time that's `part` of the way from one list of totals to the next.
+type Instant { before: [F64], after: [F64], part: F64 }
+
+fn Past.instant(self, time: F64) -> Instant {
+  month = time.to_int_clamped(0, @end() - 1)
+  Instant { before: @totals[month], after: @totals[month + 1], part: time - F64(month) }
+}
+
+fn Instant.total(self, index: Int) -> F64 {
+  @before[index] + (@after[index] - @before[index]) * @part
+}
+
+// How far a drop would go in the whole step, at the speed that the pushes give it at this point.
+// `lean` goes from -1 at the step's earlier end to 1 at its later end.
+fn shift(pushes: [Push], at: Point, lean: F64) -> Point {
+  var sum = Point { x: 0.0, y: 0.0 }
+  for push in pushes {
+    (dx, dy) = (at.x - push.x, at.y - push.y)
+    scale = (push.size + push.trend * lean) / (dx * dx + dy * dy)
+    sum.x += scale * dx
+    sum.y += scale * dy
+  }
+
+  sum
+}
+
+// The shift at a point and its trend, a bound on the stretching, and the nearest well that pushes.
+type Survey { shift: Point, trend: Point, shear: F64, nearest: Int, distance: F64 }
+
+fn survey(pushes: [Push], at: Point) -> Survey {
+  var mean = Point { x: 0.0, y: 0.0 }, trend = Point { x: 0.0, y: 0.0 }
+  var shear = 0.0, nearest = 0, least_square = F64.infinity()
+  for index, push in pushes {
+    if push.size == 0.0 { continue }
+    (dx, dy) = (at.x - push.x, at.y - push.y)
+    square = dx * dx + dy * dy
+    inverse = 1.0 / square
+    mean.x += push.size * inverse * dx
+    mean.y += push.size * inverse * dy
+    trend.x += push.trend * inverse * dx
+    trend.y += push.trend * inverse * dy
+    shear += push.size.abs() * inverse
+    if square < least_square {
+      least_square = square
+      nearest = index
+    }
+  }
+
+  Survey { shift: mean, trend, shear, nearest, distance: least_square.sqrt() }
+}
+
+// The step's length, as a share of the longest that's safe.
+fn Survey.load(self, at: Point) -> F64 {
+  meters = @shift.length_squared().sqrt() + @trend.length_squared().sqrt() / 2.0
+  longest = min(@distance * stride, max(field.clearance(at), step_at_boundary))
+  max(meters / longest, @shear / stride)
+}
+
+// Names the nearest well, if what it injects in the step covers the drop despite the other wells.
+fn Survey.injected_by(self, push: Push, at: Point) -> WellId? {
+  own_shear = push.size / (@distance * @distance)
+  if own_shear <= 0.5 or @shear - own_shear > stride { return none }
+  drift = @shift - Point { x: at.x - push.x, y: at.y - push.y } * own_shear
+  if @distance + drift.length() < (2.0 * push.size).sqrt() { push.id } else { none }
+}

@@ -1,0 +1,61 @@
+import ./field { Rock }
+import ./plan { Plan }
+import ./samples { in_a_row, pair, steady_plan }
+import ./schedule { Keyframe, Shutdown }
+import ./well { injector, producer }
+
+fn past_of(plan: Plan) -> Past {
+  var past = Past()
+  for month in 0..240 { past.add(plan.conditions_in(month)) }
+  past
+}
+
+// A turn of 0 is east of the producer, a quarter is south, and a half is west.
+fn pumped_from(past: Past, time: F64, turn: F64) -> WellId? {
+  var steps = 0
+  drop = past.inlet(producer(1), time.to_int_clamped()).drop(time - time.floor(), turn)
+  past.trace(drop, edit steps)
+}
+
+fn found_at(past: Past, x: F64, y: F64, time: F64) -> WellId? {
+  var steps = 0
+  past.trace(Drop { at: Point { x, y }, time, span: 1.0 }, edit steps)
+}
+
+// Water that comes in at an angle θ takes 3 (1 - θ cot θ) / sin² θ times Muskat's 82.6 months.
+test "a pair's water comes in from each side when the textbook says" {
+  past = past_of(pair())
+  (turn, time) = each((0.5, 82.6), (0.375, 106.3), (0.7, 162.1))
+  expect pumped_from(past, time * 0.997, turn) is none
+  expect pumped_from(past, time * 1.003, turn) == injector(1)
+}
+
+test "a drop comes from the injector on its own side" {
+  past = past_of(in_a_row([(:injector, 800, 300), (:producer, 1000, 600), (:injector, 1200, 300)]))
+  expect pumped_from(past, 100.5, 0.45) == injector(1)
+  expect pumped_from(past, 100.5, 0.05) == injector(2)
+}
+
+// The flow is along arcs. The one that comes in from 50° north of west bulges out by 47 m.
+test "water that has been over the boundary doesn't count" {
+  past = past_of(steady_plan(Rock {}, [(:injector, 900, 40, 300), (:producer, 1100, 40, 300)]))
+  expect pumped_from(past, 200.5, 0.5 + 50.0 / 360.0) is none
+  expect pumped_from(past, 200.5, 0.5 + 40.0 / 360.0) == injector(1)
+  expect pumped_from(past, 200.5, 0.5 - 50.0 / 360.0) == injector(1)
+}
+
+// The rates are 0, 1 … 199, less 50 … 59. That's 589,118 m³, which fills a disc of 306.2 m.
+test "a lone injector's water fills its own volume, through a ramp and a shutdown" {
+  var plan = in_a_row([(:injector, 1000, 0)])
+  plan.reschedule(injector(1), it => it.set_keyframe(Keyframe { month: 200, rate: 200 }))
+  plan.reschedule(injector(1), it => it.add_shutdown(Shutdown { from: 50, to: 60 }))
+  past = past_of(plan)
+  expect found_at(past, 1305.9, 600.0, 200.0) == injector(1)
+  expect found_at(past, 1306.5, 600.0, 200.0) is none
+}
+
+test "a drop on top of a well is traced to an end" {
+  past = past_of(pair())
+  expect found_at(past, 700.0 + 1e-9, 600.0, 200.0) == injector(1)
+  _ = found_at(past, 1300.0 + each(0.0, 1e-9, 1e-6), 600.0, 200.0)
+}
