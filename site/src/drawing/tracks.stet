@@ -35,12 +35,22 @@ pub data Band { key source: WellId, path: Text }
 pub fn water_bands(result: Forecast, producer: WellId) -> List<Band> {
   track = result.plan.find(producer)?.schedule else return []
   cuts = List.filled_by(horizon, month => result.water_cuts(producer, month + 1))
-  result.links.filter(it => it.producer == producer).reversed().map(link => {
+
+  // An injector's water can arrive without any of its markers, so the links may not have them all.
+  sources = result.plan.with_role(:injector)
+    .map(it => it.id)
+    .filter(id => cuts.any(parts => parts.any(it => it.source == id)))
+  sources.reversed().map(source => {
     path = area(month => {
-      stacked = cuts[month].filter(it => it.source.number <= link.source.number)
-      (stacked.sum(it => it.fraction) * F64(track.rate_in(month))).round().to_int_clamped()
+      stacked = cuts[month].filter(it => it.source.number <= source.number)
+      whole_rate(stacked.sum(it => it.fraction) * F64(track.rate_in(month)))
     })
 
-    Band { source: link.source, path }
+    Band { source, path }
   })
+}
+
+// Rounding never turns a little into nothing, so that a band begins at its first water.
+fn whole_rate(rate: F64) -> Int {
+  if 0.0 < rate < 1.0 { 1 } else { rate.round().to_int_clamped() }
 }

@@ -1,13 +1,20 @@
 // The whole field at one moment.
+import ./gauge { Gauge }
 import ./months { Time }
+import ./past { Past }
 import ./plan { Conditions }
 import ./plume { Plume }
 import ./sweep { Sweep }
 import ./well { WellId }
 
 // There's a plume for every injector that could be drilled, so adding one changes nothing until it
-// opens.
-pub type Flood { pub readonly plumes: List<Plume>, pub readonly swept: Sweep }
+// opens. There's likewise a gauge for every producer.
+pub type Flood {
+  pub readonly plumes: List<Plume>,
+  pub readonly swept: Sweep,
+  pub readonly gauges: List<Gauge>,
+  past: Past,
+}
   claim @plumes.size == well.max_injectors
   claim every index, it in @plumes {
     it.source.role == :injector and it.source.number == index + 1
@@ -15,7 +22,8 @@ pub type Flood { pub readonly plumes: List<Plume>, pub readonly swept: Sweep }
 
 pub fn Flood.new() -> Flood {
   plumes = List.filled_by(well.max_injectors, index => Plume(well.injector(index + 1)))
-  Flood { plumes, swept: Sweep() }
+  gauges = List.filled_by(well.max_producers, index => Gauge(well.producer(index + 1)))
+  Flood { plumes, swept: Sweep(), gauges, past: Past() }
 }
 
 pub spec fn Flood.follows(self, before: Flood, conditions: Conditions) -> Bool {
@@ -34,13 +42,22 @@ pub fn Flood.after(self, conditions: Conditions, time: Time) -> Flood {
     plumes.push(before.after(conditions, time, edit swept))
   }
 
-  Flood { plumes, swept }
+  var past = @past
+  past.add(conditions)
+  gauges = @gauges.map(it => it.after(conditions, plumes, past))
+  Flood { plumes, swept, gauges, past }
 }
 
 pub fn Flood.plume_of(self, source: WellId) -> read Plume {
   require source.role == :injector
 
   @plumes[source.number - 1]
+}
+
+pub fn Flood.gauge_of(self, producer: WellId) -> read Gauge {
+  require producer.role == :producer
+
+  @gauges[producer.number - 1]
 }
 
 pub data Tally { released: Int, underground: Int, produced: Int, beyond: Int }

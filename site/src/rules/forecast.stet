@@ -2,9 +2,9 @@
 import ./field { Site }
 import ./flood { Flood }
 import ./history { History }
+import ./mix { Cut }
 import ./months { Time }
 import ./plan { Plan }
-import ./plume
 import ./well { WellId }
 
 // A marker's number, and the end of the month in which it was captured.
@@ -91,6 +91,8 @@ pub fn Forecast.shares(self, producer: WellId, from: Time, to: Time) -> List<Sha
 
 // The figure that's reported for a producer, or none for "no flow".
 pub fn Forecast.water_cut(self, producer: WellId, time: Time) -> F64? {
+  claim if result is some(cut) { 0.0 <= cut <= 1.0 }
+
   // There's a figure just when the well is flowing, and has pumped something to take a share of.
   claim every it in @plan.wells {
     is_flowing = it.schedule.rate_in(min(time, months.horizon - 1)) > 0
@@ -100,24 +102,10 @@ pub fn Forecast.water_cut(self, producer: WellId, time: Time) -> F64? {
 
   if not @run.conditions[min(time, months.horizon - 1)].is_open(producer) { return none }
   if not @run.conditions[max(time - 12, 0)..time].any(it => it.is_open(producer)) { return none }
-  @water_cuts(producer, time).sum(it => it.fraction)
+  @at(time).gauge_of(producer).mix().water_cut()
 }
 
-// The fraction of what a producer pumps that is one injector's water.
-pub data Cut { source: WellId, fraction: F64 }
-
-// A month has too few markers for a steady figure, so this is over the year before `time`. It never
-// looks ahead, since a later edit would then change it.
+// Each injector's part of what a producer pumped in the year before `time`.
 pub fn Forecast.water_cuts(self, producer: WellId, time: Time) -> List<Cut> {
-  from = max(time - 12, 0)
-  captured = @shares(producer, from, time)
-  if captured.is_empty() { return [] }
-  rates = @run.conditions[from..time].sum(
-    it => it.open.first_where(open => open.id == producer)?.rate else 0
-  )
-  pumped = F64(rates) * months.days_each / F64(plume.marker_volume(@plan.rock))
-
-  // Markers come whole, so a year's can hold a little more than was pumped.
-  whole = max(pumped, F64(captured.sum(it => it.markers)))
-  captured.map(it => Cut { source: it.source, fraction: F64(it.markers) / whole })
+  @at(time).gauge_of(producer).mix().cuts()
 }

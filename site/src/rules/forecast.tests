@@ -1,5 +1,5 @@
 import ./field { Rock, Site }
-import ./samples { drowned_well, in_a_row, pair, slow_trio, steady_plan }
+import ./samples { drowned_well, in_a_row, pair, slow_trio, steady_plan, thick_rock }
 import ./schedule { Keyframe, Schedule, Shutdown }
 import ./well { Role, injector, producer }
 
@@ -111,4 +111,27 @@ test "in any direction, first water is never early and only a little late" {
   _ = plan.add(:injector, Site { x: 1000 - x, y: 600 - y }, Schedule.steady(300))
   _ = plan.add(:producer, Site { x: 1000 + x, y: 600 + y }, Schedule.steady(300))
   expect earliest <= (Forecast(plan).breakthrough(producer(1))?.time else 0) <= latest
+}
+
+// The weak injector releases no marker at all, though it comes to supply a fiftieth of the
+// producer's rate.
+test "an injector has its part of the cut even if none of its markers arrive" {
+  rock = Rock { thickness: 100, porosity: 40 }
+  forecast = Forecast(steady_plan(rock, [
+    (:injector, 940, 600, 50), (:producer, 1000, 600, 100), (:injector, 1060, 600, 2),
+  ]))
+  expect forecast.links.map(it => it.source) == [injector(1)]
+  expect forecast.water_cuts(producer(1), 240).map(it => it.source) == [injector(1), injector(2)]
+}
+
+test "a symmetric pattern's water doesn't slip between the drops" {
+  var plan = steady_plan(thick_rock, [(:producer, 1000, 600, 900)])
+  for (x, y) in [
+    (300, 0), (212, 212), (0, 300), (-212, 212), (-300, 0), (-212, -212), (0, -300), (212, -212),
+  ] {
+    _ = plan.add(:injector, Site { x: 1000 + x, y: 600 + y }, Schedule.steady(60))
+  }
+
+  // The true share is 5.2% then.
+  expect Forecast(plan).water_cut(producer(1), 70) is some(cut) and (cut - 0.052).abs() < 0.025
 }

@@ -165,6 +165,11 @@ fn outlet(site: Site, number: Int) -> Point {
   site.point() + Point { x: angle.cos(), y: angle.sin() } * current.wellbore
 }
 
+// Whether the producer captured any of these markers in the latest month.
+pub fn Plume.has_just_reached(self, producer: WellId) -> Bool {
+  @latest.captured.any(it => it.producer == producer)
+}
+
 // Where a marker is, if it's underground.
 pub fn Plume.position_of(self, number: Int) -> Point? {
   markers = @latest.underground

@@ -25,7 +25,9 @@ pub const thick_rock = Rock { thickness: 30, porosity: 25 }
 
 // Each producer catches only a few markers a year.
 pub fn slow_trio() -> Plan {
-  steady_plan(thick_rock, [(:injector, 900, 600, 400), (:producer, 1200, 600, 100), (:producer, 650, 450, 200)])
+  steady_plan(thick_rock, [
+    (:injector, 900, 600, 400), (:producer, 1200, 600, 100), (:producer, 650, 450, 200),
+  ])
 }
 
 // The producer is under water from its seventh year, and a marker is six months of what it pumps.

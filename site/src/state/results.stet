@@ -52,6 +52,7 @@ fn work_on(edit run: History, wanted: Plan) -> Bool {
 // Most markers take one step a month, but one that's leaving or reaching a well takes dozens.
 fn last_months_work(run: History) -> Int {
   (before, after) = (run.floods[run.end() - 1].tally(), run.floods[run.end()].tally())
-  steps = after.underground + 40 * (after.released - before.released)
+  traced = run.floods[run.end()].gauges.sum(it => it.steps)
+  steps = after.underground + 40 * (after.released - before.released) + traced
   steps * (4 + run.conditions[run.end() - 1].open.size)
 }

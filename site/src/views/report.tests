@@ -4,13 +4,12 @@ import ../rules/samples { slow_trio }
 
 with test_tabs
 
-// By the textbook, the cut is 28.1% over the tenth year and 48.8% over the last. Markers come
-// whole, and the tenth year gets 32 where its water is worth 30.8. The last gets 53 for 53.5.
+// By the textbook, the cut is 28.1% over the tenth year and 48.8% over the last.
 test "the pair's breakthrough and water cut are reported" {
   tab = open_pair()
-  expect tab.texts(css(".first-water td")) == ["P1", "6y 11m", "I1", "29%"]
+  expect tab.texts(css(".first-water td")) == ["P1", "6y 11m", "I1", "28%"]
   tab.click("Skip to the end")
-  expect tab.texts(css(".first-water td")) == ["P1", "6y 11m", "I1", "48%"]
+  expect tab.texts(css(".first-water td")) == ["P1", "6y 11m", "I1", "49%"]
   tab.type("Playhead", "82")
   expect tab.texts(css(".first-water td")) == ["P1", "6y 11m", "I1", "0%"]
   expect tab.texts(css(".events li")) == ["6y 11m I1 reaches P1 still to come"]

@@ -32,7 +32,7 @@ test "a track draws its steps, and a gap for a shutdown" {
   expect tab.attribute(css("[data-well=P2] .curve"), "d") == "M0 140H72V400H240"
 }
 
-// The textbook's water cut for the last year is 48.8%, or 146 m³ a day. One marker is 0.9%.
+// The textbook's water cut for the last year is 48.8%, or 146 m³ a day.
 test "a producer's track and ring fill with water, from its breakthrough on" {
   tab = open_pair()
   tab.click("Water from I1 reaches P1 at 6y 11m")

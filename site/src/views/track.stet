@@ -79,7 +79,7 @@ view Graph(well: Well, ceiling: Int) {
     aria-hidden="true"
   >
     <path class="flow-area" d={tracks.area(month => well.schedule.rate_in(month))}/>
-    <WaterBands producer={well.id}/>
+    if well.id.role == :producer { <WaterBands producer={well.id}/> }
     <path class="curve" d={tracks.steps(month => well.schedule.keyed_rate_in(month))}/>
   </svg>
 }
