@@ -1,22 +1,22 @@
 // Measures what one producer has pumped in the past year. Its markers are too few for that, since
 // one can be years of its output. So evenly spread drops are followed back to their sources.
 import ./mix { Mix }
-import ./past { Past }
+import ./past { Past, Trace }
 import ./plan { Conditions }
 import ./plume { Plume }
 import ./well { WellId }
 
-// The sources of some drops that were pumped in one month, in order round the well. `borders` is
-// how often the source changes on the way round.
-type Ring { sources: List<WellId?>, borders: Int }
+// Some drops that were pumped in one month, in order round the well. `borders` is how often their
+// source changes on the way round.
+type Ring { traces: List<Trace>, borders: Int }
 
-fn ring_of(take sources: List<WellId?>) -> Frozen<Ring> {
+fn ring_of(take traces: List<Trace>) -> Frozen<Ring> {
   var borders = 0
-  for index, it in sources {
-    if it != sources[(index + 1) % sources.size] { borders += 1 }
+  for index, it in traces {
+    if it.source != traces[(index + 1) % traces.size].source { borders += 1 }
   }
 
-  Frozen.of(Ring { sources, borders })
+  Frozen.of(Ring { traces, borders })
 }
 
 // A month in which the producer pumped. `marked` has the injectors whose markers it captured.
@@ -45,21 +45,29 @@ pub fn Gauge.after(self, conditions: Conditions, plumes: [Plume], past: Past) ->
   if conditions.open.first_where(it => it.id == @producer) is some(open) {
     marked = plumes.filter_map(it => if it.has_just_reached(@producer) { it.source } else { none })
     if not marked.is_empty() { next.is_wet = true }
-    next.year.push(Intake { month, rate: open.rate, marked, ring: ring_of([]) })
+    ring = @repeat(month - 12, past, edit next.steps)
+    next.year.push(Intake { month, rate: open.rate, marked, ring })
   }
 
   if next.is_wet { next.refine(past) }
   next
 }
 
-// Samples each month that has under two thirds of the drops it should. That's the newest month, and
-// any that has come to matter more, as when a shutdown leaves it the only one in the year.
+// The drops of a month that's a year old, as they'd be now. That's much quicker than sampling, but
+// it only works if the flow has been steady, so otherwise the ring is empty.
+fn Gauge.repeat(self, month: Int, past: Past, edit steps: Int) -> Frozen<Ring> {
+  if month < past.steady_since { return ring_of([]) }
+  ring_of(@year[0].ring.traces.map(it => past.trace_a_year_after(it, edit steps)))
+}
+
+// Samples each month that has under two thirds of the drops it should. That may be the newest, or
+// one that has come to matter more, as when a shutdown leaves it the only one in the year.
 fn Gauge.refine(edit self, past: Past) {
   pumped = @year.sum(it => it.rate)
   loop {
     borders = @year.map(it => it.ring.borders).max() else return
     index = @year.find_where(it => {
-      it.ring.sources.size * 3 < drops_for(it.rate, pumped, borders) * 2
+      it.ring.traces.size * 3 < drops_for(it.rate, pumped, borders) * 2
     }) else return
 
     count = drops_for(@year[index].rate, pumped, borders)
@@ -96,8 +104,8 @@ fn sample(past: Past, producer: WellId, month: Int, count: Int, edit steps: Int)
 pub fn Gauge.mix(self) -> Mix {
   var mix = Mix()
   for intake in @year {
-    sources = intake.ring.sources
-    for source in sources { mix.add(source, intake.rate * 1_000_000 / sources.size) }
+    traces = intake.ring.traces
+    for it in traces { mix.add(it.source, intake.rate * 1_000_000 / traces.size) }
 
     // A marker shows that some water came, even if it was too little for any drop to find.
     for source in intake.marked { mix.add(source, 1) }

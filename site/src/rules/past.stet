@@ -27,6 +27,8 @@ pub type Past {
   // At each whole time, each of those wells' strengths added up over the months before. With these
   // one step can cover many months, even of a ramp.
   totals: List<Frozen<List<F64>>>,
+  // No rate has changed since the start of this month.
+  pub readonly steady_since: Int = 0,
 }
 
 pub fn Past.new() -> Past {
@@ -44,8 +46,10 @@ pub fn Past.add(edit self, month: Conditions) {
     totals[index] += it.strength
   }
 
+  latest = Frozen.of(month)
+  if @conditions.last() != latest { @steady_since = @end() }
   @totals.push(Frozen.of(totals))
-  @conditions.push(Frozen.of(month))
+  @conditions.push(latest)
 }
 
 // Where a drop was at some time, and how many months its next step back should try to cover.
@@ -75,16 +79,22 @@ pub fn Inlet.drop(self, part: F64, turn: F64) -> Drop {
   Drop { at, time: F64(@month) + part - lead, span: lead * 0.75 }
 }
 
-// The injector that a drop came from, unless it has been in the rock from the start or has crossed
-// the boundary. This carries it back by the Runge-Kutta method, and counts the steps that it tries.
-pub fn Past.trace(self, start: Drop, edit steps: Int) -> WellId? {
-  var at = start.at, time = start.time, span = start.span, pushes = @wells
+// `source` is the injector that a drop came from, unless it has been in the rock from the start or
+// has crossed the boundary. `waypoint` is as far back as it was seen since a rate last changed.
+pub data Trace { source: WellId?, waypoint: Drop }
+
+// Carries a drop back by the Runge-Kutta method, and counts the steps that it tries.
+pub fn Past.trace(self, start: Drop, edit steps: Int) -> Trace {
+  var at = start.at, time = start.time, span = start.span, waypoint = start, pushes = @wells
   while time > 0.0 and field.contains(at) {
+    if time >= F64(@steady_since) { waypoint = Drop { at, time, span } }
     steps += 1
     span = min(max(span, briefest_step), time)
     @weigh(edit pushes, time, span)
     here = survey(pushes, at)
-    if here.injected_by(pushes[here.nearest], at) is some(source) { return source }
+    if here.injected_by(pushes[here.nearest], at) is some(source) {
+      return Trace { source, waypoint }
+    }
 
     load = here.load(at)
     if load > 1.0 and span > briefest_step {
@@ -102,7 +112,13 @@ pub fn Past.trace(self, start: Drop, edit steps: Int) -> WellId? {
     span *= min(1.0 / load, 5.0)
   }
 
-  none
+  Trace { source: none, waypoint }
+}
+
+// Traces the drop that was pumped just a year after an earlier one, with no change of rate between
+// them. It came the same way, so only the part before the waypoint is left to work out.
+pub fn Past.trace_a_year_after(self, earlier: Trace, edit steps: Int) -> Trace {
+  @trace(Drop { ..earlier.waypoint, time: earlier.waypoint.time + 12.0 }, edit steps)
 }
 
 // Sets the pushes for the `span` months before `time`. Each well's strength is taken to change

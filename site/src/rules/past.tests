@@ -14,12 +14,12 @@ fn past_of(plan: Plan) -> Past {
 fn pumped_from(past: Past, time: F64, turn: F64) -> WellId? {
   var steps = 0
   drop = past.inlet(producer(1), time.to_int_clamped()).drop(time - time.floor(), turn)
-  past.trace(drop, edit steps)
+  past.trace(drop, edit steps).source
 }
 
 fn found_at(past: Past, x: F64, y: F64, time: F64) -> WellId? {
   var steps = 0
-  past.trace(Drop { at: Point { x, y }, time, span: 1.0 }, edit steps)
+  past.trace(Drop { at: Point { x, y }, time, span: 1.0 }, edit steps).source
 }
 
 // Water that comes in at an angle θ takes 3 (1 - θ cot θ) / sin² θ times Muskat's 82.6 months.
@@ -58,4 +58,27 @@ test "a drop on top of a well is traced to an end" {
   past = past_of(pair())
   expect found_at(past, 700.0 + 1e-9, 600.0, 200.0) == injector(1)
   _ = found_at(past, 1300.0 + each(0.0, 1e-9, 1e-6), 600.0, 200.0)
+}
+
+// The step comes before any of these drops, but after some of their water went in.
+test "a drop that's traced from last year's waypoint has the same source, in fewer steps" {
+  var plan = pair()
+  plan.reschedule(injector(1), it => it.set_keyframe(Keyframe {
+    month: 30,
+    rate: 400,
+    approach: :step,
+  }))
+
+  past = past_of(plan)
+  expect past.steady_since == 30
+  turn = each(0.5, 0.4, 0.3, 0.1)
+  var full_steps = 0, saved_steps = 0
+  var repeated = past.trace(past.inlet(producer(1), 36).drop(0.5, turn), edit saved_steps)
+  for month in 48..240 by 12 {
+    repeated = past.trace_a_year_after(repeated, edit saved_steps)
+    expect repeated.source
+      == past.trace(past.inlet(producer(1), month).drop(0.5, turn), edit full_steps).source
+  }
+
+  expect saved_steps * 2 < full_steps
 }
