@@ -1,9 +1,10 @@
 // Two of the brief's rules, stated all the way from the plan that's edited to the history that's
 // shown. The third, that every marker is counted, is on the type `Plume` and in `Plume.follows`.
+import ./forecast { Forecast }
 import ./history { History }
 import ./months { Month, Time }
 import ./plan { Plan, if_open }
-import ./well { Well }
+import ./well { Well, WellId }
 
 // In a month that one of its shutdown clips covers, a well neither releases nor captures markers.
 pub proof fn shut_wells_do_nothing(plan: Plan, run: History, shut: Well, month: Month) {
@@ -38,6 +39,25 @@ pub proof fn edits_leave_the_past(
     edits_leave_the_past(plan, edited, run, rerun, time - 1)
     open_alike(plan.wells, edited.wells, time - 1)
     prove identical(run.conditions[time - 1], rerun.conditions[time - 1])
+  }
+}
+
+// So are the water cuts, unless the edit opens or shuts that producer at that very time. With no
+// edit at all, this says that a plan has the same cuts whatever history its forecast began from.
+pub proof fn edits_leave_the_cuts(before: Forecast, after: Forecast, producer: WellId, time: Time) {
+  require producer.role == :producer and before.plan.rock == after.plan.rock
+  require every month in 0..time { flow_alike(before.plan.wells, after.plan.wells, month) }
+  claim identical(before.water_cuts(producer, time), after.water_cuts(producer, time))
+
+  spec now = min(time, months.horizon - 1)
+  claim if before.run.conditions[now].is_open(producer)
+      == after.run.conditions[now].is_open(producer) {
+    identical(before.water_cut(producer, time), after.water_cut(producer, time))
+  }
+
+  edits_leave_the_past(before.plan, after.plan, before.run, after.run, time)
+  prove every month in 0..time { before.run.conditions[month] == after.run.conditions[month] } by {
+    open_alike(before.plan.wells, after.plan.wells, month)
   }
 }
 
