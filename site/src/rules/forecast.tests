@@ -1,5 +1,7 @@
 import ./field { Rock, Site }
-import ./samples { drowned_well, in_a_row, pair, slow_trio, steady_plan, thick_rock }
+import ./samples {
+  drowned_well, in_a_row, pair, slow_trio, steady_plan, thick_rock, unmarked_source,
+}
 import ./schedule { Keyframe, Schedule, Shutdown }
 import ./well { Role, injector, producer }
 
@@ -113,13 +115,8 @@ test "in any direction, first water is never early and only a little late" {
   expect earliest <= (Forecast(plan).breakthrough(producer(1))?.time else 0) <= latest
 }
 
-// The weak injector releases no marker at all, though it comes to supply a fiftieth of the
-// producer's rate.
 test "an injector has its part of the cut even if none of its markers arrive" {
-  rock = Rock { thickness: 100, porosity: 40 }
-  forecast = Forecast(steady_plan(rock, [
-    (:injector, 940, 600, 50), (:producer, 1000, 600, 100), (:injector, 1060, 600, 2),
-  ]))
+  forecast = Forecast(unmarked_source())
   expect forecast.links.map(it => it.source) == [injector(1)]
   expect forecast.water_cuts(producer(1), 240).map(it => it.source) == [injector(1), injector(2)]
 }

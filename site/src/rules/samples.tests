@@ -43,3 +43,9 @@ pub fn history_of(plan: Plan, until: Int = 240, take from: History = History()) 
   while history.end() < until { history.extend(plan) }
   history
 }
+
+// The second injector is too weak to release a marker, but its water reaches the producer.
+pub fn unmarked_source() -> Plan {
+  rock = Rock { thickness: 100, porosity: 40 }
+  steady_plan(rock, [(:injector, 940, 600, 50), (:producer, 1000, 600, 100), (:injector, 1060, 600, 2)])
+}

@@ -6,7 +6,7 @@ import ./field { Point, Rock, Site }
 import ./forecast { Forecast }
 import ./months { Time }
 import ./plan { Plan }
-import ./samples { drowned_well, pair, slow_trio }
+import ./samples { drowned_well, pair, slow_trio, steady_plan, thick_rock }
 import ./schedule { Approach, Keyframe, Schedule, Shutdown }
 import ./well { Role, Well, WellId, injector, producer }
 
@@ -93,6 +93,14 @@ test "the model gives the known shares" {
   )
   pump = plan.find(producer(number)) else panic("it's in the plan")
   expect (true_shares(plan, pump, years * 12).values().sum() * 100.0 - percent).abs() < 1.0
+}
+
+test "a producer reads 0% until its first marker, even if it has long been under water" {
+  plan = steady_plan(thick_rock, [(:injector, 900, 600, 400), (:producer, 900, 800, 1)])
+  forecast = Forecast(plan)
+  expect true_shares(plan, plan.wells[1], 120).values().sum() > 0.99
+  expect forecast.breakthrough(producer(1)) is some(first) and first.time == 181
+  expect forecast.water_cut(producer(1), 180) == 0.0 and forecast.water_cut(producer(1), 181) == 1.0
 }
 
 fn expect_true_cuts(forecast: Forecast, pump: Well, time: Time) {

@@ -1,6 +1,6 @@
 import test_tabs { css, wait }
 import ../driver { clock, open_example, open_pair, open_plan }
-import ../rules/samples { drowned_well }
+import ../rules/samples { drowned_well, unmarked_source }
 
 with test_tabs
 
@@ -53,4 +53,11 @@ test "a producer that pumps only water has a full track and a full ring" {
   band = tab.attribute(css("[data-well=P1] .band[data-well=I1]"), "d") else ""
   expect band.ends_with("V20H240V0H0Z")
   expect tab.attribute(css(".pin .cut[data-well=I1]"), "stroke-dasharray") == "100 100"
+}
+
+test "water that no marker came with is still in the track and the ring" {
+  tab = open_plan(unmarked_source())
+  tab.click("Skip to the end")
+  expect tab.count(css(".drop")) == 1
+  expect tab.count(css("[data-well=P1] .band")) == 2 and tab.count(css(".pin .cut")) == 2
 }
