@@ -47,5 +47,7 @@ pub fn history_of(plan: Plan, until: Int = 240, take from: History = History()) 
 // The second injector is too weak to release a marker, but its water reaches the producer.
 pub fn unmarked_source() -> Plan {
   rock = Rock { thickness: 100, porosity: 40 }
-  steady_plan(rock, [(:injector, 940, 600, 50), (:producer, 1000, 600, 100), (:injector, 1060, 600, 2)])
+  steady_plan(rock, [
+    (:injector, 940, 600, 50), (:producer, 1000, 600, 100), (:injector, 1060, 600, 2),
+  ])
 }
