@@ -1,9 +1,10 @@
-// Two of the brief's rules, stated all the way from the plan that's edited to the history that's
-// shown. The third, that every marker is counted, is on the type `Plume` and in `Plume.follows`.
+// The brief's rules, stated all the way from the plan that's edited to the history that's shown.
+// That every marker is counted is on the type `Plume` and in `Plume.follows`.
 import ./forecast { Forecast }
 import ./history { History }
 import ./months { Month, Time }
 import ./plan { Plan, if_open }
+import ./plume { marker_volume }
 import ./well { Well, WellId }
 
 // In a month that one of its shutdown clips covers, a well neither releases nor captures markers.
@@ -20,6 +21,38 @@ pub proof fn shut_wells_do_nothing(plan: Plan, run: History, shut: Well, month: 
 
   prove not run.conditions[month].is_open(shut.id)
   prove run.floods[month + 1].follows(run.floods[month], run.conditions[month])
+}
+
+// An injector has released one marker for each whole marker's worth of the water that its schedule
+// has put in. A month is 365.25 / 12 days, and a marker fills the pores under 500 m².
+pub proof fn injectors_release_their_water(plan: Plan, run: History, injector: Well, time: Time) {
+  require run.is_of(plan) and time <= run.end()
+  require plan.wells.has(injector) and injector.id.role == :injector
+
+  spec volume = 500 * plan.rock.thickness * plan.rock.porosity / 100
+  claim run.floods[time].plume_of(injector.id).released
+    == total_rate(injector, time) * 36_525 / (1200 * volume)
+
+  water_adds_up(plan, run, injector, time)
+}
+
+// A well's rates in all the months before a time, added up.
+spec fn total_rate(of: Well, time: Time) -> Int {
+  if time == 0 { 0 } else { total_rate(of, time - 1) + of.schedule.rate_in(time - 1) }
+}
+
+proof fn water_adds_up(plan: Plan, run: History, injector: Well, time: Time) {
+  require run.is_of(plan) and time <= run.end()
+  require plan.wells.has(injector) and injector.id.role == :injector
+
+  spec markers = run.floods[time].plumes[injector.id.number - 1]
+  spec volume = marker_volume(plan.rock)
+  claim markers.injected(volume) == total_rate(injector, time) * 487 and markers.is_marked(volume)
+
+  if time > 0 {
+    water_adds_up(plan, run, injector, time - 1)
+    prove run.floods[time].follows(run.floods[time - 1], run.conditions[time - 1])
+  }
 }
 
 // If an edit changes no rate before some time, the flood at that time is just as it was.

@@ -75,7 +75,17 @@ pub data Conditions { rock: Rock, open: List<OpenWell> }
 
 pub fn Conditions.is_open(self, id: WellId) -> Bool { @open.any(it => it.id == id) }
 
+pub spec fn Conditions.rate_of(self, id: WellId) -> Int {
+  @open.first_where(it => it.id == id)?.rate else 0
+}
+
 pub fn Plan.conditions_in(self, month: Month) -> Conditions {
+  claim result.rock == @rock
+  claim every it in @wells { result.rate_of(it.id) == it.schedule.rate_in(month) }
+  claim every open in result.open {
+    any it in @wells { it.id == open.id and it.site == open.site }
+  }
+
   claim every it in @wells { result.is_open(it.id) == (it.schedule.rate_in(month) > 0) }
   claim every it in @wells {
     if it.schedule.is_shut(month) { not result.is_open(it.id) }

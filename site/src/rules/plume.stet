@@ -73,10 +73,24 @@ pub spec fn Plume.follows(self, before: Plume, conditions: Conditions) -> Bool {
 
   @source == before.source
     and releases_only_if_open
+    and @keeps_pace(before, conditions)
     and is_captured_only_by_open
     and keeps_each_marker
     and @produced == before.produced + @latest.captured.size
     and @beyond == before.beyond + @latest.escaped.size
+}
+
+// All the water that has gone in, in sixteenths of a cubic meter, if a marker is `volume` m³.
+pub spec fn Plume.injected(self, volume: Int) -> Int { @released * volume * 16 + @unmarked }
+
+// Each whole marker's worth of that water has had its marker.
+pub spec fn Plume.is_marked(self, volume: Int) -> Bool { @unmarked < volume * 16 }
+
+// The month's water has all gone in, and has had its markers.
+pub spec fn Plume.keeps_pace(self, before: Plume, conditions: Conditions) -> Bool {
+  volume = marker_volume(conditions.rock)
+  @injected(volume) == before.injected(volume) + conditions.rate_of(@source) * month_in_sixteenths
+    and (@is_marked(volume) or not before.is_marked(volume))
 }
 
 // The plume a month later, at `time`.
@@ -101,6 +115,9 @@ pub fn Plume.after(self, conditions: Conditions, time: Time, edit swept: Sweep) 
 type Departure { marker: Marker, time_left: F64 }
 
 fn release(open: OpenWell, rock: Rock, first: Int, edit unmarked: Size) -> List<Departure> {
+  spec water = old unmarked + open.rate * month_in_sixteenths
+  claim result.size * marker_volume(rock) * 16 + unmarked == water
+  claim unmarked < marker_volume(rock) * 16
   claim every number: Int {
     result.count(it => it.marker.number == number)
       == if first <= number < first + result.size { 1 } else { 0 }
@@ -111,6 +128,7 @@ fn release(open: OpenWell, rock: Rock, first: Int, edit unmarked: Size) -> List<
   unmarked += injected
   var fresh = List<Departure>()
   while unmarked >= dose {
+    invariant fresh.size * dose + unmarked == water
     invariant every number: Int {
       fresh.count(it => it.marker.number == number)
         == if first <= number < first + fresh.size { 1 } else { 0 }
