@@ -1,6 +1,7 @@
 // The paths that markers took, read back from a forecast.
 import ../rules/field { Point }
-import ../rules/forecast { Arrival, Forecast, Link }
+import ../rules/forecast { Forecast }
+import ../rules/link { Arrival, Link }
 import ../rules/months { Time }
 import ../rules/well { WellId }
 import ./paths

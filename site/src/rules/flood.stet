@@ -54,6 +54,12 @@ pub fn Flood.plume_of(self, source: WellId) -> read Plume {
   @plumes[source.number - 1]
 }
 
+// Whether the producer captured any of that injector's markers in the latest month.
+pub spec fn Flood.has_delivered(self, source: WellId, producer: WellId) -> Bool {
+  source.role == :injector
+    and any it in @plumes[source.number - 1].latest.captured { it.producer == producer }
+}
+
 pub fn Flood.gauge_of(self, producer: WellId) -> read Gauge {
   require producer.role == :producer
 

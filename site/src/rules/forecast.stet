@@ -2,20 +2,11 @@
 import ./field { Site }
 import ./flood { Flood }
 import ./history { History }
+import ./link { Link, are_links_of, captures, captures_match, links_in }
 import ./mix { Cut }
 import ./months { Time }
 import ./plan { Plan }
 import ./well { WellId }
-
-// A marker's number, and the end of the month in which it was captured.
-pub data Arrival { number: Int, time: Time }
-
-// The markers that went from one injector to one producer, in the order that they arrived.
-pub data Link { source: WellId, producer: WellId, arrivals: List<Arrival> } where arrivals.size > 0
-
-pub fn Link.first_time(self) -> Time { @arrivals[0].time }
-
-pub fn Link.markers_by(self, time: Int) -> Size { @arrivals.partition_point(it => it.time <= time) }
 
 pub type Forecast {
   pub readonly plan: Plan,
@@ -23,6 +14,7 @@ pub type Forecast {
   pub readonly links: List<Link>,
 }
   claim @run.is_of(@plan) and @run.is_complete()
+  claim are_links_of(@links, @run)
 
 // Begins from a history of any plan, and works out whatever that can't supply.
 pub fn Forecast.new(take plan: Plan, take start: History = History()) -> Forecast {
@@ -38,21 +30,6 @@ pub fn Forecast.new(take plan: Plan, take start: History = History()) -> Forecas
   Forecast { plan, run, links }
 }
 
-fn links_in(run: History) -> List<Link> {
-  var routes = Map<(WellId, WellId), List<Arrival>>()
-  for time, moment in run.floods {
-    for it in moment.plumes {
-      for capture in it.latest.captured {
-        arrival = Arrival { number: capture.number, time }
-        routes.get_or_insert((it.source, capture.producer), []).push(arrival)
-      }
-    }
-  }
-
-  links = routes.map((route, arrivals) => Link { source: route.0, producer: route.1, arrivals })
-  links.sorted_by(it => (it.source.number, it.producer.number))
-}
-
 pub fn Forecast.at(self, time: Time) -> Frozen<Flood> { @run.floods[time] }
 
 pub fn Forecast.site_of(self, id: WellId) -> Site {
@@ -65,6 +42,27 @@ pub fn Forecast.links_by_arrival(self) -> List<Link> { @links.sorted_by(it => it
 pub data Breakthrough { time: Time, sources: List<WellId> }
 
 pub fn Forecast.breakthrough(self, producer: WellId) -> Breakthrough? {
+  // The producer captures nothing before that time, or ever if there's none.
+  claim every time in 0..(result?.time else months.horizon + 1) {
+    every source: WellId { not @run.floods[time].has_delivered(source, producer) }
+  }
+
+  // At that time it captures the markers of those injectors, and no others.
+  claim if result is some(first) {
+    first.sources.size > 0 and every source: WellId {
+      first.sources.has(source) == @run.floods[first.time].has_delivered(source, producer)
+    }
+  }
+
+  prove every source: WellId {
+    every time: Time {
+      @run.floods[time].has_delivered(source, producer)
+        == any it in captures(@run.floods, source, producer) { it.time == time }
+    }
+  } by {
+    captures_match(@run.floods, source, producer, time)
+  }
+
   firsts = @links.filter_map(it => if it.producer == producer {
     (it.first_time(), it.source)
   } else {
@@ -72,7 +70,17 @@ pub fn Forecast.breakthrough(self, producer: WellId) -> Breakthrough? {
   })
 
   time = try firsts.map(it => it.0).min()
-  Breakthrough { time, sources: firsts.filter(it => it.0 == time).map(it => it.1) }
+  sources = firsts.filter(it => it.0 == time).map(it => it.1)
+
+  // A link that delivers at the earliest time must begin then, and so is among the sources.
+  prove every it in firsts { it.0 != time or sources.has(it.1) }
+  prove every it in @links {
+    if it.producer == producer and @run.floods[time].has_delivered(it.source, producer) {
+      firsts.has((it.first_time(), it.source)) and it.first_time() == time
+    }
+  }
+
+  Breakthrough { time, sources }
 }
 
 pub data Share { key source: WellId, markers: Int }

@@ -1,4 +1,6 @@
+import ./examples { Example }
 import ./field { Rock, Site }
+import ./link { Arrival }
 import ./samples {
   drowned_well, in_a_row, pair, slow_trio, steady_plan, thick_rock, unmarked_source,
 }
@@ -97,6 +99,49 @@ test "the links hold every produced marker" (wells: [(Role, Site, u8); 5], time:
     expect it.produced
       == forecast.links.filter(link => link.source == it.source).sum(link => link.markers_by(time))
   }
+
+  expect_true_links(forecast)
+}
+
+// Each route's arrivals, and each producer's first water, as read straight from the history.
+fn expect_true_links(forecast: Forecast) {
+  for pump in forecast.plan.with_role(:producer) {
+    var first: Breakthrough? = none
+    for source in forecast.plan.with_role(:injector) {
+      var arrivals = List<Arrival>()
+      for time in 0..=240 {
+        for it in forecast.at(time).plume_of(source.id).latest.captured {
+          if it.producer == pump.id { arrivals.push(Arrival { number: it.number, time }) }
+        }
+      }
+
+      links = forecast.links.filter(it => it.source == source.id and it.producer == pump.id)
+      expect links.flat_map(it => it.arrivals) == arrivals and links.size == min(arrivals.size, 1)
+      time = arrivals.first()?.time else continue
+      if time < (first?.time else 241) { first = Breakthrough { time, sources: [] } }
+      if edit first is some(found) and found.time == time { found.sources.push(source.id) }
+    }
+
+    expect forecast.breakthrough(pump.id) == first
+  }
+}
+
+test "the examples' links and first waters are those of their histories" {
+  set_time_limit(2m)
+  expect_true_links(Forecast(each(Example.phased, Example.five_spot, Example.line_drive).plan()))
+}
+
+// I1 feeds P2, and I2 feeds P1. Each first marker goes straight to its producer, and the pairs
+// hardly disturb each other, so Muskat's formula holds: 6.9 months for 100 m, and 15.5 for 150 m.
+// That marker leaves after ten days.
+test "two pairs that are far apart each keep their own water" {
+  forecast = Forecast(in_a_row([
+    (:injector, 200, 100), (:injector, 1650, 100), (:producer, 1800, 100), (:producer, 300, 100),
+  ]))
+  expect forecast.links.map(it => (it.source, it.producer))
+    == [(injector(1), producer(2)), (injector(2), producer(1))]
+  expect forecast.breakthrough(producer(1)) == Breakthrough { time: 16, sources: [injector(2)] }
+  expect forecast.breakthrough(producer(2)) == Breakthrough { time: 8, sources: [injector(1)] }
 }
 
 // Markers leave in only so many directions, and none may take the quickest. Following each one's

@@ -55,6 +55,7 @@ pub type Plume {
 }
   // Every marker is underground, produced or beyond the boundary.
   claim @released == @latest.underground.size + @produced + @beyond
+  claim every it in @latest.captured { it.producer.role == :producer }
 
 pub fn Plume.new(source: WellId) -> Plume { Plume { source } }
 

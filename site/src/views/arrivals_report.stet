@@ -1,7 +1,7 @@
 // When water first reaches each producer.
 import fields
 import extra/data_table { column }
-import ../rules/forecast { Link }
+import ../rules/link { Link }
 import ../rules/months { Time }
 import ../rules/well { WellId }
 import ../state/playback
