@@ -83,12 +83,43 @@ pub fn Forecast.breakthrough(self, producer: WellId) -> Breakthrough? {
   Breakthrough { time, sources }
 }
 
+// How many of an injector's markers a producer captured between two times.
+pub spec fn Forecast.delivered(
+  self,
+  source: WellId,
+  producer: WellId,
+  from: Time,
+  to: Time,
+) -> Int {
+  captures(@run.floods, source, producer).count(it => from < it.time <= to)
+}
+
 pub data Share { key source: WellId, markers: Int }
 
 // The markers that a producer captured between two times, for each injector that sent it any.
 pub fn Forecast.shares(self, producer: WellId, from: Time, to: Time) -> List<Share> {
+  claim every it in result { 0 < it.markers == @delivered(it.source, producer, from, to) }
+  claim every source: WellId {
+    @delivered(source, producer, from, to) == 0 or any it in result { it.source == source }
+  }
+
+  claim result.strictly_sorted((one, other) => one.source.number < other.source.number)
+
   var found = List<Share>()
-  for link in @links {
+  for index, link in @links {
+    invariant every it in found { 0 < it.markers == @delivered(it.source, producer, from, to) }
+    invariant every it in found {
+      any done in @links[..index] { done.source == it.source and done.producer == producer }
+    }
+
+    invariant every done in @links[..index] {
+      done.producer != producer
+        or @delivered(done.source, producer, from, to) == 0
+        or any it in found { it.source == done.source }
+    }
+
+    invariant found.strictly_sorted((one, other) => one.source.number < other.source.number)
+
     if link.producer != producer { continue }
     markers = link.markers_by(to) - link.markers_by(from)
     if markers > 0 { found.push(Share { source: link.source, markers }) }

@@ -2,6 +2,7 @@
 // That every marker is counted is on the type `Plume` and in `Plume.follows`.
 import ./forecast { Forecast }
 import ./history { History }
+import ./link { Link, captured_once }
 import ./months { Month, Time }
 import ./plan { Plan, if_open }
 import ./plume { marker_volume }
@@ -53,6 +54,20 @@ proof fn water_adds_up(plan: Plan, run: History, injector: Well, time: Time) {
     water_adds_up(plan, run, injector, time - 1)
     prove run.floods[time].follows(run.floods[time - 1], run.conditions[time - 1])
   }
+}
+
+// The reports never count a marker twice, at one producer or at two. Any that they count was
+// released, and is no longer underground at the end.
+pub proof fn markers_arrive_once(forecast: Forecast, one: Link, other: Link, number: Int) {
+  require forecast.links.has(one) and forecast.links.has(other) and one.source == other.source
+
+  spec arrivals = one.arrivals + if other.producer == one.producer { [] } else { other.arrivals }
+  claim forecast.run.floods[months.horizon].plumes[one.source.number - 1].has_room_for(
+    number,
+    arrivals.count(it => it.number == number),
+  )
+
+  captured_once(forecast.run, months.horizon, one.source, one.producer, other.producer, number)
 }
 
 // If an edit changes no rate before some time, the flood at that time is just as it was.

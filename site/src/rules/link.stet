@@ -5,6 +5,8 @@ import ./months { Time }
 import ./plume { Capture, Plume }
 import ./well { WellId }
 
+part proofs/link
+
 // A marker's number, and the end of the month in which it was captured.
 pub data Arrival { number: Int, time: Time }
 
@@ -72,17 +74,6 @@ pub spec fn captures(floods: [Frozen<Flood>], source: WellId, producer: WellId) 
 
 spec fn arrivals_among(captured: [Capture], producer: WellId, time: Time) -> [Arrival] {
   captured.filter(it => it.producer == producer).map(it => Arrival { number: it.number, time })
-}
-
-// `captures` has something at a time just when that month delivered something.
-pub proof fn captures_match(floods: [Frozen<Flood>], source: WellId, producer: WellId, time: Time) {
-  require time < floods.size <= months.horizon + 1
-  claim floods[time].has_delivered(source, producer)
-    == any it in captures(floods, source, producer) { it.time == time }
-
-  if time < floods.size - 1 {
-    captures_match(floods[..floods.size - 1], source, producer, time)
-  }
 }
 
 // The arrivals from each source to each producer.

@@ -73,12 +73,19 @@ pub spec fn Plume.follows(self, before: Plume, conditions: Conditions) -> Bool {
   }
 
   @source == before.source
+    and @released >= before.released
     and releases_only_if_open
     and @keeps_pace(before, conditions)
     and is_captured_only_by_open
     and keeps_each_marker
     and @produced == before.produced + @latest.captured.size
     and @beyond == before.beyond + @latest.escaped.size
+}
+
+// Whether the marker with this number can have been captured so many times.
+pub spec fn Plume.has_room_for(self, number: Int, captures: Int) -> Bool {
+  captures + @latest.underground.count(it => it.number == number)
+    <= if 0 <= number < @released { 1 } else { 0 }
 }
 
 // All the water that has gone in, in sixteenths of a cubic meter, if a marker is `volume` m³.
