@@ -2,11 +2,13 @@
 // That every marker is counted is on the type `Plume` and in `Plume.follows`.
 import ./forecast { Forecast }
 import ./history { History }
-import ./link { Link, captured_once }
+import ./link { Arrival, Link, captured_once, captures, captures_by }
 import ./months { Month, Time }
 import ./plan { Plan, if_open }
 import ./plume { marker_volume }
 import ./well { Well, WellId }
+
+part proofs/guarantees
 
 // In a month that one of its shutdown clips covers, a well neither releases nor captures markers.
 pub proof fn shut_wells_do_nothing(plan: Plan, run: History, shut: Well, month: Month) {
@@ -40,20 +42,6 @@ pub proof fn injectors_release_their_water(plan: Plan, run: History, injector: W
 // A well's rates in all the months before a time, added up.
 spec fn total_rate(of: Well, time: Time) -> Int {
   if time == 0 { 0 } else { total_rate(of, time - 1) + of.schedule.rate_in(time - 1) }
-}
-
-proof fn water_adds_up(plan: Plan, run: History, injector: Well, time: Time) {
-  require run.is_of(plan) and time <= run.end()
-  require plan.wells.has(injector) and injector.id.role == :injector
-
-  spec markers = run.floods[time].plumes[injector.id.number - 1]
-  spec volume = marker_volume(plan.rock)
-  claim markers.injected(volume) == total_rate(injector, time) * 487 and markers.is_marked(volume)
-
-  if time > 0 {
-    water_adds_up(plan, run, injector, time - 1)
-    prove run.floods[time].follows(run.floods[time - 1], run.conditions[time - 1])
-  }
 }
 
 // The reports never count a marker twice, at one producer or at two. Any that they count was
@@ -109,20 +97,92 @@ pub proof fn edits_leave_the_cuts(before: Forecast, after: Forecast, producer: W
   }
 }
 
+// So are the arrivals up to that time: the same markers reach the same producers in the same
+// months. With the two forecasts swapped, this says that the edit adds no earlier arrival either.
+pub proof fn edits_leave_the_arrivals(
+  before: Forecast,
+  after: Forecast,
+  earlier: Link,
+  time: Time,
+) {
+  require are_alike_until(before.plan, after.plan, time)
+  require before.links.has(earlier) and earlier.first_time() <= time
+  claim any it in after.links {
+    it.source == earlier.source
+      and it.producer == earlier.producer
+      and it.first_time() == earlier.first_time()
+      and it.arrivals.filter(arrival => arrival.time <= time)
+        == earlier.arrivals.filter(arrival => arrival.time <= time)
+  }
+
+  same_captures(before, after, earlier.source, earlier.producer, time)
+}
+
+// So are the shares that Sources gives for that time, or for any span that ends by then.
+pub proof fn edits_leave_the_shares(
+  before: Forecast,
+  after: Forecast,
+  producer: WellId,
+  from: Time,
+  time: Time,
+) {
+  require are_alike_until(before.plan, after.plan, time)
+  claim before.shares(producer, from, time) == after.shares(producer, from, time)
+
+  prove every source: WellId {
+    before.delivered(source, producer, from, time) == after.delivered(source, producer, from, time)
+  } by {
+    same_captures(before, after, source, producer, time)
+    count_within(captures(before.run.floods, source, producer), from, time)
+    count_within(captures(after.run.floods, source, producer), from, time)
+  }
+
+  same_members_sorted(
+    before.shares(producer, from, time),
+    after.shares(producer, from, time),
+    (one, other) => one.source.number < other.source.number,
+  )
+}
+
+// So is First water, if it had come by then. If it hadn't, it still hasn't.
+pub proof fn edits_leave_first_water(
+  before: Forecast,
+  after: Forecast,
+  producer: WellId,
+  time: Time,
+) {
+  require are_alike_until(before.plan, after.plan, time)
+
+  spec was = before.breakthrough(producer)
+  spec now = after.breakthrough(producer)
+  claim min(was?.time else time + 1, time + 1) == min(now?.time else time + 1, time + 1)
+  claim if was is some(first) and now is some(again) and first.time <= time {
+    every source: WellId { first.sources.has(source) == again.sources.has(source) }
+  }
+
+  same_floods(before, after, time)
+  if was is some(first) and first.time <= time {
+    prove before.run.floods[first.time].has_delivered(first.sources[0], producer)
+    prove after.run.floods[first.time].has_delivered(first.sources[0], producer)
+  }
+
+  if now is some(again) and again.time <= time {
+    prove after.run.floods[again.time].has_delivered(again.sources[0], producer)
+    prove before.run.floods[again.time].has_delivered(again.sources[0], producer)
+  }
+}
+
+// The plans differ in nothing but their rates from that time on.
+pub spec fn are_alike_until(plan: Plan, edited: Plan, time: Time) -> Bool {
+  plan.rock == edited.rock
+    and every month in 0..time { flow_alike(plan.wells, edited.wells, month) }
+}
+
 spec fn flow_alike(wells: [Well], others: [Well], month: Month) -> Bool {
   wells.size == others.size and every index, it in wells {
     other = others[index]
     it.id == other.id
       and it.site == other.site
       and it.schedule.rate_in(month) == other.schedule.rate_in(month)
-  }
-}
-
-proof fn open_alike(wells: [Well], others: [Well], month: Month) {
-  require flow_alike(wells, others, month)
-  claim wells.filter_map(it => if_open(it, month)) == others.filter_map(it => if_open(it, month))
-
-  if wells.size > 0 {
-    open_alike(wells[..wells.size - 1], others[..others.size - 1], month)
   }
 }

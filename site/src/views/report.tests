@@ -75,6 +75,27 @@ test "a step in a rate changes only the later water cuts, and Undo brings them a
   expect yearly_cuts(tab) == before
 }
 
+// What Arrivals and Sources say has happened by a time.
+fn reports_at(tab: BrowserTab, time: Int) -> List<Text> {
+  settle(tab)
+  tab.type("Playhead", "{time}")
+  tab.click("Arrivals")
+  arrived = tab.texts(css(".events li:not(.ahead)"))
+  tab.click("Sources")
+  arrived + tab.texts(css(".produced-water td, .injected-water td"))
+}
+
+test "moving a shutdown leaves the arrivals and shares that were reported before it" {
+  set_time_limit(3m)
+  tab = open_example("Shut-in producer")
+  (at_start, later) = (reports_at(tab, 72), reports_at(tab, 84))
+  expect at_start[0].ends_with("I1 reaches P1") and at_start.has("I1 100%")
+  tab.click("P1 track")
+  enter(tab, "Shutdown 1 start", "7y")
+  expect tab.is_visible("That edit changed nothing before 6y 0m.")
+  expect reports_at(tab, 72) == at_start and reports_at(tab, 84) != later
+}
+
 test "the pair's markers are counted by source, and the first took the straight way" {
   tab = open_pair()
   tab.click("Sources")

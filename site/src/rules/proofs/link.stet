@@ -72,3 +72,14 @@ proof fn shared_out(captured: [Capture], one: WellId, other: WellId, number: Int
       + (if one == other { 0 } else { taken(captured, other, number) })
     <= captured.count(it => it.number == number)
 }
+
+// What's captured by some time depends on no later flood.
+pub proof fn captures_by(floods: [Frozen<Flood>], source: WellId, producer: WellId, time: Time) {
+  require time < floods.size <= months.horizon + 1
+  claim captures(floods, source, producer).filter(it => it.time <= time)
+    == captures(floods[..=time], source, producer)
+
+  if time < floods.size - 1 {
+    captures_by(floods[..floods.size - 1], source, producer, time)
+  }
+}

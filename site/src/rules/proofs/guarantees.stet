@@ -1,0 +1,56 @@
+// Lemmas that the guarantees rest on.
+part of guarantees
+
+proof fn water_adds_up(plan: Plan, run: History, injector: Well, time: Time) {
+  require run.is_of(plan) and time <= run.end()
+  require plan.wells.has(injector) and injector.id.role == :injector
+
+  spec markers = run.floods[time].plumes[injector.id.number - 1]
+  spec volume = marker_volume(plan.rock)
+  claim markers.injected(volume) == total_rate(injector, time) * 487 and markers.is_marked(volume)
+
+  if time > 0 {
+    water_adds_up(plan, run, injector, time - 1)
+    prove run.floods[time].follows(run.floods[time - 1], run.conditions[time - 1])
+  }
+}
+
+proof fn open_alike(wells: [Well], others: [Well], month: Month) {
+  require flow_alike(wells, others, month)
+  claim wells.filter_map(it => if_open(it, month)) == others.filter_map(it => if_open(it, month))
+
+  if wells.size > 0 {
+    open_alike(wells[..wells.size - 1], others[..others.size - 1], month)
+  }
+}
+
+proof fn same_floods(before: Forecast, after: Forecast, time: Time) {
+  require are_alike_until(before.plan, after.plan, time)
+  claim every earlier in 0..=time {
+    identical(before.run.floods[earlier], after.run.floods[earlier])
+  } by {
+    edits_leave_the_past(before.plan, after.plan, before.run, after.run, earlier)
+  }
+}
+
+proof fn same_captures(
+  before: Forecast,
+  after: Forecast,
+  source: WellId,
+  producer: WellId,
+  time: Time,
+) {
+  require are_alike_until(before.plan, after.plan, time)
+  claim captures(before.run.floods, source, producer).filter(it => it.time <= time)
+    == captures(after.run.floods, source, producer).filter(it => it.time <= time)
+
+  same_floods(before, after, time)
+  prove identical(before.run.floods[..=time], after.run.floods[..=time])
+  captures_by(before.run.floods, source, producer, time)
+  captures_by(after.run.floods, source, producer, time)
+}
+
+proof fn count_within(arrivals: [Arrival], from: Time, to: Time) {
+  claim arrivals.count(it => from < it.time <= to)
+    == arrivals.filter(it => it.time <= to).count(it => from < it.time)
+}
