@@ -2,6 +2,8 @@
 import json { Json }
 import ./months { Month, Time }
 
+part proofs/schedule
+
 pub const max_rate = 2000
 
 // Cubic meters a day, at reservoir conditions.
@@ -42,7 +44,7 @@ pub fn Schedule.is_shut(self, month: Int) -> Bool {
 
 // The rate at which the well really flows, for the whole of that month.
 pub fn Schedule.rate_in(self, month: Month) -> Rate {
-  claim if @is_shut(month) { result == 0 }
+  claim if @is_shut(month) { result == 0 } else { result == @keyed_rate_in(month) }
 
   if @is_shut(month) { 0 } else { @keyed_rate_in(month) }
 }
@@ -54,6 +56,15 @@ pub fn Schedule.keyed_rate_in(self, month: Month) -> Rate {
     if keyframe.month == month { result == keyframe.rate }
   }
 
+  claim if @keyframes.all(it => month < it.month) { result == 0 }
+  claim if @keyframes.last() is some(last) and last.month <= month { result == last.rate }
+  claim every index in 1..@keyframes.size {
+    (from, to) = (@keyframes[index - 1], @keyframes[index])
+    if from.month <= month < to.month {
+      if to.approach == :step { result == from.rate } else { is_on_line(from, to, month, result) }
+    }
+  }
+
   passed = count_up_to(@keyframes, month)
   if passed == 0 { return 0 }
   last = @keyframes[passed - 1]
@@ -61,10 +72,23 @@ pub fn Schedule.keyed_rate_in(self, month: Month) -> Rate {
   if next.approach == :step { last.rate } else { ramp(last, next, month) }
 }
 
+// The rate is the straight line's, rounded toward where the line starts.
+pub spec fn is_on_line(from: Keyframe, to: Keyframe, month: Int, rate: Int) -> Bool {
+  length = to.month - from.month
+  lost = shortfall(from, to, month, rate)
+  if from.rate <= to.rate { 0 <= lost < length } else { -length < lost <= 0 }
+}
+
+// How far a rate is below the straight line, times the line's length in months.
+pub spec fn shortfall(from: Keyframe, to: Keyframe, month: Int, rate: Int) -> Int {
+  (to.rate - from.rate) * (month - from.month) - (rate - from.rate) * (to.month - from.month)
+}
+
 fn ramp(from: Keyframe, to: Keyframe, month: Month) -> Rate {
   require from.month <= month < to.month
   claim min(from.rate, to.rate) <= result <= max(from.rate, to.rate)
   claim if month == from.month { result == from.rate }
+  claim is_on_line(from, to, month, result)
 
   from.rate + (to.rate - from.rate) * (month - from.month) / (to.month - from.month)
 }
@@ -99,11 +123,33 @@ pub fn Schedule.set_keyframe(edit self, keyframe: Keyframe) {
 
 // Adds a keyframe on the curve as it stands, unless that month has one.
 pub fn Schedule.split_at(edit self, month: Month) {
+  claim @has_keyframe(month) and @rate_in(month) == (old self).rate_in(month)
+
+  // Only a ramp that's cut in two can change, and only by being rounded differently.
+  claim every other: Month {
+    change = @rate_in(other) - (old self).rate_in(other)
+    if (old self).share_a_ramp(month, other) { -1 <= change <= 1 } else { change == 0 }
+  }
+
   if @has_keyframe(month) { return }
 
   // The well jumps to its first keyframe from nothing, and should still when that comes second.
   if @keyframes.size > 0 and month < @keyframes[0].month { @keyframes[0].approach = :step }
   @set_keyframe(Keyframe { month, rate: @keyed_rate_in(month) })
+
+  spec at = count_up_to(old @keyframes, month)
+  prove is_split(old self, self, at, month)
+  prove every other: Month { keeps_the_curve(old self, self, month, other) } by {
+    split_keeps_the_curve(old self, self, at, month, other)
+  }
+}
+
+// Whether both months are inside the same ramp, with neither at one of its ends.
+pub spec fn Schedule.share_a_ramp(self, one: Month, other: Month) -> Bool {
+  any index in 1..@keyframes.size {
+    (from, to) = (@keyframes[index - 1], @keyframes[index])
+    to.approach == :ramp and from.month < one < to.month and from.month < other < to.month
+  }
 }
 
 pub fn Schedule.set_rate(edit self, index: Size, rate: Rate) {

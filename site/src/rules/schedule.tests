@@ -52,3 +52,16 @@ test "a keyframe that's added on the curve changes no rate" {
     expect schedule.rate_in(month) == ramp_then_step().rate_in(month)
   }
 }
+
+test "cutting a ramp that doesn't divide evenly can round a rate on either side differently" {
+  (start, end, cut, before, after) = each(
+    (0, 10, 3, [0, 2, 5, 7, 10], [0, 2, 4, 7, 10]),
+    (0, 10, 1, [0, 2, 5, 7, 10], [0, 2, 4, 7, 10]),
+    (10, 0, 3, [10, 8, 5, 3, 0], [10, 8, 6, 3, 0]),
+  )
+  var schedule = Schedule.steady(start)
+  schedule.set_keyframe(Keyframe { month: 4, rate: end })
+  expect rates(schedule, [0, 1, 2, 3, 4]) == before
+  schedule.split_at(cut)
+  expect rates(schedule, [0, 1, 2, 3, 4]) == after
+}
