@@ -17,7 +17,7 @@ pub fn shift(edit edited: Plan, id: WellId, piece: Piece, distance: Point) {
     :keyframe(index) =>
       edited.reschedule(id, it => shift_keyframe(edit it, index, later, -distance.y))
     :shutdown(index, grip) =>
-      edited.reschedule(id, it => it.shutdowns[index] = it.shutdowns[index].moved(grip, later))
+      edited.reschedule(id, it => it.set_shutdown(index, it.shutdowns[index].moved(grip, later)))
   }
 }
 
@@ -33,6 +33,6 @@ pub fn delete(edit edited: Plan, id: WellId, piece: Piece) {
   match piece {
     :site => edited.remove(id)
     :keyframe(index) => edited.reschedule(id, it => it.remove_keyframe(index))
-    :shutdown(index, _) => edited.reschedule(id, it => _ = it.shutdowns.remove(index))
+    :shutdown(index, _) => edited.reschedule(id, it => it.remove_shutdown(index))
   }
 }

@@ -23,7 +23,7 @@ pub fn Shutdown.covers(self, month: Int) -> Bool { @from <= month < @to }
 
 pub type Schedule {
   pub readonly keyframes: List<Keyframe> = [],
-  pub shutdowns: List<Shutdown> = [],
+  pub readonly shutdowns: List<Shutdown> = [],
 }
   // allow(slow-guard): There are only 240 months, so a longer list fails by its 241st keyframe.
   claim every later in 0..@keyframes.size {
@@ -152,23 +152,51 @@ pub spec fn Schedule.share_a_ramp(self, one: Month, other: Month) -> Bool {
   }
 }
 
+// The first month that a keyframe affects. A ramp begins to differ after the keyframe before it,
+// and anything else in its own month.
+pub spec fn Schedule.reach_of(self, index: Size) -> Int {
+  require index < @keyframes.size
+
+  is_ramp = index > 0 and @keyframes[index].approach == :ramp
+  if is_ramp { @keyframes[index - 1].month + 1 } else { @keyframes[index].month }
+}
+
 pub fn Schedule.set_rate(edit self, index: Size, rate: Rate) {
   require index < @keyframes.size
   claim @keyframes[index].rate == rate
 
-  // A ramp begins to differ after the keyframe before it, and anything else in its own month.
-  spec edited = old @keyframes[index]
-  spec is_ramp = index > 0 and edited.approach == :ramp
-  spec first_affected = if is_ramp { (old @keyframes)[index - 1].month + 1 } else { edited.month }
   claim every month: Month {
-    if month < first_affected { @rate_in(month) == (old self).rate_in(month) }
+    if month < (old self).reach_of(index) { @rate_in(month) == (old self).rate_in(month) }
   }
 
   @keyframes[index].rate = rate
 }
 
+pub fn Schedule.set_approach(edit self, index: Size, approach: Approach) {
+  require index < @keyframes.size
+  claim @keyframes[index] == Keyframe { ..old @keyframes[index], approach }
+
+  // Only the months between this keyframe and the one before it can change.
+  claim every month: Month {
+    is_between = index > 0 and @keyframes[index - 1].month < month < @keyframes[index].month
+    is_between or @rate_in(month) == (old self).rate_in(month)
+  }
+
+  @keyframes[index].approach = approach
+}
+
 pub fn Schedule.remove_keyframe(edit self, index: Size) {
   require index < @keyframes.size
+  claim @keyframes == (old @keyframes).without(index)
+
+  // If neither it nor the next is ramped to, nothing changes before its own month either.
+  spec removed = old @keyframes[index]
+  spec is_ramped =
+    index > 0 and (removed.approach == :ramp or (old @keyframes).get(index + 1)?.approach == :ramp)
+  claim every month: Month {
+    if not is_ramped and month < removed.month { @rate_in(month) == (old self).rate_in(month) }
+  }
+
   claim every month: Month {
     if index > 0 and month <= (old @keyframes)[index - 1].month {
       @rate_in(month) == (old self).rate_in(month)
@@ -187,9 +215,47 @@ pub fn Schedule.slide_keyframe(edit self, index: Size, toward: Int) {
     }
   }
 
+  // A step, or the first keyframe, changes nothing before both its old month and its new one.
+  claim every month: Month {
+    if month < min((old self).reach_of(index), @reach_of(index)) {
+      @rate_in(month) == (old self).rate_in(month)
+    }
+  }
+
   earliest = if index == 0 { 0 } else { @keyframes[index - 1].month + 1 }
   latest = (@keyframes.get(index + 1)?.month else months.horizon) - 1
   @keyframes[index].month = toward.clamp(earliest, latest)
+}
+
+// Moves a keyframe to a month that has no other, even past its neighbors.
+pub fn Schedule.move_keyframe(edit self, index: Size, to: Month) {
+  require index < @keyframes.size
+
+  spec moved = old @keyframes[index]
+  claim @keyframes.has(Keyframe { ..moved, month: to })
+
+  // Nothing changes up to a keyframe that comes before both its old month and its new one.
+  claim every earlier in old @keyframes {
+    every month: Month {
+      if month <= earlier.month < min(moved.month, to) {
+        @rate_in(month) == (old self).rate_in(month)
+      }
+    }
+  }
+
+  // If it passes no neighbor, this is the same as sliding it.
+  claim if not (old self).has_keyframe(to) and @keyframes[index].month == to {
+    @keyframes == (old @keyframes).with_item_at(index, Keyframe { ..moved, month: to })
+  }
+
+  // The well stays idle until its first keyframe's old month, or this one's new month.
+  claim every month: Month {
+    if month < min(old @keyframes[0].month, to) { @rate_in(month) == 0 }
+  }
+
+  keyframe = Keyframe { ..@keyframes[index], month: to }
+  @remove_keyframe(index)
+  @set_keyframe(keyframe)
 }
 
 pub fn Schedule.add_shutdown(edit self, clip: Shutdown) {
@@ -200,12 +266,41 @@ pub fn Schedule.add_shutdown(edit self, clip: Shutdown) {
   @shutdowns.push(clip)
 }
 
+pub fn Schedule.set_shutdown(edit self, index: Size, clip: Shutdown) {
+  require index < @shutdowns.size
+  claim @shutdowns == (old @shutdowns).with_item_at(index, clip) and @keyframes == old @keyframes
+
+  // Only a month that the clip has left or entered can change.
+  spec was = old @shutdowns[index]
+  claim every month: Month {
+    if (was.from <= month < was.to) == (clip.from <= month < clip.to) {
+      @rate_in(month) == (old self).rate_in(month)
+    }
+  }
+
+  @shutdowns[index] = clip
+}
+
+pub fn Schedule.remove_shutdown(edit self, index: Size) {
+  require index < @shutdowns.size
+  claim @shutdowns == (old @shutdowns).without(index) and @keyframes == old @keyframes
+
+  spec was = old @shutdowns[index]
+  claim every month: Month {
+    was.from <= month < was.to or @rate_in(month) == (old self).rate_in(month)
+  }
+
+  _ = @shutdowns.remove(index)
+}
+
 // The part of a clip that's being moved.
 pub type Grip = whole | start | end
 
 // The clip stays on the timeline, and at least a month long.
 pub fn Shutdown.moved(self, grip: Grip, shift: Int) -> Shutdown {
   claim if grip == :whole { result.to - result.from == @to - @from }
+  claim if grip == :start { result.to == @to }
+  claim if grip == :end { result.from == @from }
 
   match grip {
     :start => Shutdown { from: (@from + shift).clamp(0, @to - 1), to: @to }

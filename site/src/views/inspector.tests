@@ -48,6 +48,35 @@ test "a new keyframe is ramped to from the one before, unless it's made a step" 
   expect ledger_at(tab, 120)[0] == "0"
 }
 
+fn flow_of(tab: BrowserTab, name: Str) -> Text? {
+  tab.attribute(css("[data-well={name}] .flow-area"), "d")
+}
+
+test "the form moves, reshapes and removes just the keyframe or shutdown in its row" {
+  set_time_limit(3m)
+  tab = open_example("Shut-in producer")
+  tab.click("P2 track")
+  tab.click("Add keyframe")
+  enter(tab, "Keyframe 3 rate", "404")
+  tab.type("Keyframe 3 approach", "step")
+  expect flow_of(tab, "P2") == "M0 140H72V400H120V404H240V0H0Z"
+
+  // It takes its rate and its approach past its neighbor.
+  enter(tab, "Keyframe 2 time", "10y 4m")
+  expect flow_of(tab, "P2") == "M0 140H120V404H124V400H240V0H0Z"
+  tab.type("Keyframe 3 approach", "ramp")
+  expect flow_of(tab, "P2") == "M0 140H120V404H121V403H122V402H123V401H124V400H240V0H0Z"
+
+  tab.click("P1 track")
+  tab.type("Playhead", "180")
+  tab.click("Add shutdown")
+  enter(tab, "Shutdown 2 end", "17y")
+  expect flow_of(tab, "P1") == "M0 260H72V0H156V260H180V0H204V260H240V0H0Z"
+  tab.click("Remove shutdown 2")
+  expect flow_of(tab, "P1") == "M0 260H72V0H156V260H240V0H0Z"
+  expect tab.is_visible("That edit changed nothing before 15y 0m.")
+}
+
 test "times that make no sense are turned down, with a reason" {
   set_time_limit(3m)
   tab = open_example("Shut-in producer")

@@ -30,19 +30,12 @@ pub view Keyframes(well: Well) {
 }
 
 view KeyframeEntry(well: Well, index: Size, keyframe: Keyframe) {
-  fn update(next: Keyframe) {
-    editor.reschedule(well.id, it => {
-      it.remove_keyframe(index)
-      it.set_keyframe(next)
-    })
-  }
-
   fn move_to(time: Time) {
     month = min(time, horizon - 1)
     if month != keyframe.month and well.schedule.has_keyframe(month) {
       toasts.show("{well.id.name()} already has a keyframe at {months.label(month)}.")
     } else {
-      update(Keyframe { ..keyframe, month })
+      editor.reschedule(well.id, it => it.move_keyframe(index, month))
     }
   }
 
@@ -60,7 +53,7 @@ view KeyframeEntry(well: Well, index: Size, keyframe: Keyframe) {
       <select
         aria-label="Keyframe {index + 1} approach"
         value={keyframe.approach}
-        on.change={update(Keyframe { ..keyframe, approach: value })}
+        on.change={editor.reschedule(well.id, it => it.set_approach(index, value))}
       >
         for approach in Approach.all { <option value={approach.name}>{approach.name}</option> }
       </select>
@@ -95,7 +88,7 @@ pub view Shutdowns(well: Well) {
 view ShutdownEntry(well: Well, index: Size, clip: Shutdown) {
   fn set_span(from: Time, to: Time) {
     if from >= to { return toasts.show("A shutdown has to end after it starts.") }
-    editor.reschedule(well.id, it => it.shutdowns[index] = Shutdown { from, to })
+    editor.reschedule(well.id, it => it.set_shutdown(index, Shutdown { from, to }))
   }
 
   // People type the start first, so a start that passes the end takes the end along.
