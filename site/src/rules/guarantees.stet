@@ -4,7 +4,7 @@ import ./forecast { Forecast }
 import ./history { History }
 import ./link { Arrival, Link, captured_once, captures, captures_by }
 import ./months { Month, Time }
-import ./plan { Plan, if_open }
+import ./plan { Plan, are_alike_until, flow_alike, if_open }
 import ./plume { marker_volume }
 import ./well { Well, WellId }
 
@@ -169,20 +169,5 @@ pub proof fn edits_leave_first_water(
   if now is some(again) and again.time <= time {
     prove after.run.floods[again.time].has_delivered(again.sources[0], producer)
     prove before.run.floods[again.time].has_delivered(again.sources[0], producer)
-  }
-}
-
-// The plans differ in nothing but their rates from that time on.
-pub spec fn are_alike_until(plan: Plan, edited: Plan, time: Time) -> Bool {
-  plan.rock == edited.rock
-    and every month in 0..time { flow_alike(plan.wells, edited.wells, month) }
-}
-
-spec fn flow_alike(wells: [Well], others: [Well], month: Month) -> Bool {
-  wells.size == others.size and every index, it in wells {
-    other = others[index]
-    it.id == other.id
-      and it.site == other.site
-      and it.schedule.rate_in(month) == other.schedule.rate_in(month)
   }
 }

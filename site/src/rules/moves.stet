@@ -1,7 +1,7 @@
 // What dragging, nudging or deleting a piece of a well does to the plan.
 import ./field { Point, Site }
-import ./months { horizon }
-import ./plan { Plan }
+import ./months { Month, horizon }
+import ./plan { Plan, flow_alike }
 import ./schedule { Grip, Schedule, max_rate }
 import ./well { WellId }
 
@@ -10,6 +10,15 @@ pub type Piece = site | keyframe(Size) | shutdown(Size, Grip)
 
 // A site moves by meters east and south. On a track, the distance is months later and rate lower.
 pub fn shift(edit edited: Plan, id: WellId, piece: Piece, distance: Point) {
+  claim piece == :site or edited.differs_only_in_schedule(old edited, id)
+  claim every index, it in (old edited).wells {
+    every month: Month {
+      if it.id == id and is_out_of_reach(month, piece, it.schedule, edited.wells[index].schedule) {
+        flow_alike((old edited).wells, edited.wells, month)
+      }
+    }
+  }
+
   moved = edited.find(id) else return
   later = distance.x.round().to_int_clamped(-horizon, horizon)
   match piece {
@@ -18,6 +27,17 @@ pub fn shift(edit edited: Plan, id: WellId, piece: Piece, distance: Point) {
       edited.reschedule(id, it => shift_keyframe(edit it, index, later, -distance.y))
     :shutdown(index, grip) =>
       edited.reschedule(id, it => it.set_shutdown(index, it.shutdowns[index].moved(grip, later)))
+  }
+}
+
+// Whether a piece of a track has no say in that month's rate, either before it's moved or after.
+pub spec fn is_out_of_reach(month: Month, piece: Piece, before: Schedule, after: Schedule) -> Bool {
+  match piece {
+    :site => false
+    :keyframe(index) => index < min(before.keyframes.size, after.keyframes.size)
+      and month < min(before.reach_of(index), after.reach_of(index))
+    :shutdown(index, _) => index < min(before.shutdowns.size, after.shutdowns.size)
+      and before.shutdowns[index].covers(month) == after.shutdowns[index].covers(month)
   }
 }
 
@@ -30,6 +50,8 @@ fn shift_keyframe(edit track: Schedule, index: Size, later: Int, higher: F64) {
 }
 
 pub fn delete(edit edited: Plan, id: WellId, piece: Piece) {
+  claim piece == :site or edited.differs_only_in_schedule(old edited, id)
+
   match piece {
     :site => edited.remove(id)
     :keyframe(index) => edited.reschedule(id, it => it.remove_keyframe(index))

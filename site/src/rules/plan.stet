@@ -1,7 +1,7 @@
 // A plan is everything that the engineer decides: the rock, the wells and their schedules.
 import json { Json }
 import ./field { Rock, Site }
-import ./months { Month, horizon }
+import ./months { Month, Time, horizon }
 import ./schedule { Rate, Schedule }
 import ./well { Role, Well, WellId }
 
@@ -52,7 +52,15 @@ pub fn Plan.move(edit self, id: WellId, site: Site) {
 }
 
 pub fn Plan.reschedule(edit self, id: WellId, change: fn(edit Schedule)) {
+  claim @differs_only_in_schedule(old self, id)
+
   if @wells.find_where(it => it.id == id) is some(index) { change(edit @wells[index].schedule) }
+}
+
+pub spec fn Plan.differs_only_in_schedule(self, before: Plan, id: WellId) -> Bool {
+  @rock == before.rock and @wells.size == before.wells.size and every index, it in before.wells {
+    @wells[index] == if it.id == id { Well { ..it, schedule: @wells[index].schedule } } else { it }
+  }
 }
 
 pub fn Plan.remove(edit self, id: WellId) { @wells.retain(it => it.id != id) }
@@ -112,4 +120,20 @@ pub fn first_difference(one: Plan, other: Plan) -> Month? {
   }
 
   none
+}
+
+// The plans differ in nothing but their rates from that time on.
+pub spec fn are_alike_until(plan: Plan, edited: Plan, time: Time) -> Bool {
+  plan.rock == edited.rock
+    and every month in 0..time { flow_alike(plan.wells, edited.wells, month) }
+}
+
+// The same wells are in the same places, and have the same rates in that month.
+pub spec fn flow_alike(wells: [Well], others: [Well], month: Month) -> Bool {
+  wells.size == others.size and every index, it in wells {
+    other = others[index]
+    it.id == other.id
+      and it.site == other.site
+      and it.schedule.rate_in(month) == other.schedule.rate_in(month)
+  }
 }
