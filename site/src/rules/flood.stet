@@ -19,6 +19,10 @@ pub type Flood {
   claim every index, it in @plumes {
     it.source.role == :injector and it.source.number == index + 1
   }
+  claim @gauges.size == well.max_producers
+  claim every index, it in @gauges {
+    it.producer.role == :producer and it.producer.number == index + 1
+  }
 
 pub fn Flood.new() -> Flood {
   plumes = List.filled_by(well.max_injectors, index => Plume(well.injector(index + 1)))
@@ -27,7 +31,8 @@ pub fn Flood.new() -> Flood {
 }
 
 pub spec fn Flood.follows(self, before: Flood, conditions: Conditions) -> Bool {
-  every index, it in @plumes { it.follows(before.plumes[index], conditions) }
+  (every index, it in @plumes { it.follows(before.plumes[index], conditions) })
+    and (every index, it in @gauges { it.follows(before.gauges[index], conditions, @plumes) })
 }
 
 // The flood a month later, at `time`.

@@ -28,13 +28,29 @@ pub type Gauge {
   pub readonly steps: Int = 0,
   year: List<Intake> = [],
   // No drops are traced until the first marker arrives, so the cut stays 0 until then.
-  is_wet: Bool = false,
+  pub readonly is_wet: Bool = false,
 }
+  claim @is_wet or every it in @year { it.marked.is_empty() and it.ring.traces.is_empty() }
 
 pub fn Gauge.new(producer: WellId) -> Gauge { Gauge { producer } }
 
+// Whether the producer has captured a marker in the past year.
+pub spec fn Gauge.has_marker(self) -> Bool {
+  any it in @year { it.marked.size > 0 }
+}
+
+// The rules that tie a gauge to what it was a month before.
+pub spec fn Gauge.follows(self, before: Gauge, conditions: Conditions, plumes: [Plume]) -> Bool {
+  is_reached = conditions.is_open(@producer) and any it in plumes { it.has_just_reached(@producer) }
+  @producer == before.producer
+    and @is_wet == (before.is_wet or is_reached)
+    and (@has_marker() or not is_reached)
+}
+
 // The gauge a month later. The plumes and the past have already had that month.
 pub fn Gauge.after(self, conditions: Conditions, plumes: [Plume], past: Past) -> Gauge {
+  claim result.follows(self, conditions, plumes)
+
   month = past.end() - 1
   var next = Gauge {
     producer: @producer,
@@ -63,6 +79,9 @@ fn Gauge.repeat(self, month: Int, past: Past, edit steps: Int) -> Frozen<Ring> {
 // Samples each month that has under two thirds of the drops it should. That may be the newest, or
 // one that has come to matter more, as when a shutdown leaves it the only one in the year.
 fn Gauge.refine(edit self, past: Past) {
+  require @is_wet
+  claim @is_wet and @producer == old @producer and @has_marker() == (old self).has_marker()
+
   pumped = @year.sum(it => it.rate)
   loop {
     borders = @year.map(it => it.ring.borders).max() else return
@@ -102,13 +121,22 @@ fn sample(past: Past, producer: WellId, month: Int, count: Int, edit steps: Int)
 }
 
 pub fn Gauge.mix(self) -> Mix {
+  claim if not @is_wet { result.water.sum() == 0 }
+  claim if @has_marker() { result.water.sum() > 0 }
+
   var mix = Mix()
-  for intake in @year {
+  for index, intake in @year {
+    invariant mix.water.sum() >= @year[..index].sum(it => it.marked.size)
+
     traces = intake.ring.traces
     for it in traces { mix.add(it.source, intake.rate * 1_000_000 / traces.size) }
 
     // A marker shows that some water came, even if it was too little for any drop to find.
-    for source in intake.marked { mix.add(source, 1) }
+    for done, source in intake.marked {
+      invariant mix.water.sum() >= @year[..index].sum(it => it.marked.size) + done
+
+      mix.add(source, 1)
+    }
   }
 
   mix

@@ -58,6 +58,30 @@ pub proof fn markers_arrive_once(forecast: Forecast, one: Link, other: Link, num
   captured_once(forecast.run, months.horizon, one.source, one.producer, other.producer, number)
 }
 
+// A water cut is 0% until First water, and has no parts. At First water it's more than 0%.
+pub proof fn cuts_begin_at_first_water(forecast: Forecast, producer: WellId, time: Time) {
+  require producer.role == :producer
+
+  spec first_water = forecast.breakthrough(producer)?.time else months.horizon + 1
+  claim if time < first_water { forecast.water_cuts(producer, time).is_empty() }
+  claim if time <= first_water and forecast.water_cut(producer, time) is some(cut) {
+    if time < first_water { cut == 0.0 } else { cut > 0.0 }
+  }
+
+  if time < first_water { dry_until_reached(forecast.run, producer, time) }
+  if time == first_water and forecast.breakthrough(producer) is some(first) {
+    marked_when_reached(forecast.run, first.sources[0], producer, time)
+  }
+}
+
+// The injectors' parts add up to the water cut, but for rounding in the twelfth decimal place.
+pub proof fn parts_add_up_to_the_cut(forecast: Forecast, producer: WellId, time: Time) {
+  require producer.role == :producer
+  claim if forecast.water_cut(producer, time) is some(cut) {
+    (forecast.water_cuts(producer, time).sum(it => it.fraction) - cut).abs() <= 1e-12
+  }
+}
+
 // If an edit changes no rate before some time, the flood at that time is just as it was.
 pub proof fn edits_leave_the_past(
   plan: Plan,

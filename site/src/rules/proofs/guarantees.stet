@@ -54,3 +54,31 @@ proof fn count_within(arrivals: [Arrival], from: Time, to: Time) {
   claim arrivals.count(it => from < it.time <= to)
     == arrivals.filter(it => it.time <= to).count(it => from < it.time)
 }
+
+proof fn dry_until_reached(run: History, producer: WellId, time: Time) {
+  require producer.role == :producer and time <= run.end()
+  require every earlier in 0..=time {
+    every source: WellId { not run.floods[earlier].has_delivered(source, producer) }
+  }
+
+  claim not run.floods[time].gauges[producer.number - 1].is_wet
+
+  if time > 0 {
+    dry_until_reached(run, producer, time - 1)
+    prove run.floods[time].follows(run.floods[time - 1], run.conditions[time - 1])
+    prove every it in run.floods[time].plumes {
+      not run.floods[time].has_delivered(it.source, producer) and not it.has_just_reached(producer)
+    }
+  }
+}
+
+proof fn marked_when_reached(run: History, source: WellId, producer: WellId, time: Time) {
+  require producer.role == :producer
+    and time <= run.end()
+    and run.floods[time].has_delivered(source, producer)
+  claim run.floods[time].gauges[producer.number - 1].has_marker()
+
+  prove time > 0
+  prove run.floods[time].follows(run.floods[time - 1], run.conditions[time - 1])
+  prove run.floods[time].plumes[source.number - 1].has_just_reached(producer)
+}
