@@ -35,6 +35,15 @@ pub fn drowned_well() -> Plan {
   steady_plan(thick_rock, [(:injector, 900, 600, 400), (:producer, 1100, 600, 20)])
 }
 
+// The producer pumps 500 m³ a day, which is more than the three injectors put in. So within a few
+// years it gets all their water: 30% of its flow is I1's, 10% I2's and 20% I3's.
+pub fn uneven_trio() -> Plan {
+  steady_plan(Rock {}, [
+    (:injector, 900, 600, 150), (:injector, 1050, 520, 50), (:injector, 1050, 690, 100),
+    (:producer, 1000, 600, 500),
+  ])
+}
+
 pub fn pair() -> Plan { in_a_row([(:injector, 700, 300), (:producer, 1300, 300)]) }
 
 pub fn history_of(plan: Plan, until: Int = 240, take from: History = History()) -> History {

@@ -1,6 +1,6 @@
-import test_tabs { css, wait }
+import test_tabs { BrowserTab, css, wait }
 import ../driver { clock, open_example, open_pair, open_plan }
-import ../rules/samples { drowned_well, unmarked_source }
+import ../rules/samples { drowned_well, uneven_trio, unmarked_source }
 
 with test_tabs
 
@@ -60,4 +60,49 @@ test "water that no marker came with is still in the track and the ring" {
   tab.click("Skip to the end")
   expect tab.count(css(".drop")) == 1
   expect tab.count(css("[data-well=P1] .band")) == 2 and tab.count(css(".pin .cut")) == 2
+}
+
+fn attributes(tab: BrowserTab, selector: Str, name: Str) -> List<Text> {
+  List.filled_by(tab.count(css(selector)), index => {
+    nth = css("{selector}:nth-child({index + 1} of {selector})")
+    tab.attribute(nth, name) else panic("it has no such attribute")
+  })
+}
+
+fn are_within(tolerance: F64, found: [F64], wanted: [F64]) -> Bool {
+  found.size == wanted.size
+    and List.filled_by(found.size, i => found[i] - wanted[i]).all(it => it.abs() <= tolerance)
+}
+
+fn number_in(text: Str) -> F64 { text.to_float() else panic("it isn't a number") }
+
+// The injectors put in 150, 50 and 100 m³ a day. A steady cut is usually within 2 points, which
+// is 10 m³ a day here.
+test "several injectors' bands are stacked, with the tallest painted first" {
+  tab = open_plan(uneven_trio())
+  expect attributes(tab, ".band", "data-well") == ["I3", "I2", "I1"]
+  tops = attributes(tab, ".band", "d").map(it => {
+    number_in((it.strip_suffix("H240V0H0Z") else "").cut_last('V').1 else "")
+  })
+
+  expect are_within(10.0, tops, [300.0, 200.0, 150.0])
+}
+
+test "several injectors' arcs follow each other round the ring, clockwise from its top" {
+  tab = open_plan(uneven_trio())
+  expect attributes(tab, ".cut", "data-well") == ["I1", "I2", "I3"]
+  expect attributes(tab, ".cut", "pathLength") == ["100", "100", "100"]
+  lengths = attributes(tab, ".cut", "stroke-dasharray")
+    .map(it => { number_in(it.strip_suffix(" 100") else "") })
+
+  expect are_within(2.0, lengths, [30.0, 10.0, 20.0])
+
+  // Each begins where the last one ends, but for rounding to a whole degree.
+  turns = attributes(tab, ".cut", "transform").map(it => {
+    number_in(it.strip_prefix("rotate(")?.strip_suffix(")") else "")
+  })
+
+  starts = turns.map(degrees => (degrees + 90.0) / 3.6)
+  expect are_within(0.25, starts, [0.0, lengths[0], lengths[0] + lengths[1]])
+  expect tab.texts(css(".first-water td:last-child")) == ["{lengths.sum().to_fixed(0)}%"]
 }
