@@ -68,9 +68,13 @@ pub type Fate = underground(Point) | produced(WellId) | beyond
 pub fn Current.carry(self, start: Point, time: F64, edit swept: Sweep, visit: Visit) -> Fate {
   claim if result is :produced(id) { id.role == :producer and @radials.any(it => it.id == id) }
   claim if result is :underground(point) { field.contains(point) }
+  claim swept.grows_from(old swept, visit.time)
+  claim if result is :underground(point) and visit.time > 0 { swept.is_swept(sweep.cell_at(point)) }
 
   var at = start, time_left = time
   loop {
+    invariant swept.grows_from(old swept, visit.time)
+
     if not field.contains(at) { return :beyond }
     swept.record(at, visit)
     if time_left <= 0.0 { return :underground(at) }

@@ -35,14 +35,23 @@ pub spec fn Flood.follows(self, before: Flood, conditions: Conditions) -> Bool {
     and (every index, it in @gauges { it.follows(before.gauges[index], conditions, @plumes) })
 }
 
+// What was swept stays so, and the cells that the markers are in now are swept too.
+pub spec fn Flood.sweeps_on_from(self, before: Flood, time: Time) -> Bool {
+  @swept.grows_from(before.swept, time)
+    and (time == 0 or every it in @plumes { it.latest.lies_in(@swept) })
+}
+
 // The flood a month later, at `time`.
 pub fn Flood.after(self, conditions: Conditions, time: Time) -> Flood {
   claim result.follows(self, conditions)
+  claim result.sweeps_on_from(self, time)
 
   var plumes = List<Plume>(), swept = @swept
   for index, before in @plumes {
     invariant plumes.size == index
     invariant every done, it in plumes { it.follows(@plumes[done], conditions) }
+    invariant swept.grows_from(@swept, time)
+    invariant time == 0 or every it in plumes { it.latest.lies_in(swept) }
 
     plumes.push(before.after(conditions, time, edit swept))
   }

@@ -6,6 +6,7 @@ import ./link { Arrival, Link, captured_once, captures, captures_by }
 import ./months { Month, Time }
 import ./plan { Plan, are_alike_until, flow_alike, if_open }
 import ./plume { marker_volume }
+import ./sweep { Cell }
 import ./well { Well, WellId }
 
 part proofs/guarantees
@@ -56,6 +57,29 @@ pub proof fn markers_arrive_once(forecast: Forecast, one: Link, other: Link, num
   )
 
   captured_once(forecast.run, months.horizon, one.source, one.producer, other.producer, number)
+}
+
+// The Sweep map draws every earlier time from the last flood, which gives just what was swept then.
+pub proof fn the_last_sweep_remembers(run: History, time: Time, end: Time, cell: Cell) {
+  require time <= end <= run.end()
+  claim run.floods[end].swept.was_swept_by(cell, time) == run.floods[time].swept.is_swept(cell)
+  claim run.floods[end].swept.was_swept_by(cell, end) == run.floods[end].swept.is_swept(cell)
+
+  if end > 0 {
+    the_last_sweep_remembers(run, min(time, end - 1), end - 1, cell)
+    prove run.floods[end].sweeps_on_from(run.floods[end - 1], end)
+  }
+}
+
+// No marker is ever shown in a cell that's reported as never swept.
+pub proof fn markers_lie_in_swept_cells(run: History, time: Time, end: Time) {
+  require time <= end <= run.end()
+  claim every it in run.floods[time].plumes { it.latest.lies_in(run.floods[end].swept) }
+
+  if time < end { markers_lie_in_swept_cells(run, time, end - 1) }
+  if end > 0 {
+    prove run.floods[end].sweeps_on_from(run.floods[end - 1], end)
+  }
 }
 
 // A water cut is 0% until First water, and has no parts. At First water it's more than 0%.

@@ -14,6 +14,9 @@ pub type History {
     identical(@floods[month + 1], Frozen.of(@floods[month].after(it, month + 1)))
   }
   claim every month, it in @conditions { @floods[month + 1].follows(@floods[month], it) }
+  claim every month in 0..@conditions.size {
+    @floods[month + 1].sweeps_on_from(@floods[month], month + 1)
+  }
 
 pub fn History.new() -> History { History { conditions: [], floods: [Frozen.of(Flood())] } }
 

@@ -44,6 +44,11 @@ pub spec fn Outcome.listings(self, number: Int) -> Int {
     + @escaped.count(it => it == number)
 }
 
+// Each marker that's underground is in a swept cell.
+pub spec fn Outcome.lies_in(self, swept: Sweep) -> Bool {
+  every it in @underground { swept.is_swept(sweep.cell_at(it.at)) }
+}
+
 pub type Plume {
   pub readonly source: WellId,
   pub readonly latest: Outcome = Outcome {},
@@ -104,6 +109,7 @@ pub spec fn Plume.keeps_pace(self, before: Plume, conditions: Conditions) -> Boo
 // The plume a month later, at `time`.
 pub fn Plume.after(self, conditions: Conditions, time: Time, edit swept: Sweep) -> Plume {
   claim result.follows(self, conditions)
+  claim swept.grows_from(old swept, time) and (time == 0 or result.latest.lies_in(swept))
 
   var departures = @latest.underground.map(it => Departure { marker: it, time_left: 1.0 })
   var released = @released, unmarked = @unmarked
@@ -159,11 +165,14 @@ fn travel(
   visit: Visit,
 ) -> Outcome {
   claim result.accounts_for(departures, conditions)
+  claim swept.grows_from(old swept, visit.time) and (visit.time == 0 or result.lies_in(swept))
 
   flow = Current(conditions)
   var outcome = Outcome {}
   for index, departure in departures {
     invariant outcome.accounts_for(departures[..index], conditions)
+    invariant swept.grows_from(old swept, visit.time)
+      and (visit.time == 0 or outcome.lies_in(swept))
 
     number = departure.marker.number
     match flow.carry(departure.marker.at, departure.time_left, edit swept, visit) {

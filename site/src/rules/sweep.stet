@@ -31,7 +31,18 @@ pub fn Sweep.new() -> Sweep {
   Sweep { first_times: List.filled(cell_count, 0), last_sources: List.filled(cell_count, 0) }
 }
 
+// No cell's first time has changed, unless it was unswept and has now been swept at `time`.
+pub spec fn Sweep.grows_from(self, before: Sweep, time: Time) -> Bool {
+  every cell: Cell {
+    @first_times[cell] == before.first_times[cell]
+      or (before.first_times[cell] == 0 and @first_times[cell] == time)
+  }
+}
+
 pub fn Sweep.record(edit self, point: Point, visit: Visit) {
+  claim @grows_from(old self, visit.time)
+  claim visit.time == 0 or @is_swept(cell_at(point))
+
   cell = cell_at(point)
   if @first_times[cell] == 0 { @first_times[cell] = u8(visit.time) }
   @last_sources[cell] = visit.source
