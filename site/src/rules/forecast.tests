@@ -2,7 +2,7 @@ import ./examples { Example }
 import ./field { Rock, Site }
 import ./link { Arrival }
 import ./samples {
-  drowned_well, in_a_row, pair, slow_trio, steady_plan, thick_rock, unmarked_source,
+  crossed_pairs, drowned_well, in_a_row, pair, slow_trio, steady_plan, thick_rock, unmarked_source,
 }
 import ./schedule { Keyframe, Schedule, Shutdown }
 import ./well { Role, injector, producer }
@@ -131,13 +131,10 @@ test "the examples' links and first waters are those of their histories" {
   expect_true_links(Forecast(each(Example.phased, Example.five_spot, Example.line_drive).plan()))
 }
 
-// I1 feeds P2, and I2 feeds P1. Each first marker goes straight to its producer, and the pairs
-// hardly disturb each other, so Muskat's formula holds: 6.9 months for 100 m, and 15.5 for 150 m.
-// That marker leaves after ten days.
+// Each first marker leaves after ten days and goes straight to its producer. Muskat's formula gives
+// 6.9 months for 100 m, and 15.5 for 150 m.
 test "two pairs that are far apart each keep their own water" {
-  forecast = Forecast(in_a_row([
-    (:injector, 200, 100), (:injector, 1650, 100), (:producer, 1800, 100), (:producer, 300, 100),
-  ]))
+  forecast = Forecast(crossed_pairs())
   expect forecast.links.map(it => (it.source, it.producer))
     == [(injector(1), producer(2)), (injector(2), producer(1))]
   expect forecast.breakthrough(producer(1)) == Breakthrough { time: 16, sources: [injector(2)] }

@@ -44,6 +44,13 @@ pub fn uneven_trio() -> Plan {
   ])
 }
 
+// Two pairs that hardly disturb each other. I1 feeds P2, 100 m east, and I2 feeds P1, 150 m east.
+pub fn crossed_pairs() -> Plan {
+  in_a_row([
+    (:injector, 200, 100), (:injector, 1650, 100), (:producer, 1800, 100), (:producer, 300, 100),
+  ])
+}
+
 pub fn pair() -> Plan { in_a_row([(:injector, 700, 300), (:producer, 1300, 300)]) }
 
 pub fn history_of(plan: Plan, until: Int = 240, take from: History = History()) -> History {

@@ -1,6 +1,6 @@
 import test_tabs { BrowserTab, css }
 import ../driver { clock, enter, lines_of, open_example, open_pair, open_plan, settle }
-import ../rules/samples { slow_trio }
+import ../rules/samples { crossed_pairs, slow_trio, uneven_trio }
 
 with test_tabs
 
@@ -116,6 +116,45 @@ test "a five-spot's producer gets a quarter of its water from each injector" {
   tab.click("Sources")
   tab.click("Skip to the end")
   expect tab.texts(css(".share")) == ["I1 25%", "I2 25%", "I3 25%", "I4 25%"]
+}
+
+test "each producer's row, drop and share names its own injector" {
+  tab = open_plan(crossed_pairs())
+  expect tab.texts(css(".first-water td:not(:last-child)"))
+    == ["P1", "1y 4m", "I2", "P2", "0y 8m", "I1"]
+  expect tab.texts(css(".events li")) == ["0y 8m I1 reaches P2", "1y 4m I2 reaches P1"]
+  expect tab.attribute(css("[data-well=P1] .drop"), "data-well") == "I2"
+  expect tab.attribute(css("[data-well=P2] .drop"), "data-well") == "I1"
+  tab.click("Sources")
+  expect tab.texts(css(".share")) == ["I2 100%", "I1 100%"]
+}
+
+fn counts_in(tab: BrowserTab, selector: Str) -> List<Int> {
+  tab.texts(css(selector)).filter_map(it => it.replace(",", "").to_int())
+}
+
+test "the ledger and both of Sources' tables count the same markers" {
+  tab = open_plan(crossed_pairs())
+  tab.click("Sources")
+  tab.click("Skip to the end")
+  [underground_1, produced_1, beyond_1, underground_2, produced_2, beyond_2] =
+    counts_in(tab, ".injected-water td") else panic("two rows of three")
+  expect counts_in(tab, ".produced-water td") == [produced_2, produced_1]
+
+  // Twenty years at 100 m³ a day is 730,500 m³. Only I1 has its back to the boundary.
+  expect underground_1 + produced_1 + beyond_1 == 730
+    and underground_2 + produced_2 + beyond_2 == 730
+  expect beyond_1 > 0 and beyond_2 == 0 and produced_1 > produced_2
+  expect counts_in(tab, ".ledger b")
+    == [1460, underground_1 + underground_2, produced_1 + produced_2, beyond_1 + beyond_2]
+}
+
+// All but a few of the markers have arrived, so the shares are those of the rates: 150, 50 and 100.
+test "unequal injectors have unequal shares" {
+  tab = open_plan(uneven_trio())
+  tab.click("Sources")
+  tab.click("Skip to the end")
+  expect tab.texts(css(".share")) == ["I1 50%", "I2 17%", "I3 33%"]
 }
 
 fn hectares_in(text: Str) -> F64 {
