@@ -84,6 +84,9 @@ pub data Tally { released: Int, underground: Int, produced: Int, beyond: Int }
 
 pub fn Flood.tally(self) -> Tally {
   claim result.released == result.underground + result.produced + result.beyond
+  claim result.released == @plumes.sum(it => it.released)
+  claim result.produced == @plumes.sum(it => it.produced)
+    and result.beyond == @plumes.sum(it => it.beyond)
 
   Tally {
     released: @plumes.sum(it => it.released),

@@ -209,6 +209,17 @@ pub fn Schedule.remove_keyframe(edit self, index: Size) {
 // Moves a keyframe as far toward a month as it can go without reaching its neighbors.
 pub fn Schedule.slide_keyframe(edit self, index: Size, toward: Int) {
   require index < @keyframes.size
+
+  // It gets there if the way is clear, and only its month changes.
+  spec slid = old @keyframes[index]
+  spec is_clear = 0 <= toward < months.horizon and every other, it in old @keyframes {
+    other == index or if other < index { it.month < toward } else { toward < it.month }
+  }
+
+  claim if is_clear { @keyframes[index].month == toward }
+  claim @keyframes
+    == (old @keyframes).with_item_at(index, Keyframe { ..slid, month: @keyframes[index].month })
+
   claim every month: Month {
     if index > 0 and month <= (old @keyframes)[index - 1].month {
       @rate_in(month) == (old self).rate_in(month)
@@ -301,6 +312,11 @@ pub fn Shutdown.moved(self, grip: Grip, shift: Int) -> Shutdown {
   claim if grip == :whole { result.to - result.from == @to - @from }
   claim if grip == :start { result.to == @to }
   claim if grip == :end { result.from == @from }
+
+  // It goes the whole way if that fits.
+  spec from = if grip == :end { @from } else { @from + shift }
+  spec to = if grip == :start { @to } else { @to + shift }
+  claim if 0 <= from < to <= months.horizon { result.from == from and result.to == to }
 
   match grip {
     :start => Shutdown { from: (@from + shift).clamp(0, @to - 1), to: @to }
