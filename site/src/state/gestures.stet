@@ -9,7 +9,15 @@ import ./editor
 // A hand wobbles by this many pixels, so a click mustn't move anything.
 const slack = 4.0
 
-type Grab { id: WellId, piece: Piece, pointer: Int, origin: Point, has_moved: Bool = false }
+// `peers` is how many pieces of that kind the well had when this one was grabbed.
+type Grab {
+  id: WellId,
+  piece: Piece,
+  peers: Size,
+  pointer: Int,
+  origin: Point,
+  has_moved: Bool = false,
+}
 
 var held: Grab? = none
 
@@ -17,7 +25,16 @@ var held: Grab? = none
 pub fn grab(event: PointerEvent, id: WellId, piece: Piece) {
   if event.button != 0 { return }
   origin = Point { x: event.client_x, y: event.client_y }
-  @held = Grab { id, piece, pointer: event.id, origin }
+  @held = Grab { id, piece, peers: peers_of(id, piece), pointer: event.id, origin }
+}
+
+fn peers_of(id: WellId, piece: Piece) -> Size {
+  track = editor.kept.find(id)?.schedule else return 0
+  match piece {
+    :site => 1
+    :keyframe(_) => track.keyframes.size
+    :shutdown(_, _) => track.shutdowns.size
+  }
 }
 
 // The event has to be heard by the box that the piece moves in, since its size sets the scale.
@@ -27,6 +44,9 @@ pub fn follow(event: PointerEvent) {
   pixels = Point { x: event.client_x, y: event.client_y } - grabbed.origin
   if not grabbed.has_moved {
     if pixels.length() < slack { return }
+
+    // A key may have deleted or undone a piece since, which leaves its index to another, or none.
+    if peers_of(grabbed.id, grabbed.piece) != grabbed.peers { return cancel() }
     grabbed.has_moved = true
     editor.select(grabbed.id)
     editor.begin_draft()

@@ -48,6 +48,33 @@ test "a keyframe that's dragged sideways keeps its rate, and one that's dragged 
   expect tab.is_visible("P2 keyframe: 200 at 8y 0m")
 }
 
+// The pointer goes down on a handle, and only moves once the handle has gone.
+fn drag_after_key(tab: BrowserTab, selector: Str, key: Str) {
+  tab.point_at(css(selector), 10.0, 10.0)
+  tab.pointer_down()
+  tab.press(key)
+  point_in(tab, "[data-well=P2] .lane", 0.8, 0.5)
+  point_in(tab, "[data-well=P2] .lane", 0.9, 0.5)
+  tab.pointer_up()
+}
+
+test "a keyframe that's deleted while it's held doesn't hand the drag to another" {
+  set_time_limit(3m)
+  tab = open_shut_in()
+  (held, left) = each(("step", "P2 keyframe: 140 at 0y 0m"), ("ramp", "P2 keyframe: 400 at 6y 0m"))
+  drag_after_key(tab, "[data-well=P2] .keyframe.{held}", "delete")
+  expect tab.count(css("[data-well=P2] .keyframe")) == 1 and tab.is_visible(left)
+}
+
+test "a shutdown that's undone while it's held stays undone" {
+  set_time_limit(3m)
+  tab = open_shut_in()
+  tab.click("P2 track")
+  tab.click("Add shutdown")
+  drag_after_key(tab, "[data-well=P2] .clip", "ctrl+z")
+  expect tab.count(css("[data-well=P2] .clip")) == 0
+}
+
 test "an empty part of a lane scrubs, and a double click there adds a keyframe" {
   set_time_limit(3m)
   tab = open_shut_in()
