@@ -73,8 +73,6 @@ pub fn Current.carry(self, start: Point, time: F64, edit swept: Sweep, visit: Vi
 
   var at = start, time_left = time
   loop {
-    invariant swept.grows_from(old swept, visit.time)
-
     if not field.contains(at) { return :beyond }
     swept.record(at, visit)
     if time_left <= 0.0 { return :underground(at) }

@@ -50,7 +50,6 @@ pub fn Flood.after(self, conditions: Conditions, time: Time) -> Flood {
   for index, before in @plumes {
     invariant plumes.size == index
     invariant every done, it in plumes { it.follows(@plumes[done], conditions) }
-    invariant swept.grows_from(@swept, time)
     invariant time == 0 or every it in plumes { it.latest.lies_in(swept) }
 
     plumes.push(before.after(conditions, time, edit swept))

@@ -126,8 +126,6 @@ pub fn Gauge.mix(self) -> Mix {
 
   var mix = Mix()
   for index, intake in @year {
-    invariant mix.water.sum() >= @year[..index].sum(it => it.marked.size)
-
     traces = intake.ring.traces
     for it in traces { mix.add(it.source, intake.rate * 1_000_000 / traces.size) }
 

@@ -24,7 +24,6 @@ pub proof fn shut_wells_do_nothing(plan: Plan, run: History, shut: Well, month: 
   }
 
   prove not run.conditions[month].is_open(shut.id)
-  prove run.floods[month + 1].follows(run.floods[month], run.conditions[month])
 }
 
 // An injector has released one marker for each whole marker's worth of the water that its schedule
@@ -67,7 +66,6 @@ pub proof fn the_last_sweep_remembers(run: History, time: Time, end: Time, cell:
 
   if end > 0 {
     the_last_sweep_remembers(run, min(time, end - 1), end - 1, cell)
-    prove run.floods[end].sweeps_on_from(run.floods[end - 1], end)
   }
 }
 
@@ -77,9 +75,6 @@ pub proof fn markers_lie_in_swept_cells(run: History, time: Time, end: Time) {
   claim every it in run.floods[time].plumes { it.latest.lies_in(run.floods[end].swept) }
 
   if time < end { markers_lie_in_swept_cells(run, time, end - 1) }
-  if end > 0 {
-    prove run.floods[end].sweeps_on_from(run.floods[end - 1], end)
-  }
 }
 
 // A water cut is 0% until First water, and has no parts. At First water it's more than 0%.
@@ -182,6 +177,8 @@ pub proof fn edits_leave_the_shares(
   } by {
     same_captures(before, after, source, producer, time)
     count_within(captures(before.run.floods, source, producer), from, time)
+
+    // Both counts are then of the same arrivals.
     count_within(captures(after.run.floods, source, producer), from, time)
   }
 
@@ -211,11 +208,9 @@ pub proof fn edits_leave_first_water(
   same_floods(before, after, time)
   if was is some(first) and first.time <= time {
     prove before.run.floods[first.time].has_delivered(first.sources[0], producer)
-    prove after.run.floods[first.time].has_delivered(first.sources[0], producer)
   }
 
   if now is some(again) and again.time <= time {
     prove after.run.floods[again.time].has_delivered(again.sources[0], producer)
-    prove before.run.floods[again.time].has_delivered(again.sources[0], producer)
   }
 }

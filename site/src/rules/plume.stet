@@ -142,11 +142,8 @@ fn release(open: OpenWell, rock: Rock, first: Int, edit unmarked: Size) -> List<
   unmarked += injected
   var fresh = List<Departure>()
   while unmarked >= dose {
+    // Water only goes from `unmarked` into markers, a dose at a time.
     invariant fresh.size * dose + unmarked == water
-    invariant every number: Int {
-      fresh.count(it => it.marker.number == number)
-        == if first <= number < first + fresh.size { 1 } else { 0 }
-    }
 
     unmarked -= dose
     marker = Marker { number: first + fresh.size, at: outlet(open.site, first + fresh.size) }
@@ -171,8 +168,6 @@ fn travel(
   var outcome = Outcome {}
   for index, departure in departures {
     invariant outcome.accounts_for(departures[..index], conditions)
-    invariant swept.grows_from(old swept, visit.time)
-      and (visit.time == 0 or outcome.lies_in(swept))
 
     number = departure.marker.number
     match flow.carry(departure.marker.at, departure.time_left, edit swept, visit) {

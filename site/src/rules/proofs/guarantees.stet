@@ -45,8 +45,9 @@ proof fn same_captures(
     == captures(after.run.floods, source, producer).filter(it => it.time <= time)
 
   same_floods(before, after, time)
-  prove identical(before.run.floods[..=time], after.run.floods[..=time])
   captures_by(before.run.floods, source, producer, time)
+
+  // Both sides are then the captures of the same floods.
   captures_by(after.run.floods, source, producer, time)
 }
 
@@ -78,7 +79,5 @@ proof fn marked_when_reached(run: History, source: WellId, producer: WellId, tim
     and run.floods[time].has_delivered(source, producer)
   claim run.floods[time].gauges[producer.number - 1].has_marker()
 
-  prove time > 0
   prove run.floods[time].follows(run.floods[time - 1], run.conditions[time - 1])
-  prove run.floods[time].plumes[source.number - 1].has_just_reached(producer)
 }

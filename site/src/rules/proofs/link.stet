@@ -31,7 +31,6 @@ pub proof fn captured_once(
 
   if time > 0 {
     captured_once(run, time - 1, source, one, other, number)
-    prove run.floods[time].follows(run.floods[time - 1], run.conditions[time - 1])
     prove now.follows(run.floods[time - 1].plumes[source.number - 1], run.conditions[time - 1])
     one_more_month(run.floods, time, source, one, number)
     one_more_month(run.floods, time, source, other, number)

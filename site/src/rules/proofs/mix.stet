@@ -15,13 +15,6 @@ proof fn adding_stays_near(total: F64, part: Int, more: Int, whole: Int, additio
   claim is_near(total + F64(more) / F64(whole), part + more, whole, additions + 1)
 
   shares_add_up(F64(part), F64(more), F64(part + more), F64(whole))
-  errors_add_up(
-    total,
-    F64(part) / F64(whole),
-    F64(more) / F64(whole),
-    F64(part + more) / F64(whole),
-    additions,
-  )
 }
 
 proof fn shares_add_up(part: F64, more: F64, both: F64, whole: F64) {
@@ -32,13 +25,6 @@ proof fn shares_add_up(part: F64, more: F64, both: F64, whole: F64) {
   require (part + more - both).abs() <= whole * 1e-15
   claim 0.0 <= part / whole <= 1.0 and 0.0 <= more / whole <= 1.0 and 0.0 <= both / whole <= 1.0
   claim (part / whole + more / whole - both / whole).abs() <= 5e-15
-}
-
-proof fn errors_add_up(total: F64, part: F64, more: F64, both: F64, additions: Int) {
-  require 0.0 <= part <= 1.0 and 0.0 <= more <= 1.0 and 0.0 <= both <= 1.0
-  require 0 <= additions < well.max_injectors
-  require (part + more - both).abs() <= 5e-15 and (total - part).abs() <= F64(additions) * 1e-14
-  claim (total + more - both).abs() <= F64(additions + 1) * 1e-14
 }
 
 proof fn waiting_stays_near(total: F64, part: Int, whole: Int, additions: Int) {

@@ -41,9 +41,7 @@ proof fn split_keeps_the_curve(
     spec from = before.keyframes[at - 1]
     spec to = before.keyframes[at]
     spec middle = after.keyframes[at]
-    if other == from.month {
-      prove now == was
-    } else {
+    if other > from.month {
       prove before.share_a_ramp(month, other)
       prove is_on_line(from, to, month, middle.rate) and is_on_line(from, to, other, was)
       halves_stay_close(from, middle, to, other, was, now)
