@@ -206,17 +206,20 @@ pub fn Schedule.remove_keyframe(edit self, index: Size) {
   _ = @keyframes.remove(index)
 }
 
+// Whether a keyframe can go to that month without reaching a neighbor or leaving the timeline.
+pub spec fn Schedule.is_clear_for(self, index: Size, month: Int) -> Bool {
+  0 <= month < months.horizon and every other, it in @keyframes {
+    other == index or if other < index { it.month < month } else { month < it.month }
+  }
+}
+
 // Moves a keyframe as far toward a month as it can go without reaching its neighbors.
 pub fn Schedule.slide_keyframe(edit self, index: Size, toward: Int) {
   require index < @keyframes.size
 
   // It gets there if the way is clear, and only its month changes.
   spec slid = old @keyframes[index]
-  spec is_clear = 0 <= toward < months.horizon and every other, it in old @keyframes {
-    other == index or if other < index { it.month < toward } else { toward < it.month }
-  }
-
-  claim if is_clear { @keyframes[index].month == toward }
+  claim if (old self).is_clear_for(index, toward) { @keyframes[index].month == toward }
   claim @keyframes
     == (old @keyframes).with_item_at(index, Keyframe { ..slid, month: @keyframes[index].month })
 
@@ -255,8 +258,15 @@ pub fn Schedule.move_keyframe(edit self, index: Size, to: Month) {
   }
 
   // If it passes no neighbor, this is the same as sliding it.
-  claim if not (old self).has_keyframe(to) and @keyframes[index].month == to {
+  claim if (old self).is_clear_for(index, to) {
     @keyframes == (old @keyframes).with_item_at(index, Keyframe { ..moved, month: to })
+  }
+
+  claim every month: Month {
+    if (old self).is_clear_for(index, to)
+        and month < min((old self).reach_of(index), @reach_of(index)) {
+      @rate_in(month) == (old self).rate_in(month)
+    }
   }
 
   // The well stays idle until its first keyframe's old month, or this one's new month.

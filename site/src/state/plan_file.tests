@@ -27,6 +27,7 @@ test "a file that breaks a plan's rules changes nothing" {
       good.replace("1300", "700"),
       good.replace("producer", "injector"),
       good.replace(":300", ":-300"),
+      good.replace(`"keyframes":[`, `"keyframes":[{"month":9,"rate":1,"approach":"ramp"},`),
     ),
   )
   expect tab.is_visible("That file isn't a water flood plan.")
