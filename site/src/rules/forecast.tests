@@ -174,3 +174,9 @@ test "a symmetric pattern's water doesn't slip between the drops" {
   // The true share is 5.2% then.
   expect Forecast(plan).water_cut(producer(1), 70) is some(cut) and (cut - 0.052).abs() < 0.025
 }
+
+// In twenty years it pumps 7,305 m³, nearly all of it water, and a marker is 1,000 m³.
+test "a weak producer beside a strong injector captures only the water that it pumps" {
+  forecast = Forecast(in_a_row([(:injector, 900, 2000), (:producer, 960, 1)]))
+  expect 6 <= forecast.at(240).tally().produced <= 9
+}
