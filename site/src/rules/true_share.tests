@@ -6,7 +6,8 @@ import ./field { Point, Rock, Site }
 import ./forecast { Forecast }
 import ./months { Time }
 import ./plan { Plan }
-import ./samples { drowned_well, pair, slow_trio, steady_plan, thick_rock }
+import ./plume
+import ./samples { drowned_well, history_of, pair, slow_trio, steady_plan, thick_rock }
 import ./schedule { Approach, Keyframe, Schedule, Shutdown }
 import ./well { Role, Well, WellId, injector, producer }
 
@@ -165,4 +166,32 @@ test "a water cut and its parts are within 5 points of the true shares" (seed: u
       expect_true_cuts(forecast, pump, time)
     }
   }
+}
+
+// One producer, as weak as can be, that one or two injectors flood from close by.
+fn flooded_producer(edit dice: random.Rng) -> Plan {
+  rock = Rock { thickness: up_to(edit dice, 5, 15), porosity: 15 }
+  var plan = steady_plan(rock, [(:producer, 1000, 600, up_to(edit dice, 1, 100))])
+  for _ in 0..=dice.below(2) {
+    site = Site { x: 900 + dice.below(201), y: 500 + dice.below(201) }
+    _ = plan.add(:injector, site, Schedule.steady(up_to(edit dice, 600, 2000))) catch _ { continue }
+  }
+
+  plan
+}
+
+// A steady flow spreads its markers evenly, so a count is only ever a few from its true figure.
+test "the markers that a producer captures are the water that it pumps" (seed: u32) {
+  set_time_limit(3m)
+  var dice = random.new(seed)
+  plan = flooded_producer(edit dice)
+  pump = plan.wells[0]
+  yearly = F64(pump.schedule.rate_in(0)) * 365.25 / F64(plume.marker_volume(plan.rock))
+  var water = 0.0
+  for year in 1..=3 {
+    water += yearly * true_shares(plan, pump, year * 12).values().sum()
+  }
+
+  captured = history_of(plan, until: 36).floods[36].tally().produced
+  expect (F64(captured) - water).abs() <= 4.0 + water * 0.02
 }
