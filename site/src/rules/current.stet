@@ -6,8 +6,7 @@ import ./plan { Conditions, OpenWell }
 import ./sweep { Sweep, Visit }
 import ./well { WellId }
 
-// Markers start this many meters from an injector, and are captured as close to a producer. If it
-// were wide, a weak producer would catch more water than it pumps.
+// Markers start this many meters from an injector, and are captured no further from a producer.
 pub const wellbore = 1.0
 
 // A step goes at most this share of the way to the nearest well.
@@ -16,13 +15,25 @@ const stride = 0.25
 // Nor does it go so far that it could jump over a cell.
 const longest_step = F64(sweep.cell_size) / 2.0
 
-// At r meters from the well, water moves away at `strength / r` meters a month.
-pub data Radial { id: WellId, x: F64, y: F64, strength: F64 }
+// At r meters from the well, water moves away at `strength / r` meters a month. That holds down to
+// `bore` meters, which is where a producer captures a marker.
+pub data Radial { id: WellId, x: F64, y: F64, strength: F64, bore: F64 = wellbore }
 
 pub type Current { pub readonly radials: List<Radial> }
 
 pub fn Current.new(conditions: Conditions) -> Current {
-  Current { radials: conditions.open.map(it => radial_of(it, conditions.rock.pore_depth())) }
+  flow = Current { radials: conditions.open.map(it => radial_of(it, conditions.rock.pore_depth())) }
+  Current { radials: flow.radials.map(it => Radial { ..it, bore: flow.bore_of(it) }) }
+}
+
+// A fast stream can carry water within a meter of a weak producer and away again. So it captures a
+// marker only where its own pull is at least twice the other wells' drift, and there's no escape.
+fn Current.bore_of(self, radial: Radial) -> F64 {
+  if radial.id.role == :injector { return wellbore }
+  others = Current { radials: @radials.filter(it => it.id != radial.id) }
+  stream = others.probe(Point { x: radial.x, y: radial.y })
+  drift = stream.velocity.length() + stream.shear * wellbore
+  min(wellbore, -radial.strength / (2.0 * drift))
 }
 
 fn radial_of(open: OpenWell, pore_depth: F64) -> Radial {
@@ -39,7 +50,7 @@ pub fn Current.probe(self, point: Point) -> Probe {
   for radial in @radials {
     dx = point.x - radial.x
     dy = point.y - radial.y
-    square = max(dx * dx + dy * dy, wellbore * wellbore)
+    square = max(dx * dx + dy * dy, radial.bore * radial.bore)
     push = radial.strength / square
     east += push * dx
     south += push * dy
@@ -57,7 +68,7 @@ fn Probe.safe_time(self) -> F64 {
 
 fn Current.producer_at(self, point: Point) -> WellId? {
   @radials.first_where(it => {
-    it.id.role == :producer and (it.x - point.x).hypot(it.y - point.y) <= wellbore
+    it.id.role == :producer and (it.x - point.x).hypot(it.y - point.y) <= it.bore
   })?.id
 }
 

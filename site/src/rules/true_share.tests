@@ -100,8 +100,8 @@ test "a producer reads 0% until its first marker, even if it has long been under
   plan = steady_plan(thick_rock, [(:injector, 900, 600, 400), (:producer, 900, 800, 1)])
   forecast = Forecast(plan)
   expect true_shares(plan, plan.wells[1], 120).values().sum() > 0.99
-  expect forecast.breakthrough(producer(1)) is some(first) and first.time == 181
-  expect forecast.water_cut(producer(1), 180) == 0.0 and forecast.water_cut(producer(1), 181) == 1.0
+  expect forecast.breakthrough(producer(1)) is some(first) and first.time == 182
+  expect forecast.water_cut(producer(1), 181) == 0.0 and forecast.water_cut(producer(1), 182) == 1.0
 }
 
 fn expect_true_cuts(forecast: Forecast, pump: Well, time: Time) {
