@@ -125,3 +125,23 @@ test "the field's rates leave out a shut well" {
   tab.type("Playhead", "60")
   expect tab.texts(css(".totals b")) == ["858", "490"]
 }
+
+// P2 has 140 at 0y, 400 at 6y and 900 at 10y.
+fn open_three_keyframes() -> BrowserTab {
+  tab = open_example("Shut-in producer")
+  tab.click("P2 track")
+  tab.click("Add keyframe")
+  enter(tab, "Keyframe 3 rate", "900")
+  tab
+}
+
+test "a rate that's typed after a time goes to the same keyframe, though that has passed another" {
+  set_time_limit(3m)
+  tab = open_three_keyframes()
+  tab.type("Keyframe 2 time", "15")
+  tab.press("tab")
+  tab.type(css("input:focus"), "50")
+  tab.press("enter")
+  expect tab.is_visible("P2 keyframe: 900 at 10y 0m")
+    and tab.is_visible("P2 keyframe: 50 at 15y 0m")
+}
