@@ -1,5 +1,6 @@
 import test_tabs { BrowserTab, css }
 import ../driver { enter, open_example, open_pair, settle }
+import ../rules/months
 
 with test_tabs
 
@@ -144,4 +145,48 @@ test "a rate that's typed after a time goes to the same keyframe, though that ha
   tab.press("enter")
   expect tab.is_visible("P2 keyframe: 900 at 10y 0m")
     and tab.is_visible("P2 keyframe: 50 at 15y 0m")
+}
+
+// Each keyframe's rate and time, in order.
+fn keyframes_of(tab: BrowserTab, name: Str) -> List<Text> {
+  handle = "[data-well={name}] .keyframe"
+  List.filled_by(tab.count(css(handle)), index => {
+    tab.name_of(css("{handle}:nth-child({index + 1} of .keyframe)"))
+      .replace("{name} keyframe: ", "")
+  })
+}
+
+type Press = rate_field | remove_button | handle
+
+// The time is only kept as the next press takes the focus, so the keyframes are sorted under it.
+test "whatever is pressed after a typed time changes the keyframe that it showed, or none" {
+  set_time_limit(3m)
+  tab = open_three_keyframes()
+  (retimed, month) = each((0, 96), (1, 180), (2, 36))
+  pressed = (retimed + each(0, 1, 2)) % 3
+  var wanted: List<(Int, Int)> = [(0, 140), (72, 400), (120, 900)]
+  handle = "P2 keyframe: {wanted[pressed].1} at {months.label(wanted[pressed].0)}"
+  wanted[retimed].0 = month
+  tab.type("Keyframe {retimed + 1} time", "{month}m")
+  match each(Press.rate_field, Press.remove_button, Press.handle) {
+    :rate_field => {
+      tab.click("Keyframe {pressed + 1} rate")
+      tab.type(css("input:focus"), "50")
+      tab.press("enter")
+      wanted[pressed].1 = 50
+    }
+    :remove_button => {
+      // If the button has moved from under the pointer, there's no click.
+      tab.click("Remove keyframe {pressed + 1}")
+      if tab.count(css("[data-well=P2] .keyframe")) < 3 { _ = wanted.remove(pressed) }
+    }
+    :handle => {
+      tab.click(handle)
+      tab.press("down")
+      wanted[pressed].1 -= 10
+    }
+  }
+
+  expect keyframes_of(tab, "P2")
+    == wanted.sorted().map(((time, rate)) => "{rate} at {months.label(time)}")
 }
