@@ -1,6 +1,6 @@
 // Steps that the page tests share.
 import json
-import test_tabs { BrowserTab, becomes_true, css, open_tab, wait }
+import test_tabs { BrowserTab, becomes_true, css, open_blank_tab, open_tab, wait }
 import ./rules/plan { Plan }
 
 // Waits for the flood to be worked out.
@@ -29,6 +29,14 @@ pub fn open_plan(wanted: Plan) -> BrowserTab {
   tab = open_tab("/")
   open_file(tab, "\{\"water_flood_plan\":{json.encode(wanted)}}")
   settle(tab)
+  tab
+}
+
+// Opens the page in a browser that has this text saved as its plan.
+pub fn open_saved(text: Str) -> BrowserTab {
+  tab = open_blank_tab()
+  tab.store(:local, "plan", text)
+  tab.visit("/")
   tab
 }
 

@@ -241,12 +241,12 @@ pub fn Schedule.slide_keyframe(edit self, index: Size, toward: Int) {
   @keyframes[index].month = toward.clamp(earliest, latest)
 }
 
-// Moves a keyframe to a month that has no other, even past its neighbors.
-pub fn Schedule.move_keyframe(edit self, index: Size, to: Month) {
+// Moves a keyframe to a month that has no other, even past its neighbors. Returns its new index.
+pub fn Schedule.move_keyframe(edit self, index: Size, to: Month) -> Size {
   require index < @keyframes.size
 
   spec moved = old @keyframes[index]
-  claim @keyframes.has(Keyframe { ..moved, month: to })
+  claim @keyframes.get(result) == Keyframe { ..moved, month: to }
 
   // Nothing changes up to a keyframe that comes before both its old month and its new one.
   claim every earlier in old @keyframes {
@@ -277,6 +277,7 @@ pub fn Schedule.move_keyframe(edit self, index: Size, to: Month) {
   keyframe = Keyframe { ..@keyframes[index], month: to }
   @remove_keyframe(index)
   @set_keyframe(keyframe)
+  count_up_to(@keyframes, to - 1)
 }
 
 pub fn Schedule.add_shutdown(edit self, clip: Shutdown) {

@@ -1,6 +1,10 @@
+import json
 import test_tabs { BrowserTab, css }
-import ../driver { enter, open_example, open_pair, settle }
+import ../driver { enter, open_example, open_pair, open_saved, settle }
 import ../rules/months
+import ../rules/samples { in_a_row }
+import ../rules/schedule { Keyframe }
+import ../rules/well { producer }
 
 with test_tabs
 
@@ -127,12 +131,15 @@ test "the field's rates leave out a shut well" {
   expect tab.texts(css(".totals b")) == ["858", "490"]
 }
 
-// P2 has 140 at 0y, 400 at 6y and 900 at 10y.
+// P1 has 140 at 0y, 400 at 6y and 900 at 10y. With no injector, there's no flood to wait for.
 fn open_three_keyframes() -> BrowserTab {
-  tab = open_example("Shut-in producer")
-  tab.click("P2 track")
-  tab.click("Add keyframe")
-  enter(tab, "Keyframe 3 rate", "900")
+  var plan = in_a_row([(:producer, 1000, 140)])
+  for (month, rate) in [(72, 400), (120, 900)] {
+    plan.reschedule(producer(1), it => it.set_keyframe(Keyframe { month, rate }))
+  }
+
+  tab = open_saved(json.encode(plan))
+  tab.click("P1 track")
   tab
 }
 
@@ -143,8 +150,8 @@ test "a rate that's typed after a time goes to the same keyframe, though that ha
   tab.press("tab")
   tab.type(css("input:focus"), "50")
   tab.press("enter")
-  expect tab.is_visible("P2 keyframe: 900 at 10y 0m")
-    and tab.is_visible("P2 keyframe: 50 at 15y 0m")
+  expect tab.is_visible("P1 keyframe: 900 at 10y 0m")
+    and tab.is_visible("P1 keyframe: 50 at 15y 0m")
 }
 
 // Each keyframe's rate and time, in order.
@@ -156,37 +163,52 @@ fn keyframes_of(tab: BrowserTab, name: Str) -> List<Text> {
   })
 }
 
+// Unlike `click`, this lets the target move away between the press and the release.
+fn press_on(tab: BrowserTab, target: Str) {
+  tab.point_at(target, 10.0, 10.0)
+  tab.pointer_down()
+  tab.pointer_up()
+}
+
 type Press = rate_field | remove_button | handle
 
 // The time is only kept as the next press takes the focus, so the keyframes are sorted under it.
-test "whatever is pressed after a typed time changes the keyframe that it showed, or none" {
-  set_time_limit(3m)
-  tab = open_three_keyframes()
-  (retimed, month) = each((0, 96), (1, 180), (2, 36))
-  pressed = (retimed + each(0, 1, 2)) % 3
+fn expect_press_lands(tab: BrowserTab, retimed: Int, month: Int, press: Press, pressed: Int) {
   var wanted: List<(Int, Int)> = [(0, 140), (72, 400), (120, 900)]
-  handle = "P2 keyframe: {wanted[pressed].1} at {months.label(wanted[pressed].0)}"
+  handle = "P1 keyframe: {wanted[pressed].1} at {months.label(wanted[pressed].0)}"
   wanted[retimed].0 = month
   tab.type("Keyframe {retimed + 1} time", "{month}m")
-  match each(Press.rate_field, Press.remove_button, Press.handle) {
+  match press {
     :rate_field => {
-      tab.click("Keyframe {pressed + 1} rate")
+      press_on(tab, "Keyframe {pressed + 1} rate")
       tab.type(css("input:focus"), "50")
       tab.press("enter")
       wanted[pressed].1 = 50
     }
     :remove_button => {
       // If the button has moved from under the pointer, there's no click.
-      tab.click("Remove keyframe {pressed + 1}")
-      if tab.count(css("[data-well=P2] .keyframe")) < 3 { _ = wanted.remove(pressed) }
+      press_on(tab, "Remove keyframe {pressed + 1}")
+      if tab.count(css("[data-well=P1] .keyframe")) < 3 { _ = wanted.remove(pressed) }
     }
     :handle => {
-      tab.click(handle)
+      press_on(tab, handle)
       tab.press("down")
       wanted[pressed].1 -= 10
     }
   }
 
-  expect keyframes_of(tab, "P2")
+  expect keyframes_of(tab, "P1")
     == wanted.sorted().map(((time, rate)) => "{rate} at {months.label(time)}")
+}
+
+test "whatever is pressed after a typed time changes the keyframe that it showed, or none" {
+  set_time_limit(3m)
+  tab = open_three_keyframes()
+  press = each(Press.rate_field, Press.remove_button, Press.handle)
+  for (retimed, month) in [(0, 96), (1, 180), (2, 36)] {
+    for pressed in 0..3 {
+      expect_press_lands(tab, retimed, month, press, pressed)
+      while tab.is_enabled("Undo") { tab.click("Undo") }
+    }
+  }
 }

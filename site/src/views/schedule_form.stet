@@ -6,6 +6,7 @@ import ../rules/schedule { Approach, Keyframe, Shutdown }
 import ../rules/well { Well }
 import ../state/editor
 import ../state/playback
+import ../state/retiming
 
 pub view Keyframes(well: Well) {
   <h2>"Rate keyframes"</h2>
@@ -16,7 +17,7 @@ pub view Keyframes(well: Well) {
       <span>"When"</span><span>"m³/day"</span><span>"Reached by"</span>
     </div>
   }
-  for index, keyframe in well.schedule.keyframes key index {
+  for index, keyframe in well.schedule.keyframes key retiming.key_of(well.id, index) {
     <KeyframeEntry well={well} index={index} keyframe={keyframe}/>
   }
   <button
@@ -35,7 +36,7 @@ view KeyframeEntry(well: Well, index: Size, keyframe: Keyframe) {
     if month != keyframe.month and well.schedule.has_keyframe(month) {
       toasts.show("{well.id.name()} already has a keyframe at {months.label(month)}.")
     } else {
-      editor.reschedule(well.id, it => it.move_keyframe(index, month))
+      retiming.move_keyframe(well.id, index, month)
     }
   }
 
