@@ -1,8 +1,8 @@
 import json
-import test_tabs { BrowserTab, css }
+import test_tabs { BrowserTab, css, open_blank_tab, role }
 import ../driver { enter, open_example, open_pair, open_saved, settle }
 import ../rules/months
-import ../rules/samples { in_a_row }
+import ../rules/samples { in_a_row, pair }
 import ../rules/schedule { Keyframe }
 import ../rules/well { producer }
 
@@ -211,4 +211,23 @@ test "whatever is pressed after a typed time changes the keyframe that it showed
       while tab.is_enabled("Undo") { tab.click("Undo") }
     }
   }
+}
+
+// I1's rate has been typed on a touch screen, whose number pad may have no Enter.
+fn open_with_typed_rate() -> BrowserTab {
+  tab = open_blank_tab()
+  tab.add_touch_screen()
+  tab.store(:local, "plan", json.encode(pair()))
+  tab.visit("/")
+  tab.tap("I1 track")
+  tab.type("Keyframe 1 rate", "75")
+  tab
+}
+
+test "a typed rate is kept when a finger taps another well's lane" {
+  set_time_limit(3m)
+  tab = open_with_typed_rate()
+  tab.tap(css("[data-well=P1] .backdrop"))
+  expect tab.is_visible(role(:heading, "Producer P1"))
+  expect tab.texts(css(".head .rate")) == ["75", "300"]
 }
