@@ -48,8 +48,10 @@ pub fn follow(event: PointerEvent) {
     // A key may have deleted or undone a piece since, which leaves its index to another, or none.
     if peers_of(grabbed.id, grabbed.piece) != grabbed.peers { return cancel() }
     grabbed.has_moved = true
-    editor.select(grabbed.id)
     editor.begin_draft()
+
+    // Only a mouse has taken the focus by now. Otherwise this could remove a field, and its entry.
+    if not (event.touch or event.pen) { editor.select(grabbed.id) }
   }
 
   distance = distance_for(grabbed.piece, pixels, Point { x: event.width, y: event.height })

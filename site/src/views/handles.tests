@@ -80,7 +80,7 @@ test "an empty part of a lane scrubs, and a double click there adds a keyframe" 
   tab = open_shut_in()
   drag_along(tab, "I1", 30, 50)
   point_in(tab, "[data-well=I1] .lane", 0.9, 0.5)
-  expect clock(tab) == "4y 2m"
+  expect clock(tab) == "4y 2m" and tab.attribute("I1 track", "aria-pressed") == "true"
   tab.double_click(css("[data-well=I1] .backdrop"))
   expect tab.is_visible("I1 keyframe: 400 at 10y 0m")
 }

@@ -27,12 +27,14 @@ pub view Track(well: Well, ceiling: Int) {
   </div>
 }
 
-// The empty part of a lane scrubs, and a double click on it adds a keyframe.
+// The empty part of a lane scrubs, and a double click on it adds a keyframe. Selecting waits for the
+// click, since only then has a finger taken the focus from a field, and so kept its entry.
 view Backdrop(id: WellId) {
   var is_scrubbing = false
 
   <div
     class="backdrop"
+    role="presentation"
     on.pointerdown={
       if event.button != 0 { return }
       @is_scrubbing = true
@@ -45,8 +47,8 @@ view Backdrop(id: WellId) {
       if not @is_scrubbing { return }
       @is_scrubbing = false
       playback.seek(time_under(event))
-      editor.select(id)
     }
+    on.click={editor.select(id)}
     on.pointercancel={@is_scrubbing = false}
     on.dblclick={editor.reschedule(id, it => it.split_at(min(time_under(event), horizon - 1)))}
   ></div>
