@@ -54,6 +54,13 @@ test "the shortcuts do what the help says" {
   expect tab.is_visible(role(:dialog, "How it works"))
 }
 
+test "Shift and an arrow skip a year after a click on a well, and don't move the well" {
+  tab = open_pair()
+  tab.click("Producer P1")
+  tab.press("shift+right")
+  expect tab.value("East (m)") == "1300" and clock(tab) == "11y 0m"
+}
+
 test "a key that a tab or a menu uses doesn't also move the playhead" {
   tab = open_pair()
   tab.press_in("Arrivals", "right")
