@@ -1,5 +1,7 @@
+import json
 import test_tabs { css, role, wait }
-import ./driver { clock, lines_of, open_example, open_pair }
+import ./driver { clock, lines_of, open_example, open_pair, open_saved }
+import ./rules/examples { Example }
 
 with test_tabs
 
@@ -59,6 +61,21 @@ test "Shift and an arrow skip a year after a click on a well, and don't move the
   tab.click("Producer P1")
   tab.press("shift+right")
   expect tab.value("East (m)") == "1300" and clock(tab) == "11y 0m"
+}
+
+test "only a plain arrow or Delete edits the piece that has the focus" {
+  set_time_limit(3m)
+  tab = open_saved(json.encode(Example.shut_in.plan()))
+  piece = each("Producer P1", "P2 keyframe: 400 at 6y 0m", "P1 shutdown: 6y 0m to 13y 0m")
+  for modifier in ["shift", "ctrl", "alt", "meta"] {
+    for key in ["left", "right", "up", "down", "delete", "backspace"] {
+      tab.press_in(piece, "{modifier}+{key}")
+      expect tab.is_disabled("Undo")
+    }
+  }
+
+  tab.press_in(piece, "right")
+  expect tab.is_enabled("Undo")
 }
 
 test "a key that a tab or a menu uses doesn't also move the playhead" {
