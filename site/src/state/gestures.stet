@@ -89,6 +89,8 @@ task cancel_on_leaving {
 }
 
 pub fn press(event: KeyEvent, id: WellId, piece: Piece) {
+  // With one of these held, the key is a shortcut of the page's or the browser's.
+  if event.shift or event.ctrl or event.alt or event.meta { return }
   direction = match event.key {
     "ArrowLeft" => Point { x: -1.0, y: 0.0 }
     "ArrowRight" => Point { x: 1.0, y: 0.0 }
