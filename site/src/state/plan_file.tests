@@ -1,4 +1,4 @@
-import test_tabs { css, open_tab, wait }
+import test_tabs { BrowserTab, css, open_tab, wait }
 import ../driver { open_file, open_pair }
 
 with test_tabs
@@ -48,4 +48,23 @@ test "editing goes on when the browser won't save" {
   tab.press_in("Injector I1", "delete")
   wait(100ms)
   expect tab.texts(css(".pin")) == ["P1"]
+}
+
+// A tab that the browser has frozen doesn't hear that another has moved P1 to 1,500 m east.
+fn miss_a_save(tab: BrowserTab) {
+  saved = tab.stored(:local, "plan") else panic("nothing is saved")
+  tab.store(:local, "plan", saved.replace("1300", "1500"), is_heard: false)
+}
+
+fn east_of(tab: BrowserTab, well: Str) -> Text {
+  tab.click(well)
+  tab.value("East (m)")
+}
+
+test "a tab that missed another's edit doesn't save over it" {
+  tab = open_pair()
+  miss_a_save(tab)
+  tab.press_in("Injector I1", "left")
+  tab.reload()
+  expect east_of(tab, "Producer P1") == "1500"
 }
