@@ -68,3 +68,37 @@ test "a tab that missed another's edit doesn't save over it" {
   tab.reload()
   expect east_of(tab, "Producer P1") == "1500"
 }
+
+test "no way of changing the plan saves over an edit that the tab hasn't seen" {
+  tab = open_pair()
+  for _ in 0..2 { tab.press_in("Injector I1", "left") }
+  tab.click("Undo")
+  miss_a_save(tab)
+  theirs = tab.stored(:local, "plan")
+  (target, key) = each(
+    ("Injector I1", "left"),
+    ("Producer P1", "delete"),
+    ("Add producer", "enter"),
+    ("Undo", "enter"),
+    ("Redo", "enter"),
+  )
+  tab.press_in(target, key)
+  expect tab.stored(:local, "plan") == theirs
+  expect tab.is_visible("Another tab had changed the plan, so this is now its version. Try again.")
+  expect tab.is_disabled("Undo") and tab.is_disabled("Redo")
+
+  // The tab has now caught up, and can go on from there.
+  tab.press_in("Producer P1", "right")
+  tab.reload()
+  expect east_of(tab, "Producer P1") == "1510"
+}
+
+test "edits that couldn't be saved aren't taken for another tab's" {
+  tab = open_pair()
+  tab.set_storage_full(true)
+  for _ in 0..3 { tab.press_in("Producer P1", "right") }
+  tab.set_storage_full(false)
+  tab.press_in("Producer P1", "right")
+  tab.reload()
+  expect east_of(tab, "Producer P1") == "1340"
+}
