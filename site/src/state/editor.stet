@@ -66,8 +66,20 @@ fn keep(take next: Plan) {
 
 fn show(take next: Plan) {
   @draft = none
+  if has_missed_a_save() {
+    adopt_saved()
+    return toasts.show("Another tab had changed the plan, so this is now its version. Try again.")
+  }
+
   @saved.set(next)
   @previous = replace(edit @kept, next)
+}
+
+// A tab that the browser has frozen isn't told what the others save meanwhile.
+fn has_missed_a_save() -> Bool {
+  known = copy @saved.value
+  @saved.read_again()
+  @saved.value != known
 }
 
 // Another tab has changed the plan. Undoing a step of ours would now erase its work.
