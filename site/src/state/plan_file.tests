@@ -102,3 +102,10 @@ test "edits that couldn't be saved aren't taken for another tab's" {
   tab.reload()
   expect east_of(tab, "Producer P1") == "1340"
 }
+
+test "a tab keeps its plan when the saved one is erased" {
+  tab = open_pair()
+  tab.store(:local, "plan", none)
+  wait(100ms)
+  expect tab.texts(css(".pin")) == ["I1", "P1"] and tab.is_enabled("Undo")
+}
