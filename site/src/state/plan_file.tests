@@ -1,5 +1,5 @@
 import test_tabs { BrowserTab, css, open_tab, wait }
-import ../driver { open_file, open_pair }
+import ../driver { open_file, open_pair, open_saved }
 
 with test_tabs
 
@@ -108,4 +108,20 @@ test "a tab keeps its plan when the saved one is erased" {
   tab.store(:local, "plan", none)
   wait(100ms)
   expect tab.texts(css(".pin")) == ["I1", "P1"] and tab.is_enabled("Undo")
+}
+
+test "a save that holds no plan, heard or not, costs the tab nothing" {
+  tab = open_pair()
+  tab.store(:local, "plan", each(none, some(`{"wells":7}`)), is_heard: each(true, false))
+  wait(100ms)
+  tab.press_in("Producer P1", "right")
+  tab.reload()
+  expect east_of(tab, "Producer P1") == "1310"
+}
+
+test "the page says so just when it opens with a saved plan that it can't read" {
+  (text, is_unreadable) =
+    each(("oil", true), (`{"rock":{"thickness":0}}`, true), (`{"rock":{"thickness":5}}`, false))
+  tab = open_saved(text)
+  expect tab.is_visible("The saved plan couldn't be read, so this is an example.") == is_unreadable
 }
