@@ -36,6 +36,12 @@ pub live first_affected = if @draft is some(draft) {
   none
 }
 
+task report_unreadable {
+  if @saved.is_unreadable {
+    toasts.show("The saved plan couldn't be read, so this is an example.", kind: :error, duration: 0s)
+  }
+}
+
 pub fn select(id: WellId?) { @selection = id }
 
 // Makes one step that can be undone, or else tells the person why it can't.
@@ -77,14 +83,15 @@ fn show(take next: Plan) {
 
 // A tab that the browser has frozen isn't told what the others save meanwhile.
 fn has_missed_a_save() -> Bool {
-  known = copy @saved.value
+  known = copy @saved.found
   @saved.read_again()
-  @saved.value != known
+  @saved.found is not none and @saved.found != known
 }
 
 // Another tab has changed the plan. Undoing a step of ours would now erase its work.
 fn adopt_saved() {
-  @kept = @saved.value
+  // If the saved plan has been erased or can't be read, ours may be the last copy.
+  @kept = @saved.found else return
   @draft = none
   @previous = none
   @steps.clear()
