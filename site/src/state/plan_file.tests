@@ -125,3 +125,14 @@ test "the page says so just when it opens with a saved plan that it can't read" 
   tab = open_saved(text)
   expect tab.is_visible("The saved plan couldn't be read, so this is an example.") == is_unreadable
 }
+
+test "looking at an example in a second tab doesn't take the first tab's plan" {
+  tab = open_pair()
+  tab.press_in("Producer P1", "right")
+  other = open_tab("/")
+  other.click("Examples")
+  other.click("Five-spot")
+  other.close()
+  wait(100ms)
+  expect east_of(tab, "Producer P1") == "1310"
+}
