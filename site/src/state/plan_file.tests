@@ -136,3 +136,22 @@ test "looking at an example in a second tab doesn't take the first tab's plan" {
   wait(100ms)
   expect east_of(tab, "Producer P1") == "1310"
 }
+
+test "a plan of one's own is only replaced once that's been agreed to" {
+  tab = open_pair()
+  tab.press_in("Producer P1", "right")
+  own = tab.stored(:local, "plan")
+  if each(true, false) {
+    tab.click("Examples")
+    tab.click("Empty field")
+  } else {
+    open_file(tab, `{"water_flood_plan":{"wells":[]}}`)
+  }
+
+  expect tab.stored(:local, "plan") == own
+  is_agreed = each(true, false)
+  tab.click(if is_agreed { "Replace" } else { "Cancel" })
+  expect tab.count(css(".pin")) == if is_agreed { 0 } else { 2 }
+  if is_agreed { tab.click("Undo") }
+  expect tab.stored(:local, "plan") == own
+}
