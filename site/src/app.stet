@@ -1,4 +1,5 @@
 import extra/panes/divider { Divider }
+import widgets/dialog
 import widgets/toasts
 import widgets/tooltips
 import ./state/commands
@@ -27,6 +28,7 @@ view Page() {
       <Dock/>
     </main>
     if commands.shows_help { <Help/> }
+    <dialog.ConfirmDialog/>
     <toasts.ToastList/>
     <tooltips.Tooltips/>
   </div>

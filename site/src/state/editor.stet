@@ -1,6 +1,7 @@
 // The plan that's being edited, its undo history, and the well that's selected.
 import storage
 import extra/undo
+import widgets/dialog
 import widgets/toasts
 import ../rules/examples { Example }
 import ../rules/moves { Piece }
@@ -97,7 +98,16 @@ fn adopt_saved() {
   @steps.clear()
 }
 
-pub fn replace_with(take next: Plan) {
+// The browser keeps just one plan, so this asks first if the one that would go isn't an example.
+pub action replace_with(next: Plan) {
+  queue if running
+
+  if next != @kept and not Example.all.any(it => it.plan() == @kept) {
+    warning = "Undo can bring it back until this tab is closed or reloaded. "
+      + "To keep it, cancel and download it first."
+    if not await dialog.confirm("Replace your plan?", detail: warning, accept: "Replace") { return }
+  }
+
   keep(next)
   @previous = none
   @selection = none
