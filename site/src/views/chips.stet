@@ -13,3 +13,4 @@ pub fn as_percent(fraction: F64) -> Text {
 }
 
 expect [0.0, 0.001, 0.486, 0.999, 1.0].map(as_percent) == ["0%", "<1%", "49%", ">99%", "100%"]
+expect as_percent(19_999.0 / 20_000.0) == ">99%"
