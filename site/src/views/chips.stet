@@ -14,3 +14,9 @@ pub fn as_percent(fraction: F64) -> Text {
 
 expect [0.0, 0.001, 0.486, 0.999, 1.0].map(as_percent) == ["0%", "<1%", "49%", ">99%", "100%"]
 expect as_percent(19_999.0 / 20_000.0) == ">99%"
+
+test "only none reads 0%, and only all reads 100%" (one: u32, other: u32) {
+  whole = max(F64(one) + F64(other), 1.0)
+  expect (as_percent(F64(one) / whole) == "0%") == (one == 0)
+  expect (as_percent(F64(one) / whole) == "100%") == (one > 0 and other == 0)
+}
