@@ -8,7 +8,7 @@ pub view WellChip(id: WellId) {
 // Rounding never turns a little into nothing, or nearly all into all.
 pub fn as_percent(fraction: F64) -> Text {
   if 0.0 < fraction < 0.01 { return "<1%" }
-  if 0.99 < fraction < 0.9999 { return ">99%" }
+  if 0.99 < fraction < 1.0 { return ">99%" }
   "{(fraction * 100.0).to_fixed(0)}%"
 }
 
