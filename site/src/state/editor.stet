@@ -39,7 +39,11 @@ pub live first_affected = if @draft is some(draft) {
 
 task report_unreadable {
   if @saved.is_unreadable {
-    toasts.show("The saved plan couldn't be read, so this is an example.", kind: :error, duration: 0s)
+    toasts.show(
+      "The saved plan couldn't be read, so this is an example.",
+      kind: :error,
+      duration: 0s,
+    )
   }
 }
 

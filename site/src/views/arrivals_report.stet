@@ -60,8 +60,11 @@ pub view ArrivalsReport() {
         <FirstArrival link={link}/>
       }
     </ol>
+  }
+  if not @rows.is_empty() {
     <p class="note">
-      "These are the first markers. The very first drop can be some months ahead of them."
+      "First water is the first marker. Water can be months ahead of it, or years at a weak "
+      "producer, which may even read “stays dry”."
     </p>
   }
 }

@@ -1,6 +1,7 @@
 import test_tabs { BrowserTab, css }
 import ../driver { clock, enter, lines_of, open_example, open_pair, open_plan, settle }
-import ../rules/samples { crossed_pairs, slow_trio, uneven_trio }
+import ../rules/field { Rock }
+import ../rules/samples { crossed_pairs, slow_trio, steady_plan, uneven_trio }
 
 with test_tabs
 
@@ -22,6 +23,14 @@ test "a five-spot's waters arrive within two months, and those that tie for firs
   tab = open_example("Five-spot")
   expect tab.texts(css(".first-water .well-chip")) == ["P1", "I1", "I2"]
   expect tab.texts(css(".events button")) == ["6y 6m", "6y 6m", "6y 7m", "6y 8m"]
+}
+
+// The water gets there in the third year, but in all twenty the well pumps under a marker's worth.
+test "a producer that's under water but has had no marker reads dry, with a warning" {
+  rock = Rock { thickness: 100, porosity: 40 }
+  tab = open_plan(steady_plan(rock, [(:injector, 900, 600, 2000), (:producer, 900, 720, 1)]))
+  expect tab.texts(css(".first-water td"))[1] == "stays dry"
+  expect tab.has_text(css(".report"), "or years at a weak producer")
 }
 
 test "a shut producer has no water cut" {

@@ -27,8 +27,8 @@ pub view Track(well: Well, ceiling: Int) {
   </div>
 }
 
-// The empty part of a lane scrubs, and a double click on it adds a keyframe. Selecting waits for the
-// click, since only then has a finger taken the focus from a field, and so kept its entry.
+// The empty part of a lane scrubs, and a double click on it adds a keyframe. Selecting waits for
+// the click, since only then has a finger taken the focus from a field, and so kept its entry.
 view Backdrop(id: WellId) {
   var is_scrubbing = false
 
