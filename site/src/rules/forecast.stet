@@ -18,6 +18,8 @@ pub type Forecast {
 
 // Begins from a history of any plan, and works out whatever that can't supply.
 pub fn Forecast.new(take plan: Plan, take start: History = History()) -> Forecast {
+  claim result.plan == plan
+
   var run = start
   run.rewind_for(plan)
   while not run.is_complete() {

@@ -32,6 +32,7 @@ pub spec fn History.is_of(self, plan: Plan) -> Bool {
 // Works out one more month.
 pub fn History.extend(edit self, plan: Plan) {
   require not @is_complete()
+  claim @end() == old @end() + 1
   claim if (old self).is_of(plan) { @is_of(plan) }
 
   month = @end()

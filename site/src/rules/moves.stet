@@ -12,6 +12,10 @@ pub type Piece = site | keyframe(Size) | shutdown(Size, Grip)
 pub fn shift(edit edited: Plan, id: WellId, piece: Piece, distance: Point) {
   claim piece == :site or edited.differs_only_in_schedule(old edited, id)
   claim every index, it in (old edited).wells {
+    it.id != id or keeps_the_rest(piece, it.schedule, edited.wells[index].schedule)
+  }
+
+  claim every index, it in (old edited).wells {
     every month: Month {
       if it.id == id and is_out_of_reach(month, piece, it.schedule, edited.wells[index].schedule) {
         flow_alike((old edited).wells, edited.wells, month)
@@ -27,6 +31,18 @@ pub fn shift(edit edited: Plan, id: WellId, piece: Piece, distance: Point) {
       edited.reschedule(id, it => shift_keyframe(edit it, index, later, -distance.y))
     :shutdown(index, grip) =>
       edited.reschedule(id, it => it.set_shutdown(index, it.shutdowns[index].moved(grip, later)))
+  }
+}
+
+// Whether all of the track but that piece is as it was.
+pub spec fn keeps_the_rest(piece: Piece, before: Schedule, after: Schedule) -> Bool {
+  match piece {
+    :site => after == before
+    :keyframe(index) =>
+      index < after.keyframes.size and after.has_only_changed(before, index, after.keyframes[index])
+    :shutdown(index, _) => index < min(before.shutdowns.size, after.shutdowns.size)
+      and after.shutdowns == before.shutdowns.with_item_at(index, after.shutdowns[index])
+      and after.keyframes == before.keyframes
   }
 }
 
@@ -50,11 +66,31 @@ fn shift_keyframe(edit track: Schedule, index: Size, later: Int, higher: F64) {
 }
 
 pub fn delete(edit edited: Plan, id: WellId, piece: Piece) {
-  claim piece == :site or edited.differs_only_in_schedule(old edited, id)
+  claim if piece == :site {
+    edited.rock == (old edited).rock
+      and edited.wells == (old edited).wells.filter(it => it.id != id)
+  } else {
+    edited.differs_only_in_schedule(old edited, id) and every index, it in (old edited).wells {
+      it.id != id or has_lost_only(piece, it.schedule, edited.wells[index].schedule)
+    }
+  }
 
   match piece {
     :site => edited.remove(id)
     :keyframe(index) => edited.reschedule(id, it => it.remove_keyframe(index))
     :shutdown(index, _) => edited.reschedule(id, it => it.remove_shutdown(index))
+  }
+}
+
+// Whether the track has lost that keyframe or shutdown, and nothing else.
+pub spec fn has_lost_only(piece: Piece, before: Schedule, after: Schedule) -> Bool {
+  match piece {
+    :site => false
+    :keyframe(index) => index < before.keyframes.size
+      and after.keyframes == before.keyframes.without(index)
+      and after.shutdowns == before.shutdowns
+    :shutdown(index, _) => index < before.shutdowns.size
+      and after.shutdowns == before.shutdowns.without(index)
+      and after.keyframes == before.keyframes
   }
 }

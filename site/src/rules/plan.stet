@@ -33,7 +33,13 @@ pub fn Plan.with_role(self, role: Role) -> List<Well> {
 
 // The new well gets the lowest number that's free.
 pub fn Plan.add(edit self, role: Role, site: Site, take track: Schedule) -> WellId {
-  claim if fails { identical(self, old self) }
+  claim if fails {
+    identical(self, old self)
+  } else {
+    result.role == role
+      and @rock == old @rock
+      and @wells == old @wells + [Well { id: result, site, schedule: track }]
+  }
 
   if @crowding(site, none) is some(other) { fail Refusal.too_close(other) }
   for number in 1..=role.limit {
@@ -47,6 +53,12 @@ pub fn Plan.add(edit self, role: Role, site: Site, take track: Schedule) -> Well
 }
 
 pub fn Plan.move(edit self, id: WellId, site: Site) {
+  claim fails == any it in old @wells { it.id != id and not are_apart(it.site, site) }
+  claim @rock == old @rock and @wells.size == (old @wells).size
+  claim every index, it in old @wells {
+    @wells[index] == if succeeds and it.id == id { Well { ..it, site } } else { it }
+  }
+
   if @crowding(site, id) is some(other) { fail Refusal.too_close(other) }
   if @wells.find_where(it => it.id == id) is some(index) { @wells[index].site = site }
 }
@@ -63,7 +75,11 @@ pub spec fn Plan.differs_only_in_schedule(self, before: Plan, id: WellId) -> Boo
   }
 }
 
-pub fn Plan.remove(edit self, id: WellId) { @wells.retain(it => it.id != id) }
+pub fn Plan.remove(edit self, id: WellId) {
+  claim @rock == old @rock and @wells == (old @wells).filter(it => it.id != id)
+
+  @wells.retain(it => it.id != id)
+}
 
 // A site that's well clear of the other wells, for someone who can't point at one.
 pub fn Plan.roomiest_site(self) -> Site {

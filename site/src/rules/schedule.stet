@@ -104,7 +104,9 @@ pub fn Schedule.has_keyframe(self, month: Int) -> Bool {
 
 // Adds a keyframe, or replaces the one in its month.
 pub fn Schedule.set_keyframe(edit self, keyframe: Keyframe) {
-  claim @keyframes.has(keyframe)
+  claim @keyframes.has(keyframe) and @shutdowns == old @shutdowns
+  claim every it in old @keyframes { it.month == keyframe.month or @keyframes.has(it) }
+  claim every it in @keyframes { it == keyframe or (old @keyframes).has(it) }
 
   // Nothing changes up to the keyframe before this one.
   claim every earlier in old @keyframes {
@@ -124,6 +126,10 @@ pub fn Schedule.set_keyframe(edit self, keyframe: Keyframe) {
 // Adds a keyframe on the curve as it stands, unless that month has one.
 pub fn Schedule.split_at(edit self, month: Month) {
   claim @has_keyframe(month) and @rate_in(month) == (old self).rate_in(month)
+  claim @shutdowns == old @shutdowns
+  claim every it in old @keyframes {
+    any kept in @keyframes { kept.month == it.month and kept.rate == it.rate }
+  }
 
   // Only a ramp that's cut in two can change, and only by being rounded differently.
   claim every other: Month {
@@ -161,9 +167,16 @@ pub spec fn Schedule.reach_of(self, index: Size) -> Int {
   if is_ramp { @keyframes[index - 1].month + 1 } else { @keyframes[index].month }
 }
 
+// The keyframe at that index is now this one, and everything else is as it was.
+pub spec fn Schedule.has_only_changed(self, before: Schedule, index: Size, to: Keyframe) -> Bool {
+  index < before.keyframes.size
+    and @keyframes == before.keyframes.with_item_at(index, to)
+    and @shutdowns == before.shutdowns
+}
+
 pub fn Schedule.set_rate(edit self, index: Size, rate: Rate) {
   require index < @keyframes.size
-  claim @keyframes[index].rate == rate
+  claim @has_only_changed(old self, index, Keyframe { ..old @keyframes[index], rate })
 
   claim every month: Month {
     if month < (old self).reach_of(index) { @rate_in(month) == (old self).rate_in(month) }
@@ -174,7 +187,7 @@ pub fn Schedule.set_rate(edit self, index: Size, rate: Rate) {
 
 pub fn Schedule.set_approach(edit self, index: Size, approach: Approach) {
   require index < @keyframes.size
-  claim @keyframes[index] == Keyframe { ..old @keyframes[index], approach }
+  claim @has_only_changed(old self, index, Keyframe { ..old @keyframes[index], approach })
 
   // Only the months between this keyframe and the one before it can change.
   claim every month: Month {
@@ -187,7 +200,7 @@ pub fn Schedule.set_approach(edit self, index: Size, approach: Approach) {
 
 pub fn Schedule.remove_keyframe(edit self, index: Size) {
   require index < @keyframes.size
-  claim @keyframes == (old @keyframes).without(index)
+  claim @keyframes == (old @keyframes).without(index) and @shutdowns == old @shutdowns
 
   // If neither it nor the next is ramped to, nothing changes before its own month either.
   spec removed = old @keyframes[index]
@@ -220,8 +233,7 @@ pub fn Schedule.slide_keyframe(edit self, index: Size, toward: Int) {
   // It gets there if the way is clear, and only its month changes.
   spec slid = old @keyframes[index]
   claim if (old self).is_clear_for(index, toward) { @keyframes[index].month == toward }
-  claim @keyframes
-    == (old @keyframes).with_item_at(index, Keyframe { ..slid, month: @keyframes[index].month })
+  claim @has_only_changed(old self, index, Keyframe { ..slid, month: @keyframes[index].month })
 
   claim every month: Month {
     if index > 0 and month <= (old @keyframes)[index - 1].month {
@@ -243,10 +255,12 @@ pub fn Schedule.slide_keyframe(edit self, index: Size, toward: Int) {
 
 // Moves a keyframe to a month that has no other, even past its neighbors. Returns its new index.
 pub fn Schedule.move_keyframe(edit self, index: Size, to: Month) -> Size {
-  require index < @keyframes.size
+  require index < @keyframes.size and (@keyframes[index].month == to or not @has_keyframe(to))
 
   spec moved = old @keyframes[index]
   claim @keyframes.get(result) == Keyframe { ..moved, month: to }
+  claim @keyframes.without(result) == (old @keyframes).without(index)
+  claim @shutdowns == old @shutdowns
 
   // Nothing changes up to a keyframe that comes before both its old month and its new one.
   claim every earlier in old @keyframes {
@@ -281,6 +295,7 @@ pub fn Schedule.move_keyframe(edit self, index: Size, to: Month) -> Size {
 }
 
 pub fn Schedule.add_shutdown(edit self, clip: Shutdown) {
+  claim @shutdowns == old @shutdowns + [clip] and @keyframes == old @keyframes
   claim every month: Month {
     @rate_in(month) == if clip.from <= month < clip.to { 0 } else { (old self).rate_in(month) }
   }
