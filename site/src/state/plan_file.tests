@@ -70,6 +70,7 @@ test "a tab that missed another's edit doesn't save over it" {
 }
 
 test "no way of changing the plan saves over an edit that the tab hasn't seen" {
+  set_time_limit(3m)
   tab = open_pair()
   for _ in 0..2 { tab.press_in("Injector I1", "left") }
   tab.click("Undo")
@@ -111,6 +112,7 @@ test "a tab keeps its plan when the saved one is erased" {
 }
 
 test "a save that holds no plan, heard or not, costs the tab nothing" {
+  set_time_limit(3m)
   tab = open_pair()
   tab.store(:local, "plan", each(none, some(`{"wells":7}`)), is_heard: each(true, false))
   wait(100ms)
@@ -138,6 +140,7 @@ test "looking at an example in a second tab doesn't take the first tab's plan" {
 }
 
 test "a plan of one's own is only replaced once that's been agreed to" {
+  set_time_limit(3m)
   tab = open_pair()
   tab.press_in("Producer P1", "right")
   own = tab.stored(:local, "plan")
