@@ -1,5 +1,5 @@
 import test_tabs { BrowserTab, css }
-import ../driver { open_example, open_pair, point_in, settle }
+import ../driver { enter, open_example, open_pair, point_in, settle }
 
 with test_tabs
 
@@ -81,4 +81,28 @@ test "the keyboard can add and move wells, up to the limit" {
   expect first_water(tab) == "1y 9m"
   for _ in 0..8 { tab.press_in("Add injector", "enter") }
   expect tab.count(css(".pin")) == 9 and tab.is_visible("A plan has room for 8 injectors.")
+}
+
+fn type_site(tab: BrowserTab, x: Int, y: Int) {
+  enter(tab, "East (m)", "{x}")
+  enter(tab, "South (m)", "{y}")
+}
+
+fn site_after(tab: BrowserTab, key: Str) -> (Text, Text) {
+  tab.press_in("Injector I1", key)
+  (tab.value("East (m)"), tab.value("South (m)"))
+}
+
+test "a nudge keeps a typed site's other coordinate, and stops at the range or another well" {
+  set_time_limit(3m)
+  tab = open_pair()
+  tab.click("Injector I1")
+  type_site(tab, 703, 604)
+  expect site_after(tab, "right") == ("713", "604")
+  expect site_after(tab, "up") == ("713", "594")
+  type_site(tab, 45, 604)
+  expect site_after(tab, "left") == ("40", "604")
+  type_site(tab, 1235, 600)
+  expect site_after(tab, "right") == ("1235", "600")
+  expect tab.is_visible("That's too close to P1. Keep wells 60 m apart.")
 }
