@@ -1,5 +1,8 @@
+import json
 import test_tabs { BrowserTab, css }
-import ../driver { enter, open_example, open_pair, point_in, settle }
+import ../driver { enter, open_example, open_pair, open_saved, point_in, settle }
+import ../rules/field { Rock }
+import ../rules/samples { steady_plan }
 
 with test_tabs
 
@@ -105,4 +108,31 @@ test "a nudge keeps a typed site's other coordinate, and stops at the range or a
   type_site(tab, 1235, 600)
   expect site_after(tab, "right") == ("1235", "600")
   expect tab.is_visible("That's too close to P1. Keep wells 60 m apart.")
+}
+
+test "from any site, an arrow moves a well 10 m that way, or as far as it can" (site: Site) {
+  set_time_limit(3m)
+  tab = open_saved(json.encode(steady_plan(Rock {}, [(:injector, site.x, site.y, 0)])))
+  tab.click("Injector I1")
+  var x: Int = site.x, y: Int = site.y
+  for key in ["left", "down", "right", "right", "up", "up"] {
+    match key {
+      "left" => x = max(x - 10, 40)
+      "right" => x = min(x + 10, 1960)
+      "up" => y = max(y - 10, 40)
+      else => y = min(y + 10, 1160)
+    }
+
+    expect site_after(tab, key) == ("{x}", "{y}")
+  }
+}
+
+test "a drag still rounds a typed site to 10 m" {
+  set_time_limit(3m)
+  tab = open_saved(json.encode(steady_plan(Rock {}, [(:injector, 703, 604, 0)])))
+  point_to(tab, 703.0, 604.0)
+  tab.pointer_down()
+  point_to(tab, 900.0, 600.0)
+  tab.pointer_up()
+  expect tab.value("East (m)") == "900" and tab.value("South (m)") == "600"
 }
