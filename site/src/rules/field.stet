@@ -25,6 +25,14 @@ pub fn Site.nearest(point: Point) -> Site {
   }
 }
 
+// The site that's so many meters east and south, or as far that way as a well may be.
+pub fn Site.moved_by(self, east: Int, south: Int) -> Site {
+  Site {
+    x: (@x + east).clamp(setback, width - setback),
+    y: (@y + south).clamp(setback, height - setback),
+  }
+}
+
 pub fn Site.point(self) -> Point { Point { x: F64(@x), y: F64(@y) } }
 
 pub fn Site.distance_squared(self, other: Site) -> Int {

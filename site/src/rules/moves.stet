@@ -34,6 +34,38 @@ pub fn shift(edit edited: Plan, id: WellId, piece: Piece, distance: Point) {
   }
 }
 
+pub table Arrow | x: Int | y: Int {
+  left | -1 | 0
+  right | 1 | 0
+  up | 0 | -1
+  down | 0 | 1
+}
+
+// A site moves by ten meters, with no rounding. On a track, it's a month or 10 m³ a day.
+pub fn nudge(edit edited: Plan, id: WellId, piece: Piece, arrow: Arrow) {
+  claim if piece == :site and succeeds {
+    every index, it in (old edited).wells {
+      it.id != id or is_nudged(arrow, it.site, edited.wells[index].site)
+    }
+  }
+
+  if piece != :site {
+    return shift(edit edited, id, piece, Point { x: F64(arrow.x), y: F64(arrow.y * 10) })
+  }
+
+  moved = edited.find(id) else return
+  edited.move(id, moved.site.moved_by(arrow.x * 10, arrow.y * 10))
+}
+
+spec fn is_nudged(arrow: Arrow, from: Site, to: Site) -> Bool {
+  match arrow {
+    :left => to.x == max(from.x - 10, 40) and to.y == from.y
+    :right => to.x == min(from.x + 10, 1960) and to.y == from.y
+    :up => to.y == max(from.y - 10, 40) and to.x == from.x
+    :down => to.y == min(from.y + 10, 1160) and to.x == from.x
+  }
+}
+
 // Whether all of the track but that piece is as it was.
 pub spec fn keeps_the_rest(piece: Piece, before: Schedule, after: Schedule) -> Bool {
   match piece {

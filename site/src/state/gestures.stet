@@ -2,7 +2,7 @@
 import ../drawing/tracks
 import ../rules/field { Point }
 import ../rules/months
-import ../rules/moves { Piece }
+import ../rules/moves { Arrow, Piece }
 import ../rules/well { WellId }
 import ./editor
 
@@ -91,17 +91,16 @@ task cancel_on_leaving {
 pub fn press(event: KeyEvent, id: WellId, piece: Piece) {
   // With one of these held, the key is a shortcut of the page's or the browser's.
   if event.shift or event.ctrl or event.alt or event.meta { return }
-  direction = match event.key {
-    "ArrowLeft" => Point { x: -1.0, y: 0.0 }
-    "ArrowRight" => Point { x: 1.0, y: 0.0 }
-    "ArrowUp" => Point { x: 0.0, y: -1.0 }
-    "ArrowDown" => Point { x: 0.0, y: 1.0 }
+  arrow: Arrow = match event.key {
+    "ArrowLeft" => :left
+    "ArrowRight" => :right
+    "ArrowUp" => :up
+    "ArrowDown" => :down
     "Delete" | "Backspace" if not event.repeat => return editor.delete(id, piece)
     else => return
   }
 
   event.prevent_default()
   event.stop_propagation()
-  step = Point { x: if piece == :site { 10.0 } else { 1.0 }, y: 10.0 }
-  editor.change(it => moves.shift(edit it, id, piece, direction.times(step)))
+  editor.change(it => moves.nudge(edit it, id, piece, arrow))
 }

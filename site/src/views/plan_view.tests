@@ -110,11 +110,12 @@ test "a nudge keeps a typed site's other coordinate, and stops at the range or a
   expect tab.is_visible("That's too close to P1. Keep wells 60 m apart.")
 }
 
-test "from any site, an arrow moves a well 10 m that way, or as far as it can" (site: Site) {
+test "each arrow moves a well 10 m that way, or as far as it can" {
   set_time_limit(3m)
-  tab = open_saved(json.encode(steady_plan(Rock {}, [(:injector, site.x, site.y, 0)])))
+  (east, south) = each((40, 41), (1957, 1153), (995, 605))
+  tab = open_saved(json.encode(steady_plan(Rock {}, [(:injector, east, south, 0)])))
   tab.click("Injector I1")
-  var x: Int = site.x, y: Int = site.y
+  var x: Int = east, y: Int = south
   for key in ["left", "down", "right", "right", "up", "up"] {
     match key {
       "left" => x = max(x - 10, 40)
