@@ -255,3 +255,28 @@ test "nothing that a finger does to another well loses what's been typed" {
   tab.tap("Sources")
   expect tab.is_visible("I1 keyframe: 75 at 0y 0m")
 }
+
+// Undo is enabled by any change to the plan.
+fn expect_refused(tab: BrowserTab, label: Str, typed: Str, range: Str) {
+  before = tab.value(label)
+  enter(tab, label, typed)
+  expect tab.has_text(css("body"), range)
+  expect tab.value(label) == before and tab.is_disabled("Undo")
+}
+
+test "a refused number gets its field's range, and changes nothing" {
+  set_time_limit(3m)
+  tab = open_saved(json.encode(pair()))
+  (label, typed, range) = each(
+    ("Keyframe 1 rate", "2001", "0 to 2,000"),
+    ("Keyframe 1 rate", "-1", "0 to 2,000"),
+    ("Keyframe 1 rate", "12.5", "0 to 2,000"),
+    ("Keyframe 1 rate", "abc", "0 to 2,000"),
+    ("East (m)", "0", "40 to 1,960"),
+    ("South (m)", "1200", "40 to 1,160"),
+    ("Thickness (m)", "3", "5 to 100"),
+    ("Porosity (%)", "41", "10 to 40"),
+  )
+  if not tab.is_visible(label) { tab.click("I1 track") }
+  expect_refused(tab, label, typed, range)
+}
