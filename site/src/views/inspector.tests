@@ -1,5 +1,5 @@
 import json
-import test_tabs { BrowserTab, css, open_blank_tab, role }
+import test_tabs { BrowserTab, css, open_blank_tab, role, wait }
 import ../driver { enter, open_example, open_pair, open_saved, settle }
 import ../rules/months
 import ../rules/samples { in_a_row, pair }
@@ -279,4 +279,52 @@ test "a refused number gets its field's range, and changes nothing" {
   )
   if not tab.is_visible(label) { tab.click("I1 track") }
   expect_refused(tab, label, typed, range)
+}
+
+const number_fields: List<(Text, Int, Int)> = [
+  ("Thickness (m)", 5, 100), ("Porosity (%)", 10, 40), ("East (m)", 40, 1960),
+  ("South (m)", 40, 1160), ("Keyframe 1 rate", 0, 2000),
+]
+
+// With no injector, there's no flood to wait for.
+fn open_field(label: Str) -> BrowserTab {
+  tab = open_saved(json.encode(in_a_row([(:producer, 1000, 140)])))
+  if not tab.is_visible(label) { tab.click("P1 track") }
+  tab
+}
+
+test "each number field gives its range for every kind of bad entry, however it's left" {
+  set_time_limit(3m)
+  (label, least, most) = each(number_fields)
+  tab = open_field(label)
+  before = tab.value(label)
+  range = "from {least} to {most.with_commas()}."
+  for typed in ["{least - 1}", "{most + 1}", "{least}.5", "1e1", "abc", "", "9".repeat(30)] {
+    for key in ["enter", "tab"] {
+      tab.type(label, typed)
+      tab.press(key)
+      expect tab.has_text(css("body"), range) and not tab.has_text(css("body"), "isn't valid")
+      expect tab.value(label) == before and tab.is_disabled("Undo")
+      wait(1m)
+      expect not tab.has_text(css("body"), range)
+    }
+  }
+}
+
+test "each number field takes both ends of its range, as people write them, and follows Undo" {
+  set_time_limit(3m)
+  (label, least, most) = each(number_fields)
+  tab = open_field(label)
+  before = tab.value(label)
+  enter(tab, label, " {least} ")
+  enter(tab, label, most.with_commas())
+  for (step, shown) in [
+    ("Undo", "{least}"),
+    ("Undo", before),
+    ("Redo", "{least}"),
+    ("Redo", "{most}"),
+  ] {
+    tab.click(step)
+    expect tab.value(label) == shown
+  }
 }
