@@ -10,8 +10,8 @@ pub const setback = 40
 
 pub type Point = Vec2<F64>
 
-pub type East = Int where setback <= it <= width - setback, "Enter 40 to 1,960 meters."
-pub type South = Int where setback <= it <= height - setback, "Enter 40 to 1,160 meters."
+pub type East = Int where setback <= it <= width - setback
+pub type South = Int where setback <= it <= height - setback
 
 // A place where a well can be drilled.
 pub data Site { x: East, y: South }
@@ -48,8 +48,13 @@ pub fn clearance(point: Point) -> F64 {
   min(min(point.x, F64(width) - point.x), min(point.y, F64(height) - point.y))
 }
 
-pub type Thickness = Int where 5 <= it <= 100, "Enter 5 to 100 meters."
-pub type Porosity = Int where 10 <= it <= 40, "Enter 10 to 40 percent."
+pub const min_thickness = 5
+pub const max_thickness = 100
+pub const min_porosity = 10
+pub const max_porosity = 40
+
+pub type Thickness = Int where min_thickness <= it <= max_thickness
+pub type Porosity = Int where min_porosity <= it <= max_porosity
 
 pub data Rock { thickness: Thickness = 10, porosity: Porosity = 20 }
 pub Rock is Json

@@ -7,7 +7,7 @@ part proofs/schedule
 pub const max_rate = 2000
 
 // Cubic meters a day, at reservoir conditions.
-pub type Rate = Int where 0 <= it <= max_rate, "Enter a rate from 0 to 2,000."
+pub type Rate = Int where 0 <= it <= max_rate
 
 // How the rate gets to a keyframe from the one before it.
 pub type Approach = ramp | step

@@ -4,6 +4,7 @@ import ../rules/field { Site }
 import ../rules/well { Role, Well }
 import ../state/editor
 import ../state/playback
+import ./number_field { NumberField }
 import ./schedule_form { Keyframes, Shutdowns }
 
 pub view Inspector() {
@@ -37,18 +38,22 @@ view WellForm(well: Well) {
   <div class="pair">
     <label>
       "East (m)"
-      <input
-        inputmode="numeric"
-        value={well.site.x}
-        on.change={move_to(Site { ..well.site, x: value })}
+      <NumberField
+        label="East (m)"
+        number={well.site.x}
+        least={field.setback}
+        most={field.width - field.setback}
+        on.pick={move_to(Site { ..well.site, x: value })}
       />
     </label>
     <label>
       "South (m)"
-      <input
-        inputmode="numeric"
-        value={well.site.y}
-        on.change={move_to(Site { ..well.site, y: value })}
+      <NumberField
+        label="South (m)"
+        number={well.site.y}
+        least={field.setback}
+        most={field.height - field.setback}
+        on.pick={move_to(Site { ..well.site, y: value })}
       />
     </label>
   </div>
@@ -67,18 +72,22 @@ view FieldForm() {
   <div class="pair">
     <label>
       "Thickness (m)"
-      <input
-        inputmode="numeric"
-        value={editor.current.rock.thickness}
-        on.change={editor.change(it => it.rock.thickness = value)}
+      <NumberField
+        label="Thickness (m)"
+        number={editor.current.rock.thickness}
+        least={field.min_thickness}
+        most={field.max_thickness}
+        on.pick={editor.change(it => it.rock.thickness = value)}
       />
     </label>
     <label>
       "Porosity (%)"
-      <input
-        inputmode="numeric"
-        value={editor.current.rock.porosity}
-        on.change={editor.change(it => it.rock.porosity = value)}
+      <NumberField
+        label="Porosity (%)"
+        number={editor.current.rock.porosity}
+        least={field.min_porosity}
+        most={field.max_porosity}
+        on.pick={editor.change(it => it.rock.porosity = value)}
       />
     </label>
   </div>

@@ -7,6 +7,7 @@ import ../rules/well { Well }
 import ../state/editor
 import ../state/playback
 import ../state/retiming
+import ./number_field { NumberField }
 
 pub view Keyframes(well: Well) {
   <h2>"Rate keyframes"</h2>
@@ -42,11 +43,12 @@ view KeyframeEntry(well: Well, index: Size, keyframe: Keyframe) {
 
   <div class="entry">
     <TimeField label="Keyframe {index + 1} time" time={keyframe.month} on.pick={move_to(value)}/>
-    <input
-      aria-label="Keyframe {index + 1} rate"
-      inputmode="numeric"
-      value={keyframe.rate}
-      on.change={editor.reschedule(well.id, it => it.set_rate(index, value))}
+    <NumberField
+      label="Keyframe {index + 1} rate"
+      number={keyframe.rate}
+      least={0}
+      most={schedule.max_rate}
+      on.pick={editor.reschedule(well.id, it => it.set_rate(index, value))}
     />
     if index == 0 {
       <span class="note">"start"</span>
