@@ -10,6 +10,10 @@ import ./well { WellId }
 // drop by at most this share. Errors grow quickly from 0.6 up.
 const stride = 0.5
 
+// A careful trace takes steps that are this many times shorter, and none that crosses into another
+// month. It's far slower, but it can tell whether a drop is just ahead of the water or just behind.
+const care = 3.0
+
 // Near the boundary a step is at most this many meters, so a drop isn't out and back unnoticed.
 const step_at_boundary = 12.5
 
@@ -69,10 +73,11 @@ pub fn Past.inlet(self, producer: WellId, month: Int) -> Inlet {
 
 // The drop that's pumped `part` of the way through the month, from `turn` of the way round the
 // well. Equal turns bring in equal volumes.
-pub fn Inlet.drop(self, part: F64, turn: F64) -> Drop {
+pub fn Inlet.drop(self, part: F64, turn: F64, is_careful: Bool = false) -> Drop {
   // It starts `lead` months from the well, where the drift is at most a quarter of the pull and
   // nearly even. That's close enough to allow for the drift to first order, and saves many steps.
-  lead = min(part, min(@pull / @drift.length_squared() / 32.0, 0.02 / @shear))
+  longest_lead = min(part, min(@pull / @drift.length_squared() / 32.0, 0.02 / @shear))
+  lead = if is_careful { longest_lead / (care * care) } else { longest_lead }
   way = Point { x: (turn * tau).cos(), y: (turn * tau).sin() }
   radius = (2.0 * @pull * lead).sqrt() + way.dot(@drift) * lead * 4.0 / 3.0
   at = @site + way * radius - @drift * (2.0 * lead)
@@ -84,19 +89,20 @@ pub fn Inlet.drop(self, part: F64, turn: F64) -> Drop {
 pub data Trace { source: WellId?, waypoint: Drop }
 
 // Carries a drop back by the Runge-Kutta method, and counts the steps that it tries.
-pub fn Past.trace(self, start: Drop, edit steps: Int) -> Trace {
+pub fn Past.trace(self, start: Drop, edit steps: Int, is_careful: Bool = false) -> Trace {
   var at = start.at, time = start.time, span = start.span, waypoint = start, pushes = @wells
   while time > 0.0 and field.contains(at) {
     if time >= F64(@steady_since) { waypoint = Drop { at, time, span } }
     steps += 1
-    span = min(max(span, briefest_step), time)
+    earliest = if is_careful { time.ceil() - 1.0 } else { 0.0 }
+    span = min(max(span, briefest_step), time - earliest)
     @weigh(edit pushes, time, span)
     here = survey(pushes, at)
     if here.injected_by(pushes[here.nearest], at) is some(source) {
       return Trace { source, waypoint }
     }
 
-    load = here.load(at)
+    load = here.load(at) * if is_careful { care } else { 1.0 }
     if load > 1.0 and span > briefest_step {
       span *= max(0.85 / load, 0.1)
       continue

@@ -54,6 +54,31 @@ test "a lone injector's water fills its own volume, through a ramp and a shutdow
   expect found_at(past, 1306.5, 600.0, 200.0) is none
 }
 
+// Where a point is after a month in which just one well, on the middle line, runs at 300 m³ a day.
+fn pushed(point: Point, east: F64, sign: F64) -> Point {
+  site = Point { x: east, y: 600.0 }
+  square = (point - site).length_squared()
+  site + (point - site) * (1.0 + sign * 300.0 * 365.25 / 12.0 / 2.0 / (tau / 2.0) / square).sqrt()
+}
+
+// The wells take turns, so each month's flow is radial. The first month's water reaches 38.12 m.
+test "a careful trace tells water from oil at the very front, though the rates keep jumping" {
+  var plan = pair()
+  for month in 0..120 {
+    shut = if month % 2 == 0 { producer(1) } else { injector(1) }
+    plan.reschedule(shut, it => it.add_shutdown(Shutdown { from: month, to: month + 1 }))
+  }
+
+  (radius, source) = each((38.11, some(injector(1))), (38.13, none))
+  var at = Point { x: 700.0 + radius * 0.8, y: 600.0 + radius * 0.6 }, steps = 0
+  for month in 1..120 {
+    at = if month % 2 == 0 { pushed(at, 700.0, 1.0) } else { pushed(at, 1300.0, -1.0) }
+  }
+
+  drop = Drop { at, time: 120.0, span: 1.0 }
+  expect past_of(plan).trace(drop, edit steps, is_careful: true).source == source
+}
+
 test "a drop on top of a well is traced to an end" {
   past = past_of(pair())
   expect found_at(past, 700.0 + 1e-9, 600.0, 200.0) == injector(1)
