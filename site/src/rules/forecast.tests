@@ -2,7 +2,8 @@ import ./examples { Example }
 import ./field { Rock, Site }
 import ./link { Arrival }
 import ./samples {
-  crossed_pairs, drowned_well, in_a_row, pair, slow_trio, steady_plan, thick_rock, unmarked_source,
+  crossed_pairs, drowned_well, in_a_row, late_markers, markerless_flood, pair, slow_trio,
+  steady_plan, thick_rock, unmarked_source,
 }
 import ./schedule { Keyframe, Schedule, Shutdown }
 import ./well { Role, injector, producer }
@@ -179,4 +180,53 @@ test "a symmetric pattern's water doesn't slip between the drops" {
 test "a weak producer beside a strong injector captures only the water that it pumps" {
   forecast = Forecast(in_a_row([(:injector, 900, 2000), (:producer, 960, 1)]))
   expect 6 <= forecast.at(240).tally().produced <= 9
+}
+
+// P1's First water, or 241 if it stays dry.
+fn first_water(forecast: Forecast) -> Int { forecast.breakthrough(producer(1))?.time else 241 }
+
+fn with_shutdown(take plan: Plan, from: Int, to: Int) -> Plan {
+  plan.reschedule(producer(1), it => it.add_shutdown(Shutdown { from, to }))
+  plan
+}
+
+test "a flooded producer has its First water and its cuts, though no marker comes" {
+  forecast = Forecast(markerless_flood())
+  expect 202 <= first_water(forecast) <= 205
+  expect forecast.breakthrough(producer(1))?.sources == [injector(1)]
+  expect forecast.water_cut(producer(1), 201) == 0.0
+  expect forecast.water_cut(producer(1), 210) is some(cut) and (cut - 0.39).abs() <= 0.05
+  expect is_within_5(forecast, 1, 18, 77) and is_within_5(forecast, 1, 20, 100)
+  expect forecast.at(240).tally().released == 467 and forecast.at(240).tally().underground == 467
+}
+
+test "a producer that's flooded while it's shut has its First water once it has pumped again" {
+  reopened = Forecast(with_shutdown(markerless_flood(), 180, 228))
+  expect first_water(reopened) == 229 and reopened.water_cut(producer(1), 229) == 1.0
+  expect Forecast(with_shutdown(markerless_flood(), 180, 240)).breakthrough(producer(1)) is none
+}
+
+test "two injectors' water counts from when it comes, and the first alone is named" {
+  forecast = Forecast(late_markers())
+  expect 188 <= first_water(forecast) <= 193
+  expect forecast.breakthrough(producer(1))?.sources == [injector(1)]
+  expect is_within_5(forecast, 1, 18, 32) and is_within_5(forecast, 1, 20, 63)
+  [one, other] = forecast.water_cuts(producer(1), 240) else panic("two injectors feed it")
+  expect (one.fraction - 0.38).abs() <= 0.05 and (other.fraction - 0.25).abs() <= 0.05
+}
+
+test "a shutdown before the first marker leaves First water and the earlier cuts" {
+  plan = steady_plan(thick_rock, [(:injector, 900, 600, 400), (:producer, 720, 360, 5)])
+  before = Forecast(plan)
+  expect 162 <= first_water(before) <= 164
+  expect is_within_5(before, 1, 14, 35) and is_within_5(before, 1, 15, 94)
+  after = Forecast(with_shutdown(plan, 168, 240))
+  expect after.breakthrough(producer(1)) == before.breakthrough(producer(1))
+  expect monthly_cuts(after)[..168] == monthly_cuts(before)[..168]
+}
+
+test "a close pair's First water doesn't wait for a marker to leave the right way" {
+  (x, y, latest) = each((940, 520, 28), (1100, 600, 25))
+  plan = steady_plan(thick_rock, [(:injector, 1000, 600, 110), (:producer, x, y, 110)])
+  expect 24 <= first_water(Forecast(plan)) <= latest
 }

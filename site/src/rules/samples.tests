@@ -67,3 +67,17 @@ pub fn unmarked_source() -> Plan {
     (:injector, 940, 600, 50), (:producer, 1000, 600, 100), (:injector, 1060, 600, 2),
   ])
 }
+
+const thicker_rock = Rock { thickness: 50, porosity: 25 }
+
+// The producer is flooded in its seventeenth year, and never captures a marker.
+pub fn markerless_flood() -> Plan {
+  steady_plan(thicker_rock, [(:injector, 900, 600, 400), (:producer, 640, 590, 5)])
+}
+
+// Both injectors' water arrives years before any marker, I1's first.
+pub fn late_markers() -> Plan {
+  steady_plan(thicker_rock, [
+    (:injector, 700, 600, 400), (:injector, 1110, 620, 400), (:producer, 900, 640, 20),
+  ])
+}
