@@ -7,7 +7,7 @@ import ./forecast { Forecast }
 import ./months { Time }
 import ./plan { Plan }
 import ./plume
-import ./samples { drowned_well, history_of, pair, slow_trio, steady_plan, thick_rock }
+import ./samples { drowned_well, history_of, pair, slow_trio, steady_plan }
 import ./schedule { Approach, Keyframe, Schedule, Shutdown }
 import ./well { Role, Well, WellId, injector, producer }
 
@@ -62,21 +62,30 @@ fn source_of(flows: [List<Spring>], start: Point, last_month: Int, part: F64) ->
 
 const drops_a_month = 89
 
-// Each injector's share of what the producer pumped in the year before `time`. The drops start so
-// close to the well that its own pull is all that counts.
-fn true_shares(plan: Plan, pump: Well, time: Time) -> Map<WellId, F64> {
+// The drop starts so close to the well that its own pull is all that counts.
+fn source_pumped(flows: [List<Spring>], pump: Well, month: Int, part: F64, angle: F64) -> WellId? {
+  radius = F64(pump.schedule.rate_in(month)) / 20_000.0
+  source_of(
+    flows,
+    pump.site.point() + Point { x: angle.cos(), y: angle.sin() } * radius,
+    month,
+    part,
+  )
+}
+
+// Each injector's share of what the producer pumped in so many months before `time`.
+fn true_shares(plan: Plan, pump: Well, time: Time, span: Int = 12) -> Map<WellId, F64> {
   flows = List.filled_by(time, month => springs_in(plan, month))
-  year = List.filled_by(min(time, 12), age => time - 1 - age)
-  pumped = year.sum(month => pump.schedule.rate_in(month))
+  period = List.filled_by(min(time, span), age => time - 1 - age)
+  pumped = period.sum(month => pump.schedule.rate_in(month))
   var shares = Map<WellId, F64>()
-  for month in year {
+  for month in period {
     rate = pump.schedule.rate_in(month)
     if rate == 0 { continue }
     for index in 0..drops_a_month {
       angle = tau * (F64(index * 55) + F64(month * 7 % 12) / 12.0) / F64(drops_a_month)
-      start = pump.site.point() + Point { x: angle.cos(), y: angle.sin() } * (F64(rate) / 20_000.0)
       part = (F64(index) + 0.5) / F64(drops_a_month)
-      source = source_of(flows, start, month, part) else continue
+      source = source_pumped(flows, pump, month, part, angle) else continue
       shares.get_or_insert(source, 0.0) += F64(rate) / F64(pumped * drops_a_month)
     }
   }
@@ -96,23 +105,11 @@ test "the model gives the known shares" {
   expect (true_shares(plan, pump, years * 12).values().sum() * 100.0 - percent).abs() < 1.0
 }
 
-test "a producer reads 0% until its first marker, even if it has long been under water" {
-  plan = steady_plan(thick_rock, [(:injector, 900, 600, 400), (:producer, 900, 800, 1)])
-  forecast = Forecast(plan)
-  expect true_shares(plan, plan.wells[1], 120).values().sum() > 0.99
-  expect forecast.breakthrough(producer(1)) is some(first) and first.time == 182
-  expect forecast.water_cut(producer(1), 181) == 0.0 and forecast.water_cut(producer(1), 182) == 1.0
-}
-
 fn expect_true_cuts(forecast: Forecast, pump: Well, time: Time) {
   cut = forecast.water_cut(pump.id, time) else return
   parts = forecast.water_cuts(pump.id, time)
   expect 0.0 <= cut <= 1.0 and (parts.sum(it => it.fraction) - cut).abs() < 1e-9
-  if time < (forecast.breakthrough(pump.id)?.time else 241) {
-    expect cut == 0.0
-    return
-  }
-
+  if time < (forecast.breakthrough(pump.id)?.time else 241) { expect cut == 0.0 }
   truth = true_shares(forecast.plan, pump, time)
   expect (cut - truth.values().sum()).abs() <= 0.05
   for number in 1..=well.max_injectors {
@@ -166,6 +163,69 @@ test "a water cut and its parts are within 5 points of the true shares" (seed: u
       expect_true_cuts(forecast, pump, time)
     }
   }
+}
+
+fn arrival_of(forecast: Forecast, source: WellId, pump: Well) -> Time? {
+  forecast.links.first_where(it => it.source == source and it.producer == pump.id)?.first_time()
+}
+
+// Whether that injector's water was a tenth of the pumping in each of the three months before.
+fn is_due(plan: Plan, source: WellId, pump: Well, time: Time) -> Bool {
+  time >= 3 and [0, 1, 2].all(age => {
+    (true_shares(plan, pump, time - age, span: 1).get(source) else 0.0) >= 0.1
+  })
+}
+
+test "water that's a tenth of the pumping for three months has arrived by the third" (seed: u32) {
+  set_time_limit(3m)
+  var dice = random.new(seed)
+  forecast = Forecast(drawn_plan(edit dice))
+  for pump in forecast.plan.with_role(:producer) {
+    for source in forecast.plan.with_role(:injector) {
+      arrival = arrival_of(forecast, source.id, pump) else 241
+      for time in [arrival - 1, dice.below(arrival)] {
+        expect not is_due(forecast.plan, source.id, pump, time)
+      }
+    }
+  }
+}
+
+// A first tongue of water can be very thin, so this tries many drops from the month's end.
+fn has_truly_come(plan: Plan, source: WellId, pump: Well, time: Time) -> Bool {
+  if true_shares(plan, pump, time, span: 1).has(source) { return true }
+  flows = List.filled_by(time, month => springs_in(plan, month))
+  for index in 0..4181 {
+    angle = tau * F64(index * 2584) / 4181.0
+    if source_pumped(flows, pump, time - 1, 1.0, angle) == source { return true }
+  }
+
+  false
+}
+
+test "no water arrives before it truly comes" {
+  set_time_limit(3m)
+  var dice = random.new(each(0..24))
+  forecast = Forecast(drawn_plan(edit dice))
+  for pump in forecast.plan.with_role(:producer) {
+    for source in forecast.plan.with_role(:injector) {
+      arrival = arrival_of(forecast, source.id, pump) else continue
+      expect has_truly_come(forecast.plan, source.id, pump, arrival)
+    }
+  }
+}
+
+// Muskat's time is π φ h d² / 3q. The water is a tenth of the pumping once 4.1% more has passed.
+test "any equal pair's First water is the textbook's, or a little after it" (seed: u32) {
+  set_time_limit(3m)
+  var dice = random.new(seed)
+  rock = Rock { thickness: up_to(edit dice, 5, 100), porosity: 10 + dice.below(31) }
+  (rate, east, south) = (up_to(edit dice, 5, 400), up_to(edit dice, 60, 200), dice.below(400) - 200)
+  x = if dice.below(2) == 0 { 1000 + east } else { 1000 - east }
+  plan = steady_plan(rock, [(:injector, 1000, 600, rate), (:producer, x, 600 + south, rate)])
+  pores = F64(rock.thickness) * F64(rock.porosity) / 100.0 * F64(east * east + south * south)
+  textbook = tau / 2.0 * pores / (3.0 * F64(rate) * 365.25 / 12.0)
+  first_water = F64(Forecast(plan).breakthrough(producer(1))?.time else 241)
+  expect min(textbook, 241.0) <= first_water <= (textbook * 1.041).ceil() + 3.0
 }
 
 // One producer, as weak as can be, that one or two injectors flood from close by.
