@@ -35,10 +35,10 @@ pub fn shift(edit edited: Plan, id: WellId, piece: Piece, distance: Point) {
 }
 
 pub table Arrow | x: Int | y: Int {
-  left | -1 | 0
-  right | 1 | 0
-  up | 0 | -1
-  down | 0 | 1
+  left          | -1     | 0
+  right         | 1      | 0
+  up            | 0      | -1
+  down          | 0      | 1
 }
 
 // A site moves by ten meters, with no rounding. On a track, it's a month or 10 m³ a day.
