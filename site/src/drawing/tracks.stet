@@ -35,11 +35,9 @@ pub data Band { key source: WellId, path: Text }
 pub fn water_bands(result: Forecast, producer: WellId) -> List<Band> {
   track = result.plan.find(producer)?.schedule else return []
   cuts = List.filled_by(horizon, month => result.water_cuts(producer, month + 1))
-
-  // An injector's water can arrive without any of its markers, so the links may not have them all.
   sources = result.plan.with_role(:injector)
     .map(it => it.id)
-    .filter(id => cuts.any(parts => parts.any(it => it.source == id)))
+    .filter(id => result.arrival(id, producer) is not none)
   sources.reversed().map(source => {
     path = area(month => {
       stacked = cuts[month].filter(it => it.source.number <= source.number)

@@ -79,6 +79,11 @@ pub fn Flood.gauge_of(self, producer: WellId) -> read Gauge {
   @gauges[producer.number - 1]
 }
 
+// Whether that injector's water has arrived at the producer, in this month or before.
+pub fn Flood.has_reached(self, source: WellId, producer: WellId) -> Bool {
+  producer.role == :producer and @gauge_of(producer).sources.has(source)
+}
+
 pub data Tally { released: Int, underground: Int, produced: Int, beyond: Int }
 
 pub fn Flood.tally(self) -> Tally {

@@ -2,7 +2,7 @@
 import ./field { Site }
 import ./flood { Flood }
 import ./history { History }
-import ./link { Link, are_links_of, captures, captures_match, links_in }
+import ./link { Link, are_links_of, captures, links_in }
 import ./mix { Cut }
 import ./months { Time }
 import ./plan { Plan }
@@ -38,51 +38,46 @@ pub fn Forecast.site_of(self, id: WellId) -> Site {
   @plan.find(id)?.site else panic("the well isn't in this forecast's plan")
 }
 
-pub fn Forecast.links_by_arrival(self) -> List<Link> { @links.sorted_by(it => it.first_time()) }
+// The end of the first month in which an injector's water is found in what a producer pumps.
+pub fn Forecast.arrival(self, source: WellId, producer: WellId) -> Time? {
+  @run.floods.find_where(it => it.has_reached(source, producer))
+}
+
+pub data FirstArrival { source: WellId, producer: WellId, time: Time }
+
+// Every injector's arrival at every producer, from the earliest on.
+pub fn Forecast.first_arrivals(self) -> List<FirstArrival> {
+  var found = List<FirstArrival>()
+  for source in @plan.with_role(:injector) {
+    for producer in @plan.with_role(:producer) {
+      time = @arrival(source.id, producer.id) else continue
+      found.push(FirstArrival { source: source.id, producer: producer.id, time })
+    }
+  }
+
+  found.sorted_by(it => it.time)
+}
 
 // When water first reaches a producer. Several injectors' water may get there in the same month.
 pub data Breakthrough { time: Time, sources: List<WellId> }
 
 pub fn Forecast.breakthrough(self, producer: WellId) -> Breakthrough? {
-  // The producer captures nothing before that time, or ever if there's none.
-  claim every time in 0..(result?.time else months.horizon + 1) {
-    every source: WellId { not @run.floods[time].has_delivered(source, producer) }
+  require producer.role == :producer
+
+  // Nothing arrives before that time, or ever if there's none.
+  claim every source: WellId {
+    (@arrival(source, producer) else months.horizon + 1) >= (result?.time else months.horizon + 1)
   }
 
-  // At that time it captures the markers of those injectors, and no others.
+  // Those injectors arrive at that time, and no others.
   claim if result is some(first) {
     first.sources.size > 0 and every source: WellId {
-      first.sources.has(source) == @run.floods[first.time].has_delivered(source, producer)
+      first.sources.has(source) == (@arrival(source, producer) == first.time)
     }
   }
 
-  prove every source: WellId {
-    every time: Time {
-      @run.floods[time].has_delivered(source, producer)
-        == any it in captures(@run.floods, source, producer) { it.time == time }
-    }
-  } by {
-    captures_match(@run.floods, source, producer, time)
-  }
-
-  firsts = @links.filter_map(it => if it.producer == producer {
-    (it.first_time(), it.source)
-  } else {
-    none
-  })
-
-  time = try firsts.map(it => it.0).min()
-  sources = firsts.filter(it => it.0 == time).map(it => it.1)
-
-  // A link that delivers at the earliest time must begin then, and so is among the sources.
-  prove every it in firsts { it.0 != time or sources.has(it.1) }
-  prove every it in @links {
-    if it.producer == producer and @run.floods[time].has_delivered(it.source, producer) {
-      firsts.has((it.first_time(), it.source)) and it.first_time() == time
-    }
-  }
-
-  Breakthrough { time, sources }
+  time = try @run.floods.find_where(it => it.gauge_of(producer).is_wet())
+  Breakthrough { time, sources: @at(time).gauge_of(producer).sources.sorted_by(it => it.number) }
 }
 
 // How many of an injector's markers a producer captured between two times.

@@ -8,7 +8,7 @@ import ./samples {
 import ./schedule { Keyframe, Schedule, Shutdown }
 import ./well { Role, injector, producer }
 
-// Muskat's formula gives 82.6 months. The first marker leaves due east, along the straight line.
+// Muskat's formula gives 82.6 months.
 test "a pair breaks through when the textbook says" {
   expect Forecast(pair()).breakthrough(producer(1))
     == Breakthrough { time: 83, sources: [injector(1)] }
@@ -104,8 +104,11 @@ test "the links hold every produced marker" (wells: [(Role, Site, u8); 5], time:
   expect_true_links(forecast)
 }
 
-// Each route's arrivals, and each producer's first water, as read straight from the history.
+// Each route's markers as read straight from the history, and each producer's First water as read
+// from the list of first arrivals.
 fn expect_true_links(forecast: Forecast) {
+  listed = forecast.first_arrivals()
+  expect listed.map(it => it.time) == listed.map(it => it.time).sorted()
   for pump in forecast.plan.with_role(:producer) {
     var first: Breakthrough? = none
     for source in forecast.plan.with_role(:injector) {
@@ -118,7 +121,12 @@ fn expect_true_links(forecast: Forecast) {
 
       links = forecast.links.filter(it => it.source == source.id and it.producer == pump.id)
       expect links.flat_map(it => it.arrivals) == arrivals and links.size == min(arrivals.size, 1)
-      time = arrivals.first()?.time else continue
+
+      arrival = forecast.arrival(source.id, pump.id)
+      entries = listed.filter(it => it.source == source.id and it.producer == pump.id)
+      expect entries.size <= 1 and entries.first()?.time == arrival
+      expect (arrival else 241) <= (arrivals.first()?.time else 241)
+      time = arrival else continue
       if time < (first?.time else 241) { first = Breakthrough { time, sources: [] } }
       if edit first is some(found) and found.time == time { found.sources.push(source.id) }
     }
@@ -132,21 +140,18 @@ test "the examples' links and first waters are those of their histories" {
   expect_true_links(Forecast(each(Example.phased, Example.five_spot, Example.line_drive).plan()))
 }
 
-// Each first marker leaves after ten days and goes straight to its producer. Muskat's formula gives
-// 6.9 months for 100 m, and 15.5 for 150 m.
+// Muskat's formula gives 6.9 months for 100 m, and 15.5 for 150 m.
 test "two pairs that are far apart each keep their own water" {
   forecast = Forecast(crossed_pairs())
   expect forecast.links.map(it => (it.source, it.producer))
     == [(injector(1), producer(2)), (injector(2), producer(1))]
   expect forecast.breakthrough(producer(1)) == Breakthrough { time: 16, sources: [injector(2)] }
-  expect forecast.breakthrough(producer(2)) == Breakthrough { time: 8, sources: [injector(1)] }
+  expect forecast.breakthrough(producer(2)) == Breakthrough { time: 7, sources: [injector(1)] }
 }
 
-// Markers leave in only so many directions, and none may take the quickest. Following each one's
-// streamline by the textbook gives at worst 3.5% late at 600 m, and 9% at 300 m. The time is then
-// rounded up to a month.
+// Muskat's formula gives 82.6 months for 600 m, and 20.7 for 300 m.
 test "in any direction, first water is never early and only a little late" {
-  (meters, earliest, latest) = each((600.0, 83, 86), (300.0, 21, 23))
+  (meters, earliest, latest) = each((600.0, 83, 84), (300.0, 21, 22))
   angle = F64(each(0..12) * 30).to_radians()
   (x, y) = (
     (angle.cos() * meters / 2.0).round().to_int_clamped(),
@@ -210,6 +215,7 @@ test "two injectors' water counts from when it comes, and the first alone is nam
   forecast = Forecast(late_markers())
   expect 188 <= first_water(forecast) <= 193
   expect forecast.breakthrough(producer(1))?.sources == [injector(1)]
+  expect 211 <= (forecast.arrival(injector(2), producer(1)) else 0) <= 217
   expect is_within_5(forecast, 1, 18, 32) and is_within_5(forecast, 1, 20, 63)
   [one, other] = forecast.water_cuts(producer(1), 240) else panic("two injectors feed it")
   expect (one.fraction - 0.38).abs() <= 0.05 and (other.fraction - 0.25).abs() <= 0.05

@@ -1,9 +1,11 @@
-// Measures what one producer has pumped in the past year. Its markers are too few for that, since
-// one can be years of its output. So evenly spread drops are followed back to their sources.
+// Says whose water has reached one producer, and measures what it has pumped in the past year. Its
+// markers are too few for that, since one can be years of its output. So evenly spread drops are
+// followed back to their sources.
 import ./mix { Mix }
 import ./past { Past, Trace }
 import ./plan { Conditions }
 import ./plume { Plume }
+import ./scouts { golden_share }
 import ./well { WellId }
 
 // Some drops that were pumped in one month, in order round the well. `borders` is how often their
@@ -19,70 +21,112 @@ fn ring_of(take traces: List<Trace>) -> Frozen<Ring> {
   Frozen.of(Ring { traces, borders })
 }
 
-// A month in which the producer pumped. `marked` has the injectors whose markers it captured.
-type Intake { month: Int, rate: Size, marked: List<WellId>, ring: Frozen<Ring> }
+// A month in which the producer pumped. `seen` has the injectors that arrived in it, and those
+// whose markers it captured.
+type Intake { month: Int, rate: Size, seen: List<WellId> = [], ring: Frozen<Ring> }
 
 pub type Gauge {
   pub readonly producer: WellId,
   // The work that the latest month took.
   pub readonly steps: Int = 0,
   year: List<Intake> = [],
-  // No drops are traced until the first marker arrives, so the cut stays 0 until then.
-  pub readonly is_wet: Bool = false,
+  // The injectors whose water has arrived. Until there's one, only scouts are traced.
+  pub readonly sources: List<WellId> = [],
 }
-  claim @is_wet or every it in @year { it.marked.is_empty() and it.ring.traces.is_empty() }
+  claim every it in @sources { it.role == :injector }
+  claim every intake in @year {
+    every it in intake.seen { @sources.has(it) }
+  }
 
 pub fn Gauge.new(producer: WellId) -> Gauge { Gauge { producer } }
 
-// Whether the producer has captured a marker in the past year.
-pub spec fn Gauge.has_marker(self) -> Bool {
-  any it in @year { it.marked.size > 0 }
+pub fn Gauge.is_wet(self) -> Bool { not @sources.is_empty() }
+
+// Whether that injector arrived, or sent a marker, in the past year.
+pub spec fn Gauge.has_seen(self, source: WellId) -> Bool {
+  any it in @year { it.seen.has(source) }
 }
 
 // The rules that tie a gauge to what it was a month before.
 pub spec fn Gauge.follows(self, before: Gauge, conditions: Conditions, plumes: [Plume]) -> Bool {
-  is_reached = conditions.is_open(@producer) and any it in plumes { it.has_just_reached(@producer) }
+  is_open = conditions.is_open(@producer)
+  @grows_from(before) and (is_open or @sources == before.sources) and every it in plumes {
+    if is_open and it.has_just_reached(@producer) { @sources.has(it.source) }
+  }
+}
+
+// It has lost no source, and has seen each new one.
+pub spec fn Gauge.grows_from(self, before: Gauge) -> Bool {
   @producer == before.producer
-    and @is_wet == (before.is_wet or is_reached)
-    and (@has_marker() or not is_reached)
+    and (every it in before.sources { @sources.has(it) })
+    and (every it in @sources { before.sources.has(it) or @has_seen(it) })
 }
 
 // The gauge a month later. The plumes and the past have already had that month.
 pub fn Gauge.after(self, conditions: Conditions, plumes: [Plume], past: Past) -> Gauge {
+  require every it in plumes { it.source.role == :injector }
   claim result.follows(self, conditions, plumes)
 
   month = past.end() - 1
-  var next = Gauge {
-    producer: @producer,
-    year: @year.filter(it => it.month > month - 12),
-    is_wet: @is_wet,
+  var next = Gauge { ..self, steps: 0, year: @year.filter(it => it.month > month - 12) }
+  open = conditions.open.first_where(it => it.id == @producer) else {
+    next.refine(past)
+    return next
   }
 
-  if conditions.open.first_where(it => it.id == @producer) is some(open) {
-    marked = plumes.filter_map(it => if it.has_just_reached(@producer) { it.source } else { none })
-    if not marked.is_empty() { next.is_wet = true }
-    ring = @repeat(month - 12, past, edit next.steps)
-    next.year.push(Intake { month, rate: open.rate, marked, ring })
+  ring = @repeat(month - 12, past, edit next.steps)
+  next.year.push(Intake { month, rate: open.rate, ring })
+
+  // A wet producer's own drops may be as many as its scouts, and then they do the looking.
+  count = scouts.share_among(conditions.open.count(it => it.id.role == :producer))
+  has_enough = @is_wet() and drops_for(open.rate, next.pumped(), 0) >= count
+  found = if has_enough {
+    []
+  } else {
+    scouts.search(past, @producer, count, @sources, edit next.steps)
   }
 
-  if next.is_wet { next.refine(past) }
+  next.see(plumes.filter_map(it => {
+    if it.has_just_reached(@producer) or found.has(it.source) { it.source } else { none }
+  }))
+
+  next.refine(past)
+  next.see(past.injectors().filter(it => not next.sources.has(it) and next.has_traced(it)))
   next
 }
 
+fn Gauge.pumped(self) -> Int { @year.sum(it => it.rate) }
+
+fn Gauge.has_traced(self, source: WellId) -> Bool {
+  @year.any(intake => intake.ring.traces.any(it => it.source == source))
+}
+
+// Records that those injectors' water was there in the latest month.
+fn Gauge.see(edit self, injectors: [WellId]) {
+  require @year.size > 0
+  require every it in injectors { it.role == :injector }
+
+  @sources += injectors.filter(it => not @sources.has(it))
+  @year[@year.size - 1].seen.extend(injectors)
+}
+
 // The drops of a month that's a year old, as they'd be now. That's much quicker than sampling, but
-// it only works if the flow has been steady, so otherwise the ring is empty.
+// it only works if the flow has been steady, and can't vouch for new water. Otherwise the ring is
+// empty.
 fn Gauge.repeat(self, month: Int, past: Past, edit steps: Int) -> Frozen<Ring> {
   if month < past.steady_since { return ring_of([]) }
-  ring_of(@year[0].ring.traces.map(it => past.trace_a_year_after(it, edit steps)))
+  traces = @year[0].ring.traces.map(it => past.trace_a_year_after(it, edit steps))
+  ring_of(if traces.all(it => it.new_source(@sources) is none) { traces } else { [] })
 }
 
 // Samples each month that has under two thirds of the drops it should. That may be the newest, or
 // one that has come to matter more, as when a shutdown leaves it the only one in the year.
 fn Gauge.refine(edit self, past: Past) {
-  require @is_wet
-  claim @is_wet and @producer == old @producer and @has_marker() == (old self).has_marker()
+  claim @sources == old @sources and @producer == old @producer and @year.size == (old @year).size
+  claim every index, it in @year { it.seen == (old @year)[index].seen }
 
-  pumped = @year.sum(it => it.rate)
+  if not @is_wet() { return }
+  pumped = @pumped()
   loop {
     borders = @year.map(it => it.ring.borders).max() else return
     index = @year.find_where(it => {
@@ -90,7 +134,7 @@ fn Gauge.refine(edit self, past: Past) {
     }) else return
 
     count = drops_for(@year[index].rate, pumped, borders)
-    @year[index].ring = sample(past, @producer, @year[index].month, count, edit @steps)
+    @year[index].ring = sample(past, @producer, @year[index].month, count, @sources, edit @steps)
   }
 }
 
@@ -106,36 +150,59 @@ fn drops_for(rate: Size, pumped: Int, borders: Int) -> Int {
   (drops_for_a_lone_month * detail * weight).ceil().to_int_clamped()
 }
 
-const golden_share = (5.0.sqrt() - 1.0) / 2.0
-
 // Each drop has its own sector round the well, and in a year visits twelve even places in it. The
 // sectors are out of step with each other, or a symmetric pattern's water could slip between them.
 // No drop is due east, where a row of wells has a line of still oil that has no width.
-fn sample(past: Past, producer: WellId, month: Int, count: Int, edit steps: Int) -> Frozen<Ring> {
+fn sample(
+  past: Past,
+  producer: WellId,
+  month: Int,
+  count: Int,
+  known: [WellId],
+  edit steps: Int,
+) -> Frozen<Ring> {
   inlet = past.inlet(producer, month)
   ring_of(List.filled_by(count, sector => {
     place = ((F64(month * 5 % 12) + 0.5) / 12.0 + F64(sector) * 2.0.sqrt()).floor_mod(1.0)
     part = (F64(month % 12 * count + sector + 1) * golden_share).floor_mod(1.0)
-    past.trace(inlet.drop(part, (F64(sector) + place) / F64(count)), edit steps)
+    past.trace_pumped(inlet, part, (F64(sector) + place) / F64(count), known, edit steps)
   }))
 }
 
 pub fn Gauge.mix(self) -> Mix {
-  claim if not @is_wet { result.water.sum() == 0 }
-  claim if @has_marker() { result.water.sum() > 0 }
+  claim every index, amount in result.water {
+    amount == 0 or @sources.has(well.injector(index + 1))
+  }
+
+  claim every it in @sources {
+    if @has_seen(it) { result.water[it.number - 1] > 0 }
+  }
 
   var mix = Mix()
   for index, intake in @year {
-    traces = intake.ring.traces
-    for it in traces { mix.add(it.source, intake.rate * 1_000_000 / traces.size) }
+    invariant every earlier in @year[..index] { has_some_of(mix, earlier.seen) }
 
-    // A marker shows that some water came, even if it was too little for any drop to find.
-    for done, source in intake.marked {
-      invariant mix.water.sum() >= @year[..index].sum(it => it.marked.size) + done
+    // Water that's first found during a shutdown doesn't count until the well pumps again.
+    traces = intake.ring.traces
+    for it in traces {
+      invariant every earlier in @year[..index] { has_some_of(mix, earlier.seen) }
+
+      source = if it.new_source(@sources) is none { it.source } else { none }
+      mix.add(source, intake.rate * 1_000_000 / traces.size)
+    }
+
+    // A marker or a scout shows that some water came, even if too little for these drops to find.
+    for done, source in intake.seen {
+      invariant every earlier in @year[..index] { has_some_of(mix, earlier.seen) }
+      invariant has_some_of(mix, intake.seen[..done])
 
       mix.add(source, 1)
     }
   }
 
   mix
+}
+
+spec fn has_some_of(mix: Mix, injectors: [WellId]) -> Bool {
+  every it in injectors { it.role == :injector and mix.water[it.number - 1] > 0 }
 }

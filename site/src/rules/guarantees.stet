@@ -87,10 +87,26 @@ pub proof fn cuts_begin_at_first_water(forecast: Forecast, producer: WellId, tim
     if time < first_water { cut == 0.0 } else { cut > 0.0 }
   }
 
-  if time < first_water { dry_until_reached(forecast.run, producer, time) }
   if time == first_water and forecast.breakthrough(producer) is some(first) {
-    marked_when_reached(forecast.run, first.sources[0], producer, time)
+    parts_begin_at_arrival(forecast, first.sources[0], producer, time)
   }
+}
+
+// An injector has no part in a producer's cut before its arrival, and has some at it.
+pub proof fn parts_begin_at_arrival(
+  forecast: Forecast,
+  source: WellId,
+  producer: WellId,
+  time: Time,
+) {
+  require producer.role == :producer
+
+  spec arrival = forecast.arrival(source, producer) else months.horizon + 1
+  claim if forecast.water_cuts(producer, time) returns parts {
+    time > arrival or (time == arrival) == any it in parts { it.source == source }
+  }
+
+  if time == arrival { arrives_anew(forecast, source, producer, time) }
 }
 
 // The injectors' parts add up to the water cut, but for rounding in the twelfth decimal place.
@@ -196,7 +212,7 @@ pub proof fn edits_leave_first_water(
   producer: WellId,
   time: Time,
 ) {
-  require are_alike_until(before.plan, after.plan, time)
+  require producer.role == :producer and are_alike_until(before.plan, after.plan, time)
 
   spec was = before.breakthrough(producer)
   spec now = after.breakthrough(producer)
@@ -206,11 +222,4 @@ pub proof fn edits_leave_first_water(
   }
 
   same_floods(before, after, time)
-  if was is some(first) and first.time <= time {
-    prove before.run.floods[first.time].has_delivered(first.sources[0], producer)
-  }
-
-  if now is some(again) and again.time <= time {
-    prove after.run.floods[again.time].has_delivered(again.sources[0], producer)
-  }
 }

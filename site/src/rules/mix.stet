@@ -30,6 +30,7 @@ pub fn Mix.cuts(self) -> List<Cut> {
       and identical(it.fraction, F64(@water[it.source.number - 1]) / F64(@water.sum() + @other))
   }
 
+  claim lists_just(result, @water)
   claim (result.sum(it => it.fraction) - @water_cut()).abs() <= 1e-12
 
   whole = @water.sum() + @other
@@ -46,6 +47,8 @@ pub fn Mix.cuts(self) -> List<Cut> {
         and identical(it.fraction, F64(@water[it.source.number - 1]) / F64(whole))
     }
 
+    invariant lists_just(found, @water[..index])
+
     spec so_far = found.sum(it => it.fraction)
     prove @water[..index].sum() + amount == @water[..index + 1].sum() <= whole
     if amount > 0 {
@@ -58,6 +61,16 @@ pub fn Mix.cuts(self) -> List<Cut> {
   }
 
   found
+}
+
+// There's a part for each injector that has any water, and for no other.
+pub spec fn lists_just(parts: [Cut], water: [Size]) -> Bool {
+  (every it in parts {
+    it.source.number <= water.size and water[it.source.number - 1] > 0
+  })
+    and every index, amount in water {
+      amount == 0 or any it in parts { it.source.number == index + 1 }
+    }
 }
 
 test "the injectors' parts add up to the cut" (water: [u32; 8], other: u32) {

@@ -42,6 +42,11 @@ pub fn Past.new() -> Past {
 // How many months it has.
 pub fn Past.end(self) -> Size { @conditions.size }
 
+// Every injector that has been open.
+pub fn Past.injectors(self) -> List<WellId> {
+  @wells.map(it => it.id).filter(it => it.role == :injector)
+}
+
 pub fn Past.add(edit self, month: Conditions) {
   var totals: List<F64> = copy @totals[@end()]
   for it in Current(month).radials {
@@ -87,6 +92,26 @@ pub fn Inlet.drop(self, part: F64, turn: F64, is_careful: Bool = false) -> Drop 
 // `source` is the injector that a drop came from, unless it has been in the rock from the start or
 // has crossed the boundary. `waypoint` is as far back as it was seen since a rate last changed.
 pub data Trace { source: WellId?, waypoint: Drop }
+
+pub fn Trace.new_source(self, known: [WellId]) -> WellId? {
+  source = try @source
+  if known.has(source) { none } else { source }
+}
+
+// Traces one of an inlet's drops. A single drop is enough to report a new injector's water, so one
+// that seems to be that is traced again with care.
+pub fn Past.trace_pumped(
+  self,
+  inlet: Inlet,
+  part: F64,
+  turn: F64,
+  known: [WellId],
+  edit steps: Int,
+) -> Trace {
+  quick = @trace(inlet.drop(part, turn), edit steps)
+  if quick.new_source(known) is none { return quick }
+  @trace(inlet.drop(part, turn, is_careful: true), edit steps, is_careful: true)
+}
 
 // Carries a drop back by the Runge-Kutta method, and counts the steps that it tries.
 pub fn Past.trace(self, start: Drop, edit steps: Int, is_careful: Bool = false) -> Trace {

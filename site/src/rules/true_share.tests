@@ -165,10 +165,6 @@ test "a water cut and its parts are within 5 points of the true shares" (seed: u
   }
 }
 
-fn arrival_of(forecast: Forecast, source: WellId, pump: Well) -> Time? {
-  forecast.links.first_where(it => it.source == source and it.producer == pump.id)?.first_time()
-}
-
 // Whether that injector's water was a tenth of the pumping in each of the three months before.
 fn is_due(plan: Plan, source: WellId, pump: Well, time: Time) -> Bool {
   time >= 3 and [0, 1, 2].all(age => {
@@ -182,7 +178,7 @@ test "water that's a tenth of the pumping for three months has arrived by the th
   forecast = Forecast(drawn_plan(edit dice))
   for pump in forecast.plan.with_role(:producer) {
     for source in forecast.plan.with_role(:injector) {
-      arrival = arrival_of(forecast, source.id, pump) else 241
+      arrival = forecast.arrival(source.id, pump.id) else 241
       for time in [arrival - 1, dice.below(arrival)] {
         expect not is_due(forecast.plan, source.id, pump, time)
       }
@@ -208,7 +204,7 @@ test "no water arrives before it truly comes" {
   forecast = Forecast(drawn_plan(edit dice))
   for pump in forecast.plan.with_role(:producer) {
     for source in forecast.plan.with_role(:injector) {
-      arrival = arrival_of(forecast, source.id, pump) else continue
+      arrival = forecast.arrival(source.id, pump.id) else continue
       expect has_truly_come(forecast.plan, source.id, pump, arrival)
     }
   }

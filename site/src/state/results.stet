@@ -16,6 +16,7 @@ pub var months_done = 0
 
 pub live is_stale = @latest.plan != editor.current
 pub live now = @latest.at(playback.time)
+pub live first_arrivals = @latest.first_arrivals()
 pub live never_swept = patches.find(cell => @latest.at(horizon).swept.is_swept(cell))
 
 task follow_plan {

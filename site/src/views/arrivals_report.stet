@@ -1,7 +1,7 @@
 // When water first reaches each producer.
 import fields
 import extra/data_table { column }
-import ../rules/link { Link }
+import ../rules/forecast { FirstArrival }
 import ../rules/months { Time }
 import ../rules/well { WellId }
 import ../state/playback
@@ -24,7 +24,6 @@ pub view ArrivalsReport() {
     column("from", "From", cell_class: "wrap", has_data: false),
     column("water_cut", "Water cut"),
   ]
-  live in_order = results.latest.links_by_arrival()
   live table = data_table.table(@rows, row => "{row.producer}", @columns)
 
   <data_table.Table
@@ -53,30 +52,30 @@ pub view ArrivalsReport() {
   <p class="note">
     "Water cut is water's share of what was pumped in the year before the playhead."
   </p>
-  if not @in_order.is_empty() {
+  if not results.first_arrivals.is_empty() {
     <h2>"Every injector's first arrival"</h2>
     <ol class="events">
-      for link in @in_order key (link.source, link.producer) {
-        <FirstArrival link={link}/>
+      for arrival in results.first_arrivals key (arrival.source, arrival.producer) {
+        <ListedArrival arrival={arrival}/>
       }
     </ol>
   }
   if not @rows.is_empty() {
     <p class="note">
-      "First water is the first marker. Water can be months ahead of it, or years at a weak "
-      "producer, which may even read “stays dry”."
+      "An arrival can be a month or two late. A trickle, under a tenth of what a producer pumps, "
+      "may be found much later, or missed."
     </p>
   }
 }
 
-view FirstArrival(link: Link) {
-  is_ahead = link.first_time() > playback.time
+view ListedArrival(arrival: FirstArrival) {
+  is_ahead = arrival.time > playback.time
 
   <li class.ahead={is_ahead}>
-    <TimeLink time={link.first_time()}/>" "
-    <WellChip id={link.source}/>
+    <TimeLink time={arrival.time}/>" "
+    <WellChip id={arrival.source}/>
     " reaches "
-    <WellChip id={link.producer}/>
+    <WellChip id={arrival.producer}/>
     if is_ahead { <small>" still to come"</small> }
   </li>
 }

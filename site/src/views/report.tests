@@ -1,7 +1,8 @@
 import test_tabs { BrowserTab, css }
 import ../driver { clock, enter, lines_of, open_example, open_pair, open_plan, settle }
 import ../rules/field { Rock }
-import ../rules/samples { crossed_pairs, slow_trio, steady_plan, uneven_trio }
+import ../rules/months
+import ../rules/samples { crossed_pairs, late_markers, slow_trio, steady_plan, uneven_trio }
 
 with test_tabs
 
@@ -18,19 +19,34 @@ test "the pair's breakthrough and water cut are reported" {
   expect clock(tab) == "6y 11m" and tab.texts(css(".events li")) == ["6y 11m I1 reaches P1"]
 }
 
-// The injectors' markers leave at the same angles, so they aren't mirror images of each other.
-test "a five-spot's waters arrive within two months, and those that tie for first are all named" {
+test "a five-spot's waters arrive together, and those that tie for first are all named" {
   tab = open_example("Five-spot")
-  expect tab.texts(css(".first-water .well-chip")) == ["P1", "I1", "I2"]
-  expect tab.texts(css(".events button")) == ["6y 6m", "6y 6m", "6y 7m", "6y 8m"]
+  expect tab.texts(css(".first-water .well-chip")) == ["P1", "I1", "I2", "I3", "I4"]
+  expect tab.texts(css(".events button")) == ["6y 6m", "6y 6m", "6y 6m", "6y 6m"]
 }
 
-// The water gets there in the third year, but in all twenty the well pumps under a marker's worth.
-test "a producer that's under water but has had no marker reads dry, with a warning" {
+// It takes 29.7 months to fill the pores within 120 m. In twenty years the producer pumps under a
+// marker's worth.
+test "a producer that's under water says since when, though it has had no marker" {
   rock = Rock { thickness: 100, porosity: 40 }
   tab = open_plan(steady_plan(rock, [(:injector, 900, 600, 2000), (:producer, 900, 720, 1)]))
-  expect tab.texts(css(".first-water td"))[1] == "stays dry"
-  expect tab.has_text(css(".report"), "or years at a weak producer")
+  expect tab.texts(css(".first-water td")) == ["P1", "2y 6m", "I1", "100%"]
+  expect tab.has_text(css(".report"), "A trickle, under a tenth of what a producer pumps, may be")
+}
+
+test "the table, the list and the track give the same arrivals, with or without markers" {
+  tab = open_plan(late_markers())
+  [first, second] = tab.texts(css(".events button")) else panic("two injectors arrive")
+  expect 188 <= (months.parse(first) else 0) <= 193 and 211 <= (months.parse(second) else 0) <= 217
+  expect tab.texts(css(".events .well-chip")) == ["I1", "P1", "I2", "P1"]
+  expect tab.texts(css(".first-water td")) == ["P1", first, "I1", "0%"]
+  expect tab.count(css("[data-well=P1] .drop")) == 2
+  for (source, time) in [("I1", first), ("I2", second)] {
+    tab.click("Water from {source} reaches P1 at {time}")
+    expect clock(tab) == time and tab.count(css(".pin .cut[data-well={source}]")) == 1
+    tab.type("Playhead", "{(months.parse(time) else 0) - 1}")
+    expect tab.count(css(".pin .cut[data-well={source}]")) == 0
+  }
 }
 
 test "a shut producer has no water cut" {
@@ -130,8 +146,8 @@ test "a five-spot's producer gets a quarter of its water from each injector" {
 test "each producer's row, drop and share names its own injector" {
   tab = open_plan(crossed_pairs())
   expect tab.texts(css(".first-water td:not(:last-child)"))
-    == ["P1", "1y 4m", "I2", "P2", "0y 8m", "I1"]
-  expect tab.texts(css(".events li")) == ["0y 8m I1 reaches P2", "1y 4m I2 reaches P1"]
+    == ["P1", "1y 4m", "I2", "P2", "0y 7m", "I1"]
+  expect tab.texts(css(".events li")) == ["0y 7m I1 reaches P2", "1y 4m I2 reaches P1"]
   expect tab.attribute(css("[data-well=P1] .drop"), "data-well") == "I2"
   expect tab.attribute(css("[data-well=P2] .drop"), "data-well") == "I1"
   tab.click("Sources")

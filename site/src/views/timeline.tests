@@ -58,7 +58,7 @@ test "a producer that pumps only water has a full track and a full ring" {
 test "water that no marker came with is still in the track and the ring" {
   tab = open_plan(unmarked_source())
   tab.click("Skip to the end")
-  expect tab.count(css(".drop")) == 1
+  expect tab.count(css(".drop")) == 2
   expect tab.count(css("[data-well=P1] .band")) == 2 and tab.count(css(".pin .cut")) == 2
 }
 

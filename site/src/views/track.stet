@@ -95,16 +95,17 @@ view WaterBands(producer: WellId) {
 
 // A drop marks the first water from each injector.
 view Arrivals(producer: WellId) {
-  for link in results.latest.links key (link.source, link.producer) {
-    if link.producer != producer { continue }
-    news = "Water from {link.source.name()} reaches {producer.name()} at {months.label(link.first_time())}"
+  for arrival in results.first_arrivals key (arrival.source, arrival.producer) {
+    if arrival.producer != producer { continue }
+    news =
+      "Water from {arrival.source.name()} reaches {producer.name()} at {months.label(arrival.time)}"
     <button
       class="plain drop"
-      data-well={link.source.name()}
+      data-well={arrival.source.name()}
       data-tip={news}
       aria-label={news}
-      style.left="{percent(link.first_time())}%"
-      on.click={playback.seek(link.first_time())}
+      style.left="{percent(arrival.time)}%"
+      on.click={playback.seek(arrival.time)}
     >
       <Icon name={icons.droplet}/>
     </button>

@@ -56,28 +56,14 @@ proof fn count_within(arrivals: [Arrival], from: Time, to: Time) {
     == arrivals.filter(it => it.time <= to).count(it => from < it.time)
 }
 
-proof fn dry_until_reached(run: History, producer: WellId, time: Time) {
-  require producer.role == :producer and time <= run.end()
-  require every earlier in 0..=time {
-    every source: WellId { not run.floods[earlier].has_delivered(source, producer) }
-  }
+proof fn arrives_anew(forecast: Forecast, source: WellId, producer: WellId, time: Time) {
+  require forecast.arrival(source, producer) == time
+  claim time > 0 and forecast.run.conditions[time - 1].is_open(producer)
+  claim forecast.run.floods[time].gauge_of(producer).has_seen(source)
 
-  claim not run.floods[time].gauges[producer.number - 1].is_wet
-
-  if time > 0 {
-    dry_until_reached(run, producer, time - 1)
-    prove run.floods[time].follows(run.floods[time - 1], run.conditions[time - 1])
-    prove every it in run.floods[time].plumes {
-      not run.floods[time].has_delivered(it.source, producer) and not it.has_just_reached(producer)
-    }
-  }
-}
-
-proof fn marked_when_reached(run: History, source: WellId, producer: WellId, time: Time) {
-  require producer.role == :producer
-    and time <= run.end()
-    and run.floods[time].has_delivered(source, producer)
-  claim run.floods[time].gauges[producer.number - 1].has_marker()
-
-  prove run.floods[time].follows(run.floods[time - 1], run.conditions[time - 1])
+  prove time > 0
+  prove forecast.run.floods[time].follows(
+    forecast.run.floods[time - 1],
+    forecast.run.conditions[time - 1],
+  )
 }

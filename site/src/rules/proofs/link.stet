@@ -1,17 +1,6 @@
 // Lemmas about `captures`.
 part of link
 
-// `captures` has something at a time just when that month delivered something.
-pub proof fn captures_match(floods: [Frozen<Flood>], source: WellId, producer: WellId, time: Time) {
-  require time < floods.size <= months.horizon + 1
-  claim floods[time].has_delivered(source, producer)
-    == any it in captures(floods, source, producer) { it.time == time }
-
-  if time < floods.size - 1 {
-    captures_match(floods[..floods.size - 1], source, producer, time)
-  }
-}
-
 // A marker is captured at most once, by these two producers together.
 pub proof fn captured_once(
   run: History,
