@@ -2,7 +2,9 @@ import test_tabs { BrowserTab, css }
 import ../driver { clock, enter, lines_of, open_example, open_pair, open_plan, settle }
 import ../rules/field { Rock }
 import ../rules/months
-import ../rules/samples { crossed_pairs, late_markers, slow_trio, steady_plan, uneven_trio }
+import ../rules/samples {
+  crossed_pairs, late_markers, markerless_flood, slow_trio, steady_plan, uneven_trio,
+}
 
 with test_tabs
 
@@ -134,6 +136,34 @@ test "the pair's markers are counted by source, and the first took the straight 
   tab.type("Playhead", "82")
   expect tab.texts(css(".produced-water td")) == ["P1", "0", "no water so far"]
   expect tab.count(css(".routes")) == 0
+}
+
+fn sources_at(tab: BrowserTab, time: Int) -> List<Text> {
+  tab.type("Playhead", "{time}")
+  tab.texts(css(".produced-water td"))
+}
+
+test "from First water until a marker comes, Sources says that there's water" {
+  tab = open_plan(markerless_flood())
+  first_water = months.parse(tab.texts(css(".first-water td"))[1]) else panic("it stays dry")
+  tab.click("Sources")
+  for time in [192, first_water - 1] {
+    expect sources_at(tab, time) == ["P1", "0", "no water so far"]
+  }
+
+  for time in [first_water, 240] {
+    expect sources_at(tab, time) == ["P1", "0", "water, but no marker yet"]
+  }
+
+  expect tab.texts(css(".injected-water td")) == ["I1", "467", "0", "0"]
+  expect tab.count(css(".routes")) == 0
+}
+
+test "once a marker has come, Sources counts just the markers" {
+  tab = open_plan(late_markers())
+  tab.click("Sources")
+  expect sources_at(tab, 224) == ["P1", "0", "water, but no marker yet"]
+  expect sources_at(tab, 225) == ["P1", "1", "I1 100%"]
 }
 
 test "a five-spot's producer gets a quarter of its water from each injector" {

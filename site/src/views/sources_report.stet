@@ -55,7 +55,10 @@ view Shares(producer: WellId) {
   shares = results.latest.shares(producer, 0, playback.time)
   total = F64(shares.sum(it => it.markers))
 
-  if shares.is_empty() { <span class="muted">"no water so far"</span> }
+  if shares.is_empty() {
+    is_wet = results.now.gauge_of(producer).is_wet()
+    <span class="muted">if is_wet { "water, but no marker yet" } else { "no water so far" }</span>
+  }
   <div class="share-bar" aria-hidden="true">
     for share in shares {
       <i data-well={share.source.name()} style.flex-grow={share.markers}></i>
