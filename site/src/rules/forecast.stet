@@ -47,6 +47,9 @@ pub data FirstArrival { source: WellId, producer: WellId, time: Time }
 
 // Every injector's arrival at every producer, from the earliest on.
 pub fn Forecast.first_arrivals(self) -> List<FirstArrival> {
+  claim every it in result { @arrival(it.source, it.producer) == it.time }
+  claim every index in 1..result.size { result[index - 1].time <= result[index].time }
+
   var found = List<FirstArrival>()
   for source in @plan.with_role(:injector) {
     for producer in @plan.with_role(:producer) {

@@ -77,6 +77,53 @@ pub proof fn markers_lie_in_swept_cells(run: History, time: Time, end: Time) {
   if time < end { markers_lie_in_swept_cells(run, time, end - 1) }
 }
 
+// Water only arrives at the end of a month in which the producer pumped, and so was neither shut
+// nor idle.
+pub proof fn water_arrives_while_pumping(
+  forecast: Forecast,
+  source: WellId,
+  pump: Well,
+  time: Time,
+) {
+  require forecast.plan.wells.has(pump) and forecast.arrival(source, pump.id) == time
+  claim time > 0 and pump.schedule.rate_in(time - 1) > 0 and not pump.schedule.is_shut(time - 1)
+
+  arrives_anew(forecast, source, pump.id, time)
+}
+
+// A producer never captures an injector's marker before that injector's arrival.
+pub proof fn water_arrives_by_its_markers(
+  forecast: Forecast,
+  source: WellId,
+  producer: WellId,
+  time: Time,
+) {
+  require forecast.run.floods[time].has_delivered(source, producer)
+  claim forecast.arrival(source, producer) is some(arrival) and arrival <= time
+
+  prove time > 0
+  prove forecast.run.floods[time].follows(
+    forecast.run.floods[time - 1],
+    forecast.run.conditions[time - 1],
+  )
+  prove forecast.run.floods[time].has_reached(source, producer)
+}
+
+// From First water on, and not before, Sources knows that the producer has had water.
+pub proof fn producers_stay_wet(forecast: Forecast, producer: WellId, time: Time) {
+  require producer.role == :producer
+  claim forecast.run.floods[time].gauge_of(producer).is_wet()
+    == (forecast.breakthrough(producer) is some(first) and first.time <= time)
+
+  if time > 0 {
+    producers_stay_wet(forecast, producer, time - 1)
+    prove forecast.run.floods[time].follows(
+      forecast.run.floods[time - 1],
+      forecast.run.conditions[time - 1],
+    )
+  }
+}
+
 // A water cut is 0% until First water, and has no parts. At First water it's more than 0%.
 pub proof fn cuts_begin_at_first_water(forecast: Forecast, producer: WellId, time: Time) {
   require producer.role == :producer
@@ -156,8 +203,8 @@ pub proof fn edits_leave_the_cuts(before: Forecast, after: Forecast, producer: W
   }
 }
 
-// So are the arrivals up to that time: the same markers reach the same producers in the same
-// months. With the two forecasts swapped, this says that the edit adds no earlier arrival either.
+// So are the captures up to that time: the same markers reach the same producers in the same
+// months. With the two forecasts swapped, this says that the edit adds no earlier capture either.
 pub proof fn edits_leave_the_arrivals(
   before: Forecast,
   after: Forecast,
@@ -203,6 +250,21 @@ pub proof fn edits_leave_the_shares(
     after.shares(producer, from, time),
     (one, other) => one.source.number < other.source.number,
   )
+}
+
+// So is each injector's arrival, if it had come by then. If it hadn't, it still hasn't.
+pub proof fn edits_leave_each_arrival(
+  before: Forecast,
+  after: Forecast,
+  source: WellId,
+  producer: WellId,
+  time: Time,
+) {
+  require are_alike_until(before.plan, after.plan, time)
+  claim min(before.arrival(source, producer) else time + 1, time + 1)
+    == min(after.arrival(source, producer) else time + 1, time + 1)
+
+  same_floods(before, after, time)
 }
 
 // So is First water, if it had come by then. If it hadn't, it still hasn't.

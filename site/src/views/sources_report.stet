@@ -57,7 +57,9 @@ view Shares(producer: WellId) {
 
   if shares.is_empty() {
     is_wet = results.now.gauge_of(producer).is_wet()
-    <span class="muted">if is_wet { "water, but no marker yet" } else { "no water so far" }</span>
+    <span class="muted">
+      if is_wet { "water, but no marker yet" } else { "no water so far" }
+    </span>
   }
   <div class="share-bar" aria-hidden="true">
     for share in shares {
