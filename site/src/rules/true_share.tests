@@ -186,6 +186,21 @@ test "water that's a tenth of the pumping for three months has arrived by the th
   }
 }
 
+// After eleven months' shutdown a cut is of one month alone, in which water may have been missed.
+test "a cut is true on reopening, though the shutdown began just as water came" {
+  set_time_limit(3m)
+  var dice = random.new(each(0..16))
+  var plan = drawn_plan(edit dice)
+  before = Forecast(plan)
+  arrival = before.first_arrivals().last_where(it => it.time < 228) else return
+  clip = Shutdown { from: arrival.time - 1, to: arrival.time + 10 }
+  plan.reschedule(arrival.producer, it => it.add_shutdown(clip))
+  pump = plan.find(arrival.producer) else panic("it's in the plan")
+  after = Forecast(plan, before.run)
+  expect (after.arrival(arrival.source, pump.id) else 241) > clip.to
+  for time in [clip.to, clip.to + 1] { expect_true_cuts(after, pump, time) }
+}
+
 // A first tongue of water can be very thin, so this tries many drops from the month's end.
 fn has_truly_come(plan: Plan, source: WellId, pump: Well, time: Time) -> Bool {
   if true_shares(plan, pump, time, span: 1).has(source) { return true }

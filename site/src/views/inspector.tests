@@ -328,3 +328,22 @@ test "each number field takes both ends of its range, as people write them, and 
     expect tab.value(label) == shown
   }
 }
+
+test "a refused entry gets its range when a click takes its field away" {
+  set_time_limit(3m)
+  tab = open_saved(json.encode(pair()))
+  tab.click("I1 track")
+  tab.type("Keyframe 1 rate", each("2001", "abc"))
+  press_on(tab, "P1 track")
+  expect tab.is_visible("Keyframe 1 rate has to be a whole number from 0 to 2,000.")
+  expect not tab.has_text(css("body"), "isn't valid") and tab.is_disabled("Undo")
+}
+
+test "a typed site that's too close to another well doesn't stay in its field" {
+  set_time_limit(3m)
+  tab = open_saved(json.encode(pair()))
+  tab.click("I1 track")
+  enter(tab, "East (m)", "1250")
+  expect tab.is_visible("That's too close to P1. Keep wells 60 m apart.")
+  expect tab.value("East (m)") == "700"
+}
