@@ -165,6 +165,31 @@ test "a water cut and its parts are within 5 points of the true shares" (seed: u
   }
 }
 
+fn track_of(keyframes: [(Int, Int, Approach)], shutdowns: [(Int, Int)]) -> Schedule {
+  var track = Schedule.steady(0)
+  for (month, rate, approach) in keyframes {
+    track.set_keyframe(Keyframe { month, rate, approach })
+  }
+
+  for (from, to) in shutdowns { track.add_shutdown(Shutdown { from, to }) }
+  track
+}
+
+test "a cut is true for water that was pushed just over the boundary and drawn back" {
+  var plan = Plan()
+  plan.rock = Rock { thickness: 7, porosity: 27 }
+  pushing = track_of(
+    [(0, 557, :ramp), (77, 1705, :ramp), (79, 68, :ramp)],
+    [(44, 58), (91, 96), (117, 124)],
+  )
+  pulling =
+    track_of([(0, 600, :ramp), (23, 27, :ramp), (54, 4, :step), (113, 579, :ramp)], [(189, 197)])
+  _ = plan.add(:injector, Site { x: 775, y: 806 }, pushing)
+  _ = plan.add(:producer, Site { x: 886, y: 677 }, pulling)
+  _ = plan.add(:producer, Site { x: 913, y: 805 }, track_of([(0, 2, :ramp)], [(25, 36)]))
+  expect_true_cuts(Forecast(plan), plan.wells[2], 197)
+}
+
 // Whether that injector's water was a tenth of the pumping in each of the three months before.
 fn is_due(plan: Plan, source: WellId, pump: Well, time: Time) -> Bool {
   time >= 3 and [0, 1, 2].all(age => {
