@@ -44,6 +44,26 @@ test "water that has been over the boundary doesn't count" {
   expect pumped_from(past, 200.5, 0.5 - 50.0 / 360.0) == injector(1)
 }
 
+type Meters = Int where 2 <= it <= 12
+type Months = Int where 12 <= it <= 100
+
+// The injector pushes for a hundred months, and the producer then draws the water back. Each
+// well's rate fills 761 m² a month.
+test "water counts if it turned back before the boundary, and not if after" (
+  meters: Meters,
+  drawn: Months,
+) {
+  var plan = steady_plan(Rock {}, [(:injector, 1000, 130, 50), (:producer, 1000, 200, 50)])
+  plan.reschedule(injector(1), it => it.add_shutdown(Shutdown { from: 100, to: 240 }))
+  plan.reschedule(producer(1), it => it.add_shutdown(Shutdown { from: 0, to: 100 }))
+  past = past_of(plan)
+  area = F64(drawn) * 50.0 * 365.25 / 12.0 / 2.0
+  for turned_at in [F64(meters), -F64(meters)] {
+    south = 200.0 - ((200.0 - turned_at).pow(2.0) - area / (tau / 2.0)).sqrt()
+    expect (found_at(past, 1000.0, south, F64(100 + drawn)) == injector(1)) == (turned_at > 0.0)
+  }
+}
+
 // The rates are 0, 1 … 199, less 50 … 59. That's 589,118 m³, which fills a disc of 306.2 m.
 test "a lone injector's water fills its own volume, through a ramp and a shutdown" {
   var plan = in_a_row([(:injector, 1000, 0)])
