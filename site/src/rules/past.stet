@@ -15,7 +15,7 @@ const stride = 0.5
 const care = 3.0
 
 // Near the boundary a step is at most this many meters, so a drop isn't out and back unnoticed.
-const step_at_boundary = 12.5
+const step_at_boundary = 2.0
 
 // A step this brief is always taken, so that even a drop that's touching a well moves on.
 const briefest_step = 1e-9
