@@ -180,13 +180,9 @@ pub fn Gauge.mix(self) -> Mix {
 
   var mix = Mix()
   for index, intake in @year {
-    invariant every earlier in @year[..index] { has_some_of(mix, earlier.seen) }
-
     // Water that's first found during a shutdown doesn't count until the well pumps again.
     traces = intake.ring.traces
     for it in traces {
-      invariant every earlier in @year[..index] { has_some_of(mix, earlier.seen) }
-
       source = if it.new_source(@sources) is none { it.source } else { none }
       mix.add(source, intake.rate * 1_000_000 / traces.size)
     }

@@ -101,7 +101,6 @@ pub proof fn water_arrives_by_its_markers(
   require forecast.run.floods[time].has_delivered(source, producer)
   claim forecast.arrival(source, producer) is some(arrival) and arrival <= time
 
-  prove time > 0
   prove forecast.run.floods[time].follows(
     forecast.run.floods[time - 1],
     forecast.run.conditions[time - 1],

@@ -61,7 +61,6 @@ proof fn arrives_anew(forecast: Forecast, source: WellId, producer: WellId, time
   claim time > 0 and forecast.run.conditions[time - 1].is_open(producer)
   claim forecast.run.floods[time].gauge_of(producer).has_seen(source)
 
-  prove time > 0
   prove forecast.run.floods[time].follows(
     forecast.run.floods[time - 1],
     forecast.run.conditions[time - 1],
