@@ -22,7 +22,8 @@ pub data Radial { id: WellId, x: F64, y: F64, strength: F64, bore: F64 = wellbor
 pub type Current { pub readonly radials: List<Radial> }
 
 pub fn Current.new(conditions: Conditions) -> Current {
-  flow = Current { radials: conditions.open.map(it => radial_of(it, conditions.rock.pore_depth())) }
+  depth = conditions.rock.movable_depth()
+  flow = Current { radials: conditions.open.map(it => radial_of(it, depth)) }
   Current { radials: flow.radials.map(it => Radial { ..it, bore: flow.bore_of(it) }) }
 }
 
@@ -36,8 +37,8 @@ fn Current.bore_of(self, radial: Radial) -> F64 {
   min(wellbore, -radial.strength / (2.0 * drift))
 }
 
-fn radial_of(open: OpenWell, pore_depth: F64) -> Radial {
-  size = F64(open.rate) * months.days_each / (tau * pore_depth)
+fn radial_of(open: OpenWell, depth: F64) -> Radial {
+  size = F64(open.rate) * months.days_each / (tau * depth)
   strength = if open.id.role == :injector { size } else { -size }
   Radial { id: open.id, x: F64(open.site.x), y: F64(open.site.y), strength }
 }

@@ -52,12 +52,31 @@ pub const min_thickness = 5
 pub const max_thickness = 100
 pub const min_porosity = 10
 pub const max_porosity = 40
+pub const max_unmoving = 40
 
 pub type Thickness = Int where min_thickness <= it <= max_thickness
 pub type Porosity = Int where min_porosity <= it <= max_porosity
 
-pub data Rock { thickness: Thickness = 10, porosity: Porosity = 20 }
+// A percentage of the pores whose contents never move.
+pub type Unmoving = Int where 0 <= it <= max_unmoving
+
+pub data Rock {
+  thickness: Thickness = 10,
+  porosity: Porosity = 20,
+  water_at_start: Unmoving = 0,
+  oil_left_behind: Unmoving = 0,
+}
+
 pub Rock is Json
 
-// The cubic meters of pore space under each square meter of the field.
-pub fn Rock.pore_depth(self) -> F64 { F64(@thickness * @porosity) / 100.0 }
+fn Rock.movable_percent(self) -> Int { 100 - @water_at_start - @oil_left_behind }
+
+// The cubic meters of movable pores under each square meter of the field. Only they carry flow.
+pub fn Rock.movable_depth(self) -> F64 {
+  F64(@thickness * @porosity * @movable_percent()) / 10_000.0
+}
+
+// The movable pores under so many square meters, rounded down to a whole cubic meter.
+pub fn Rock.movable_under(self, area: Size) -> Size {
+  area * @thickness * @porosity * @movable_percent() / 10_000
+}

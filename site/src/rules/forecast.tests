@@ -2,8 +2,8 @@ import ./examples { Example }
 import ./field { Rock, Site }
 import ./link { Arrival }
 import ./samples {
-  crossed_pairs, drowned_well, in_a_row, late_markers, markerless_flood, pair, slow_trio,
-  steady_plan, thick_rock, unmarked_source,
+  crossed_pairs, drowned_well, in_a_row, late_markers, markerless_flood, ordinary_pair, pair,
+  slow_trio, steady_plan, thick_rock, unmarked_source,
 }
 import ./schedule { Keyframe, Schedule, Shutdown }
 import ./well { Role, injector, producer }
@@ -12,6 +12,12 @@ import ./well { Role, injector, producer }
 test "a pair breaks through when the textbook says" {
   expect Forecast(pair()).breakthrough(producer(1))
     == Breakthrough { time: 83, sources: [injector(1)] }
+}
+
+// That's 55% of 82.6 months, and 2,191,500 m³ in markers of 550.
+test "water comes sooner, and in more markers, where some of the pores carry no flow" {
+  forecast = Forecast(ordinary_pair())
+  expect first_water(forecast) == 46 and forecast.at(240).tally().released == 3984
 }
 
 test "a producer that's shut throughout stays dry, though water flows over it" {

@@ -27,12 +27,13 @@ pub proof fn shut_wells_do_nothing(plan: Plan, run: History, shut: Well, month: 
 }
 
 // An injector has released one marker for each whole marker's worth of the water that its schedule
-// has put in. A month is 365.25 / 12 days, and a marker fills the pores under 500 m².
+// has put in. A month is 365.25 / 12 days, and a marker fills the movable pores under 500 m².
 pub proof fn injectors_release_their_water(plan: Plan, run: History, injector: Well, time: Time) {
   require run.is_of(plan) and time <= run.end()
   require plan.wells.has(injector) and injector.id.role == :injector
 
-  spec volume = 500 * plan.rock.thickness * plan.rock.porosity / 100
+  spec movable = 100 - plan.rock.water_at_start - plan.rock.oil_left_behind
+  spec volume = 500 * plan.rock.thickness * plan.rock.porosity * movable / 10_000
   claim run.floods[time].plume_of(injector.id).released
     == total_rate(injector, time) * 36_525 / (1200 * volume)
 

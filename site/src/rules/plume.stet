@@ -8,14 +8,14 @@ import ./plan { Conditions, OpenWell }
 import ./sweep { Sweep, Visit }
 import ./well { WellId }
 
-// A marker's water fills the pores under this many square meters. Its size mustn't depend on the
-// rates, or an edit to a late one would change the early markers.
+// A marker's water fills the movable pores under this many square meters. Its size mustn't depend
+// on the rates, or an edit to a late one would change the early markers.
 const marker_area = 500
 
 pub fn marker_volume(rock: Rock) -> Int {
-  claim 250 <= result <= 20_000
+  claim 50 <= result <= 20_000
 
-  marker_area * rock.thickness * rock.porosity / 100
+  rock.movable_under(marker_area)
 }
 
 // A month is 487/16 days, so injected water is counted exactly in sixteenths of a cubic meter.

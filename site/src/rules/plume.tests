@@ -12,7 +12,12 @@ fn run(take start: Plume, open: List<OpenWell>, count: Time) -> Plume {
   plume
 }
 
-expect marker_volume(Rock {}) == 1000
+test marker_volume {
+  Rock {} => 1000
+  Rock { water_at_start: 20, oil_left_behind: 25 } => 550
+  Rock { water_at_start: 40, oil_left_behind: 40 } => 200
+  Rock { thickness: 7, porosity: 13, water_at_start: 21, oil_left_behind: 27 } => 236
+}
 
 test "a marker is released for each 1,000 m³, however slowly that goes in" {
   expect run(Plume(injector(1)), [inflow], 12).released == 109

@@ -53,6 +53,13 @@ pub fn crossed_pairs() -> Plan {
 
 pub fn pair() -> Plan { in_a_row([(:injector, 700, 300), (:producer, 1300, 300)]) }
 
+// The textbook's pair, in rock where only 55% of the pores carry flow.
+pub fn ordinary_pair() -> Plan {
+  var plan = pair()
+  plan.rock = Rock { water_at_start: 20, oil_left_behind: 25 }
+  plan
+}
+
 pub fn history_of(plan: Plan, until: Int = 240, take from: History = History()) -> History {
   var history = from
   history.rewind_for(plan)

@@ -15,7 +15,8 @@ import ./well { Role, Well, WellId, injector, producer }
 type Spring { id: WellId, at: Point, area: F64 }
 
 fn springs_in(plan: Plan, month: Int) -> List<Spring> {
-  depth = F64(plan.rock.thickness) * F64(plan.rock.porosity) / 100.0
+  movable = 1.0 - F64(plan.rock.water_at_start + plan.rock.oil_left_behind) / 100.0
+  depth = F64(plan.rock.thickness) * F64(plan.rock.porosity) / 100.0 * movable
   plan.wells.filter(it => it.schedule.rate_in(month) > 0).map(it => {
     area = F64(it.schedule.rate_in(month)) * 365.25 / 12.0 / depth
     Spring {
@@ -151,10 +152,21 @@ fn drawn_plan(edit dice: random.Rng) -> Plan {
   plan
 }
 
+// Half of these have pores that carry no flow.
+fn drawn_plan_in_any_rock(edit dice: random.Rng) -> Plan {
+  var plan = drawn_plan(edit dice)
+  if dice.below(2) == 0 {
+    plan.rock.water_at_start = dice.below(41)
+    plan.rock.oil_left_behind = dice.below(41)
+  }
+
+  plan
+}
+
 test "a water cut and its parts are within 5 points of the true shares" (seed: u32) {
   set_time_limit(3m)
   var dice = random.new(seed)
-  forecast = Forecast(drawn_plan(edit dice))
+  forecast = Forecast(drawn_plan_in_any_rock(edit dice))
   for pump in forecast.plan.with_role(:producer) {
     // A cut is hardest to get right as the water arrives, and when the well has just reopened.
     first_water = forecast.breakthrough(pump.id)?.time else 240

@@ -14,7 +14,8 @@ pub view Help() {
         <p>
           "The field is one flat, even layer of rock. Each open well pushes or pulls radially, "
           "and the flows are added up. Injectors release markers as water goes in, and the sum "
-          "carries them along."
+          "carries them along. The water at the start and the oil left behind never move, so only "
+          "the rest of the pores carry flow."
         </p>
         <p>
           "Water and oil move equally easily, and there's no gravity or pressure. The boundary "

@@ -90,6 +90,26 @@ view FieldForm() {
         on.pick={editor.change(it => it.rock.porosity = value)}
       />
     </label>
+    <label>
+      "Water at start (%)"
+      <NumberField
+        label="Water at start (%)"
+        number={editor.current.rock.water_at_start}
+        least={0}
+        most={field.max_unmoving}
+        on.pick={editor.change(it => it.rock.water_at_start = value)}
+      />
+    </label>
+    <label>
+      "Oil left behind (%)"
+      <NumberField
+        label="Oil left behind (%)"
+        number={editor.current.rock.oil_left_behind}
+        least={0}
+        most={field.max_unmoving}
+        on.pick={editor.change(it => it.rock.oil_left_behind = value)}
+      />
+    </label>
   </div>
   <h2>"Field rates at the playhead"</h2>
   <dl class="pair totals">

@@ -1,8 +1,9 @@
 import json
 import test_tabs { BrowserTab, css, open_blank_tab, role, wait }
 import ../driver { enter, open_example, open_pair, open_saved, settle }
+import ../rules/field { Rock }
 import ../rules/months
-import ../rules/samples { in_a_row, pair }
+import ../rules/samples { in_a_row, pair, steady_plan }
 import ../rules/schedule { Keyframe }
 import ../rules/well { producer }
 
@@ -122,6 +123,16 @@ test "the rock and the sites set the breakthrough" {
   enter(tab, "South (m)", "900")
   settle(tab)
   expect tab.texts(css(".events button")) == ["4y 4m"]
+}
+
+test "the pores that carry no flow bring First water forward, and make the markers smaller" {
+  set_time_limit(3m)
+  tab = open_pair()
+  enter(tab, "Water at start (%)", "20")
+  enter(tab, "Oil left behind (%)", "25")
+  expect ledger_at(tab, 240)[0] == "3,984" and tab.texts(css(".events button")) == ["3y 10m"]
+  tab.click("Sources")
+  expect tab.is_visible("One marker is 550 m³ of water.")
 }
 
 test "the field's rates leave out a shut well" {
@@ -276,6 +287,8 @@ test "a refused number gets its field's range, and changes nothing" {
     ("South (m)", "1200", "40 to 1,160"),
     ("Thickness (m)", "3", "5 to 100"),
     ("Porosity (%)", "41", "10 to 40"),
+    ("Water at start (%)", "41", "0 to 40"),
+    ("Oil left behind (%)", "-1", "0 to 40"),
   )
   if not tab.is_visible(label) { tab.click("I1 track") }
   expect_refused(tab, label, typed, range)
@@ -283,12 +296,14 @@ test "a refused number gets its field's range, and changes nothing" {
 
 const number_fields: List<(Text, Int, Int)> = [
   ("Thickness (m)", 5, 100), ("Porosity (%)", 10, 40), ("East (m)", 40, 1960),
-  ("South (m)", 40, 1160), ("Keyframe 1 rate", 0, 2000),
+  ("South (m)", 40, 1160), ("Keyframe 1 rate", 0, 2000), ("Water at start (%)", 0, 40),
+  ("Oil left behind (%)", 0, 40),
 ]
 
 // With no injector, there's no flood to wait for.
 fn open_field(label: Str) -> BrowserTab {
-  tab = open_saved(json.encode(in_a_row([(:producer, 1000, 140)])))
+  rock = Rock { water_at_start: 5, oil_left_behind: 5 }
+  tab = open_saved(json.encode(steady_plan(rock, [(:producer, 1000, 600, 140)])))
   if not tab.is_visible(label) { tab.click("P1 track") }
   tab
 }
