@@ -4,6 +4,7 @@ import vectors { Vec2 }
 
 pub const width = 2000
 pub const height = 1200
+pub const area = width * height
 
 // Wells stay this far from the boundary.
 pub const setback = 40
@@ -77,6 +78,11 @@ pub fn Rock.movable_depth(self) -> F64 {
 }
 
 // The movable pores under so many square meters, rounded down to a whole cubic meter.
-pub fn Rock.movable_under(self, area: Size) -> Size {
-  area * @thickness * @porosity * @movable_percent() / 10_000
+pub fn Rock.movable_under(self, square_meters: Size) -> Size {
+  square_meters * @thickness * @porosity * @movable_percent() / 10_000
+}
+
+// The field's pores less the water at start, in cubic meters.
+pub fn Rock.oil_in_place(self) -> Size {
+  area * @thickness * @porosity * (100 - @water_at_start) / 10_000
 }

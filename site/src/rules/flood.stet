@@ -1,25 +1,29 @@
 // The whole field at one moment.
+import ./field
 import ./gauge { Gauge }
+import ./meter { Meter }
 import ./months { Time }
 import ./past { Past }
 import ./plan { Conditions }
 import ./plume { Plume }
 import ./sweep { Sweep }
+import ./totals { Totals }
 import ./well { WellId }
 
 // There's a plume for every injector that could be drilled, so adding one changes nothing until it
-// opens. There's likewise a gauge for every producer.
+// opens. There's likewise a gauge and a meter for every producer.
 pub type Flood {
   pub readonly plumes: List<Plume>,
   pub readonly swept: Sweep,
   pub readonly gauges: List<Gauge>,
+  pub readonly meters: List<Meter>,
   past: Past,
 }
   claim @plumes.size == well.max_injectors
   claim every index, it in @plumes {
     it.source.role == :injector and it.source.number == index + 1
   }
-  claim @gauges.size == well.max_producers
+  claim @gauges.size == well.max_producers and @meters.size == well.max_producers
   claim every index, it in @gauges {
     it.producer.role == :producer and it.producer.number == index + 1
   }
@@ -27,13 +31,23 @@ pub type Flood {
 pub fn Flood.new() -> Flood {
   plumes = List.filled_by(well.max_injectors, index => Plume(well.injector(index + 1)))
   gauges = List.filled_by(well.max_producers, index => Gauge(well.producer(index + 1)))
-  Flood { plumes, swept: Sweep(), gauges, past: Past() }
+  meters = List.filled(well.max_producers, Meter())
+  Flood { plumes, swept: Sweep(), gauges, meters, past: Past() }
 }
 
 pub spec fn Flood.follows(self, before: Flood, conditions: Conditions) -> Bool {
   (every index, it in @plumes { it.follows(before.plumes[index], conditions) })
     and (every index, it in @gauges { it.follows(before.gauges[index], conditions, @plumes) })
 }
+
+// Each producer's month has been added to its totals, and the field has given no oil that it lacks.
+pub spec fn Flood.meters_on_from(self, before: Flood, conditions: Conditions) -> Bool {
+  (every index, it in @meters { it.follows(before.meters[index], conditions, @gauges[index]) })
+    and @oil() <= max(before.oil(), movable_oil(conditions))
+}
+
+// In sixteenths of a cubic meter, as the totals are.
+fn movable_oil(conditions: Conditions) -> Size { conditions.rock.movable_under(field.area) * 16 }
 
 // What was swept stays so, and the cells that the markers are in now are swept too.
 pub spec fn Flood.sweeps_on_from(self, before: Flood, time: Time) -> Bool {
@@ -45,6 +59,7 @@ pub spec fn Flood.sweeps_on_from(self, before: Flood, time: Time) -> Bool {
 pub fn Flood.after(self, conditions: Conditions, time: Time) -> Flood {
   claim result.follows(self, conditions)
   claim result.sweeps_on_from(self, time)
+  claim result.meters_on_from(self, conditions)
 
   var plumes = List<Plume>(), swept = @swept
   for index, before in @plumes {
@@ -58,7 +73,34 @@ pub fn Flood.after(self, conditions: Conditions, time: Time) -> Flood {
   var past = @past
   past.add(conditions)
   gauges = @gauges.map(it => it.after(conditions, plumes, past))
-  Flood { plumes, swept, gauges, past }
+  Flood { plumes, swept, gauges, meters: @meters_after(conditions, gauges, past), past }
+}
+
+fn Flood.meters_after(self, conditions: Conditions, gauges: [Gauge], past: Past) -> List<Meter> {
+  var meters = List<Meter>(), oil_left = max(movable_oil(conditions) - @oil(), 0)
+  for index, before in @meters {
+    meter = before.after(conditions, gauges[index], past, oil_left)
+    oil_left -= meter.totals.oil - before.totals.oil
+    meters.push(meter)
+  }
+
+  meters
+}
+
+fn Flood.oil(self) -> Size { @meters.sum(it => it.totals.oil) }
+
+pub fn Flood.totals_of(self, producer: WellId) -> Totals {
+  require producer.role == :producer
+
+  @meters[producer.number - 1].totals
+}
+
+pub fn Flood.field_totals(self) -> Totals {
+  Totals {
+    oil: @oil(),
+    water: @meters.sum(it => it.totals.water),
+    outside: @meters.sum(it => it.totals.outside),
+  }
 }
 
 pub fn Flood.plume_of(self, source: WellId) -> read Plume {

@@ -148,3 +148,8 @@ pub fn Forecast.water_cut(self, producer: WellId, time: Time) -> F64? {
 pub fn Forecast.water_cuts(self, producer: WellId, time: Time) -> List<Cut> {
   @at(time).gauge_of(producer).mix().cuts()
 }
+
+// The field's oil by that time, as a fraction of the oil in place.
+pub fn Forecast.recovery(self, time: Time) -> F64 {
+  F64(@at(time).field_totals().oil) / F64(@plan.rock.oil_in_place() * 16)
+}

@@ -3,7 +3,7 @@ import ./field { Rock, Site }
 import ./link { Arrival }
 import ./samples {
   crossed_pairs, drowned_well, in_a_row, late_markers, markerless_flood, ordinary_pair, pair,
-  slow_trio, steady_plan, thick_rock, unmarked_source,
+  slow_trio, steady_plan, thick_rock, unmarked_source, with_shutdown,
 }
 import ./schedule { Keyframe, Schedule, Shutdown }
 import ./well { Role, injector, producer }
@@ -195,11 +195,6 @@ test "a weak producer beside a strong injector captures only the water that it p
 
 // P1's First water, or 241 if it stays dry.
 fn first_water(forecast: Forecast) -> Int { forecast.breakthrough(producer(1))?.time else 241 }
-
-fn with_shutdown(take plan: Plan, from: Int, to: Int) -> Plan {
-  plan.reschedule(producer(1), it => it.add_shutdown(Shutdown { from, to }))
-  plan
-}
 
 test "a flooded producer has its First water and its cuts, though no marker comes" {
   forecast = Forecast(markerless_flood())

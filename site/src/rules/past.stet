@@ -90,8 +90,9 @@ pub fn Inlet.drop(self, part: F64, turn: F64, is_careful: Bool = false) -> Drop 
 }
 
 // `source` is the injector that a drop came from, unless it has been in the rock from the start or
-// has crossed the boundary. `waypoint` is as far back as it was seen since a rate last changed.
-pub data Trace { source: WellId?, waypoint: Drop }
+// has crossed the boundary. It's oil if it has been in the field all along. `waypoint` is as far
+// back as it was seen since a rate last changed.
+pub data Trace { source: WellId?, is_oil: Bool = false, waypoint: Drop }
 
 pub fn Trace.new_source(self, known: [WellId]) -> WellId? {
   source = try @source
@@ -143,7 +144,7 @@ pub fn Past.trace(self, start: Drop, edit steps: Int, is_careful: Bool = false) 
     span *= min(1.0 / load, 5.0)
   }
 
-  Trace { source: none, waypoint }
+  Trace { source: none, is_oil: field.contains(at), waypoint }
 }
 
 // Traces the drop that was pumped just a year after an earlier one, with no change of rate between

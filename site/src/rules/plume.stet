@@ -18,9 +18,6 @@ pub fn marker_volume(rock: Rock) -> Int {
   rock.movable_under(marker_area)
 }
 
-// A month is 487/16 days, so injected water is counted exactly in sixteenths of a cubic meter.
-const month_in_sixteenths = 487
-
 // Turning by this between markers spreads any run of them evenly round the well.
 const golden_angle = pi * (3.0 - 5.0.sqrt())
 
@@ -102,7 +99,7 @@ pub spec fn Plume.is_marked(self, volume: Int) -> Bool { @unmarked < volume * 16
 // The month's water has all gone in, and has had its markers.
 pub spec fn Plume.keeps_pace(self, before: Plume, conditions: Conditions) -> Bool {
   volume = marker_volume(conditions.rock)
-  @injected(volume) == before.injected(volume) + conditions.rate_of(@source) * month_in_sixteenths
+  @injected(volume) == before.injected(volume) + conditions.rate_of(@source) * months.in_sixteenths
     and (@is_marked(volume) or not before.is_marked(volume))
 }
 
@@ -129,7 +126,7 @@ pub fn Plume.after(self, conditions: Conditions, time: Time, edit swept: Sweep) 
 type Departure { marker: Marker, time_left: F64 }
 
 fn release(open: OpenWell, rock: Rock, first: Int, edit unmarked: Size) -> List<Departure> {
-  spec water = old unmarked + open.rate * month_in_sixteenths
+  spec water = old unmarked + open.rate * months.in_sixteenths
   claim result.size * marker_volume(rock) * 16 + unmarked == water
   claim unmarked < marker_volume(rock) * 16
   claim every number: Int {
@@ -137,7 +134,7 @@ fn release(open: OpenWell, rock: Rock, first: Int, edit unmarked: Size) -> List<
       == if first <= number < first + result.size { 1 } else { 0 }
   }
 
-  injected = open.rate * month_in_sixteenths
+  injected = open.rate * months.in_sixteenths
   dose = marker_volume(rock) * 16
   unmarked += injected
   var fresh = List<Departure>()

@@ -2,7 +2,7 @@
 import ./field { Rock, Site }
 import ./history { History }
 import ./plan { Plan }
-import ./schedule { Rate, Schedule }
+import ./schedule { Rate, Schedule, Shutdown }
 import ./well { Role }
 
 // Wells at steady rates, each given by its role, east, south and rate.
@@ -57,6 +57,24 @@ pub fn pair() -> Plan { in_a_row([(:injector, 700, 300), (:producer, 1300, 300)]
 pub fn ordinary_pair() -> Plan {
   var plan = pair()
   plan.rock = Rock { water_at_start: 20, oil_left_behind: 25 }
+  plan
+}
+
+// A lone producer that pumps the field's movable pores in ten months.
+pub fn fast_drain() -> Plan {
+  rock = Rock { thickness: 5, porosity: 10, water_at_start: 20, oil_left_behind: 30 }
+  steady_plan(rock, [(:producer, 1000, 600, 2000)])
+}
+
+// P1 drowns in its third year, and P2 gets its water years later.
+pub fn near_and_far() -> Plan {
+  steady_plan(Rock { water_at_start: 20, oil_left_behind: 25 }, [
+    (:injector, 600, 600, 400), (:producer, 850, 450, 60), (:producer, 1400, 600, 340),
+  ])
+}
+
+pub fn with_shutdown(take plan: Plan, from: Int, to: Int) -> Plan {
+  plan.reschedule(well.producer(1), it => it.add_shutdown(Shutdown { from, to }))
   plan
 }
 

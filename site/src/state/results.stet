@@ -53,7 +53,8 @@ fn work_on(edit run: History, wanted: Plan) -> Bool {
 // Most markers take one step a month, but one that's leaving or reaching a well takes dozens.
 fn last_months_work(run: History) -> Int {
   (before, after) = (run.floods[run.end() - 1].tally(), run.floods[run.end()].tally())
-  traced = run.floods[run.end()].gauges.sum(it => it.steps)
+  flood = run.floods[run.end()]
+  traced = flood.gauges.sum(it => it.steps) + flood.meters.sum(it => it.steps)
   steps = after.underground + 40 * (after.released - before.released) + traced
   steps * (4 + run.conditions[run.end() - 1].open.size)
 }

@@ -1,0 +1,16 @@
+// What has been pumped, by where it came from, in sixteenths of a cubic meter. Oil was in the field
+// at the start and water came from an injector, and neither has crossed the boundary.
+pub data Totals { oil: Size = 0, water: Size = 0, outside: Size = 0 }
+
+pub fn Totals.pumped(self) -> Size { @oil + @water + @outside }
+
+pub fn Totals.plus(self, more: Totals) -> Totals {
+  Totals { oil: @oil + more.oil, water: @water + more.water, outside: @outside + more.outside }
+}
+
+// None of the three has fallen.
+pub spec fn Totals.grows_from(self, before: Totals) -> Bool {
+  @oil >= before.oil and @water >= before.water and @outside >= before.outside
+}
+
+pub fn in_thousands(sixteenths: Int) -> F64 { F64(sixteenths) / 16_000.0 }
