@@ -4,7 +4,7 @@ import vectors { Vec2 }
 
 pub const width = 2000
 pub const height = 1200
-pub const area = width * height
+const area = width * height
 
 // Wells stay this far from the boundary.
 pub const setback = 40
@@ -82,7 +82,10 @@ pub fn Rock.movable_under(self, square_meters: Size) -> Size {
   square_meters * @thickness * @porosity * @movable_percent() / 10_000
 }
 
-// The field's pores less the water at start, in cubic meters.
+// The field's pores less the water at start. Like the totals, it's in sixteenths of a cubic meter.
 pub fn Rock.oil_in_place(self) -> Size {
-  area * @thickness * @porosity * (100 - @water_at_start) / 10_000
+  area * @thickness * @porosity * (100 - @water_at_start) / 10_000 * 16
 }
+
+// The part of that which a flood could win.
+pub fn Rock.movable_oil(self) -> Size { @movable_under(area) * 16 }

@@ -1,8 +1,8 @@
 // The whole field at one moment.
-import ./field
 import ./gauge { Gauge }
 import ./meter { Meter }
 import ./months { Time }
+import ./parcels { Parcels }
 import ./past { Past }
 import ./plan { Conditions }
 import ./plume { Plume }
@@ -17,6 +17,7 @@ pub type Flood {
   pub readonly swept: Sweep,
   pub readonly gauges: List<Gauge>,
   pub readonly meters: List<Meter>,
+  pub readonly parcels: Parcels,
   past: Past,
 }
   claim @plumes.size == well.max_injectors
@@ -32,7 +33,7 @@ pub fn Flood.new() -> Flood {
   plumes = List.filled_by(well.max_injectors, index => Plume(well.injector(index + 1)))
   gauges = List.filled_by(well.max_producers, index => Gauge(well.producer(index + 1)))
   meters = List.filled(well.max_producers, Meter())
-  Flood { plumes, swept: Sweep(), gauges, meters, past: Past() }
+  Flood { plumes, swept: Sweep(), gauges, meters, parcels: Parcels(), past: Past() }
 }
 
 pub spec fn Flood.follows(self, before: Flood, conditions: Conditions) -> Bool {
@@ -43,11 +44,8 @@ pub spec fn Flood.follows(self, before: Flood, conditions: Conditions) -> Bool {
 // Each producer's month has been added to its totals, and the field has given no oil that it lacks.
 pub spec fn Flood.meters_on_from(self, before: Flood, conditions: Conditions) -> Bool {
   (every index, it in @meters { it.follows(before.meters[index], conditions, @gauges[index]) })
-    and @oil() <= max(before.oil(), movable_oil(conditions))
+    and @oil() <= max(before.oil(), conditions.rock.movable_oil())
 }
-
-// In sixteenths of a cubic meter, as the totals are.
-fn movable_oil(conditions: Conditions) -> Size { conditions.rock.movable_under(field.area) * 16 }
 
 // What was swept stays so, and the cells that the markers are in now are swept too.
 pub spec fn Flood.sweeps_on_from(self, before: Flood, time: Time) -> Bool {
@@ -73,13 +71,15 @@ pub fn Flood.after(self, conditions: Conditions, time: Time) -> Flood {
   var past = @past
   past.add(conditions)
   gauges = @gauges.map(it => it.after(conditions, plumes, past))
-  Flood { plumes, swept, gauges, meters: @meters_after(conditions, gauges, past), past }
+  parcels = @parcels.after(conditions)
+  meters = @meters_after(conditions, gauges, parcels, past)
+  Flood { plumes, swept, gauges, meters, parcels, past }
 }
 
-fn Flood.meters_after(self, conditions: Conditions, gauges: [Gauge], past: Past) -> List<Meter> {
-  var meters = List<Meter>(), oil_left = max(movable_oil(conditions) - @oil(), 0)
+fn Flood.meters_after(self, conditions: Conditions, gauges: [Gauge], parcels: Parcels, past: Past) -> List<Meter> {
+  var meters = List<Meter>(), oil_left = max(conditions.rock.movable_oil() - @oil(), 0)
   for index, before in @meters {
-    meter = before.after(conditions, gauges[index], past, oil_left)
+    meter = before.after(conditions, gauges[index], parcels, past, oil_left)
     oil_left -= meter.totals.oil - before.totals.oil
     meters.push(meter)
   }

@@ -151,5 +151,5 @@ pub fn Forecast.water_cuts(self, producer: WellId, time: Time) -> List<Cut> {
 
 // The field's oil by that time, as a fraction of the oil in place.
 pub fn Forecast.recovery(self, time: Time) -> F64 {
-  F64(@at(time).field_totals().oil) / F64(@plan.rock.oil_in_place() * 16)
+  F64(@at(time).field_totals().oil) / F64(@plan.rock.oil_in_place())
 }

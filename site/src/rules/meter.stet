@@ -1,7 +1,9 @@
 // Splits all that one producer has pumped into oil, water and outside. Each month is split once, by
 // following some of its drops back, and is never revised.
+import ./field { Rock }
 import ./gauge { Gauge }
-import ./past { Past }
+import ./parcels { Parcels }
+import ./past { Past, Trace }
 import ./plan { Conditions }
 import ./totals { Totals }
 import ./months
@@ -22,12 +24,13 @@ pub spec fn Meter.follows(self, before: Meter, conditions: Conditions, gauge: Ga
     and (gauge.is_wet() or @totals.water == before.totals.water)
 }
 
-// The meter a month later. Its gauge and the past have already had that month, and the field has
-// only so much oil left to give.
+// The meter a month later. Its gauge, the parcels and the past have already had that month, and the
+// field has only so much oil left to give.
 pub fn Meter.after(
   self,
   conditions: Conditions,
   gauge: Gauge,
+  parcels: Parcels,
   past: Past,
   oil_left: Size,
 ) -> Meter {
@@ -38,7 +41,7 @@ pub fn Meter.after(
     else return Meter { ..self, steps: 0 }
   pumped = open.rate * months.in_sixteenths
   var steps = 0
-  drops = gauge.latest_drops(drops_for(pumped, @totals.pumped() + pumped), past, edit steps)
+  drops = @sample(pumped, gauge, past, edit steps)
 
   // Water that hasn't been seen to arrive is left out, and the other drops stand in for it.
   found = Totals {
@@ -47,9 +50,26 @@ pub fn Meter.after(
     outside: drops.count(it => not it.is_oil and it.source is none),
   }
 
-  oil = min(share(pumped, found.oil, found.pumped()), oil_left)
+  // If the totals have run a little high, the field's oil runs out early. A weak producer can least
+  // afford that error, so each leaves the others some of the last oil, by its own size.
+  spared = min(parcels.oil_underground(conditions.rock), @totals.pumped() / 100)
+  by_parcels = parcels.oil_won_by(gauge.producer, conditions.rock)
+  oil = min(@oil_in(pumped, found, by_parcels, conditions.rock), max(oil_left - spared, 0))
   water = share(pumped - oil, found.water, found.water + found.outside)
   Meter { totals: @totals.plus(Totals { oil, water, outside: pumped - oil - water }), steps }
+}
+
+// The oil in a month's pumping. The drops' small errors add up, and would come to matter to the
+// recovery. So once a producer has pumped a tenth of the movable pores, which is enough for its
+// parcels to be a fair count, it's drawn toward that count over each further tenth.
+fn Meter.oil_in(self, pumped: Size, found: Totals, by_parcels: Size, rock: Rock) -> Size {
+  claim result <= pumped
+
+  by_drops = share(pumped, found.oil, found.pumped())
+  tenth = rock.movable_oil() / 10
+  if by_drops == pumped or @totals.pumped() + pumped < tenth { return by_drops }
+  shortfall = by_parcels - @totals.oil - by_drops
+  (by_drops + shortfall * min(pumped, tenth) / tenth).clamp(0, pumped)
 }
 
 fn share(amount: Size, part: Size, whole: Size) -> Size {
@@ -63,8 +83,15 @@ fn share(amount: Size, part: Size, whole: Size) -> Size {
 const drops_for_a_lone_month = 200.0
 const fewest_drops = 8
 
-// A month matters by its share of all that has been pumped so far.
-fn drops_for(month: Size, so_far: Size) -> Int {
-  weight = (F64(month) / F64(so_far)).pow(2.0 / 3.0)
-  max((drops_for_a_lone_month * weight).ceil().to_int_clamped(), fewest_drops)
+// A month matters by its share of all that has been pumped so far. While that has all been oil,
+// half the drops are enough to show that it still is.
+fn Meter.sample(self, pumped: Size, gauge: Gauge, past: Past, edit steps: Int) -> List<Trace> {
+  weight = (F64(pumped) / F64(@totals.pumped() + pumped)).pow(2.0 / 3.0)
+  count = max((drops_for_a_lone_month * weight).ceil().to_int_clamped(), fewest_drops)
+  if @totals.oil == @totals.pumped() {
+    few = gauge.latest_drops(count / 2, past, edit steps)
+    if few.all(it => it.is_oil) { return few }
+  }
+
+  gauge.latest_drops(count, past, edit steps)
 }

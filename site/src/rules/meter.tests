@@ -21,11 +21,14 @@ fn is_about(found: Totals, oil: F64, water: F64, outside: F64) -> Bool {
   })
 }
 
-test Rock.oil_in_place {
-  Rock {}           => 4_800_000
-  Rock { water_at_start: 20, oil_left_behind: 25 } => 3_840_000
-  Rock { water_at_start: 40, oil_left_behind: 40 } => 2_880_000
-  fast_drain().rock => 960_000
+test "the oil in place is the field's pores less the water at start" {
+  (rock, thousands) = each(
+    (Rock {}, 4800.0),
+    (ordinary_pair().rock, 3840.0),
+    (Rock { water_at_start: 40, oil_left_behind: 40 }, 2880.0),
+    (fast_drain().rock, 960.0),
+  )
+  expect in_thousands(rock.oil_in_place()) == thousands
 }
 
 test "the pair pumps only oil until First water, and then the textbook's water" {

@@ -1,5 +1,6 @@
 // Checks the water cuts against a slow, plain model of the true share: the part of what a producer
 // pumped that came from an injector without crossing the boundary. It uses none of the page's flow.
+// The oil totals and the recovery are checked against the same model.
 import math { tau }
 import random
 import ./field { Point, Rock, Site }
@@ -36,18 +37,20 @@ fn velocity(springs: [Spring], at: Point) -> Point {
   sum
 }
 
+type Origin = field | outside | well(WellId)
+
 // Runs the flow backward in small steps, none of which goes past the start of a month.
-fn source_of(flows: [List<Spring>], start: Point, last_month: Int, part: F64) -> WellId? {
+fn origin_of(flows: [List<Spring>], start: Point, last_month: Int, part: F64) -> Origin {
   var at = start
   for month in reverse 0..=last_month {
     springs = flows[month]
     var left = if month == last_month { part } else { 1.0 }
     while left > 0.0 {
-      if not (0.0 <= at.x < 2000.0 and 0.0 <= at.y < 1200.0) { return none }
+      if not (0.0 <= at.x < 2000.0 and 0.0 <= at.y < 1200.0) { return :outside }
       var nearest = 100.0, top_speed = 0.0
       for it in springs {
         distance = (at - it.at).length_squared().sqrt()
-        if it.area > 0.0 and distance < 0.1 { return it.id }
+        if it.area > 0.0 and distance < 0.1 { return :well(it.id) }
         nearest = min(nearest, distance)
         top_speed += it.area.abs() / tau / distance
       }
@@ -58,15 +61,15 @@ fn source_of(flows: [List<Spring>], start: Point, last_month: Int, part: F64) ->
     }
   }
 
-  none
+  :field
 }
 
 const drops_a_month = 89
 
 // The drop starts so close to the well that its own pull is all that counts.
-fn source_pumped(flows: [List<Spring>], pump: Well, month: Int, part: F64, angle: F64) -> WellId? {
+fn origin_pumped(flows: [List<Spring>], pump: Well, month: Int, part: F64, angle: F64) -> Origin {
   radius = F64(pump.schedule.rate_in(month)) / 20_000.0
-  source_of(
+  origin_of(
     flows,
     pump.site.point() + Point { x: angle.cos(), y: angle.sin() } * radius,
     month,
@@ -86,7 +89,7 @@ fn true_shares(plan: Plan, pump: Well, time: Time, span: Int = 12) -> Map<WellId
     for index in 0..drops_a_month {
       angle = tau * (F64(index * 55) + F64(month * 7 % 12) / 12.0) / F64(drops_a_month)
       part = (F64(index) + 0.5) / F64(drops_a_month)
-      source = source_pumped(flows, pump, month, part, angle) else continue
+      :well(source) = origin_pumped(flows, pump, month, part, angle) else continue
       shares.get_or_insert(source, 0.0) += F64(rate) / F64(pumped * drops_a_month)
     }
   }
@@ -244,7 +247,7 @@ fn has_truly_come(plan: Plan, source: WellId, pump: Well, time: Time) -> Bool {
   flows = List.filled_by(time, month => springs_in(plan, month))
   for index in 0..4181 {
     angle = tau * F64(index * 2584) / 4181.0
-    if source_pumped(flows, pump, time - 1, 1.0, angle) == source { return true }
+    if origin_pumped(flows, pump, time - 1, 1.0, angle) == :well(source) { return true }
   }
 
   false
@@ -302,4 +305,94 @@ test "the markers that a producer captures are the water that it pumps" (seed: u
 
   captured = history_of(plan, until: 36).floods[36].tally().produced
   expect (F64(captured) - water).abs() <= 4.0 + water * 0.02
+}
+
+// Checks each total at every time from the producer's twelfth month of pumping on.
+fn expect_true_totals(forecast: Forecast, pump: Well, until: Time) {
+  flows = List.filled_by(until, month => springs_in(forecast.plan, month))
+  var oil = 0.0, water = 0.0, outside = 0.0, months_pumped = 0
+  for month in 0..until {
+    volume = F64(pump.schedule.rate_in(month)) * 365.25 / 12.0
+    if volume == 0.0 { continue }
+    months_pumped += 1
+    pumped = oil + water + outside + volume
+    (drops, turns) = if volume > pumped / 12.0 { (377, 233) } else { (21, 13) }
+    for index in 0..drops {
+      angle = tau * (F64(index * turns) + F64(month) * 2.0.sqrt()) / F64(drops)
+      match origin_pumped(flows, pump, month, (F64(index) + 0.5) / F64(drops), angle) {
+        :field => oil += volume / F64(drops)
+        :well(_) => water += volume / F64(drops)
+        :outside => outside += volume / F64(drops)
+      }
+    }
+
+    if months_pumped < 12 { continue }
+    found = forecast.at(month + 1).totals_of(pump.id)
+    for (amount, truth) in [(found.oil, oil), (found.water, water), (found.outside, outside)] {
+      expect (F64(amount) / 16.0 - truth).abs() <= pumped * 0.03
+    }
+  }
+}
+
+test "each total is within 3% of all that its producer has pumped" {
+  set_time_limit(3m)
+  var dice = random.new(each(0..12))
+  forecast = Forecast(drawn_plan_in_any_rock(edit dice))
+  for pump in forecast.plan.with_role(:producer) { expect_true_totals(forecast, pump, 240) }
+}
+
+// With the months and the wells both reversed, running the flow backward shows where oil goes.
+fn true_recovery(plan: Plan, time: Time) -> F64 {
+  flows = List.filled_by(time, age => {
+    springs_in(plan, time - 1 - age).map(it => Spring { ..it, area: -it.area })
+  })
+
+  var won = 0
+  for index in 0..2584 {
+    at = Point { x: F64(index) + 0.5, y: F64(index * 1597 % 2584) + 0.5 } / 2584.0
+    if origin_of(flows, Point { x: at.x * 2000.0, y: at.y * 1200.0 }, time - 1, 1.0) is :well(_) {
+      won += 1
+    }
+  }
+
+  oil = F64(100 - plan.rock.water_at_start)
+  F64(won) / 2584.0 * (oil - F64(plan.rock.oil_left_behind)) / oil
+}
+
+// Up to six strong producers and two weak injectors, anywhere in the thinnest rock.
+fn fast_flood(edit dice: random.Rng) -> Plan {
+  var plan = Plan()
+  plan.rock = Rock { thickness: 5, porosity: 10, water_at_start: dice.below(41) }
+  producers = 1 + dice.below(6)
+  for index in 0..producers + dice.below(3) {
+    (role, least) = if index < producers { (Role.producer, 1000) } else { (Role.injector, 20) }
+    track = Schedule.steady(up_to(edit dice, least, least * 2), from: dice.below(3) * 10)
+    site = Site { x: 40 + dice.below(1921), y: 40 + dice.below(1121) }
+    _ = plan.add(role, site, track) catch _ { continue }
+  }
+
+  plan
+}
+
+test "the recovery is within 2 points, even if the field is pumped many times over" {
+  set_time_limit(3m)
+  var dice = random.new(each(0..8))
+  plan = if each(true, false) { fast_flood(edit dice) } else { drawn_plan_in_any_rock(edit dice) }
+  forecast = Forecast(plan)
+  for time in [1 + dice.below(24), 240] {
+    expect (forecast.recovery(time) - true_recovery(plan, time)).abs() <= 0.02
+  }
+}
+
+// The last oil gathers between the strong producers, when the totals have nearly reached all of it.
+test "a weak producer still gets its oil as the field runs out" {
+  set_time_limit(3m)
+  rate = each(300, 500, 800)
+  plan = steady_plan(Rock { thickness: 5, porosity: 10 }, [
+    (:producer, 500, 400, rate),
+    (:producer, 1500, 450, rate),
+    (:producer, 950, 950, rate),
+    (:producer, 980, 600, 3),
+  ])
+  expect_true_totals(Forecast(plan), plan.wells[3], 120)
 }

@@ -55,6 +55,7 @@ fn last_months_work(run: History) -> Int {
   (before, after) = (run.floods[run.end() - 1].tally(), run.floods[run.end()].tally())
   flood = run.floods[run.end()]
   traced = flood.gauges.sum(it => it.steps) + flood.meters.sum(it => it.steps)
-  steps = after.underground + 40 * (after.released - before.released) + traced
+  carried = after.underground + flood.parcels.underground.size
+  steps = carried + 40 * (after.released - before.released) + traced
   steps * (4 + run.conditions[run.end() - 1].open.size)
 }
