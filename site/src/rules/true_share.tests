@@ -359,10 +359,12 @@ fn true_recovery(plan: Plan, time: Time) -> F64 {
   F64(won) / 2584.0 * (oil - F64(plan.rock.oil_left_behind)) / oil
 }
 
+const thinnest_rock = Rock { thickness: 5, porosity: 10 }
+
 // Up to six strong producers and two weak injectors, anywhere in the thinnest rock.
 fn fast_flood(edit dice: random.Rng) -> Plan {
   var plan = Plan()
-  plan.rock = Rock { thickness: 5, porosity: 10, water_at_start: dice.below(41) }
+  plan.rock = Rock { ..thinnest_rock, water_at_start: dice.below(41) }
   producers = 1 + dice.below(6)
   for index in 0..producers + dice.below(3) {
     (role, least) = if index < producers { (Role.producer, 1000) } else { (Role.injector, 20) }
@@ -384,15 +386,18 @@ test "the recovery is within 2 points, even if the field is pumped many times ov
   }
 }
 
+// By the drops alone, this one is over 2 points out.
+test "the recovery is true when the last oil comes in thin streaks" {
+  sites = [(200, 750), (1600, 1000), (100, 400), (1550, 850), (950, 1100), (600, 150)]
+  plan = steady_plan(thinnest_rock, sites.map(((x, y)) => (Role.producer, x, y, 2000)))
+  expect (Forecast(plan).recovery(240) - true_recovery(plan, 240)).abs() <= 0.01
+}
+
 // The last oil gathers between the strong producers, when the totals have nearly reached all of it.
 test "a weak producer still gets its oil as the field runs out" {
   set_time_limit(3m)
-  rate = each(300, 500, 800)
-  plan = steady_plan(Rock { thickness: 5, porosity: 10 }, [
-    (:producer, 500, 400, rate),
-    (:producer, 1500, 450, rate),
-    (:producer, 950, 950, rate),
-    (:producer, 980, 600, 3),
+  plan = steady_plan(thinnest_rock, [
+    (:producer, 400, 550, 300), (:producer, 1300, 200, 300), (:producer, 850, 375, 1),
   ])
-  expect_true_totals(Forecast(plan), plan.wells[3], 120)
+  expect_true_totals(Forecast(plan), plan.wells[2], 240)
 }
