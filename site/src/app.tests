@@ -92,7 +92,7 @@ test "neither the page nor a table is cut off, on a laptop or a phone" {
   tab = open_example("Shut-in producer")
   for width in [1280, 375] {
     tab.resize(width, 800)
-    for topic in ["Arrivals", "Sources", "Sweep"] {
+    for topic in ["Arrivals", "Sources", "Sweep", "Oil"] {
       tab.click(topic)
       expect not tab.overflows_horizontally(css("html"))
       expect tab.bounding_boxes(css("table")).all(it => it.x + it.width < F64(width))

@@ -2,8 +2,9 @@ import ./field { Rock }
 import ./forecast { Forecast }
 import ./months { Time }
 import ./samples { fast_drain, near_and_far, ordinary_pair, pair, with_shutdown }
-import ./totals { in_thousands }
 import ./well { producer }
+
+fn in_thousands(sixteenths: Int) -> F64 { F64(sixteenths) / 16_000.0 }
 
 fn totals_at(forecast: Forecast, number: Int, time: Time) -> Totals {
   forecast.at(time).totals_of(producer(number))

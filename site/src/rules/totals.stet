@@ -12,5 +12,3 @@ pub fn Totals.plus(self, more: Totals) -> Totals {
 pub spec fn Totals.grows_from(self, before: Totals) -> Bool {
   @oil >= before.oil and @water >= before.water and @outside >= before.outside
 }
-
-pub fn in_thousands(sixteenths: Int) -> F64 { F64(sixteenths) / 16_000.0 }

@@ -6,7 +6,7 @@ import ../rules/months { Time }
 import ../rules/well { WellId }
 import ../state/playback
 import ../state/results
-import ./chips { WellChip, as_percent }
+import ./chips { TimeLink, WellChip, as_percent }
 
 data Row { producer: Int, first_water: Time?, water_cut: F64? }
 Row is fields.Fields
@@ -78,10 +78,4 @@ view ListedArrival(arrival: FirstArrival) {
     <WellChip id={arrival.producer}/>
     if is_ahead { <small>" still to come"</small> }
   </li>
-}
-
-view TimeLink(time: Time) {
-  <button class="link" data-tip="Move the playhead here" on.click={playback.seek(time)}>
-    {months.label(time)}
-  </button>
 }

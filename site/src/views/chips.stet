@@ -1,9 +1,25 @@
 // Small pieces that the reports share.
+import ../rules/months { Time }
 import ../rules/well { WellId }
+import ../state/playback
 
 pub view WellChip(id: WellId) {
   <span class="well-chip" data-well={id.name()}>{id.name()}</span>
 }
+
+pub view TimeLink(time: Time) {
+  <button class="link" data-tip="Move the playhead here" on.click={playback.seek(time)}>
+    {months.label(time)}
+  </button>
+}
+
+// A volume in thousands of m³, to one decimal place.
+pub fn as_thousands(sixteenths: Int) -> Text {
+  hundreds = (sixteenths + 800) / 1600
+  "{(hundreds / 10).with_commas()}.{hundreds % 10}"
+}
+
+expect [0, 49, 50, 999_950].map(it => as_thousands(it * 16)) == ["0.0", "0.0", "0.1", "1,000.0"]
 
 // Rounding never turns a little into nothing, or nearly all into all.
 pub fn as_percent(fraction: F64) -> Text {

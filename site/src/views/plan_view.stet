@@ -24,6 +24,7 @@ pub view PlanView() {
           :arrivals => { <layers.Pools/> <layers.Markers/> }
           :sources => { <layers.Pools/> <layers.Routes/> }
           :sweep => { <layers.SweptBands/> <layers.NeverSwept/> }
+          :oil => <layers.Pools/>
         }
       </svg>
       if report.topic == :sweep { <PatchNumbers/> }

@@ -1,0 +1,64 @@
+// How much of what has been pumped is oil, and how much of the field's oil that is.
+import fields
+import extra/data_table { column }
+import ../rules/months
+import ../rules/totals { Totals }
+import ../state/playback
+import ../state/results
+import ./chips { WellChip, as_thousands }
+import ../rules/well
+
+pub view OilReport() {
+  <dl class="figures">
+    <div>
+      <dt>"Recovery by {months.label(playback.time)}"</dt>
+      <dd><b>"{(results.latest.recovery(playback.time) * 100.0).to_fixed(1)}%"</b></dd>
+    </div>
+    <div>
+      <dt>"Oil in place, thousand m³"</dt>
+      <dd><b>{as_thousands(results.latest.plan.rock.oil_in_place())}</b></dd>
+    </div>
+  </dl>
+  <h2>"Pumped by {months.label(playback.time)}, thousand m³"</h2>
+  <Pumped/>
+  <p class="note">
+    "Outside was drawn in over the boundary. It could be oil or water, and counts as neither."
+  </p>
+}
+
+// The field's row has no producer.
+data Row { producer: Int?, oil: Int, water: Int, outside: Int }
+Row is fields.Fields
+
+fn row_of(producer: Int?, pumped: Totals) -> Row {
+  Row { producer, oil: pumped.oil, water: pumped.water, outside: pumped.outside }
+}
+
+view Pumped() {
+  live rows = results.latest.plan.with_role(:producer)
+      .map(it => row_of(it.id.number, results.now.totals_of(it.id)))
+    + [row_of(none, results.now.field_totals())]
+
+  live columns = [
+    column("producer", "Well", sortable: false),
+    column("oil", "Oil", sortable: false),
+    column("water", "Water", sortable: false),
+    column("outside", "Outside", sortable: false),
+  ]
+  live table = data_table.table(@rows, row => "{row.producer else 0}", @columns)
+
+  <data_table.Table table={@table} label="Pumped" class="pumped" cards={false}>
+    view cell(row, field) {
+      match field {
+        "producer" => if row.producer is some(number) {
+          <WellChip id={well.producer(number)}/>
+        } else {
+          "Field"
+        }
+        "oil" => "{as_thousands(row.oil)}"
+        "water" => "{as_thousands(row.water)}"
+        else => "{as_thousands(row.outside)}"
+      }
+    }
+  </data_table.Table>
+}
