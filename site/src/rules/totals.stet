@@ -4,6 +4,15 @@ pub data Totals { oil: Size = 0, water: Size = 0, outside: Size = 0 }
 
 pub fn Totals.pumped(self) -> Size { @oil + @water + @outside }
 
+// What has been pumped since the totals were those.
+pub fn Totals.since(self, earlier: Totals) -> Totals {
+  Totals {
+    oil: @oil - earlier.oil,
+    water: @water - earlier.water,
+    outside: @outside - earlier.outside,
+  }
+}
+
 pub fn Totals.plus(self, more: Totals) -> Totals {
   Totals { oil: @oil + more.oil, water: @water + more.water, outside: @outside + more.outside }
 }

@@ -6,6 +6,7 @@ import ../rules/totals { Totals }
 import ../state/playback
 import ../state/results
 import ./chips { WellChip, as_thousands }
+import ./oil_chart { OilChart }
 import ../rules/well
 
 pub view OilReport() {
@@ -19,6 +20,7 @@ pub view OilReport() {
       <dd><b>{as_thousands(results.latest.plan.rock.oil_in_place())}</b></dd>
     </div>
   </dl>
+  <OilChart/>
   <h2>"Pumped by {months.label(playback.time)}, thousand m³"</h2>
   <Pumped/>
   <p class="note">
