@@ -76,7 +76,13 @@ pub fn Flood.after(self, conditions: Conditions, time: Time) -> Flood {
   Flood { plumes, swept, gauges, meters, parcels, past }
 }
 
-fn Flood.meters_after(self, conditions: Conditions, gauges: [Gauge], parcels: Parcels, past: Past) -> List<Meter> {
+fn Flood.meters_after(
+  self,
+  conditions: Conditions,
+  gauges: [Gauge],
+  parcels: Parcels,
+  past: Past,
+) -> List<Meter> {
   var meters = List<Meter>(), oil_left = max(conditions.rock.movable_oil() - @oil(), 0)
   for index, before in @meters {
     meter = before.after(conditions, gauges[index], parcels, past, oil_left)

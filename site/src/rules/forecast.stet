@@ -1,12 +1,14 @@
 // A forecast is a plan with its finished history, and says whose water reaches which producer.
+import ./closing { cut_of }
 import ./field { Site }
 import ./flood { Flood }
 import ./history { History }
 import ./link { Link, are_links_of, captures, links_in }
 import ./mix { Cut }
-import ./months { Time }
+import ./months { Month, Time }
 import ./plan { Plan }
-import ./well { WellId }
+import ./schedule { Rate }
+import ./well { Well, WellId }
 
 pub type Forecast {
   pub readonly plan: Plan,
@@ -36,6 +38,16 @@ pub fn Forecast.at(self, time: Time) -> Frozen<Flood> { @run.floods[time] }
 
 pub fn Forecast.site_of(self, id: WellId) -> Site {
   @plan.find(id)?.site else panic("the well isn't in this forecast's plan")
+}
+
+pub fn Forecast.is_closed(self, id: WellId, time: Time) -> Bool { @run.closed[time].has(id) }
+
+// When the water-cut limit closes a producer.
+pub fn Forecast.closing(self, id: WellId) -> Time? { @run.closed.find_where(it => it.has(id)) }
+
+// The rate at which a well really flows in that month.
+pub fn Forecast.rate_in(self, of: Well, month: Month) -> Rate {
+  if @is_closed(of.id, month) { 0 } else { of.schedule.rate_in(month) }
 }
 
 // The end of the first month in which an injector's water is found in what a producer pumps.
@@ -134,14 +146,17 @@ pub fn Forecast.water_cut(self, producer: WellId, time: Time) -> F64? {
 
   // There's a figure just when the well is flowing, and has pumped something to take a share of.
   claim every it in @plan.wells {
-    is_flowing = it.schedule.rate_in(min(time, months.horizon - 1)) > 0
+    is_flowing =
+      it.schedule.rate_in(min(time, months.horizon - 1)) > 0 and not @is_closed(it.id, time)
     has_pumped = any month in max(time - 12, 0)..time { it.schedule.rate_in(month) > 0 }
     if it.id == producer { (result is not none) == (is_flowing and has_pumped) }
   }
 
   if not @run.conditions[min(time, months.horizon - 1)].is_open(producer) { return none }
-  if not @run.conditions[max(time - 12, 0)..time].any(it => it.is_open(producer)) { return none }
-  @at(time).gauge_of(producer).mix().water_cut()
+
+  // A closing at the very end has no month to be left out of.
+  if @is_closed(producer, time) { return none }
+  cut_of(producer, @at(time), @run.conditions[..time])
 }
 
 // Each injector's part of what a producer pumped in the year before `time`.

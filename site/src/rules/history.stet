@@ -1,13 +1,18 @@
 // The flood at every moment so far. Scrubbing only looks a moment up, and after an edit only the
 // months from the first one that differs are worked out again.
+import ./closing { closed_after }
 import ./flood { Flood }
-import ./months { Time }
+import ./months { Month, Time }
 import ./plan { Conditions, Plan }
+import ./well { WellId }
 
 pub type History {
   pub readonly conditions: List<Conditions>,
   pub readonly floods: List<Frozen<Flood>>,
+  // The producers that the limit has closed by each time. They're left out of the conditions.
+  pub readonly closed: List<List<WellId>>,
 }
+  claim @closed.size == @floods.size and @closed[0].is_empty()
   claim @conditions.size <= months.horizon and @floods.size == @conditions.size + 1
   claim identical(@floods[0], Frozen.of(Flood()))
   claim every month, it in @conditions {
@@ -19,7 +24,9 @@ pub type History {
   }
   claim every month, it in @conditions { @floods[month + 1].meters_on_from(@floods[month], it) }
 
-pub fn History.new() -> History { History { conditions: [], floods: [Frozen.of(Flood())] } }
+pub fn History.new() -> History {
+  History { conditions: [], floods: [Frozen.of(Flood())], closed: [[]] }
+}
 
 // How many months have been worked out.
 pub fn History.end(self) -> Time { @conditions.size }
@@ -27,7 +34,19 @@ pub fn History.end(self) -> Time { @conditions.size }
 pub fn History.is_complete(self) -> Bool { @end() == months.horizon }
 
 pub spec fn History.is_of(self, plan: Plan) -> Bool {
-  every month, it in @conditions { it == plan.conditions_in(month) }
+  every month, it in @conditions {
+    it == @conditions_under(plan, month) and @closed[month + 1] == @closed_under(plan, month + 1)
+  }
+}
+
+// What the plan does in that month, once these closings have had their say.
+pub fn History.conditions_under(self, plan: Plan, month: Month) -> Conditions {
+  plan.conditions_in(month).without(@closed[month])
+}
+
+// What the plan would have closed by that time, if all had gone like this until then.
+pub fn History.closed_under(self, plan: Plan, time: Time) -> List<WellId> {
+  closed_after(@closed[time - 1], plan, @floods[time], @conditions[..time])
 }
 
 // Works out one more month.
@@ -37,21 +56,26 @@ pub fn History.extend(edit self, plan: Plan) {
   claim if (old self).is_of(plan) { @is_of(plan) }
 
   month = @end()
-  next = plan.conditions_in(month)
+  next = @conditions_under(plan, month)
   @floods.push(Frozen.of(@floods[month].after(next, month + 1)))
   @conditions.push(next)
+  @closed.push(closed_after(@closed[month], plan, @floods[month + 1], @conditions[..month + 1]))
 }
 
-// Forgets the first month that this plan would change, and all that came after.
+// Forgets the first month that this plan would change, and all that came after. The closings until
+// then are worked out afresh.
 pub fn History.rewind_for(edit self, plan: Plan) {
   claim @is_of(plan)
-  claim @end() == old @end() or (old @conditions)[@end()] != plan.conditions_in(@end())
+  claim @end() == old @end() or (old @conditions)[@end()] != @conditions_under(plan, @end())
 
   for month in 0..@conditions.size {
-    if @conditions[month] != plan.conditions_in(month) {
+    if @conditions[month] != @conditions_under(plan, month) {
       @conditions.truncate(month)
       @floods.truncate(month + 1)
+      @closed.truncate(month + 1)
       return
     }
+
+    @closed[month + 1] = @closed_under(plan, month + 1)
   }
 }

@@ -1,7 +1,10 @@
 import ./field { Rock }
 import ./forecast { Forecast }
 import ./months { Time }
-import ./samples { fast_drain, near_and_far, ordinary_pair, pair, with_shutdown }
+import ./samples {
+  fast_drain, limited_flood, markerless_flood, near_and_far, ordinary_pair, pair, with_limit,
+  with_shutdown,
+}
 import ./well { producer }
 
 fn in_thousands(sixteenths: Int) -> F64 { F64(sixteenths) / 16_000.0 }
@@ -71,4 +74,15 @@ test "each producer has totals of its own, and the field has their sums" {
   end = Forecast(near_and_far()).at(240)
   (near, far) = (end.totals_of(producer(1)), end.totals_of(producer(2)))
   expect is_about(near, 34.0, 405.0, 0.0) and end.field_totals() == near.plus(far)
+}
+
+test "a closing ends one producer's totals, and sends its water to the other" {
+  forecast = Forecast(limited_flood())
+  expect is_about(totals_at(forecast, 1, 240), 33.0, 20.0, 0.0)
+  expect is_about(totals_at(forecast, 2, 240), 1580.0, 795.0, 109.0)
+}
+
+test "a producer that reopens under water pumps one month of it before it closes" {
+  forecast = Forecast(with_limit(with_shutdown(markerless_flood(), 180, 228), 90))
+  expect figures(totals_at(forecast, 1, 240)) == ["27.4", "0.2", "0.0"]
 }

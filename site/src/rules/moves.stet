@@ -99,7 +99,7 @@ fn shift_keyframe(edit track: Schedule, index: Size, later: Int, higher: F64) {
 
 pub fn delete(edit edited: Plan, id: WellId, piece: Piece) {
   claim if piece == :site {
-    edited.rock == (old edited).rock
+    edited.has_settings_of(old edited)
       and edited.wells == (old edited).wells.filter(it => it.id != id)
   } else {
     edited.differs_only_in_schedule(old edited, id) and every index, it in (old edited).wells {

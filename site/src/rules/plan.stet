@@ -1,4 +1,5 @@
-// A plan is everything that the engineer decides: the rock, the wells and their schedules.
+// A plan is everything that the engineer decides: the rock, the wells, their schedules and the
+// water-cut limit.
 import json { Json }
 import ./field { Rock, Site }
 import ./months { Month, Time, horizon }
@@ -10,7 +11,17 @@ pub const spacing = 60
 
 pub type Refusal = too_close(WellId) | too_many(Role)
 
-pub type Plan { pub rock: Rock = Rock {}, pub readonly wells: List<Well> = [] }
+pub const min_cut_limit = 50
+pub const max_cut_limit = 99
+
+// A producer closes for good once its water cut comes to this percentage.
+pub type CutLimit = Int where min_cut_limit <= it <= max_cut_limit
+
+pub type Plan {
+  pub rock: Rock = Rock {},
+  pub readonly wells: List<Well> = [],
+  pub cut_limit: CutLimit? = none,
+}
   // allow(slow-guard): There are only 20 ids, so a longer list fails by its 21st well.
   claim every later in 0..@wells.size {
     every earlier in 0..later {
@@ -26,6 +37,11 @@ pub fn Plan.new() -> Plan { Plan {} }
 
 pub fn Plan.find(self, id: WellId) -> Well? { @wells.first_where(it => it.id == id) }
 
+// Whether all but the wells is the same in both.
+pub spec fn Plan.has_settings_of(self, other: Plan) -> Bool {
+  @rock == other.rock and @cut_limit == other.cut_limit
+}
+
 // The wells of one role, in the order of their numbers.
 pub fn Plan.with_role(self, role: Role) -> List<Well> {
   @wells.filter(it => it.id.role == role).sorted_by(it => it.id.number)
@@ -37,7 +53,7 @@ pub fn Plan.add(edit self, role: Role, site: Site, take track: Schedule) -> Well
     identical(self, old self)
   } else {
     result.role == role
-      and @rock == old @rock
+      and @has_settings_of(old self)
       and @wells == old @wells + [Well { id: result, site, schedule: track }]
   }
 
@@ -54,7 +70,7 @@ pub fn Plan.add(edit self, role: Role, site: Site, take track: Schedule) -> Well
 
 pub fn Plan.move(edit self, id: WellId, site: Site) {
   claim fails == any it in old @wells { it.id != id and not are_apart(it.site, site) }
-  claim @rock == old @rock and @wells.size == (old @wells).size
+  claim @has_settings_of(old self) and @wells.size == (old @wells).size
   claim every index, it in old @wells {
     @wells[index] == if succeeds and it.id == id { Well { ..it, site } } else { it }
   }
@@ -70,13 +86,16 @@ pub fn Plan.reschedule(edit self, id: WellId, change: fn(edit Schedule)) {
 }
 
 pub spec fn Plan.differs_only_in_schedule(self, before: Plan, id: WellId) -> Bool {
-  @rock == before.rock and @wells.size == before.wells.size and every index, it in before.wells {
-    @wells[index] == if it.id == id { Well { ..it, schedule: @wells[index].schedule } } else { it }
-  }
+  @has_settings_of(before)
+    and @wells.size == before.wells.size
+    and every index, it in before.wells {
+      @wells[index]
+        == if it.id == id { Well { ..it, schedule: @wells[index].schedule } } else { it }
+    }
 }
 
 pub fn Plan.remove(edit self, id: WellId) {
-  claim @rock == old @rock and @wells == (old @wells).filter(it => it.id != id)
+  claim @has_settings_of(old self) and @wells == (old @wells).filter(it => it.id != id)
 
   @wells.retain(it => it.id != id)
 }
@@ -103,6 +122,18 @@ pub spec fn Conditions.rate_of(self, id: WellId) -> Int {
   @open.first_where(it => it.id == id)?.rate else 0
 }
 
+// The same month, with those wells shut.
+pub fn Conditions.without(self, closed: [WellId]) -> Conditions {
+  claim result.rock == @rock
+  claim every id: WellId { result.is_open(id) == (@is_open(id) and not closed.has(id)) }
+  claim every id: WellId {
+    result.rate_of(id) == if closed.has(id) { 0 } else { @rate_of(id) }
+  }
+
+  Conditions { rock: @rock, open: @open.filter(it => not closed.has(it.id)) }
+}
+
+// What the schedules ask for, whatever has closed.
 pub fn Plan.conditions_in(self, month: Month) -> Conditions {
   claim result.rock == @rock
   claim every it in @wells { result.rate_of(it.id) == it.schedule.rate_in(month) }
@@ -123,7 +154,7 @@ pub fn if_open(candidate: Well, month: Month) -> OpenWell? {
   if rate == 0 { none } else { OpenWell { id: candidate.id, site: candidate.site, rate } }
 }
 
-// The first month in which the water could tell the two plans apart.
+// The first month in which the water could tell the two plans apart, their limits aside.
 pub fn first_difference(one: Plan, other: Plan) -> Month? {
   claim every month in 0..(result else horizon) {
     one.conditions_in(month) == other.conditions_in(month)
@@ -140,7 +171,7 @@ pub fn first_difference(one: Plan, other: Plan) -> Month? {
 
 // The plans differ in nothing but their rates from that time on.
 pub spec fn are_alike_until(plan: Plan, edited: Plan, time: Time) -> Bool {
-  plan.rock == edited.rock
+  plan.has_settings_of(edited)
     and every month in 0..time { flow_alike(plan.wells, edited.wells, month) }
 }
 

@@ -1,8 +1,8 @@
 // Plans and helpers that several files' tests share.
 import ./field { Rock, Site }
 import ./history { History }
-import ./plan { Plan }
-import ./schedule { Rate, Schedule, Shutdown }
+import ./plan { CutLimit, Plan }
+import ./schedule { Keyframe, Rate, Schedule, Shutdown }
 import ./well { Role }
 
 // Wells at steady rates, each given by its role, east, south and rate.
@@ -75,6 +75,22 @@ pub fn near_and_far() -> Plan {
 
 pub fn with_shutdown(take plan: Plan, from: Int, to: Int) -> Plan {
   plan.reschedule(well.producer(1), it => it.add_shutdown(Shutdown { from, to }))
+  plan
+}
+
+pub fn with_limit(take plan: Plan, limit: CutLimit?) -> Plan {
+  plan.cut_limit = limit
+  plan
+}
+
+// The limit closes P1 in its third year.
+pub fn limited_flood() -> Plan { with_limit(near_and_far(), 80) }
+
+// The same, but P1's keyframes step up to 500 m³ a day at ten years.
+pub fn limited_step() -> Plan {
+  var plan = limited_flood()
+  step = Keyframe { month: 120, rate: 500, approach: :step }
+  plan.reschedule(well.producer(1), it => it.set_keyframe(step))
   plan
 }
 
