@@ -1,5 +1,6 @@
 import test_tabs { BrowserTab, css, open_tab, wait }
-import ../driver { open_file, open_pair, open_saved }
+import ../driver { enter, open_file, open_pair, open_plan, open_saved, settle }
+import ../rules/samples { near_and_far }
 
 with test_tabs
 
@@ -27,11 +28,45 @@ test "a file that breaks a plan's rules changes nothing" {
       good.replace("1300", "700"),
       good.replace("producer", "injector"),
       good.replace(":300", ":-300"),
+      good.replace(`"water_at_start":0`, `"water_at_start":41`),
+      good.replace(`"oil_left_behind":0`, `"oil_left_behind":-1`),
+      good.replace(`"wells"`, `"cut_limit":49,"wells"`),
+      good.replace(`"wells"`, `"cut_limit":100,"wells"`),
+      good.replace(`"wells"`, `"cut_limit":80.5,"wells"`),
       good.replace(`"keyframes":[`, `"keyframes":[{"month":9,"rate":1,"approach":"ramp"},`),
     ),
   )
   expect tab.is_visible("That file isn't a water flood plan.")
   expect tab.texts(css(".pin")) == ["I1", "P1"]
+}
+
+fn new_entries(tab: BrowserTab) -> List<Text> {
+  ["Water at start (%)", "Oil left behind (%)", "Water-cut limit (%)"].map(it => tab.value(it))
+}
+
+test "the rock and the limit outlast a reload, and go in the file" {
+  set_time_limit(3m)
+  tab = open_plan(near_and_far())
+  enter(tab, "Water-cut limit (%)", "80")
+  tab.reload()
+  tab.click("Download")
+  other = open_tab("/", browser: "colleague")
+  open_file(other, tab.downloads()[0].text())
+  for it in [tab, other] {
+    settle(it)
+    expect new_entries(it) == ["20", "25", "80"]
+    expect it.texts(css(".first-water td"))[3] == "no flow"
+  }
+}
+
+test "a plan from before there were such entries has 0, 0 and no limit" {
+  earlier = `{"rock":{"thickness":12,"porosity":20},"wells":[]}`
+  saved = open_saved(earlier)
+  opened = open_tab("/", browser: "colleague")
+  open_file(opened, "\{\"water_flood_plan\":{earlier}}")
+  for it in [saved, opened] {
+    expect it.value("Thickness (m)") == "12" and new_entries(it) == ["0", "0", ""]
+  }
 }
 
 test "another tab's edit shows here, and can't be erased by Undo" {

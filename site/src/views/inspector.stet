@@ -1,11 +1,12 @@
-// Exact figures for the selected well, or for the rock if no well is selected.
+// Exact figures for the selected well, or for the rock and the limit if no well is selected.
 import icons { Icon }
 import ../rules/field { Site }
 import ../rules/well { Role, Well }
 import ../state/editor
 import ../state/playback
-import ./number_field { NumberField }
+import ./number_field { NumberField, OptionalNumberField }
 import ./schedule_form { Keyframes, Shutdowns }
+import ../rules/plan
 
 pub view Inspector() {
   <aside class="inspector" aria-label="Inspector" tabindex="-1">
@@ -108,6 +109,19 @@ view FieldForm() {
         least={0}
         most={field.max_unmoving}
         on.pick={editor.change(it => it.rock.oil_left_behind = value)}
+      />
+    </label>
+  </div>
+  <h2>"Closing drowned producers"</h2>
+  <div class="pair">
+    <label>
+      "Water-cut limit (%)"
+      <OptionalNumberField
+        label="Water-cut limit (%)"
+        number={editor.current.cut_limit}
+        least={plan.min_cut_limit}
+        most={plan.max_cut_limit}
+        on.pick={editor.change(it => it.cut_limit = value)}
       />
     </label>
   </div>

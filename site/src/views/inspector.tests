@@ -3,7 +3,7 @@ import test_tabs { BrowserTab, css, open_blank_tab, role, wait }
 import ../driver { enter, open_example, open_pair, open_saved, settle }
 import ../rules/field { Rock }
 import ../rules/months
-import ../rules/samples { in_a_row, pair, steady_plan }
+import ../rules/samples { in_a_row, pair, steady_plan, with_limit }
 import ../rules/schedule { Keyframe }
 import ../rules/well { producer }
 
@@ -289,6 +289,10 @@ test "a refused number gets its field's range, and changes nothing" {
     ("Porosity (%)", "41", "10 to 40"),
     ("Water at start (%)", "41", "0 to 40"),
     ("Oil left behind (%)", "-1", "0 to 40"),
+    ("Water-cut limit (%)", "49", "50 to 99"),
+    ("Water-cut limit (%)", "100", "50 to 99"),
+    ("Water-cut limit (%)", "80.5", "50 to 99"),
+    ("Water-cut limit (%)", "abc", "50 to 99"),
   )
   if not tab.is_visible(label) { tab.click("I1 track") }
   expect_refused(tab, label, typed, range)
@@ -342,6 +346,44 @@ test "each number field takes both ends of its range, as people write them, and 
     tab.click(step)
     expect tab.value(label) == shown
   }
+}
+
+const limit_field = "Water-cut limit (%)"
+
+test "the limit takes both ends of its range or a blank, and follows Undo" {
+  set_time_limit(3m)
+  tab = open_field(limit_field)
+  for typed in [" 50 ", "99", " "] { enter(tab, limit_field, typed) }
+  expect tab.value(limit_field) == ""
+  for shown in ["99", "50", ""] {
+    tab.click("Undo")
+    expect tab.value(limit_field) == shown
+  }
+
+  expect tab.is_disabled("Undo")
+}
+
+test "a refused entry doesn't blank a limit, however it's left" {
+  set_time_limit(3m)
+  tab = open_saved(json.encode(with_limit(in_a_row([(:producer, 1000, 140)]), 80)))
+  for typed in ["49", "100", "80.5", "8e1", "abc", "9".repeat(30)] {
+    for key in ["enter", "tab"] {
+      tab.type(limit_field, typed)
+      tab.press(key)
+      expect tab.is_visible("{limit_field} has to be blank, or a whole number from 50 to 99.")
+      expect tab.value(limit_field) == "80" and tab.is_disabled("Undo")
+      wait(1m)
+    }
+  }
+}
+
+test "a typed limit is kept when a click takes its field away" {
+  set_time_limit(3m)
+  tab = open_field(limit_field)
+  tab.type(limit_field, "75")
+  press_on(tab, "P1 track")
+  tab.click("Deselect")
+  expect tab.value(limit_field) == "75"
 }
 
 test "a refused entry gets its range when a click takes its field away" {

@@ -1,4 +1,4 @@
-// A field for a whole number, which gives its range if an entry is refused.
+// Fields for a whole number, which give their range if an entry is refused.
 import widgets/toasts
 
 pub view NumberField(label: Str, number: Int, least: Int, most: Int, on.pick: Int) {
@@ -16,10 +16,34 @@ pub view NumberField(label: Str, number: Int, least: Int, most: Int, on.pick: In
     if replace(edit @typed, number) is some(entry) and least <= entry <= most {
       on.pick(entry)
     } else {
-      range = "{least.with_commas()} to {most.with_commas()}"
-      toasts.show("{label} has to be a whole number from {range}.")
+      toasts.show("{label} has to be {whole_number(least, most)}.")
     }
   }
 
   <input aria-label={label} inputmode="numeric" value={edit @typed} on.change={enter()}/>
+}
+
+// This one reads its own text, since to a tied field a blank is the same as "abc".
+pub view OptionalNumberField(label: Str, number: Int?, least: Int, most: Int, on.pick: Int?) {
+  fn enter(text: Str) {
+    if text.is_blank() {
+      on.pick(none)
+    } else if text.trim().to_int() is some(entry) and least <= entry <= most {
+      on.pick(entry)
+    } else {
+      toasts.show("{label} has to be blank, or {whole_number(least, most)}.")
+    }
+  }
+
+  <input
+    aria-label={label}
+    inputmode="numeric"
+    placeholder="none"
+    value={number.map(it => "{it}") else ""}
+    on.change={enter(value)}
+  />
+}
+
+fn whole_number(least: Int, most: Int) -> Text {
+  "a whole number from {least.with_commas()} to {most.with_commas()}"
 }
