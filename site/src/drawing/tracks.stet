@@ -33,7 +33,7 @@ pub data Band { key source: WellId, path: Text }
 // The water in a producer's rate. Each band reaches down to zero, and the tallest comes first, so
 // that they stack when they're painted in order.
 pub fn water_bands(result: Forecast, producer: WellId) -> List<Band> {
-  track = result.plan.find(producer)?.schedule else return []
+  pump = result.plan.find(producer) else return []
   cuts = List.filled_by(horizon, month => result.water_cuts(producer, month + 1))
   sources = result.plan.with_role(:injector)
     .map(it => it.id)
@@ -41,7 +41,7 @@ pub fn water_bands(result: Forecast, producer: WellId) -> List<Band> {
   sources.reversed().map(source => {
     path = area(month => {
       stacked = cuts[month].filter(it => it.source.number <= source.number)
-      whole_rate(stacked.sum(it => it.fraction) * F64(track.rate_in(month)))
+      whole_rate(stacked.sum(it => it.fraction) * F64(result.rate_in(pump, month)))
     })
 
     Band { source, path }

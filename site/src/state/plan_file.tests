@@ -55,7 +55,7 @@ test "the rock and the limit outlast a reload, and go in the file" {
   for it in [tab, other] {
     settle(it)
     expect new_entries(it) == ["20", "25", "80"]
-    expect it.texts(css(".first-water td"))[3] == "no flow"
+    expect it.texts(css("[data-well=P1] .closing")) == ["Closed at 2y 5m"]
   }
 }
 

@@ -4,6 +4,8 @@ import ../rules/history { History }
 import ../rules/months { horizon }
 import ../rules/patches
 import ../rules/plan { Plan }
+import ../rules/schedule { Rate }
+import ../rules/well { Well }
 import ./editor
 import ./playback
 
@@ -18,6 +20,13 @@ pub live is_stale = @latest.plan != editor.current
 pub live now = @latest.at(playback.time)
 pub live first_arrivals = @latest.first_arrivals()
 pub live never_swept = patches.find(cell => @latest.at(horizon).swept.is_swept(cell))
+
+pub fn is_closed_now(of: Well) -> Bool { @latest.is_closed(of.id, playback.time) }
+
+// The rate at the playhead. It follows an edit at once, though the closings have to be waited for.
+pub fn rate_now(of: Well) -> Rate {
+  if is_closed_now(of) { 0 } else { of.schedule.rate_in(playback.month) }
+}
 
 task follow_plan {
   loop {

@@ -33,6 +33,9 @@ pub view Help() {
             "Click a well, a keyframe or a shutdown, and the arrow keys nudge it. Delete removes it."
           </li>
           <li>"A producer's track and ring fill with the colors of the water that it pumps."</li>
+          <li>
+            "A gray stretch with a lock is a producer that the water-cut limit has closed for good."
+          </li>
         </ul>
       </div>
       <div><h3>"Keys"</h3><shortcuts.Sheet commands={commands.all}/></div>

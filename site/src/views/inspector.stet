@@ -3,10 +3,11 @@ import icons { Icon }
 import ../rules/field { Site }
 import ../rules/well { Role, Well }
 import ../state/editor
-import ../state/playback
+import ../state/results
 import ./number_field { NumberField, OptionalNumberField }
 import ./schedule_form { Keyframes, Shutdowns }
 import ../rules/plan
+import ../rules/months
 
 pub view Inspector() {
   <aside class="inspector" aria-label="Inspector" tabindex="-1">
@@ -58,6 +59,9 @@ view WellForm(well: Well) {
       />
     </label>
   </div>
+  if results.latest.closing(well.id) is some(time) {
+    <p class="note">"The water-cut limit closes it for good at {months.label(time)}."</p>
+  }
   <Keyframes well={well}/>
   <Shutdowns well={well}/>
 }
@@ -133,5 +137,5 @@ view FieldForm() {
 }
 
 fn total_rate(role: Role) -> Int {
-  editor.current.with_role(role).sum(it => it.schedule.rate_in(playback.month))
+  editor.current.with_role(role).sum(it => results.rate_now(it))
 }

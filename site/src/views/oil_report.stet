@@ -5,7 +5,7 @@ import ../rules/months
 import ../rules/totals { Totals }
 import ../state/playback
 import ../state/results
-import ./chips { WellChip, as_thousands }
+import ./chips { TimeLink, WellChip, as_thousands }
 import ./oil_chart { OilChart }
 import ../rules/well
 
@@ -26,6 +26,28 @@ pub view OilReport() {
   <p class="note">
     "Outside was drawn in over the boundary. It could be oil or water, and counts as neither."
   </p>
+  if results.latest.plan.cut_limit is some(limit) {
+    <h2>"Closings at a water cut of {limit}%"</h2>
+    <Closings/>
+  }
+}
+
+view Closings() {
+  live closings = results.latest.plan.with_role(:producer)
+    .filter_map(it => results.latest.closing(it.id).map(time => (time, it.id)))
+    .sorted_by(it => it.0)
+
+  if @closings.is_empty() { <p class="note">"No producer reaches it."</p> }
+  <ol class="events">
+    for (time, producer) in @closings key producer {
+      <li class.ahead={time > playback.time}>
+        <TimeLink time={time}/>" "
+        <WellChip id={producer}/>
+        " closes"
+        if time > playback.time { <small>" still to come"</small> }
+      </li>
+    }
+  </ol>
 }
 
 // The field's row has no producer.

@@ -1,6 +1,6 @@
 import test_tabs { BrowserTab, css }
-import ../driver { open_example, open_pair, open_plan }
-import ../rules/samples { fast_drain, near_and_far }
+import ../driver { clock, enter, open_example, open_pair, open_plan, settle }
+import ../rules/samples { fast_drain, limited_flood, near_and_far, with_limit }
 
 with test_tabs
 
@@ -49,4 +49,23 @@ test "a field with no producers has its oil still in place" {
   tab.click("Oil")
   expect cells_at(tab, 240) == ["Field", "0.0", "0.0", "0.0"]
   expect tab.texts(css(".figures b")) == ["0.0%", "4,800.0"]
+}
+
+test "a closing is listed, and its time moves the playhead" {
+  set_time_limit(3m)
+  tab = open_plan(limited_flood())
+  tab.click("Oil")
+  tab.click("Back to the start")
+  expect tab.texts(css(".events li")) == ["2y 5m P1 closes still to come"]
+  tab.click("2y 5m")
+  expect clock(tab) == "2y 5m" and tab.texts(css(".events li")) == ["2y 5m P1 closes"]
+  enter(tab, "Water-cut limit (%)", "")
+  settle(tab)
+  expect not tab.has_text(css(".report"), "Closings")
+}
+
+test "a limit that closes nothing says so" {
+  tab = open_plan(with_limit(fast_drain(), 50))
+  tab.click("Oil")
+  expect tab.is_visible("No producer reaches it.")
 }

@@ -63,7 +63,7 @@ view WellPin(well: Well) {
 
   <button
     class="plain pin"
-    class.idle={well.schedule.rate_in(playback.month) == 0}
+    class.idle={results.rate_now(well) == 0}
     data-well={well.id.name()}
     aria-label="{well.id.role.title} {well.id.name()}"
     style.left="{percent_across(well.site.point())}%"
@@ -82,7 +82,8 @@ view WellPin(well: Well) {
       }
     </svg>
     <span class="name">
-      {well.id.name()} if is_shut { <em>" shut"</em> }
+      {well.id.name()}
+      if results.is_closed_now(well) { <em>" closed"</em> } else if is_shut { <em>" shut"</em> }
     </span>
   </button>
 }

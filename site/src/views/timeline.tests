@@ -1,6 +1,9 @@
 import test_tabs { BrowserTab, css, wait }
-import ../driver { clock, open_example, open_pair, open_plan }
-import ../rules/samples { drowned_well, uneven_trio, unmarked_source }
+import ../driver { clock, enter, open_example, open_pair, open_plan, point_in, settle }
+import ../rules/samples {
+  drowned_well, limited_step, markerless_flood, uneven_trio, unmarked_source, with_limit,
+  with_shutdown,
+}
 
 with test_tabs
 
@@ -105,4 +108,51 @@ test "several injectors' arcs follow each other round the ring, clockwise from i
   starts = turns.map(degrees => (degrees + 90.0) / 3.6)
   expect are_within(0.25, starts, [0.0, lengths[0], lengths[0] + lengths[1]])
   expect tab.texts(css(".first-water td:last-child")) == ["{lengths.sum().to_fixed(0)}%"]
+}
+
+// The tracks' rates, the idle pins, the field's rates and P1's cut.
+fn state_at(tab: BrowserTab, time: Int) -> List<Text> {
+  settle(tab)
+  tab.type("Playhead", "{time}")
+  [".head .rate", ".pin.idle", ".totals b", ".first-water tr:first-child td:last-child"].map(
+    it => tab.texts(css(it)).join(" ")
+  )
+}
+
+test "a closed producer is shown as shut whatever its keyframes say, until the limit is blanked" {
+  set_time_limit(3m)
+  tab = open_plan(limited_step())
+  expect tab.texts(css(".closing")) == ["Closed at 2y 5m"] and tab.count(css(".clip")) == 0
+  expect state_at(tab, 28)[..3] == ["400 60 340", "", "400 400"]
+  for time in [29, 120, 240] {
+    expect state_at(tab, time) == ["400 closed 340", "P1 closed", "400 340", "no flow"]
+  }
+
+  expect tab.attribute(css("[data-well=P1] .flow-area"), "d") == "M0 60H29V0H240V0H0Z"
+  expect (tab.attribute(css("[data-well=P1] .band"), "d") else "").ends_with("H29V0H240V0H0Z")
+  expect tab.attribute(css("[data-well=P1] .curve"), "d") == "M0 60H120V500H240"
+
+  enter(tab, "Water-cut limit (%)", "")
+  expect state_at(tab, 120)[..3] == ["400 500 340", "", "400 840"]
+  expect tab.count(css(".closing, .clip")) == 0
+}
+
+test "a closing at the very end shows there, and not a month before" {
+  tab = open_plan(with_limit(with_shutdown(markerless_flood(), 180, 239), 90))
+  expect state_at(tab, 239)[..3] == ["400 5", "", "400 5"]
+  expect state_at(tab, 240) == ["400 closed", "P1 closed", "400 0", "no flow"]
+  tab.click("P1 track")
+  expect tab.is_visible("The water-cut limit closes it for good at 20y 0m.")
+}
+
+test "dragging a closing only scrubs" {
+  set_time_limit(3m)
+  tab = open_plan(limited_step())
+  saved = tab.stored(:local, "plan")
+  point_in(tab, "[data-well=P1] .backdrop", 0.15, 0.6)
+  tab.pointer_down()
+  point_in(tab, "[data-well=P1] .backdrop", 0.4, 0.6)
+  tab.pointer_up()
+  expect clock(tab) == "8y 0m" and tab.stored(:local, "plan") == saved
+  expect tab.texts(css(".closing")) == ["Closed at 2y 5m"]
 }

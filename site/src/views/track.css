@@ -24,6 +24,13 @@
 
 .backdrop { position: absolute; inset: -7px 0 0; touch-action: pan-y }
 
+.closing { position: absolute; inset: -4px 0 0; border-left: 2px solid #c9d2df; background: #8793a633; pointer-events: none }
+.closing span {
+  position: absolute; top: 50%; left: 10px; translate: 0 -50%; display: flex; align-items: center; gap: 4px;
+  padding: 0 6px; border-radius: 4px; background: #0a0f16d9; color: #c9d2df; font-size: 11px; white-space: nowrap;
+}
+.closing.late span { left: auto; right: calc(100% + 12px) }
+
 .drop { bottom: 1px; width: 17px; height: 17px; translate: -50% }
 .drop :global(svg) { display: block; width: 100%; height: 100%; fill: var(--well); stroke: #0a0f16 }
 

@@ -16,6 +16,7 @@ pub view Track(well: Well, ceiling: Int) {
     <div class="lane" on.pointermove={gestures.follow(event)}>
       <Backdrop id={well.id}/>
       <Graph well={well} ceiling={ceiling}/>
+      if results.latest.closing(well.id) is some(time) { <Closing time={time}/> }
       <Arrivals producer={well.id}/>
       for index, clip in well.schedule.shutdowns key index {
         <ShutdownClip id={well.id} index={index} clip={clip}/>
@@ -66,7 +67,9 @@ view Head(well: Well) {
     on.click={editor.select(well.id)}
   >
     <b>{well.id.name()}</b>
-    if well.schedule.is_shut(playback.month) {
+    if results.is_closed_now(well) {
+      <em class="rate">"closed"</em>
+    } else if well.schedule.is_shut(playback.month) {
       <em class="rate">"shut"</em>
     } else {
       <span class="rate">{well.schedule.rate_in(playback.month).with_commas()}</span>
@@ -81,7 +84,7 @@ view Graph(well: Well, ceiling: Int) {
     preserveAspectRatio="none"
     aria-hidden="true"
   >
-    <path class="flow-area" d={tracks.area(month => well.schedule.rate_in(month))}/>
+    <path class="flow-area" d={tracks.area(month => results.latest.rate_in(well, month))}/>
     if well.id.role == :producer { <WaterBands producer={well.id}/> }
     <path class="curve" d={tracks.steps(month => well.schedule.keyed_rate_in(month))}/>
   </svg>
@@ -91,6 +94,13 @@ view WaterBands(producer: WellId) {
   for band in tracks.water_bands(results.latest, producer) {
     <path class="band" data-well={band.source.name()} d={band.path}/>
   }
+}
+
+// It isn't part of the schedule, so it can't be grabbed, and the pointer goes through to the lane.
+view Closing(time: Time) {
+  <div class="closing" class.late={time > horizon * 2 / 3} style.left="{percent(time)}%">
+    <span><Icon name={icons.lock}/>"Closed at {months.label(time)}"</span>
+  </div>
 }
 
 // A drop marks the first water from each injector.
