@@ -115,4 +115,10 @@ test "a limit does what shutting by hand would, whatever the plan was before" (
   limited = Forecast(with_limit(plan, limit), before.run)
   expect limited.run.floods == shut_by_hand(plan, limit).run.floods
   expect limited.run == Forecast(limited.plan).run
+
+  // Either forecast can tell where the green line ends.
+  first =
+    List.filled_by(241, time => before.run.closed[time] != limited.run.closed[time]).find(true)
+  expect before.first_difference(limited.plan) == first
+  expect limited.first_difference(before.plan) == first
 }

@@ -45,6 +45,16 @@ pub fn Forecast.is_closed(self, id: WellId, time: Time) -> Bool { @run.closed[ti
 // When the water-cut limit closes a producer.
 pub fn Forecast.closing(self, id: WellId) -> Time? { @run.closed.find_where(it => it.has(id)) }
 
+// The first time at which another plan has other rates, or its limit makes other closings.
+pub fn Forecast.first_difference(self, other: Plan) -> Time? {
+  in_rates = plan.first_difference(@plan, other)
+  for time in 1..=(in_rates else months.horizon) {
+    if @run.closed[time] != @run.closed_under(other, time) { return time }
+  }
+
+  in_rates
+}
+
 // The rate at which a well really flows in that month.
 pub fn Forecast.rate_in(self, of: Well, month: Month) -> Rate {
   if @is_closed(of.id, month) { 0 } else { of.schedule.rate_in(month) }

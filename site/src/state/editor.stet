@@ -29,13 +29,8 @@ pub live selected = @current.wells.first_where(it => it.id == @selection)
 pub live can_undo = @steps.can_undo()
 pub live can_redo = @steps.can_redo()
 
-pub live first_affected = if @draft is some(draft) {
-  plan.first_difference(@kept, draft)
-} else if @previous is some(previous) {
-  plan.first_difference(previous, @kept)
-} else {
-  none
-}
+// The plan that the latest edit began from, even if that's a drag that hasn't ended.
+pub live before_edit: Plan? = if @is_drafting { @kept } else { @previous }
 
 task report_unreadable {
   if @saved.is_unreadable {

@@ -1,7 +1,7 @@
 // Keeps a forecast up to date with the plan, a little in each frame so that the page stays lively.
 import ../rules/forecast { Forecast }
 import ../rules/history { History }
-import ../rules/months { horizon }
+import ../rules/months { Time, horizon }
 import ../rules/patches
 import ../rules/plan { Plan }
 import ../rules/schedule { Rate }
@@ -20,6 +20,19 @@ pub live is_stale = @latest.plan != editor.current
 pub live now = @latest.at(playback.time)
 pub live first_arrivals = @latest.first_arrivals()
 pub live never_swept = patches.find(cell => @latest.at(horizon).swept.is_swept(cell))
+
+pub live first_affected = if editor.before_edit is some(before) {
+  first_difference(before, editor.current)
+} else {
+  none
+}
+
+// Where a change of limit first tells can't be known until one of the two plans is worked out.
+fn first_difference(before: Plan, after: Plan) -> Time? {
+  if before.cut_limit == after.cut_limit { return plan.first_difference(before, after) }
+  if @latest.plan == before { return @latest.first_difference(after) }
+  if @latest.plan == after { @latest.first_difference(before) } else { none }
+}
 
 pub fn is_closed_now(of: Well) -> Bool { @latest.is_closed(of.id, playback.time) }
 

@@ -4,6 +4,7 @@ import ../rules/months { horizon, years }
 import ../rules/well { Role }
 import ../state/editor
 import ../state/playback
+import ../state/results
 import ./track { Track }
 
 pub view Timeline() {
@@ -33,7 +34,7 @@ view Ruler(ceiling: Int) {
     <span class="units">"0–{ceiling.with_commas()} m³/day"</span>
     <div class="ticks">
       for year in 0..years { <span aria-hidden="true">"{year}y"</span> }
-      if editor.first_affected is some(month) {
+      if results.first_affected is some(month) {
         <div class="unchanged" style.width="{percent(month)}%"></div>
       }
       <input

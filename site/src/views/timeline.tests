@@ -156,3 +156,30 @@ test "dragging a closing only scrubs" {
   expect clock(tab) == "8y 0m" and tab.stored(:local, "plan") == saved
   expect tab.texts(css(".closing")) == ["Closed at 2y 5m"]
 }
+
+fn expect_green_until(tab: BrowserTab, time: Int) {
+  expect tab.is_visible("That edit changed nothing before {months.label(time)}.")
+  ruler = tab.bounding_box(css(".ticks"))
+  expect (tab.bounding_box(css(".unchanged")).width / ruler.width * 240.0 - F64(time)).abs() < 0.2
+}
+
+test "after a change of limit, the green line ends at the first closing that differs" {
+  set_time_limit(3m)
+  tab = open_plan(limited_step())
+  enter(tab, "Water-cut limit (%)", "90")
+  settle(tab)
+  expect_green_until(tab, 29)
+  later = months.parse(tab.texts(css(".closing"))[0].replace("Closed at ", "")) else 0
+  expect 30 <= later <= 37
+
+  tab.click("Undo")
+  settle(tab)
+  expect tab.value("Water-cut limit (%)") == "80"
+  expect tab.texts(css(".closing")) == ["Closed at 2y 5m"]
+  expect_green_until(tab, 29)
+
+  // The second of these doesn't wait for the first to be worked out.
+  for typed in ["90", ""] { enter(tab, "Water-cut limit (%)", typed) }
+  settle(tab)
+  expect_green_until(tab, later)
+}

@@ -1,7 +1,6 @@
 // The controls for playing, and the count of markers at the playhead.
 import icons { Icon }
 import ../rules/months
-import ../state/editor
 import ../state/playback
 import ../state/results
 
@@ -27,7 +26,7 @@ pub view Transport() {
     <span class="clock" role="timer" aria-label="Time since the start">
       {months.label(playback.time)}
     </span>
-    if editor.first_affected is some(month) and month > 0 {
+    if results.first_affected is some(month) and month > 0 {
       <span class="reach">"That edit changed nothing before {months.label(month)}."</span>
     }
     if results.is_stale {
