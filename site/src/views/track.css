@@ -26,7 +26,7 @@
 
 .closing { position: absolute; inset: -4px 0 0; border-left: 2px solid #c9d2df; background: #8793a633; pointer-events: none }
 .closing span {
-  position: absolute; top: 50%; left: 10px; translate: 0 -50%; display: flex; align-items: center; gap: 4px;
+  position: absolute; z-index: 1; top: 50%; left: 10px; translate: 0 -50%; display: flex; align-items: center; gap: 4px;
   padding: 0 6px; border-radius: 4px; background: #0a0f16d9; color: #c9d2df; font-size: 11px; white-space: nowrap;
 }
 .closing.late span { left: auto; right: calc(100% + 12px) }

@@ -98,7 +98,7 @@ view WaterBands(producer: WellId) {
 
 // It isn't part of the schedule, so it can't be grabbed, and the pointer goes through to the lane.
 view Closing(time: Time) {
-  <div class="closing" class.late={time > horizon * 2 / 3} style.left="{percent(time)}%">
+  <div class="closing" class.late={time > horizon / 2} style.left="{percent(time)}%">
     <span><Icon name={icons.lock}/>"Closed at {months.label(time)}"</span>
   </div>
 }
