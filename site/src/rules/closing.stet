@@ -7,6 +7,9 @@ import ./well { WellId }
 
 // The cut that a producer reads if it's flowing, or none if it pumped nothing in the year before.
 pub fn cut_of(producer: WellId, flood: Flood, earlier: [Conditions]) -> F64? {
+  claim (result is not none)
+    == any month in max(earlier.size - 12, 0)..earlier.size { earlier[month].is_open(producer) }
+
   if not earlier[max(earlier.size - 12, 0)..].any(it => it.is_open(producer)) { return none }
   flood.gauge_of(producer).mix().water_cut()
 }
@@ -18,11 +21,24 @@ pub fn closed_after(
   flood: Flood,
   earlier: [Conditions],
 ) -> List<WellId> {
+  claim every id: WellId {
+    result.has(id) == (closed.has(id) or would_close(id, plan, flood, earlier))
+  }
+
   limit = plan.cut_limit else return closed
   scheduled = plan.conditions_in(min(earlier.size, horizon - 1))
-  List.filled_by(well.max_producers, index => well.producer(index + 1)).filter(id => {
-    closed.has(id) or (scheduled.is_open(id) and is_at(limit, cut_of(id, flood, earlier)))
+  closed + List.filled_by(well.max_producers, index => well.producer(index + 1)).filter(id => {
+    not closed.has(id) and scheduled.is_open(id) and is_at(limit, cut_of(id, flood, earlier))
   })
+}
+
+// Whether the producer's schedule has it flowing now, and its cut is at or above the limit.
+pub spec fn would_close(producer: WellId, plan: Plan, flood: Flood, earlier: [Conditions]) -> Bool {
+  producer.role == :producer
+    and plan.cut_limit is some(limit)
+    and plan.conditions_in(min(earlier.size, horizon - 1)).is_open(producer)
+    and cut_of(producer, flood, earlier) is some(cut)
+    and cut >= F64(limit) / 100.0
 }
 
 fn is_at(limit: Int, reading: F64?) -> Bool { reading is some(cut) and cut >= F64(limit) / 100.0 }

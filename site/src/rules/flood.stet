@@ -44,7 +44,7 @@ pub spec fn Flood.follows(self, before: Flood, conditions: Conditions) -> Bool {
 // Each producer's month has been added to its totals, and the field has given no oil that it lacks.
 pub spec fn Flood.meters_on_from(self, before: Flood, conditions: Conditions) -> Bool {
   (every index, it in @meters { it.follows(before.meters[index], conditions, @gauges[index]) })
-    and @oil() <= max(before.oil(), conditions.rock.movable_oil())
+    and oil_in(@meters) <= max(oil_in(before.meters), conditions.rock.movable_oil())
 }
 
 // What was swept stays so, and the cells that the markers are in now are swept too.
@@ -83,8 +83,18 @@ fn Flood.meters_after(
   parcels: Parcels,
   past: Past,
 ) -> List<Meter> {
-  var meters = List<Meter>(), oil_left = max(conditions.rock.movable_oil() - @oil(), 0)
+  require gauges.size == @meters.size
+  claim result.size == @meters.size
+  claim every index, it in result { it.follows(@meters[index], conditions, gauges[index]) }
+  claim oil_in(result) <= max(oil_in(@meters), conditions.rock.movable_oil())
+
+  room = max(conditions.rock.movable_oil() - @field_totals().oil, 0)
+  var meters = List<Meter>(), oil_left = room
   for index, before in @meters {
+    invariant meters.size == index and oil_left >= 0
+    invariant every done, it in meters { it.follows(@meters[done], conditions, gauges[done]) }
+    invariant oil_in(meters) + oil_left == oil_in(@meters[..index]) + room
+
     meter = before.after(conditions, gauges[index], parcels, past, oil_left)
     oil_left -= meter.totals.oil - before.totals.oil
     meters.push(meter)
@@ -93,7 +103,7 @@ fn Flood.meters_after(
   meters
 }
 
-fn Flood.oil(self) -> Size { @meters.sum(it => it.totals.oil) }
+spec fn oil_in(meters: [Meter]) -> Int { meters.sum(it => it.totals.oil) }
 
 pub fn Flood.totals_of(self, producer: WellId) -> Totals {
   require producer.role == :producer
@@ -102,8 +112,12 @@ pub fn Flood.totals_of(self, producer: WellId) -> Totals {
 }
 
 pub fn Flood.field_totals(self) -> Totals {
+  claim result.oil == oil_in(@meters)
+  claim result.oil + result.water + result.outside
+    == @meters.sum(it => it.totals.oil + it.totals.water + it.totals.outside)
+
   Totals {
-    oil: @oil(),
+    oil: @meters.sum(it => it.totals.oil),
     water: @meters.sum(it => it.totals.water),
     outside: @meters.sum(it => it.totals.outside),
   }

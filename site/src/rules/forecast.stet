@@ -2,7 +2,7 @@
 import ./closing { cut_of }
 import ./field { Site }
 import ./flood { Flood }
-import ./history { History }
+import ./history { History, stays_closed }
 import ./link { Link, are_links_of, captures, links_in }
 import ./mix { Cut }
 import ./months { Month, Time }
@@ -47,9 +47,16 @@ pub fn Forecast.closing(self, id: WellId) -> Time? { @run.closed.find_where(it =
 
 // The first time at which another plan has other rates, or its limit makes other closings.
 pub fn Forecast.first_difference(self, other: Plan) -> Time? {
+  claim if result is some(end) {
+    (every month in 0..end { @plan.conditions_in(month) == other.conditions_in(month) })
+      and (every time in 1..end { @run.has_closings_of(other, time) })
+      and (plan.first_difference(@plan, other) == end
+        or (end > 0 and not @run.has_closings_of(other, end)))
+  }
+
   in_rates = plan.first_difference(@plan, other)
   for time in 1..=(in_rates else months.horizon) {
-    if @run.closed[time] != @run.closed_under(other, time) { return time }
+    if not @run.closes_alike(other, time) { return time }
   }
 
   in_rates
@@ -162,6 +169,7 @@ pub fn Forecast.water_cut(self, producer: WellId, time: Time) -> F64? {
     if it.id == producer { (result is not none) == (is_flowing and has_pumped) }
   }
 
+  proof stays_closed(@plan, @run, producer, time)
   if not @run.conditions[min(time, months.horizon - 1)].is_open(producer) { return none }
 
   // A closing at the very end has no month to be left out of.

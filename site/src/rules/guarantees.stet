@@ -1,10 +1,11 @@
 // The brief's rules, stated all the way from the plan that's edited to the history that's shown.
 // That every marker is counted is on the type `Plume` and in `Plume.follows`.
+import ./closing { cut_of }
 import ./forecast { Forecast }
-import ./history { History }
+import ./history { History, stays_closed }
 import ./link { Arrival, Link, captured_once, captures, captures_by }
 import ./months { Month, Time }
-import ./plan { Plan, are_alike_until, flow_alike, if_open }
+import ./plan { OpenWell, Plan, are_alike_until, flow_alike, if_open }
 import ./plume { marker_volume }
 import ./sweep { Cell }
 import ./well { Well, WellId }
@@ -164,7 +165,129 @@ pub proof fn parts_add_up_to_the_cut(forecast: Forecast, producer: WellId, time:
   }
 }
 
-// If an edit changes no rate before some time, the flood at that time is just as it was.
+// A producer's oil, water and outside add up to what it has pumped: its schedule's rates until it
+// closed, for 365.25 / 12 days each.
+pub proof fn totals_add_up(forecast: Forecast, pump: Well, time: Time) {
+  require forecast.plan.wells.has(pump) and pump.id.role == :producer
+
+  spec found = forecast.run.floods[time].totals_of(pump.id)
+  claim (found.oil + found.water + found.outside) * 1200
+    == total_pumped(forecast, pump, time) * 36_525 * 16
+
+  if time > 0 {
+    totals_add_up(forecast, pump, time - 1)
+    totals_only_grow(forecast, pump, time - 1)
+  }
+}
+
+spec fn total_pumped(forecast: Forecast, pump: Well, time: Time) -> Int {
+  if time == 0 { return 0 }
+  total_pumped(forecast, pump, time - 1)
+    + if forecast.is_closed(pump.id, time - 1) { 0 } else { pump.schedule.rate_in(time - 1) }
+}
+
+// None of them ever falls, or grows in a month when the producer is shut, idle or closed.
+pub proof fn totals_only_grow(forecast: Forecast, pump: Well, month: Month) {
+  require forecast.plan.wells.has(pump) and pump.id.role == :producer
+
+  spec before = forecast.run.floods[month].totals_of(pump.id)
+  spec after = forecast.run.floods[month + 1].totals_of(pump.id)
+  claim after.grows_from(before)
+  claim after.pumped() == before.pumped() + forecast.rate_in(pump, month) * 487
+  claim if pump.schedule.rate_in(month) == 0 or forecast.is_closed(pump.id, month) {
+    after == before
+  }
+
+  meter_follows(forecast.run, pump.id, month)
+}
+
+// There's no water in a producer's totals before First water.
+pub proof fn water_begins_at_first_water(forecast: Forecast, producer: WellId, time: Time) {
+  require producer.role == :producer
+  require time < (forecast.breakthrough(producer)?.time else months.horizon + 1)
+  claim forecast.run.floods[time].totals_of(producer).water == 0
+
+  if time > 0 {
+    water_begins_at_first_water(forecast, producer, time - 1)
+    meter_follows(forecast.run, producer, time - 1)
+  }
+}
+
+// The field's oil never exceeds its movable pores, which are under 2,000 by 1,200 m.
+pub proof fn oil_stays_within_the_pores(plan: Plan, run: History, time: Time) {
+  require run.is_of(plan) and time <= run.end()
+
+  spec movable = 100 - plan.rock.water_at_start - plan.rock.oil_left_behind
+  claim run.floods[time].meters.sum(it => it.totals.oil) * 10_000
+    <= 2000 * 1200 * plan.rock.thickness * plan.rock.porosity * movable * 16
+
+  if time > 0 {
+    oil_stays_within_the_pores(plan, run, time - 1)
+    prove run.floods[time].meters_on_from(run.floods[time - 1], run.conditions[time - 1])
+  }
+}
+
+// No producer ever reads a cut at the limit, or above it.
+pub proof fn cuts_stay_under_the_limit(forecast: Forecast, producer: WellId, time: Time) {
+  require producer.role == :producer
+  claim if forecast.plan.cut_limit is some(limit)
+      and forecast.water_cut(producer, time) is some(cut) {
+    cut < F64(limit) / 100.0
+  }
+
+  if time > 0 { prove forecast.run.has_closings_of(forecast.plan, time) }
+}
+
+// Nor does one close for any other reason: at its closing its schedule has it flowing, and it would
+// have read the limit or more.
+pub proof fn only_the_limit_closes(forecast: Forecast, closed: Well, time: Time) {
+  require forecast.plan.wells.has(closed) and forecast.closing(closed.id) == time
+  claim closed.id.role == :producer and closed.schedule.rate_in(min(time, months.horizon - 1)) > 0
+  claim forecast.plan.cut_limit is some(limit)
+    and cut_of(closed.id, forecast.run.floods[time], forecast.run.conditions[..time]) is some(cut)
+    and cut >= F64(limit) / 100.0
+
+  prove forecast.run.has_closings_of(forecast.plan, time)
+}
+
+// From its closing on, and not before, a producer is closed. It then reads "no flow", is out of the
+// field's flow, and captures no marker.
+pub proof fn closings_are_for_good(forecast: Forecast, id: WellId, time: Time) {
+  spec has_closed = forecast.closing(id) is some(closing) and closing <= time
+  claim forecast.is_closed(id, time) == has_closed
+  claim if has_closed { forecast.water_cut(id, time) is none }
+  claim if has_closed and time < months.horizon {
+    not forecast.run.conditions[time].is_open(id)
+      and every it in forecast.run.floods[time + 1].plumes { not it.has_just_reached(id) }
+  }
+
+  stays_closed(forecast.plan, forecast.run, id, time)
+}
+
+// After a change of limit, the green line ends at `first_difference`. Up to that time the flood is
+// just as it was, with its totals, and so are the closings before it.
+pub proof fn edits_leave_the_green_line(before: Forecast, after: Forecast, end: Time, time: Time) {
+  require before.first_difference(after.plan) == end and time <= end
+  claim identical(before.run.floods[time], after.run.floods[time])
+  claim if time < end {
+    are_the_same(before.run.closed[time], after.run.closed[time])
+  }
+
+  // It ends no sooner than it has to: there either a rate differs, or a closing does.
+  claim if time == end and plan.first_difference(before.plan, after.plan) != end {
+    not are_the_same(before.run.closed[time], after.run.closed[time])
+  }
+
+  same_past(before.plan, after.plan, before.run, after.run, time)
+  if time > 0 { prove after.run.has_closings_of(after.plan, time) }
+}
+
+spec fn are_the_same(closed: [WellId], others: [WellId]) -> Bool {
+  every id: WellId { closed.has(id) == others.has(id) }
+}
+
+// If an edit changes no rate before some time, the flood at that time is just as it was, with its
+// totals. So are the closings before it.
 pub proof fn edits_leave_the_past(
   plan: Plan,
   edited: Plan,
@@ -173,22 +296,27 @@ pub proof fn edits_leave_the_past(
   time: Time,
 ) {
   require run.is_of(plan) and rerun.is_of(edited) and time <= min(run.end(), rerun.end())
-  require plan.rock == edited.rock
-  require every month in 0..time { flow_alike(plan.wells, edited.wells, month) }
+  require are_alike_until(plan, edited, time)
   claim identical(run.floods[time], rerun.floods[time])
+  claim identical(run.conditions[..time], rerun.conditions[..time])
+  claim every earlier in 0..time { are_the_same(run.closed[earlier], rerun.closed[earlier]) }
 
-  if time > 0 {
-    edits_leave_the_past(plan, edited, run, rerun, time - 1)
-    open_alike(plan.wells, edited.wells, time - 1)
-    prove identical(run.conditions[time - 1], rerun.conditions[time - 1])
+  prove every month in 0..time { plan.conditions_in(month) == edited.conditions_in(month) } by {
+    open_alike(plan.wells, edited.wells, month)
   }
+
+  prove every earlier in 1..time { run.has_closings_of(edited, earlier) } by {
+    prove run.has_closings_of(plan, earlier)
+    prove identical(plan.conditions_in(earlier), edited.conditions_in(earlier))
+  }
+
+  same_past(plan, edited, run, rerun, time)
 }
 
 // So are the water cuts, unless the edit opens or shuts that producer at that very time. With no
 // edit at all, this says that a plan has the same cuts whatever history its forecast began from.
 pub proof fn edits_leave_the_cuts(before: Forecast, after: Forecast, producer: WellId, time: Time) {
-  require producer.role == :producer and before.plan.rock == after.plan.rock
-  require every month in 0..time { flow_alike(before.plan.wells, after.plan.wells, month) }
+  require producer.role == :producer and are_alike_until(before.plan, after.plan, time)
   claim identical(before.water_cuts(producer, time), after.water_cuts(producer, time))
 
   spec now = min(time, months.horizon - 1)
@@ -198,9 +326,6 @@ pub proof fn edits_leave_the_cuts(before: Forecast, after: Forecast, producer: W
   }
 
   edits_leave_the_past(before.plan, after.plan, before.run, after.run, time)
-  prove every month in 0..time { before.run.conditions[month] == after.run.conditions[month] } by {
-    open_alike(before.plan.wells, after.plan.wells, month)
-  }
 }
 
 // So are the captures up to that time: the same markers reach the same producers in the same

@@ -66,3 +66,49 @@ proof fn arrives_anew(forecast: Forecast, source: WellId, producer: WellId, time
     forecast.run.conditions[time - 1],
   )
 }
+
+proof fn meter_follows(run: History, producer: WellId, month: Month) {
+  require producer.role == :producer and month < run.end()
+
+  spec index = producer.number - 1
+  spec gauge = run.floods[month + 1].gauges[index]
+  claim gauge.producer == producer
+  claim run.floods[month + 1].meters[index].follows(
+    run.floods[month].meters[index],
+    run.conditions[month],
+    gauge,
+  )
+
+  prove run.floods[month + 1].meters_on_from(run.floods[month], run.conditions[month])
+}
+
+// Until two plans differ in a rate or a closing, their histories are the same.
+proof fn same_past(plan: Plan, edited: Plan, run: History, rerun: History, time: Time) {
+  require run.is_of(plan) and rerun.is_of(edited) and time <= min(run.end(), rerun.end())
+  require every month in 0..time { plan.conditions_in(month) == edited.conditions_in(month) }
+  require every earlier in 1..time { run.has_closings_of(edited, earlier) }
+  claim identical(run.floods[time], rerun.floods[time])
+  claim identical(run.conditions[..time], rerun.conditions[..time])
+  claim every earlier in 0..time { are_the_same(run.closed[earlier], rerun.closed[earlier]) }
+
+  if time > 0 {
+    same_past(plan, edited, run, rerun, time - 1)
+    if time > 1 {
+      prove run.has_closings_of(edited, time - 1) and rerun.has_closings_of(edited, time - 1)
+      prove are_the_same(run.closed[time - 2], rerun.closed[time - 2])
+    }
+
+    prove are_the_same(run.closed[time - 1], rerun.closed[time - 1])
+    left_open_alike(plan.conditions_in(time - 1).open, run.closed[time - 1], rerun.closed[time - 1])
+    prove run.conditions[time - 1] == run.conditions_under(plan, time - 1)
+    prove rerun.conditions[time - 1] == rerun.conditions_under(edited, time - 1)
+    prove identical(run.conditions[time - 1], rerun.conditions[time - 1])
+  }
+}
+
+proof fn left_open_alike(open: [OpenWell], closed: [WellId], others: [WellId]) {
+  require are_the_same(closed, others)
+  claim open.filter(it => not closed.has(it.id)) == open.filter(it => not others.has(it.id))
+
+  if open.size > 0 { left_open_alike(open[..open.size - 1], closed, others) }
+}
