@@ -221,10 +221,7 @@ pub proof fn oil_stays_within_the_pores(plan: Plan, run: History, time: Time) {
   claim run.floods[time].meters.sum(it => it.totals.oil) * 10_000
     <= 2000 * 1200 * plan.rock.thickness * plan.rock.porosity * movable * 16
 
-  if time > 0 {
-    oil_stays_within_the_pores(plan, run, time - 1)
-    prove run.floods[time].meters_on_from(run.floods[time - 1], run.conditions[time - 1])
-  }
+  if time > 0 { oil_stays_within_the_pores(plan, run, time - 1) }
 }
 
 // No producer ever reads a cut at the limit, or above it.
@@ -307,7 +304,6 @@ pub proof fn edits_leave_the_past(
 
   prove every earlier in 1..time { run.has_closings_of(edited, earlier) } by {
     prove run.has_closings_of(plan, earlier)
-    prove identical(plan.conditions_in(earlier), edited.conditions_in(earlier))
   }
 
   same_past(plan, edited, run, rerun, time)

@@ -113,8 +113,5 @@ pub proof fn stays_closed(plan: Plan, run: History, id: WellId, time: Time) {
   require run.is_of(plan) and time <= run.end()
   claim every earlier in 0..=time { not run.closed[earlier].has(id) or run.closed[time].has(id) }
 
-  if time > 0 {
-    stays_closed(plan, run, id, time - 1)
-    prove run.has_closings_of(plan, time)
-  }
+  if time > 0 { stays_closed(plan, run, id, time - 1) }
 }

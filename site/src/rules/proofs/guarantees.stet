@@ -78,8 +78,6 @@ proof fn meter_follows(run: History, producer: WellId, month: Month) {
     run.conditions[month],
     gauge,
   )
-
-  prove run.floods[month + 1].meters_on_from(run.floods[month], run.conditions[month])
 }
 
 // Until two plans differ in a rate or a closing, their histories are the same.
@@ -95,10 +93,8 @@ proof fn same_past(plan: Plan, edited: Plan, run: History, rerun: History, time:
     same_past(plan, edited, run, rerun, time - 1)
     if time > 1 {
       prove run.has_closings_of(edited, time - 1) and rerun.has_closings_of(edited, time - 1)
-      prove are_the_same(run.closed[time - 2], rerun.closed[time - 2])
     }
 
-    prove are_the_same(run.closed[time - 1], rerun.closed[time - 1])
     left_open_alike(plan.conditions_in(time - 1).open, run.closed[time - 1], rerun.closed[time - 1])
     prove run.conditions[time - 1] == run.conditions_under(plan, time - 1)
     prove rerun.conditions[time - 1] == rerun.conditions_under(edited, time - 1)
