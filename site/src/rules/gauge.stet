@@ -138,16 +138,6 @@ fn Gauge.refine(edit self, past: Past) {
   }
 }
 
-// At least so many evenly spread drops of the latest month, in which the producer has to have
-// pumped. They're the cut's own, if it has enough.
-pub fn Gauge.latest_drops(self, count: Int, past: Past, edit steps: Int) -> List<Trace> {
-  own = @year[@year.size - 1].ring.traces
-  if own.size >= count { return own }
-
-  // These drops report no arrival, so every injector can count as known.
-  sample(past, @producer, past.end() - 1, count, past.injectors(), edit steps).traces
-}
-
 // These set the trade between accuracy and time. At a steady rate, a month gets from 9 to 42 drops.
 const drops_for_a_lone_month = 44.0
 const most_borders = 24

@@ -3,8 +3,9 @@
 import ./field { Rock }
 import ./gauge { Gauge }
 import ./parcels { Parcels }
-import ./past { Past, Trace }
+import ./past { Inlet, Past, Trace }
 import ./plan { Conditions }
+import ./scouts { golden_share }
 import ./totals { Totals }
 import ./months
 
@@ -12,6 +13,8 @@ pub type Meter {
   pub readonly totals: Totals = Totals {},
   // The work that the latest month took.
   pub readonly steps: Int = 0,
+  // How many drops it has counted.
+  drops: Int = 0,
 }
 
 pub fn Meter.new() -> Meter { Meter {} }
@@ -41,7 +44,7 @@ pub fn Meter.after(
     else return Meter { ..self, steps: 0 }
   pumped = open.rate * months.in_sixteenths
   var steps = 0
-  drops = @sample(pumped, gauge, past, edit steps)
+  drops = @sample(pumped, past.inlet(gauge.producer, past.end() - 1), past, edit steps)
 
   // Water that hasn't been seen to arrive is left out, and the other drops stand in for it.
   found = Totals {
@@ -56,7 +59,8 @@ pub fn Meter.after(
   by_parcels = parcels.oil_won_by(gauge.producer, conditions.rock)
   oil = min(@oil_in(pumped, found, by_parcels, conditions.rock), max(oil_left - spared, 0))
   water = share(pumped - oil, found.water, found.water + found.outside)
-  Meter { totals: @totals.plus(Totals { oil, water, outside: pumped - oil - water }), steps }
+  month = Totals { oil, water, outside: pumped - oil - water }
+  Meter { totals: @totals.plus(month), steps, drops: @drops + drops.size }
 }
 
 // The oil in a month's pumping. The drops' small errors add up, and would come to matter to the
@@ -81,17 +85,27 @@ fn share(amount: Size, part: Size, whole: Size) -> Size {
 
 // These set the trade between accuracy and time.
 const drops_for_a_lone_month = 200.0
-const fewest_drops = 8
+const fewest_drops = 6
 
 // A month matters by its share of all that has been pumped so far. While that has all been oil,
 // half the drops are enough to show that it still is.
-fn Meter.sample(self, pumped: Size, gauge: Gauge, past: Past, edit steps: Int) -> List<Trace> {
+fn Meter.sample(self, pumped: Size, inlet: Inlet, past: Past, edit steps: Int) -> List<Trace> {
   weight = (F64(pumped) / F64(@totals.pumped() + pumped)).pow(2.0 / 3.0)
   count = max((drops_for_a_lone_month * weight).ceil().to_int_clamped(), fewest_drops)
   if @totals.oil == @totals.pumped() {
-    few = gauge.latest_drops(count / 2, past, edit steps)
+    few = @trace(count / 2, inlet, past, edit steps)
     if few.all(it => it.is_oil) { return few }
   }
 
-  gauge.latest_drops(count, past, edit steps)
+  @trace(count, inlet, past, edit steps)
+}
+
+// The drops go on turning round the well from where last month's left off, so that their errors
+// cancel. The cut's drops won't do, since they come from the same places every year.
+fn Meter.trace(self, count: Int, inlet: Inlet, past: Past, edit steps: Int) -> List<Trace> {
+  lag = (F64(past.end()) * 2.0.sqrt()).floor_mod(1.0)
+  List.filled_by(count, index => {
+    turn = (F64(@drops + index + 1) * golden_share).floor_mod(1.0)
+    past.trace(inlet.drop((F64(index) + lag) / F64(count), turn), edit steps)
+  })
 }

@@ -2,8 +2,8 @@ import ./field { Rock }
 import ./forecast { Forecast }
 import ./months { Time }
 import ./samples {
-  fast_drain, limited_flood, markerless_flood, near_and_far, ordinary_pair, pair, with_limit,
-  with_shutdown,
+  fast_drain, limited_flood, markerless_flood, near_and_far, ordinary_pair, pair, steady_plan,
+  with_limit, with_shutdown,
 }
 import ./well { producer }
 
@@ -85,4 +85,12 @@ test "a closing ends one producer's totals, and sends its water to the other" {
 test "a producer that reopens under water pumps one month of it before it closes" {
   forecast = Forecast(with_limit(with_shutdown(markerless_flood(), 180, 228), 90))
   expect figures(totals_at(forecast, 1, 240)) == ["27.4", "0.2", "0.0"]
+}
+
+// The producer soon gets all of the injector's water, which is under a twentieth of what it pumps.
+test "a steady trickle of water adds up to what was injected" {
+  plan =
+    steady_plan(Rock { thickness: 11 }, [(:injector, 873, 565, 77), (:producer, 1000, 600, 1702)])
+  injected = 77.0 * 365.25 * 20.0 / 1000.0
+  expect (in_thousands(totals_at(Forecast(plan), 1, 240).water) - injected).abs() < injected * 0.1
 }
