@@ -386,9 +386,12 @@ test "the recovery is within 2 points, even if the field is pumped many times ov
   }
 }
 
-// By the drops alone, this one is over 2 points out.
+// Without the parcels, the drops' errors can add up to over a point in plans like these.
 test "the recovery is true when the last oil comes in thin streaks" {
-  sites = [(200, 750), (1600, 1000), (100, 400), (1550, 850), (950, 1100), (600, 150)]
+  six: List<(Int, Int)> = [
+    (200, 750), (1600, 1000), (100, 400), (1550, 850), (950, 1100), (600, 150),
+  ]
+  sites = if each(true, false) { six } else { [(1850, 200)] }
   plan = steady_plan(thinnest_rock, sites.map(((x, y)) => (Role.producer, x, y, 2000)))
   expect (Forecast(plan).recovery(240) - true_recovery(plan, 240)).abs() <= 0.01
 }
