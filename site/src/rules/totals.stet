@@ -2,7 +2,7 @@
 // at the start and water came from an injector, and neither has crossed the boundary.
 pub data Totals { oil: Size = 0, water: Size = 0, outside: Size = 0 }
 
-pub fn Totals.pumped(self) -> Size { @oil + @water + @outside }
+pub fn Totals.pumped(self) -> Int { @oil + @water + @outside }
 
 // What has been pumped since the totals were those.
 pub fn Totals.since(self, earlier: Totals) -> Totals {
