@@ -294,6 +294,51 @@ pub fn Schedule.move_keyframe(edit self, index: Size, to: Month) -> Size {
   count_up_to(@keyframes, to - 1)
 }
 
+// Runs the well at that rate from that month to the end, and leaves every earlier month's alone.
+pub fn Schedule.hold(edit self, from: Month, rate: Rate) {
+  before = copy self
+  @keyframes.truncate(count_up_to(@keyframes, from - 1))
+
+  // A ramp that has just lost its end would go flat, so it's retraced up to the hold. One keyframe
+  // is often too few, since a shorter ramp rounds its rates differently.
+  while @keyframes.last() is some(last) and not before.is_level(last, until: from) {
+    @keyframes.push(before.farthest_ramp(last, until: from))
+  }
+
+  approach: Approach = if @keyframes.is_empty() { :ramp } else { :step }
+  @keyframes.push(Keyframe { month: from, rate, approach })
+}
+
+// Whether the curve stays at that keyframe's rate in all the months after it and before `until`.
+fn Schedule.is_level(self, start: Keyframe, until: Month) -> Bool {
+  for month in start.month + 1..until {
+    if @keyed_rate_in(month) != start.rate { return false }
+  }
+
+  true
+}
+
+// The latest keyframe on the curve before `until` that a ramp from `start` gets to without straying
+// from the curve. The very next month always does, as there's no month in between.
+fn Schedule.farthest_ramp(self, start: Keyframe, until: Month) -> Keyframe {
+  require start.month + 1 < until
+
+  for month in reverse start.month + 2..until {
+    end = Keyframe { month, rate: @keyed_rate_in(month) }
+    if @follows_ramp(start, end) { return end }
+  }
+
+  Keyframe { month: start.month + 1, rate: @keyed_rate_in(start.month + 1) }
+}
+
+fn Schedule.follows_ramp(self, start: Keyframe, end: Keyframe) -> Bool {
+  for month in start.month + 1..end.month {
+    if @keyed_rate_in(month) != ramp(start, end, month) { return false }
+  }
+
+  true
+}
+
 pub fn Schedule.add_shutdown(edit self, clip: Shutdown) {
   claim @shutdowns == old @shutdowns + [clip] and @keyframes == old @keyframes
   claim every month: Month {
