@@ -94,6 +94,10 @@ pub spec fn Plan.differs_only_in_schedule(self, before: Plan, id: WellId) -> Boo
     }
 }
 
+pub fn Plan.hold(edit self, id: WellId, from: Month, rate: Rate) {
+  @reschedule(id, it => it.hold(from, rate))
+}
+
 pub fn Plan.remove(edit self, id: WellId) {
   claim @has_settings_of(old self) and @wells == (old @wells).filter(it => it.id != id)
 

@@ -28,6 +28,11 @@ pub view Help() {
             "Drag a keyframe to change its time or rate. A diamond ramps, and a square steps."
           </li>
           <li>"Double-click a track to add a keyframe."</li>
+          <li>
+            "To hold a well at one rate from the playhead on, click it, type the rate under its "
+            "keyframes, and press Enter or Hold. That replaces its later keyframes. On a ramp, it "
+            "adds a few to keep the earlier months as they were."
+          </li>
           <li>"Drag a shutdown to move it, or its ends to trim it."</li>
           <li>
             "Click a well, a keyframe or a shutdown, and the arrow keys nudge it. Delete removes it."

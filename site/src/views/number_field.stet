@@ -44,6 +44,6 @@ pub view OptionalNumberField(label: Str, number: Int?, least: Int, most: Int, on
   />
 }
 
-fn whole_number(least: Int, most: Int) -> Text {
+pub fn whole_number(least: Int, most: Int) -> Text {
   "a whole number from {least.with_commas()} to {most.with_commas()}"
 }

@@ -1,13 +1,13 @@
 // A well's keyframes and shutdowns, as fields to type in.
 import icons { Icon }
 import widgets/toasts
-import ../rules/months { Time, horizon }
-import ../rules/schedule { Approach, Keyframe, Shutdown }
-import ../rules/well { Well }
+import ../rules/months { Month, Time, horizon }
+import ../rules/schedule { Approach, Keyframe, Rate, Shutdown }
+import ../rules/well { Well, WellId }
 import ../state/editor
 import ../state/playback
 import ../state/retiming
-import ./number_field { NumberField }
+import ./number_field { NumberField, whole_number }
 
 pub view Keyframes(well: Well) {
   <h2>"Rate keyframes"</h2>
@@ -29,6 +29,27 @@ pub view Keyframes(well: Well) {
   >
     <Icon name={icons.plus}/>"Add keyframe at {months.label(playback.month)}"
   </button>
+  <Hold id={well.id}/>
+}
+
+view Hold(id: WellId) {
+  var typed: Int? = none
+
+  fn hold() {
+    from = Month.of(playback.time) else return
+    if @typed is some(entry) and Rate.of(entry) is some(rate) {
+      editor.change(it => it.hold(id, from, rate))
+    } else {
+      toasts.show("The rate to hold has to be {whole_number(0, schedule.max_rate)}.")
+    }
+  }
+
+  <form class="hold" novalidate on.submit={hold()}>
+    <input aria-label="Rate to hold" inputmode="numeric" placeholder="m³/day" value={edit @typed}/>
+    <button class="small" disabled={playback.time == horizon}>
+      "Hold from {months.label(playback.time)}"
+    </button>
+  </form>
 }
 
 view KeyframeEntry(well: Well, index: Size, keyframe: Keyframe) {
