@@ -2,7 +2,8 @@ import json
 import test_tabs { BrowserTab, css, open_tab, role, wait }
 import ../driver { clock, enter, open_example, open_file, open_pair, open_plan, open_saved, settle }
 import ../rules/examples { Example }
-import ../rules/samples { limited_flood }
+import ../rules/samples { in_a_row, limited_flood }
+import ../rules/schedule { Keyframe }
 
 with test_tabs
 
@@ -211,6 +212,27 @@ test "there's no hold at the very end, but there is for the last month" {
   tab.press_in(rate_field, "enter")
   expect rows(tab) == ["start 300 at 0y 0m", "step 2000 at 19y 11m"]
   expect released_by(tab, 240) == "2,243"
+}
+
+// The first click takes rows away, so the second lands on "Add shutdown" as that moves up.
+test "a double click on the button is one hold, and nothing more" {
+  set_time_limit(3m)
+  var plan = in_a_row([(:producer, 1000, 140)])
+  for later in 1..=3 {
+    keyframe = Keyframe { month: 120 + later, rate: 400, approach: :step }
+    plan.reschedule(well.producer(1), it => it.set_keyframe(keyframe))
+  }
+
+  tab = open_saved(json.encode(plan))
+  tab.resize(1366, 1000)
+  tab.click("P1 track")
+  tab.type(rate_field, "150")
+  box = tab.bounding_box("Hold from 10y 0m")
+  tab.point_at("Hold from 10y 0m", box.width / 2.0, box.height / 2.0)
+  tab.double_click("Hold from 10y 0m")
+  expect rows(tab) == ["start 140 at 0y 0m", "step 150 at 10y 0m"] and tab.count(css(".clip")) == 0
+  tab.click("Undo")
+  expect tab.is_disabled("Undo")
 }
 
 test "Help says how to hold a well" {
