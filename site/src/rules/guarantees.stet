@@ -7,6 +7,7 @@ import ./link { Arrival, Link, captured_once, captures, captures_by }
 import ./months { Month, Time }
 import ./plan { OpenWell, Plan, are_alike_until, flow_alike, if_open }
 import ./plume { marker_volume }
+import ./schedule { Rate }
 import ./sweep { Cell }
 import ./well { Well, WellId }
 
@@ -281,6 +282,28 @@ pub proof fn edits_leave_the_green_line(before: Forecast, after: Forecast, end: 
 
 spec fn are_the_same(closed: [WellId], others: [WellId]) -> Bool {
   every id: WellId { closed.has(id) == others.has(id) }
+}
+
+// From a hold on, the flood has the well at just that rate, unless it's shut or closed.
+pub proof fn holds_run_at_their_rate(
+  before: Plan,
+  after: Forecast,
+  held: Well,
+  from: Month,
+  rate: Rate,
+  month: Month,
+) {
+  require before.wells.has(held) and after.plan.is_held(before, held.id, from, rate)
+  require from <= month
+
+  spec is_stopped = held.schedule.is_shut(month) or after.is_closed(held.id, month)
+  claim after.run.conditions[month].rate_of(held.id) == if is_stopped { 0 } else { rate }
+}
+
+// A hold changes no rate before it, even on a ramp. So the guarantees below cover it too.
+pub proof fn holds_leave_the_past(before: Plan, after: Plan, id: WellId, from: Month, rate: Rate) {
+  require after.is_held(before, id, from, rate)
+  claim are_alike_until(before, after, from)
 }
 
 // If an edit changes no rate before some time, the flood at that time is just as it was, with its

@@ -95,7 +95,16 @@ pub spec fn Plan.differs_only_in_schedule(self, before: Plan, id: WellId) -> Boo
 }
 
 pub fn Plan.hold(edit self, id: WellId, from: Month, rate: Rate) {
+  claim @is_held(old self, id, from, rate)
+
   @reschedule(id, it => it.hold(from, rate))
+}
+
+// Whether that well is now held at that rate, and nothing else has changed.
+pub spec fn Plan.is_held(self, before: Plan, id: WellId, from: Month, rate: Rate) -> Bool {
+  @differs_only_in_schedule(before, id) and every index, it in before.wells {
+    it.id != id or @wells[index].schedule.is_held(it.schedule, from, rate)
+  }
 }
 
 pub fn Plan.remove(edit self, id: WellId) {

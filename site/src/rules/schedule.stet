@@ -296,12 +296,38 @@ pub fn Schedule.move_keyframe(edit self, index: Size, to: Month) -> Size {
 
 // Runs the well at that rate from that month to the end, and leaves every earlier month's alone.
 pub fn Schedule.hold(edit self, from: Month, rate: Rate) {
+  claim @is_held(old self, from, rate)
+
+  // It ends with the held keyframe, and still has all the earlier ones.
+  spec reached_by = if (old @keyframes).any(it => it.month < from) { Approach.step } else { :ramp }
+  claim @keyframes.last() == Keyframe { month: from, rate, approach: reached_by }
+  claim every it in old @keyframes { it.month >= from or @keyframes.has(it) }
+
+  // It has no other new keyframe, unless that's inside a ramp that it cuts short.
+  claim every it in @keyframes {
+    it.month == from or (old @keyframes).has(it) or (old self).share_a_ramp(it.month, from - 1)
+  }
+
   before = copy self
   @keyframes.truncate(count_up_to(@keyframes, from - 1))
 
   // A ramp that has just lost its end would go flat, so it's retraced up to the hold. One keyframe
   // is often too few, since a shorter ramp rounds its rates differently.
   while @keyframes.last() is some(last) and not before.is_level(last, until: from) {
+    invariant @shutdowns == before.shutdowns
+    invariant every it in @keyframes { it.month < from }
+    invariant every it in before.keyframes { it.month >= from or @keyframes.has(it) }
+    invariant @keyframes.is_empty() == before.keyframes.all(it => it.month >= from)
+    invariant every it in @keyframes {
+      before.keyframes.has(it) or before.share_a_ramp(it.month, from - 1)
+    }
+
+    invariant every month: Month {
+      if @keyframes.last() is some(end) and month <= end.month {
+        @keyed_rate_in(month) == before.keyed_rate_in(month)
+      }
+    }
+
     @keyframes.push(before.farthest_ramp(last, until: from))
   }
 
@@ -309,8 +335,17 @@ pub fn Schedule.hold(edit self, from: Month, rate: Rate) {
   @keyframes.push(Keyframe { month: from, rate, approach })
 }
 
+// Whether the curve is as it was before that month, and at that rate from then on.
+pub spec fn Schedule.is_held(self, before: Schedule, from: Month, rate: Rate) -> Bool {
+  @shutdowns == before.shutdowns and every month: Month {
+    @keyed_rate_in(month) == if month < from { before.keyed_rate_in(month) } else { rate }
+  }
+}
+
 // Whether the curve stays at that keyframe's rate in all the months after it and before `until`.
 fn Schedule.is_level(self, start: Keyframe, until: Month) -> Bool {
+  claim result == every month in start.month + 1..until { @keyed_rate_in(month) == start.rate }
+
   for month in start.month + 1..until {
     if @keyed_rate_in(month) != start.rate { return false }
   }
@@ -322,6 +357,8 @@ fn Schedule.is_level(self, start: Keyframe, until: Month) -> Bool {
 // from the curve. The very next month always does, as there's no month in between.
 fn Schedule.farthest_ramp(self, start: Keyframe, until: Month) -> Keyframe {
   require start.month + 1 < until
+  claim start.month < result.month < until and result.approach == :ramp
+  claim result.rate == @keyed_rate_in(result.month) and @follows_ramp(start, result)
 
   for month in reverse start.month + 2..until {
     end = Keyframe { month, rate: @keyed_rate_in(month) }
@@ -332,6 +369,10 @@ fn Schedule.farthest_ramp(self, start: Keyframe, until: Month) -> Keyframe {
 }
 
 fn Schedule.follows_ramp(self, start: Keyframe, end: Keyframe) -> Bool {
+  claim result == every month in start.month + 1..end.month {
+    @keyed_rate_in(month) == ramp(start, end, month)
+  }
+
   for month in start.month + 1..end.month {
     if @keyed_rate_in(month) != ramp(start, end, month) { return false }
   }
