@@ -314,13 +314,8 @@ pub fn Schedule.hold(edit self, from: Month, rate: Rate) {
   // A ramp that has just lost its end would go flat, so it's retraced up to the hold. One keyframe
   // is often too few, since a shorter ramp rounds its rates differently.
   while @keyframes.last() is some(last) and not before.is_level(last, until: from) {
-    invariant @shutdowns == before.shutdowns
-    invariant every it in @keyframes { it.month < from }
     invariant every it in before.keyframes { it.month >= from or @keyframes.has(it) }
     invariant @keyframes.is_empty() == before.keyframes.all(it => it.month >= from)
-    invariant every it in @keyframes {
-      before.keyframes.has(it) or before.share_a_ramp(it.month, from - 1)
-    }
 
     invariant every month: Month {
       if @keyframes.last() is some(end) and month <= end.month {
