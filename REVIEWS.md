@@ -35,3 +35,32 @@ All of this was on the built page in Chromium.
 - Holds with 18 odd entries, by double click, during play, on a ramp, one after another, at 20y 0m and at a phone's width.
 - Files that were cut short, empty, doubled or began with a byte order mark, a saved plan that was cut short, and replacing a plan and undoing that.
 - Five plans of 20 wells at the limits, with up to 1,168,800 markers. They took 12 to 35 seconds on a busy machine, and every report then scrubbed promptly.
+
+## 2027-01-09, second review, at cbfb81b
+
+The code is the same as in the review above, so its two bugs are still open.
+
+### Bugs
+
+**3. After a time is typed, a drag can move a different keyframe from the one that was grabbed.**
+
+- Input: in Phased development, click P1's track and *Add keyframe at 10y 0m*. Type 17y as that keyframe's time, and don't press Enter. With the mouse, drag P1's step at 14y 0m two years to the left.
+- Right answer: 330 at 0y 0m, the step to 180 at 12y 0m, and 330 at 17y 0m. A drag moves what was grabbed, and that's the result if Enter is pressed first, or if a finger does the dragging.
+- The step **stays at 14y 0m**, and the keyframe that was just typed goes from 17y 0m to **15y 0m**. The grabbed step keeps the focus, and there's no message. The wrong schedule is saved, though Undo takes it back.
+- It needs a typed time that passes another keyframe. For a second case, in the example as it comes, type 6y as the time of I1's first keyframe, and drag its 300 at 4y 0m to the left. That one stays, and the 130 goes from 6y 0m to 4y 1m.
+
+**4. The water cut is also 11 points too high after an injector well inside the field is stopped.** This may be bug 1 again. It's here because a fix for injectors near the boundary wouldn't be enough.
+
+- Input: in the Textbook pair, make the rock 5 m thick, with 10% porosity, 20% water at start and 30% oil left behind. Put I1 at 1,160, 820, which is 380 m from the boundary, with rate 1,450, and hold it at 0 from 0y 4m. Put P1 at 1,110, 690 with rate 45. Read P1's cut at 15y 5m.
+- Right answer: 14%, to within 5 points. A separately written model gives 13.7%. The page's own markers agree: P1 captures 17 in that year, of 125 m³ each, and pumps 16,400 m³, which is 13%. Neither of README.md's exceptions covers two wells and one change of rate.
+- The page reads **25%**, with no warning. Of 422 drawn pairs whose injector was at least 300 m inside and was stopped, 7 were over 5.5 points off. All seven read too high, and were in rock 5 m thick.
+
+### Also tried, with nothing found
+
+All of this was on the built page in Chromium.
+
+- 553 more drawn plans against that model, with wells that cycle on and off, brief slugs of water, producers by the boundary, limits, and rates of 1 beside rates of 2,000. Two with slugs had cuts too high as in bug 4. No arrival was early or too late, and the totals and recovery kept to their bounds. The 113 cycling plans try README.md's gap of thin bands, and their worst cut was 3.6 points off.
+- Sources and Sweep on 76 of those plans, against the model with three times the markers. The counts agreed to within sampling, and the swept area was at most 3.8 ha less.
+- 2,950 random clicks, drags, keys and entries, with no error. After every 50, all four reports and the fields were the same as after a reload.
+- Entries left in a field while something else is pressed, double clicks on the buttons that add and remove, keys during a drag and under a dialog, and 37 odd rates and times.
+- Full storage, which the page warns of, the reports with 8 injectors and 12 producers, and 4,800 keyframes, which took 4 seconds.
