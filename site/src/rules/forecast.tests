@@ -2,8 +2,8 @@ import ./examples { Example }
 import ./field { Rock, Site }
 import ./link { Arrival }
 import ./samples {
-  crossed_pairs, drowned_well, in_a_row, late_markers, markerless_flood, ordinary_pair, pair,
-  slow_trio, steady_plan, thick_rock, unmarked_source, with_shutdown,
+  corner_pair, crossed_pairs, drowned_well, in_a_row, late_markers, markerless_flood, ordinary_pair,
+  pair, slow_trio, steady_plan, thick_rock, unmarked_source, with_injector_held, with_shutdown,
 }
 import ./schedule { Keyframe, Schedule, Shutdown }
 import ./well { Role, injector, producer }
@@ -69,6 +69,35 @@ test "a weak producer's water cut is true beside a strong one" {
 test "a producer that pumps only water reads 100%" {
   forecast = Forecast(drowned_well())
   for years in 10..=20 { expect forecast.water_cut(producer(1), years * 12) == 1.0 }
+}
+
+// P1's true cuts are given as pairs of a time and a percentage. I1's part is the whole of each.
+fn expect_cuts(plan: Plan, cuts: [(Time, F64)]) {
+  forecast = Forecast(plan)
+  for (time, percent) in cuts {
+    [part] = forecast.water_cuts(producer(1), time) else panic("one injector feeds it")
+    expect (part.fraction * 100.0 - percent).abs() <= 5.0
+    expect forecast.water_cut(producer(1), time) == part.fraction
+  }
+}
+
+test "a cut is true years after an injector by the boundary is stopped, shut or cut back" {
+  set_time_limit(3m)
+  var shut = corner_pair()
+  shut.reschedule(injector(1), it => it.add_shutdown(Shutdown { from: 60, to: 240 }))
+  for plan in [with_injector_held(corner_pair(), 60, 0), shut] {
+    expect_cuts(plan, [(180, 37.0), (184, 35.0), (192, 31.0)])
+  }
+
+  expect_cuts(with_injector_held(corner_pair(), 60, 10), [(180, 44.0)])
+  midway = steady_plan(Rock {}, [(:injector, 1000, 60, 1000), (:producer, 1000, 340, 300)])
+  expect_cuts(with_injector_held(midway, 84, 0), [(180, 53.0), (184, 51.0)])
+}
+
+test "a cut is true years after an injector well inside the field is stopped" {
+  rock = Rock { thickness: 5, porosity: 10, water_at_start: 20, oil_left_behind: 30 }
+  plan = steady_plan(rock, [(:injector, 1160, 820, 1450), (:producer, 1110, 690, 45)])
+  expect_cuts(with_injector_held(plan, 4, 0), [(168, 25.0), (184, 14.0), (192, 11.0)])
 }
 
 fn monthly_cuts(forecast: Forecast) -> List<(F64?, F64?)> {

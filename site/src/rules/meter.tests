@@ -2,8 +2,8 @@ import ./field { Rock }
 import ./forecast { Forecast }
 import ./months { Time }
 import ./samples {
-  fast_drain, limited_flood, markerless_flood, near_and_far, ordinary_pair, pair, steady_plan,
-  with_limit, with_shutdown,
+  corner_pair, fast_drain, limited_flood, markerless_flood, near_and_far, ordinary_pair, pair,
+  steady_plan, with_injector_held, with_limit, with_shutdown,
 }
 import ./well { producer }
 
@@ -74,6 +74,14 @@ test "each producer has totals of its own, and the field has their sums" {
   end = Forecast(near_and_far()).at(240)
   (near, far) = (end.totals_of(producer(1)), end.totals_of(producer(2)))
   expect is_about(near, 34.0, 405.0, 0.0) and end.field_totals() == near.plus(far)
+}
+
+// In its fifteenth year it pumps 54.8 thousand m³, and 5% of that is 2.7.
+test "a stopped injector's water counts as outside once it has been over the boundary" {
+  forecast = Forecast(with_injector_held(corner_pair(), 60, 0))
+  in_that_year = totals_at(forecast, 1, 180).water - totals_at(forecast, 1, 168).water
+  expect (in_thousands(in_that_year) - 20.3).abs() <= 2.7
+  expect is_about(totals_at(forecast, 1, 240), 151.0, 702.0, 243.0)
 }
 
 test "a closing ends one producer's totals, and sends its water to the other" {

@@ -83,6 +83,16 @@ pub fn with_limit(take plan: Plan, limit: CutLimit?) -> Plan {
   plan
 }
 
+pub fn with_injector_held(take plan: Plan, from: Int, rate: Rate) -> Plan {
+  plan.hold(well.injector(1), from, rate)
+  plan
+}
+
+// Much of the injector's water goes over the boundary, and the producer can draw it back.
+pub fn corner_pair() -> Plan {
+  steady_plan(Rock {}, [(:injector, 160, 40, 1000), (:producer, 160, 270, 150)])
+}
+
 // The limit closes P1 in its third year.
 pub fn limited_flood() -> Plan { with_limit(near_and_far(), 80) }
 

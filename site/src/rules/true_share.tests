@@ -341,6 +341,24 @@ test "each total is within 3% of all that its producer has pumped" {
   for pump in forecast.plan.with_role(:producer) { expect_true_totals(forecast, pump, 240) }
 }
 
+fn in_bursts(bursts: [(Int, Int, Int)]) -> Schedule {
+  keyframes =
+    bursts.flat_map(((from, to, rate)) => { [(from, rate, Approach.step), (to, 0, Approach.step)] })
+
+  track_of(keyframes, [])
+}
+
+test "the totals are true for oil that bursts of pumping carried over the boundary and back" {
+  set_time_limit(3m)
+  rock = Rock { thickness: 9, porosity: 12, water_at_start: 33, oil_left_behind: 2 }
+  var plan = steady_plan(rock, [(:producer, 1107, 305, 11), (:producer, 1028, 628, 102)])
+  _ = plan.add(:producer, Site { x: 959, y: 655 }, in_bursts([(3, 7, 1796), (31, 36, 664)]))
+  _ = plan.add(:injector, Site { x: 955, y: 367 }, in_bursts([(56, 57, 1230), (103, 105, 1973)]))
+  _ = plan.add(:injector, Site { x: 972, y: 436 }, in_bursts([(0, 2, 1614)]))
+  forecast = Forecast(plan)
+  for pump in plan.with_role(:producer) { expect_true_totals(forecast, pump, 240) }
+}
+
 // With the months and the wells both reversed, running the flow backward shows where oil goes.
 fn true_recovery(plan: Plan, time: Time) -> F64 {
   flows = List.filled_by(time, age => {
