@@ -1,5 +1,6 @@
-import ./field { Rock }
-import ./plan { Plan }
+import random
+import ./field { Rock, Site }
+import ./plan { OpenWell, Plan }
 import ./samples { in_a_row, pair, steady_plan }
 import ./schedule { Keyframe, Shutdown }
 import ./well { injector, producer }
@@ -97,6 +98,74 @@ test "a careful trace tells water from oil at the very front, though the rates k
 
   drop = Drop { at, time: 120.0, span: 1.0 }
   expect past_of(plan).trace(drop, edit steps, is_careful: true).source == source
+}
+
+// One well runs alone for so many months. Its flow is radial, so each drop's path is known exactly.
+type Turn { open: OpenWell, months: Int }
+
+// Two injectors and two producers by the north boundary take turns, in bursts or long trickles.
+fn drawn_turns(edit dice: random.Rng) -> List<Turn> {
+  ids = [injector(1), producer(1), injector(2), producer(2)]
+  sites = List.filled_by(4, index => Site {
+    x: 700 + index * 120 + dice.below(60),
+    y: 40 + dice.below(400),
+  })
+
+  List.filled_by(2 + dice.below(3), _ => {
+    (index, is_burst) = (dice.below(4), dice.below(2) == 0)
+    rate = if is_burst { 500 + dice.below(1501) } else { 20 + dice.below(100) }
+    months = 1 + dice.below(if is_burst { 6 } else { 60 })
+    Turn { open: OpenWell { id: ids[index], site: sites[index], rate }, months }
+  })
+}
+
+type Origin = oil | outside | water(WellId) | close_call
+
+// The rock has half a cubic meter of pores under each square meter. It's a close call if the drop
+// turned near the boundary, or was near the front of an injector's water.
+fn exact_origin(turns: [Turn], end: Point) -> Origin {
+  var at = end
+  for turn in turns.reversed() {
+    site = turn.open.site.point()
+    square = (at - site).length_squared()
+    filled = F64(turn.open.rate * turn.months) * 365.25 / 12.0 / 0.5 / (tau / 2.0)
+    is_injector = turn.open.id.role == :injector
+    if is_injector and square < filled * 0.8 { return :water(turn.open.id) }
+    if is_injector and square < filled * 1.2 { return :close_call }
+    at = site + (at - site) * (1.0 + (if is_injector { -filled } else { filled }) / square).sqrt()
+    if field.clearance(at) < -20.0 { return :outside }
+    if field.clearance(at) < 20.0 { return :close_call }
+  }
+
+  :oil
+}
+
+test "however wells take turns, a drop is traced to where it truly came from" (seed: u32) {
+  var dice = random.new(seed), past = Past(), steps = 0
+  turns = drawn_turns(edit dice)
+  for turn in turns {
+    month = Conditions { rock: Rock { thickness: 5, porosity: 10 }, open: [turn.open] }
+    for _ in 0..turn.months { past.add(month) }
+  }
+
+  var misses = 0
+  time = F64(past.end())
+  for _ in 0..500 {
+    at = Point { x: 500.0 + dice.float() * 800.0, y: 1.0 + dice.float() * 600.0 }
+    found = past.trace(Drop { at, time, span: dice.float() * time }, edit steps)
+    origin: Origin = if found.source is some(source) {
+      :water(source)
+    } else if found.is_oil {
+      :oil
+    } else {
+      :outside
+    }
+
+    if not [origin, :close_call].has(exact_origin(turns, at)) { misses += 1 }
+  }
+
+  // The steps' own small errors misplace about one drop in two million by more than a close call.
+  expect misses <= 1
 }
 
 test "a drop on top of a well is traced to an end" {

@@ -180,6 +180,40 @@ test "a water cut and its parts are within 5 points of the true shares" (seed: u
   }
 }
 
+// One or two injectors flood over the boundary, near or far, and are then stopped, cut back or
+// shut. In the years that are left, the producer pumps as much as they put in, or up to twice that.
+fn stopped_flood(edit dice: random.Rng) -> Plan {
+  var plan = Plan()
+  plan.rock = Rock { thickness: 5, porosity: 10, water_at_start: dice.below(41) }
+  (x, y) = (400 + dice.below(1200), up_to(edit dice, 40, 400))
+  var injected = 0
+  for index in 0..=dice.below(2) {
+    (rate, until) = (up_to(edit dice, 500, 2000), up_to(edit dice, 2, 24))
+    var track = Schedule.steady(rate)
+    match dice.below(3) {
+      0 => track.hold(until, 0)
+      1 => track.hold(until, 1 + dice.below(10))
+      else => track.add_shutdown(Shutdown { from: until, to: 240 })
+    }
+
+    _ = plan.add(:injector, Site { x: x + index * 200, y }, track) catch _ { continue }
+    injected += rate * until
+  }
+
+  site = Site { x: x - 150 + dice.below(300), y: y + 60 + dice.below(240) }
+  rate = injected * (1 + dice.below(2)) / 240
+  _ = plan.add(:producer, site, Schedule.steady(rate)) catch _ { panic("it's 60 m south") }
+  plan
+}
+
+test "a cut and its parts are true in all the years after injectors are stopped" (seed: u32) {
+  set_time_limit(3m)
+  var dice = random.new(seed)
+  forecast = Forecast(stopped_flood(edit dice))
+  pump = forecast.plan.find(producer(1)) else panic("it's in the plan")
+  for time in 24 + dice.below(24)..=240 by 24 { expect_true_cuts(forecast, pump, time) }
+}
+
 fn track_of(keyframes: [(Int, Int, Approach)], shutdowns: [(Int, Int)]) -> Schedule {
   var track = Schedule.steady(0)
   for (month, rate, approach) in keyframes {
