@@ -191,11 +191,13 @@ fn shift(pushes: [Push], at: Point, lean: F64) -> Point {
 }
 
 // The shift at a point and its trend, a bound on the stretching, and the nearest well that pushes.
-type Survey { shift: Point, trend: Point, shear: F64, nearest: Int, distance: F64 }
+// Wells may take turns within a step, so their shifts needn't cancel as they go. `travel` is the
+// length of the drop's path if none do.
+type Survey { shift: Point, trend: Point, travel: F64, shear: F64, nearest: Int, distance: F64 }
 
 fn survey(pushes: [Push], at: Point) -> Survey {
   var mean = Point { x: 0.0, y: 0.0 }, trend = Point { x: 0.0, y: 0.0 }
-  var shear = 0.0, nearest = 0, least_square = F64.infinity()
+  var travel = 0.0, shear = 0.0, nearest = 0, least_square = F64.infinity()
   for index, push in pushes {
     if push.size == 0.0 { continue }
     (dx, dy) = (at.x - push.x, at.y - push.y)
@@ -205,6 +207,7 @@ fn survey(pushes: [Push], at: Point) -> Survey {
     mean.y += push.size * inverse * dy
     trend.x += push.trend * inverse * dx
     trend.y += push.trend * inverse * dy
+    travel += push.size.abs() * inverse.sqrt()
     shear += push.size.abs() * inverse
     if square < least_square {
       least_square = square
@@ -212,20 +215,28 @@ fn survey(pushes: [Push], at: Point) -> Survey {
     }
   }
 
-  Survey { shift: mean, trend, shear, nearest, distance: least_square.sqrt() }
+  Survey { shift: mean, trend, travel, shear, nearest, distance: least_square.sqrt() }
 }
 
 // The step's length, as a share of the longest that's safe.
 fn Survey.load(self, at: Point) -> F64 {
-  meters = @shift.length_squared().sqrt() + @trend.length_squared().sqrt() / 2.0
-  longest = min(@distance * stride, max(field.clearance(at), step_at_boundary))
-  max(meters / longest, @shear / stride)
+  net = @shift.length_squared().sqrt()
+  meters = net + @trend.length_squared().sqrt() / 2.0
+
+  // Beyond this, the drop wouldn't have enough of its travel left to get back.
+  farthest = (@travel + net) / 2.0
+  room = max(field.clearance(at), step_at_boundary)
+  max(max(meters / @distance, @shear) / stride, farthest / room)
 }
 
-// Names the nearest well, if what it injects in the step covers the drop despite the other wells.
+// Names the nearest well, if what it injects in the step covers the drop despite the other wells,
+// and they couldn't take the drop over the boundary on its way there.
 fn Survey.injected_by(self, push: Push, at: Point) -> WellId? {
   own_shear = push.size / (@distance * @distance)
-  if own_shear <= 0.5 or @shear - own_shear > stride { return none }
-  drift = @shift - Point { x: at.x - push.x, y: at.y - push.y } * own_shear
-  if @distance + drift.length() < (2.0 * push.size).sqrt() { push.id } else { none }
+
+  // Another injector's pull grows as it draws the drop in, so the drift is only known if it's weak.
+  if own_shear <= 0.5 or @shear - own_shear > stride / 2.0 { return none }
+  drift = @travel - own_shear * @distance
+  room = min(field.clearance(at), field.clearance(Point { x: push.x, y: push.y }))
+  if drift < room and @distance + drift < (2.0 * push.size).sqrt() { push.id } else { none }
 }
