@@ -224,6 +224,40 @@ test "whatever is pressed after a typed time changes the keyframe that it showed
   }
 }
 
+// Drags a handle by the mouse. The first four pixels are the hand's slack.
+fn drag_left(tab: BrowserTab, handle: Str, months_back: Int) {
+  lane = tab.bounding_box(css(".track.selected .lane"))
+  box = tab.bounding_box(handle)
+  (x, y) = (box.x + box.width / 2.0, box.y + box.height / 2.0)
+  tab.point_at(css("html"), x, y)
+  tab.pointer_down()
+  tab.point_at(css("html"), x - 4.0 - lane.width * F64(months_back) / 240.0, y)
+  tab.pointer_up()
+}
+
+test "a drag after a typed time moves the keyframe that was passed, and they're two steps" {
+  set_time_limit(3m)
+  tab = open_example("Phased development")
+  tab.click("P1 track")
+  tab.click("Add keyframe")
+  tab.type("Keyframe 2 time", "17y")
+  drag_left(tab, "P1 keyframe: 180 at 14y 0m", 24)
+  expect keyframes_of(tab, "P1") == ["330 at 0y 0m", "180 at 12y 0m", "330 at 17y 0m"]
+  tab.click("Undo")
+  expect keyframes_of(tab, "P1") == ["330 at 0y 0m", "180 at 14y 0m", "330 at 17y 0m"]
+  tab.click("Undo")
+  expect keyframes_of(tab, "P1") == ["330 at 0y 0m", "330 at 10y 0m", "180 at 14y 0m"]
+}
+
+test "a drag after a typed time moves the keyframe that has just become the first" {
+  set_time_limit(3m)
+  tab = open_example("Phased development")
+  tab.click("I1 track")
+  tab.type("Keyframe 1 time", "6y")
+  drag_left(tab, "I1 keyframe: 300 at 4y 0m", 24)
+  expect keyframes_of(tab, "I1") == ["300 at 2y 0m", "130 at 6y 0m"]
+}
+
 // I1's rate has been typed on a touch screen, whose number pad may have no Enter.
 fn open_with_typed_rate() -> BrowserTab {
   tab = open_blank_tab()
