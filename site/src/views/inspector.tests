@@ -4,7 +4,7 @@ import ../driver { enter, open_example, open_pair, open_saved, settle }
 import ../rules/field { Rock }
 import ../rules/months
 import ../rules/samples { in_a_row, pair, steady_plan, with_limit }
-import ../rules/schedule { Keyframe }
+import ../rules/schedule { Keyframe, Shutdown }
 import ../rules/well { producer }
 
 with test_tabs
@@ -208,8 +208,11 @@ fn expect_press_lands(tab: BrowserTab, retimed: Int, month: Int, press: Press, p
     }
   }
 
-  expect keyframes_of(tab, "P1")
-    == wanted.sorted().map(((time, rate)) => "{rate} at {months.label(time)}")
+  expect keyframes_of(tab, "P1") == in_order(wanted)
+}
+
+fn in_order(keyframes: [(Int, Int)]) -> List<Text> {
+  keyframes.sorted().map(((time, rate)) => "{rate} at {months.label(time)}")
 }
 
 test "whatever is pressed after a typed time changes the keyframe that it showed, or none" {
@@ -224,14 +227,23 @@ test "whatever is pressed after a typed time changes the keyframe that it showed
   }
 }
 
-// Drags a handle by the mouse. The first four pixels are the hand's slack.
-fn drag_left(tab: BrowserTab, handle: Str, months_back: Int) {
-  lane = tab.bounding_box(css(".track.selected .lane"))
+// Presses the mouse on a handle, and returns where on the page that is.
+fn grab(tab: BrowserTab, handle: Str) -> (F64, F64) {
   box = tab.bounding_box(handle)
   (x, y) = (box.x + box.width / 2.0, box.y + box.height / 2.0)
   tab.point_at(css("html"), x, y)
   tab.pointer_down()
-  tab.point_at(css("html"), x - 4.0 - lane.width * F64(months_back) / 240.0, y)
+  (x, y)
+}
+
+// Goes so many months later and lanes higher, and lets go. The first four pixels are slack.
+fn drag_on(tab: BrowserTab, from: (F64, F64), later: Int, lanes: F64 = 0.0) {
+  lane = tab.bounding_box(css(".track.selected .lane"))
+  across = lane.width * F64(later) / 240.0 + if later < 0 { -4.0 } else { 4.0 }
+  for part in [0.5, 1.0] {
+    tab.point_at(css("html"), from.0 + across * part, from.1 - lane.height * lanes * part)
+  }
+
   tab.pointer_up()
 }
 
@@ -241,7 +253,7 @@ test "a drag after a typed time moves the keyframe that was passed, and they're 
   tab.click("P1 track")
   tab.click("Add keyframe")
   tab.type("Keyframe 2 time", "17y")
-  drag_left(tab, "P1 keyframe: 180 at 14y 0m", 24)
+  drag_on(tab, grab(tab, "P1 keyframe: 180 at 14y 0m"), -24)
   expect keyframes_of(tab, "P1") == ["330 at 0y 0m", "180 at 12y 0m", "330 at 17y 0m"]
   tab.click("Undo")
   expect keyframes_of(tab, "P1") == ["330 at 0y 0m", "180 at 14y 0m", "330 at 17y 0m"]
@@ -254,8 +266,69 @@ test "a drag after a typed time moves the keyframe that has just become the firs
   tab = open_example("Phased development")
   tab.click("I1 track")
   tab.type("Keyframe 1 time", "6y")
-  drag_left(tab, "I1 keyframe: 300 at 4y 0m", 24)
+  drag_on(tab, grab(tab, "I1 keyframe: 300 at 4y 0m"), -24)
   expect keyframes_of(tab, "I1") == ["300 at 2y 0m", "130 at 6y 0m"]
+}
+
+// The drag may also go far above its lane, which takes the rate to its highest.
+test "whichever keyframe has just been typed in, a drag moves the one that was grabbed" {
+  set_time_limit(3m)
+  tab = open_three_keyframes()
+  (typed, month, rate) =
+    each((0, 96, 140), (0, 180, 140), (1, 180, 400), (2, 36, 900), (1, 84, 400), (1, 72, 50))
+  for grabbed in 0..3 {
+    for lanes in [0.0, 2.5] {
+      var wanted: List<(Int, Int)> = [(0, 140), (72, 400), (120, 900)]
+      handle = "P1 keyframe: {in_order(wanted)[grabbed]}"
+      if month == wanted[typed].0 {
+        tab.type("Keyframe {typed + 1} rate", "{rate}")
+      } else {
+        tab.type("Keyframe {typed + 1} time", "{month}m")
+      }
+
+      drag_on(tab, grab(tab, handle), 6, lanes: lanes)
+      wanted[typed] = (month, rate)
+      wanted[grabbed] = (wanted[grabbed].0 + 6, if lanes > 0.0 { 2000 } else { wanted[grabbed].1 })
+      expect keyframes_of(tab, "P1") == in_order(wanted)
+      for _ in 0..2 { tab.click("Undo") }
+      expect tab.is_disabled("Undo")
+    }
+  }
+}
+
+test "a shutdown that has just been typed in, or its twin, is the one that's dragged" {
+  set_time_limit(3m)
+  var plan = in_a_row([(:producer, 1000, 140)])
+  for _ in 0..2 {
+    plan.reschedule(producer(1), it => it.add_shutdown(Shutdown { from: 24, to: 96 }))
+  }
+
+  tab = open_saved(json.encode(plan))
+  tab.click("P1 track")
+
+  // The second is drawn on top, and a shutdown's drag has no slack.
+  (typed, ends) = each((1, "10y 0m, 9y 0m"), (2, "8y 0m, 11y 0m"))
+  tab.type("Shutdown {typed} end", "10y")
+  from = grab(tab, css(".clip:nth-child(2 of .clip)"))
+  drag_on(tab, (from.0 - 4.0, from.1), 12)
+  expect [1, 2].map(row => tab.value("Shutdown {row} end")).join(", ") == ends
+}
+
+// The edit leaves three keyframes, either by sorting them anew or by replacing the last.
+test "Undo and Redo abandon a keyframe that's held, which may no longer be in its place" {
+  set_time_limit(3m)
+  tab = open_three_keyframes()
+  before = keyframes_of(tab, "P1")
+  (label, typed) = each(("Keyframe 2 time", "15"), ("Rate to hold", "50"))
+  tab.type("Playhead", "73")
+  enter(tab, label, typed)
+  after = keyframes_of(tab, "P1")
+  for (key, shown, wanted) in [("ctrl+z", after, before), ("ctrl+shift+z", before, after)] {
+    from = grab(tab, "P1 keyframe: {shown[2]}")
+    tab.press(key)
+    drag_on(tab, from, 6)
+    expect keyframes_of(tab, "P1") == wanted
+  }
 }
 
 // I1's rate has been typed on a touch screen, whose number pad may have no Enter.
