@@ -27,6 +27,9 @@ pub fn set_help(is_shown: Bool) { @shows_help = is_shown }
 
 pub fn press(event: KeyEvent) {
   chosen = @listener.press(event, all) else return
+
+  // These can put another piece where the one that's held was.
+  if chosen is :undo | :redo { gestures.cancel() }
   match chosen {
     :play => playback.toggle()
     :skip(count) => playback.seek(playback.time + count)

@@ -3,17 +3,18 @@ import ../drawing/tracks
 import ../rules/field { Point }
 import ../rules/months
 import ../rules/moves { Arrow, Piece }
+import ../rules/schedule { Schedule }
 import ../rules/well { WellId }
 import ./editor
 
 // A hand wobbles by this many pixels, so a click mustn't move anything.
 const slack = 4.0
 
-// `peers` is how many pieces of that kind the well had when this one was grabbed.
+// `track` is the well's schedule as it was when the piece was grabbed.
 type Grab {
   id: WellId,
   piece: Piece,
-  peers: Size,
+  track: Schedule,
   pointer: Int,
   origin: Point,
   has_moved: Bool = false,
@@ -25,17 +26,10 @@ var held: Grab? = none
 pub fn grab(event: PointerEvent, id: WellId, piece: Piece) {
   if event.button != 0 { return }
   origin = Point { x: event.client_x, y: event.client_y }
-  @held = Grab { id, piece, peers: peers_of(id, piece), pointer: event.id, origin }
+  @held = Grab { id, piece, track: track_of(id) else return, pointer: event.id, origin }
 }
 
-fn peers_of(id: WellId, piece: Piece) -> Size {
-  track = editor.kept.find(id)?.schedule else return 0
-  match piece {
-    :site => 1
-    :keyframe(_) => track.keyframes.size
-    :shutdown(_, _) => track.shutdowns.size
-  }
-}
+fn track_of(id: WellId) -> Schedule? { editor.kept.find(id)?.schedule }
 
 // The event has to be heard by the box that the piece moves in, since its size sets the scale.
 pub fn follow(event: PointerEvent) {
@@ -45,8 +39,9 @@ pub fn follow(event: PointerEvent) {
   if not grabbed.has_moved {
     if pixels.length() < slack { return }
 
-    // A key may have deleted or undone a piece since, which leaves its index to another, or none.
-    if peers_of(grabbed.id, grabbed.piece) != grabbed.peers { return cancel() }
+    // The press may have kept a typed entry, or a key deleted a piece, and so changed its index.
+    track = track_of(grabbed.id) else return cancel()
+    grabbed.piece = moves.find_again(grabbed.piece, grabbed.track, track) else return cancel()
     grabbed.has_moved = true
     editor.begin_draft()
 
