@@ -193,3 +193,41 @@ test "a plan of one's own is only replaced once that's been agreed to" {
   if is_agreed { tab.click("Undo") }
   expect tab.stored(:local, "plan") == own
 }
+
+test "Undo goes back to a replaced plan through over a thousand edits, and Redo comes forward" {
+  set_time_limit(5m)
+  tab = open_pair()
+  tab.press_in("Producer P1", "right")
+  tab.click("Examples")
+  tab.click("Empty field")
+  tab.click("Replace")
+  tab.press_in("Add injector", "enter")
+
+  // This is one more step, and leaves the others no flood to work out.
+  enter(tab, "Keyframe 1 rate", "0")
+  tab.focus(css(".keyframe"))
+  for _ in 0..505 {
+    for key in ["right", "left"] { tab.press(key) }
+  }
+
+  for _ in 0..1013 { tab.press("ctrl+z") }
+  expect tab.texts(css(".pin")) == ["I1", "P1"] and east_of(tab, "Producer P1") == "1310"
+  tab.click("Undo")
+  expect tab.value("East (m)") == "1300"
+
+  for _ in 0..1013 { tab.press("ctrl+shift+z") }
+  expect tab.is_visible("I1 keyframe: 0 at 0y 1m")
+  tab.click("Redo")
+  expect tab.is_visible("I1 keyframe: 0 at 0y 0m") and tab.is_disabled("Redo")
+}
+
+test "the question before a plan is replaced gives every way of losing the chance to undo" {
+  tab = open_pair()
+  tab.press_in("Producer P1", "right")
+  tab.click("Examples")
+  tab.click("Empty field")
+  expect tab.has_text(
+    css("dialog"),
+    "Undo can bring it back until this tab is closed or reloaded, or the plan is edited in another tab.",
+  )
+}
