@@ -13,7 +13,9 @@ live saved = storage.slot("plan", Example.phased.plan(), on.outside_change: adop
 
 // This is apart from `saved` so that the page still works in a browser that won't save.
 pub var kept = @saved.value
-var steps = undo.History<Plan>.new()
+
+// No step is ever forgotten, since one may be the only copy of a plan that was replaced.
+var steps = undo.History<Plan>.new(max_steps: Size.max_items())
 
 // What a drag would make of the plan if it ended now. Any other edit abandons it.
 var draft: Plan? = none
@@ -102,8 +104,8 @@ pub action replace_with(next: Plan) {
   queue if running
 
   if next != @kept and not Example.all.any(it => it.plan() == @kept) {
-    warning = "Undo can bring it back until this tab is closed or reloaded. "
-      + "To keep it, cancel and download it first."
+    warning = "Undo can bring it back until this tab is closed or reloaded, "
+      + "or the plan is edited in another tab. To keep it, cancel and download it first."
     if not await dialog.confirm("Replace your plan?", detail: warning, accept: "Replace") { return }
   }
 
