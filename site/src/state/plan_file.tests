@@ -40,6 +40,34 @@ test "a file that breaks a plan's rules changes nothing" {
   expect tab.texts(css(".pin")) == ["I1", "P1"]
 }
 
+fn refusal_of(name: Str) -> Text {
+  "That file wasn't opened, since it has the name \"{name}\" where a plan doesn't."
+}
+
+test "a file with a misspelled name is refused, and leaves the plan and Undo as they were" {
+  set_time_limit(3m)
+  tab = open_pair()
+  enter(tab, "Water-cut limit (%)", "80")
+  tab.click("P1 track")
+  tab.click("Add shutdown")
+  tab.click("Download")
+  good = tab.downloads()[0].text()
+  own = tab.stored(:local, "plan")
+  for (name, misspelled) in [
+    ("wells", "Wells"), ("shutdowns", "Shutdowns"), ("cut_limit", "Cut_limit"),
+  ] {
+    open_file(tab, good.replace(name, misspelled))
+    expect tab.is_visible(refusal_of(misspelled)) and not tab.is_visible("Replace")
+    expect tab.stored(:local, "plan") == own
+  }
+
+  tab.click("Undo")
+  expect tab.count(css(".clip")) == 0
+  open_file(tab, good)
+  tab.click("Replace")
+  expect tab.stored(:local, "plan") == own
+}
+
 fn new_entries(tab: BrowserTab) -> List<Text> {
   ["Water at start (%)", "Oil left behind (%)", "Water-cut limit (%)"].map(it => tab.value(it))
 }
