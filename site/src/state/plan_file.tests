@@ -1,5 +1,7 @@
+import json
 import test_tabs { BrowserTab, css, open_tab, wait }
 import ../driver { enter, open_file, open_pair, open_plan, open_saved, settle }
+import ../rules/plan { Plan }
 import ../rules/samples { near_and_far }
 
 with test_tabs
@@ -66,6 +68,49 @@ test "a file with a misspelled name is refused, and leaves the plan and Undo as 
   open_file(tab, good)
   tab.click("Replace")
   expect tab.stored(:local, "plan") == own
+}
+
+// Every name that a plan has, twice over if it's in a list. No well pumps, so it's quick to open.
+const fullest_file = `{"water_flood_plan":{`
+  + `"rock":{"thickness":12,"porosity":25,"water_at_start":5,"oil_left_behind":6},"wells":[`
+  + `{"id":{"role":"injector","number":1},"site":{"x":700,"y":600},"schedule":{"keyframes":[],`
+  + `"shutdowns":[]}},{"id":{"role":"producer","number":2},"site":{"x":900,"y":500},"schedule":{`
+  + `"keyframes":[{"month":0,"rate":0,"approach":"ramp"},{"month":9,"rate":0,"approach":"step"}],`
+  + `"shutdowns":[{"from":1,"to":2},{"from":5,"to":7}]}}],"cut_limit":80}}`
+
+fn expect_refusal(tab: BrowserTab, text: Str, name: Str) {
+  open_file(tab, text)
+  expect tab.is_visible(refusal_of(name)) and tab.is_disabled("Undo")
+  wait(1m)
+  expect not tab.is_visible(refusal_of(name))
+}
+
+test "any name that's misspelled, added or out of place is given, at any depth" {
+  set_time_limit(3m)
+  tab = open_saved(json.encode(Plan()))
+  for at, byte in fullest_file.bytes {
+    (before, after) = (fullest_file[..at], fullest_file[at..])
+    if byte == '{' {
+      // A plan has each of these names, but only in one place.
+      extra = if after.starts_with(`{"month"`) { "rock" } else { "rate" }
+      expect_refusal(tab, "{before}\{\"{extra}\":null,{after[1..]}", extra)
+    } else if after.starts_with(`":`) {
+      expect_refusal(tab, "{before}s{after}", "{before.cut_last('"').1 else ""}s")
+    }
+  }
+
+  // It's given even if a value before it is wrong too.
+  expect_refusal(tab, fullest_file.replace(":12", ":0").replace("cut_limit", "limit"), "limit")
+  open_file(tab, fullest_file)
+  tab.click("Download")
+  expect tab.downloads()[0].text() == fullest_file
+}
+
+test "a file may still leave names out, or write a value as other programs do" {
+  tab = open_saved(json.encode(Plan()))
+  open_file(tab, `{"water_flood_plan":{"rock":{"thickness":12.0},"wells":null,"cut_limit":null}}`)
+  expect tab.value("Thickness (m)") == "12" and tab.value("Porosity (%)") == "20"
+  expect new_entries(tab) == ["0", "0", ""]
 }
 
 fn new_entries(tab: BrowserTab) -> List<Text> {
