@@ -239,6 +239,15 @@ test "a cut is true for water that was pushed just over the boundary and drawn b
   expect_true_cuts(Forecast(plan), plan.wells[2], 197)
 }
 
+test "a cut is true though a change of rate sends its borders round in step with the drops" {
+  rock = Rock { thickness: 28, porosity: 21, water_at_start: 22, oil_left_behind: 5 }
+  var plan = steady_plan(rock, [(:injector, 337, 195, 53), (:injector, 401, 116, 40)])
+  pulling = track_of([(0, 465, :ramp), (91, 141, :step), (137, 0, :ramp)], [(55, 72)])
+  _ = plan.add(:producer, Site { x: 455, y: 226 }, pulling)
+  forecast = Forecast(plan)
+  for time in 91..=120 { expect_true_cuts(forecast, plan.wells[2], time) }
+}
+
 // Whether that injector's water was a tenth of the pumping in each of the three months before.
 fn is_due(plan: Plan, source: WellId, pump: Well, time: Time) -> Bool {
   time >= 3 and [0, 1, 2].all(age => {
