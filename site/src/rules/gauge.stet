@@ -79,7 +79,7 @@ pub fn Gauge.after(self, conditions: Conditions, plumes: [Plume], past: Past) ->
 
   // A wet producer's own drops may be as many as its scouts, and then they do the looking.
   count = scouts.share_among(conditions.open.count(it => it.id.role == :producer))
-  has_enough = @is_wet() and drops_for(open.rate, next.pumped(), 0) >= count
+  has_enough = @is_wet() and drops_for(open.rate, next.pumped(), 0, past) >= count
   found = if has_enough {
     []
   } else {
@@ -130,24 +130,27 @@ fn Gauge.refine(edit self, past: Past) {
   loop {
     borders = @year.map(it => it.ring.borders).max() else return
     index = @year.find_where(it => {
-      it.ring.traces.size * 3 < drops_for(it.rate, pumped, borders) * 2
+      it.ring.traces.size * 3 < drops_for(it.rate, pumped, borders, past) * 2
     }) else return
 
-    count = drops_for(@year[index].rate, pumped, borders)
+    count = drops_for(@year[index].rate, pumped, borders, past)
     @year[index].ring = sample(past, @producer, @year[index].month, count, @sources, edit @steps)
   }
 }
 
-// These set the trade between accuracy and time. At a steady rate, a month gets from 9 to 42 drops.
+// These set the trade between accuracy and time. If no rate changes, a month gets 9 to 42 drops.
+// Once one has, borders go round the well faster, and their errors cancel less often.
 const drops_for_a_lone_month = 44.0
+const drops_after_a_change = 55.0
 const most_borders = 24
 
 // Each border is somewhere between two drops, so the error grows with the root of their number. The
 // power of 2/3 shares drops among unequal months so that the year's error is least.
-fn drops_for(rate: Size, pumped: Int, borders: Int) -> Int {
+fn drops_for(rate: Size, pumped: Int, borders: Int, past: Past) -> Int {
+  base = if past.steady_since == 0 { drops_for_a_lone_month } else { drops_after_a_change }
   detail = F64(1 + min(borders, most_borders)).sqrt()
   weight = (F64(rate) / F64(pumped)).pow(2.0 / 3.0)
-  (drops_for_a_lone_month * detail * weight).ceil().to_int_clamped()
+  (base * detail * weight).ceil().to_int_clamped()
 }
 
 // Each drop has its own sector round the well, and in a year visits twelve even places in it. The
