@@ -31,6 +31,8 @@ pub type Past {
   // At each whole time, each of those wells' strengths added up over the months before. With these
   // one step can cover many months, even of a ramp.
   totals: List<Frozen<List<F64>>>,
+  // For each month, the largest share by which a rate changed as it began, plus the earlier ones.
+  unrest: List<F64> = [],
   // No rate has changed since the start of this month.
   pub readonly steady_since: Int = 0,
 }
@@ -55,10 +57,23 @@ pub fn Past.add(edit self, month: Conditions) {
     totals[index] += it.strength
   }
 
+  before = @conditions.last() else Frozen.of(month)
+  change = max(largest_fall(before, month), largest_fall(month, before))
+  @unrest.push((@unrest.last() else 0.0) + change)
+
   latest = Frozen.of(month)
   if @conditions.last() != latest { @steady_since = @end() }
   @totals.push(Frozen.of(totals))
   @conditions.push(latest)
+}
+
+// The largest share of its rate that a well loses. It's 1 if one stops.
+fn largest_fall(before: Conditions, after: Conditions) -> F64 {
+  falls = before.open.map(was => {
+    1.0 - F64(after.open.first_where(it => it.id == was.id)?.rate else 0) / F64(was.rate)
+  })
+
+  max(falls.max() else 0.0, 0.0)
 }
 
 // Where a drop was at some time, and how many months its next step back should try to cover.
@@ -128,7 +143,7 @@ pub fn Past.trace(self, start: Drop, edit steps: Int, is_careful: Bool = false) 
       return Trace { source, waypoint }
     }
 
-    load = here.load(at) * if is_careful { care } else { 1.0 }
+    load = here.load(at, @unrest_in(time, span)) * if is_careful { care } else { 1.0 }
     if load > 1.0 and span > briefest_step {
       span *= max(0.85 / load, 0.1)
       continue
@@ -162,6 +177,13 @@ fn Past.weigh(self, edit pushes: List<Push>, time: F64, span: F64) {
     pushes[index].size = last - first
     pushes[index].trend = 2.0 * (last + first - 2.0 * middle.total(index))
   }
+}
+
+// The share of their pushes that the wells may give by turns, in the `span` months before `time`.
+fn Past.unrest_in(self, time: F64, span: F64) -> F64 {
+  first = (time - span).to_int_clamped(0, @end() - 1)
+  last = (time.ceil() - 1.0).to_int_clamped(0, @end() - 1)
+  min(@unrest[last] - @unrest[first], 1.0)
 }
 
 // A time that's `part` of the way from one list of totals to the next.
@@ -219,12 +241,12 @@ fn survey(pushes: [Push], at: Point) -> Survey {
 }
 
 // The step's length, as a share of the longest that's safe.
-fn Survey.load(self, at: Point) -> F64 {
+fn Survey.load(self, at: Point, unrest: F64) -> F64 {
   net = @shift.length_squared().sqrt()
   meters = net + @trend.length_squared().sqrt() / 2.0
 
-  // Beyond this, the drop wouldn't have enough of its travel left to get back.
-  farthest = (@travel + net) / 2.0
+  // Only what's given by turns can make a detour, and half of that is needed to get back.
+  farthest = net + (@travel - net) * unrest / 2.0
   room = max(field.clearance(at), step_at_boundary)
   max(max(meters / @distance, @shear) / stride, farthest / room)
 }
