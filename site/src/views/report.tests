@@ -3,7 +3,7 @@ import ../driver { clock, enter, lines_of, open_example, open_pair, open_plan, s
 import ../rules/field { Rock }
 import ../rules/months
 import ../rules/samples {
-  crossed_pairs, late_markers, markerless_flood, slow_trio, steady_plan, uneven_trio,
+  corner_pair, crossed_pairs, late_markers, markerless_flood, slow_trio, steady_plan, uneven_trio,
 }
 
 with test_tabs
@@ -79,6 +79,18 @@ test "a wet producer isn't cured by a year's shutdown" {
   expect is_within_5(cuts_at(tab, 119)[0], 28)
   for time in 120..=132 { expect cuts_at(tab, time) == ["no flow"] }
   expect is_within_5(cuts_at(tab, 144)[0], 39)
+}
+
+test "a producer reads its true cut years after its injector is held at 0" {
+  set_time_limit(3m)
+  tab = open_plan(corner_pair())
+  tab.click("I1 track")
+  tab.type("Playhead", "60")
+  enter(tab, "Rate to hold", "0")
+  settle(tab)
+  for (time, truth) in [(180, 37), (184, 35), (192, 31)] {
+    expect is_within_5(cuts_at(tab, time)[0], truth)
+  }
 }
 
 fn yearly_cuts(tab: BrowserTab) -> List<List<Text>> {
