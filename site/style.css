@@ -36,6 +36,9 @@
 aside h2 { margin: 14px 0 6px; font-size: 13px; font-weight: 650 }
 .note { margin: 6px 0; color: var(--muted-foreground); font-size: 12px }
 
+/* A toast may quote a name from a file, which can be of any length. */
+.toast { overflow-wrap: anywhere }
+
 .app { display: flex; flex-direction: column; height: 100dvh; min-height: 600px; background: #0a0f16 }
 
 main {
