@@ -24,22 +24,25 @@ const briefest_step = 1e-9
 // `size + trend` by its strength at the step's later end, and `size - trend` at the earlier.
 type Push { id: WellId, x: F64, y: F64, size: F64 = 0.0, trend: F64 = 0.0 }
 
+const most_wells = well.max_injectors + well.max_producers
+
+// Every step reads six of these, and one of a fixed size is quicker to read than a List.
+type ByWell = [F64; most_wells]
+
 pub type Past {
   conditions: List<Frozen<Conditions>> = [],
   // Every well that has been open.
   wells: List<Push> = [],
   // At each whole time, each of those wells' strengths added up over the months before. With these
   // one step can cover many months, even of a ramp.
-  totals: List<Frozen<List<F64>>>,
+  totals: List<Frozen<ByWell>>,
   // For each month, the largest share by which a rate changed as it began, plus the earlier ones.
   unrest: List<F64> = [],
   // No rate has changed since the start of this month.
   pub readonly steady_since: Int = 0,
 }
 
-pub fn Past.new() -> Past {
-  Past { totals: [Frozen.of(List.filled(well.max_injectors + well.max_producers, 0.0))] }
-}
+pub fn Past.new() -> Past { Past { totals: [Frozen.of([0.0; most_wells])] } }
 
 // How many months it has.
 pub fn Past.end(self) -> Size { @conditions.size }
@@ -50,7 +53,7 @@ pub fn Past.injectors(self) -> List<WellId> {
 }
 
 pub fn Past.add(edit self, month: Conditions) {
-  var totals: List<F64> = copy @totals[@end()]
+  var totals: ByWell = copy @totals[@end()]
   for it in Current(month).radials {
     index = @wells.find_where(known => known.id == it.id) else @wells.size
     if index == @wells.size { @wells.push(Push { id: it.id, x: it.x, y: it.y }) }
@@ -187,7 +190,7 @@ fn Past.unrest_in(self, time: F64, span: F64) -> F64 {
 }
 
 // A time that's `part` of the way from one list of totals to the next.
-type Instant { before: [F64], after: [F64], part: F64 }
+type Instant { before: read ByWell, after: read ByWell, part: F64 }
 
 fn Past.instant(self, time: F64) -> Instant {
   month = time.to_int_clamped(0, @end() - 1)
