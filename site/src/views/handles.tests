@@ -1,4 +1,4 @@
-import test_tabs { BrowserTab, css }
+import test_tabs { BrowserTab, css, open_tab }
 import ../driver { clock, open_example, point_in, settle }
 
 with test_tabs
@@ -29,6 +29,16 @@ test "a shutdown is moved by its middle, and trimmed by its ends" {
   expect tab.is_visible("P1 shutdown: 2y 6m to 5y 0m") and clock(tab) == "10y 0m"
   tab.press("delete")
   expect tab.count(css(".clip")) == 0
+}
+
+test "a shutdown is nudged sideways, and an up arrow is no step to undo" {
+  set_time_limit(3m)
+  tab = open_tab("/")
+  tab.focus("P2 shutdown: 5y 0m to 7y 0m")
+  for key in ["right", "up"] { tab.press(key) }
+  expect tab.is_visible("P2 shutdown: 5y 1m to 7y 1m")
+  tab.click("Undo")
+  expect tab.is_visible("P2 shutdown: 5y 0m to 7y 0m") and tab.is_disabled("Undo")
 }
 
 test "a keyframe that's dragged sideways keeps its rate, and one that's dragged down its time" {

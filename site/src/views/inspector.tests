@@ -100,6 +100,21 @@ test "times that make no sense are turned down, with a reason" {
   expect tab.is_visible("P1 shutdown: 14y 6m to 20y 0m")
 }
 
+test "a keyframe that's typed to 20y goes to the last month, and a shutdown can't start then" {
+  set_time_limit(3m)
+  tab = open_pair()
+  tab.click("P1 track")
+  tab.click("Add keyframe")
+  enter(tab, "Keyframe 2 time", "20y")
+  expect keyframes_of(tab, "P1") == ["300 at 0y 0m", "300 at 19y 11m"]
+  tab.type("Playhead", "234")
+  tab.click("Add shutdown")
+  expect tab.is_visible("P1 shutdown: 19y 6m to 20y 0m")
+  enter(tab, "Shutdown 1 start", "20y")
+  expect tab.is_visible("A shutdown has to end after it starts.")
+  expect tab.is_visible("P1 shutdown: 19y 6m to 20y 0m")
+}
+
 test "a rate that's left in its field goes to its own well, if it's a rate at all" {
   set_time_limit(3m)
   tab = open_pair()
@@ -163,6 +178,21 @@ test "a rate that's typed after a time goes to the same keyframe, though that ha
   tab.press("enter")
   expect tab.is_visible("P1 keyframe: 900 at 10y 0m")
     and tab.is_visible("P1 keyframe: 50 at 15y 0m")
+}
+
+test "each row still edits its own keyframe once a typed time has been undone" {
+  set_time_limit(3m)
+  tab = open_example("Phased development")
+  tab.click("P1 track")
+  tab.click("Add keyframe")
+  enter(tab, "Keyframe 2 time", "17y")
+  tab.click("Undo")
+  enter(tab, "Keyframe 2 rate", "500")
+  expect keyframes_of(tab, "P1") == ["330 at 0y 0m", "500 at 10y 0m", "180 at 14y 0m"]
+  tab.type("Keyframe 3 time", "5y")
+  tab.press("tab")
+  enter(tab, css("input:focus"), "50")
+  expect keyframes_of(tab, "P1") == ["330 at 0y 0m", "50 at 5y 0m", "500 at 10y 0m"]
 }
 
 // Each keyframe's rate and time, in order.
@@ -468,6 +498,31 @@ test "the limit takes both ends of its range or a blank, and follows Undo" {
   }
 
   expect tab.is_disabled("Undo")
+}
+
+test "every kind of field takes a leading zero or plus, but no decimals or percent sign" {
+  set_time_limit(3m)
+  tab = open_example("Empty field")
+  (label, saved_as, refusal) = each(
+    ("Thickness (m)", "thickness", "Thickness (m) has to be a whole number from 5 to 100."),
+    (limit_field, "cut_limit", "{limit_field} has to be blank, or a whole number from 50 to 99."),
+    ("Rate to hold", "rate", "The rate to hold has to be a whole number from 0 to 2,000."),
+  )
+  if not tab.is_visible(label) { tab.press_in("Add producer", "enter") }
+  before = tab.stored(:local, "plan")
+  for typed in ["060", "+60"] {
+    enter(tab, label, typed)
+    expect (tab.stored(:local, "plan") else "").contains("\"{saved_as}\":60")
+    tab.click("Undo")
+  }
+
+  for typed in ["60.0", "6,0", "60%"] {
+    enter(tab, label, typed)
+    expect tab.is_visible(refusal) and tab.stored(:local, "plan") == before
+    if label == limit_field { expect tab.value(label) == "" }
+    wait(1m)
+    expect not tab.is_visible(refusal)
+  }
 }
 
 test "a refused entry doesn't blank a limit, however it's left" {

@@ -86,6 +86,20 @@ test "the keyboard can add and move wells, up to the limit" {
   expect tab.count(css(".pin")) == 9 and tab.is_visible("A plan has room for 8 injectors.")
 }
 
+test "a well that the keyboard adds goes where there's most room, at 250 m³ a day" {
+  set_time_limit(3m)
+  tab = open_example("Empty field")
+  for (button, name, east, south) in [
+    ("Add injector", "I1", "200", "200"), ("Add producer", "P1", "1800", "1000"),
+  ] {
+    tab.press_in(button, "enter")
+    expect tab.value("East (m)") == east and tab.value("South (m)") == south
+    expect tab.is_visible("{name} keyframe: 250 at 0y 0m")
+  }
+
+  expect tab.count(css(".keyframe")) == 2 and first_water(tab) == "stays dry"
+}
+
 fn type_site(tab: BrowserTab, x: Int, y: Int) {
   enter(tab, "East (m)", "{x}")
   enter(tab, "South (m)", "{y}")

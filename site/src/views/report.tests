@@ -21,6 +21,44 @@ test "the pair's breakthrough and water cut are reported" {
   expect clock(tab) == "6y 11m" and tab.texts(css(".events li")) == ["6y 11m I1 reaches P1"]
 }
 
+// These are the page's own readings, and README.md quotes them.
+test "Phased development ends with the same arrivals, cuts, markers and oil as ever" {
+  set_time_limit(3m)
+  tab = open_example("Phased development")
+  tab.click("Skip to the end")
+  expect tab.texts(css(".first-water td"))
+    == ["P1", "5y 6m", "I2", "81%", "P2", "8y 9m", "I1", "72%", "P3", "10y 10m", "I3", "64%"]
+  expect tab.texts(css(".ledger b")) == ["6,038", "3,879", "1,875", "284"]
+  tab.click("Oil")
+  expect tab.texts(css(".pumped tr:last-child td")) == ["Field", "3,400.2", "1,873.8", "319.8"]
+  expect tab.texts(css(".figures b"))[0] == "70.8%"
+}
+
+// So are these.
+test "in other rock and with a limit of 70, its three producers close in turn" {
+  set_time_limit(3m)
+  tab = open_example("Phased development")
+  enter(tab, "Water at start (%)", "20")
+  enter(tab, "Oil left behind (%)", "25")
+  enter(tab, "Water-cut limit (%)", "70")
+  settle(tab)
+  expect cuts_at(tab, 240) == ["no flow", "no flow", "no flow"]
+  tab.click("Oil")
+  expect tab.texts(css(".events li")) == ["8y 11m P1 closes", "9y 9m P2 closes", "11y 5m P3 closes"]
+  expect tab.texts(css(".pumped tr:last-child td")) == ["Field", "1,701.4", "679.3", "82.3"]
+  expect tab.texts(css(".figures b"))[0] == "44.3%"
+}
+
+test "sorting by water cut puts a producer with no flow last, either way" {
+  set_time_limit(3m)
+  tab = open_example("Phased development")
+  expect cuts_at(tab, 72) == ["5%", "no flow", "0%"]
+  for order in ["P3 P1 P2", "P1 P3 P2"] {
+    tab.click("Water cut")
+    expect tab.texts(css(".first-water td:first-child")).join(" ") == order
+  }
+}
+
 test "a five-spot's waters arrive together, and those that tie for first are all named" {
   tab = open_example("Five-spot")
   expect tab.texts(css(".first-water .well-chip")) == ["P1", "I1", "I2", "I3", "I4"]
