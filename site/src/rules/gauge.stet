@@ -1,11 +1,13 @@
 // Says whose water has reached one producer, and measures what it has pumped in the past year. Its
 // markers are too few for that, since one can be years of its output. So evenly spread drops are
 // followed back to their sources.
+import ./inlet { Inlet }
 import ./mix { Mix }
-import ./past { Past, Trace }
+import ./past { Past }
 import ./plan { Conditions }
 import ./plume { Plume }
 import ./scouts { golden_share }
+import ./tracing { Trace }
 import ./well { WellId }
 
 // Some drops that were pumped in one month, in order round the well. `borders` is how often their
@@ -15,7 +17,7 @@ type Ring { traces: List<Trace>, borders: Int }
 fn ring_of(take traces: List<Trace>) -> Frozen<Ring> {
   var borders = 0
   for index, it in traces {
-    if it.source != traces[(index + 1) % traces.size].source { borders += 1 }
+    if it.source() != traces[(index + 1) % traces.size].source() { borders += 1 }
   }
 
   Frozen.of(Ring { traces, borders })
@@ -98,7 +100,7 @@ pub fn Gauge.after(self, conditions: Conditions, plumes: [Plume], past: Past) ->
 fn Gauge.pumped(self) -> Int { @year.sum(it => it.rate) }
 
 fn Gauge.has_traced(self, source: WellId) -> Bool {
-  @year.any(intake => intake.ring.traces.any(it => it.source == source))
+  @year.any(intake => intake.ring.traces.any(it => it.source() == source))
 }
 
 // Records that those injectors' water was there in the latest month.
@@ -115,7 +117,7 @@ fn Gauge.see(edit self, injectors: [WellId]) {
 // empty.
 fn Gauge.repeat(self, month: Int, past: Past, edit steps: Int) -> Frozen<Ring> {
   if month < past.steady_since { return ring_of([]) }
-  traces = @year[0].ring.traces.map(it => past.trace_a_year_after(it, edit steps))
+  traces = @year[0].ring.traces.map(it => it.a_year_later(past, edit steps))
   ring_of(if traces.all(it => it.new_source(@sources) is none) { traces } else { [] })
 }
 
@@ -164,11 +166,11 @@ fn sample(
   known: [WellId],
   edit steps: Int,
 ) -> Frozen<Ring> {
-  inlet = past.inlet(producer, month)
+  inlet = Inlet(past, producer, month)
   ring_of(List.filled_by(count, sector => {
     place = ((F64(month * 5 % 12) + 0.5) / 12.0 + F64(sector) * 2.0.sqrt()).floor_mod(1.0)
     part = (F64(month % 12 * count + sector + 1) * golden_share).floor_mod(1.0)
-    past.trace_pumped(inlet, part, (F64(sector) + place) / F64(count), known, edit steps)
+    inlet.trace_for_new_water(part, (F64(sector) + place) / F64(count), known, past, edit steps)
   }))
 }
 
@@ -186,7 +188,7 @@ pub fn Gauge.mix(self) -> Mix {
     // Water that's first found during a shutdown doesn't count until the well pumps again.
     traces = intake.ring.traces
     for it in traces {
-      source = if it.new_source(@sources) is none { it.source } else { none }
+      source = if it.new_source(@sources) is none { it.source() } else { none }
       mix.add(source, intake.rate * 1_000_000 / traces.size)
     }
 

@@ -2,12 +2,14 @@
 // following some of its drops back, and is never revised.
 import ./field { Rock }
 import ./gauge { Gauge }
+import ./inlet { Inlet }
+import ./months
 import ./parcels { Parcels }
-import ./past { Inlet, Past, Trace }
+import ./past { Past }
 import ./plan { Conditions }
 import ./scouts { golden_share }
 import ./totals { Totals }
-import ./months
+import ./tracing { Trace }
 
 pub type Meter {
   pub readonly totals: Totals = Totals {},
@@ -44,13 +46,13 @@ pub fn Meter.after(
     else return Meter { ..self, steps: 0 }
   pumped = open.rate * months.in_sixteenths
   var steps = 0
-  drops = @sample(pumped, past.inlet(gauge.producer, past.end() - 1), past, edit steps)
+  drops = @sample(pumped, Inlet(past, gauge.producer, past.end() - 1), past, edit steps)
 
   // Water that hasn't been seen to arrive is left out, and the other drops stand in for it.
   found = Totals {
-    oil: drops.count(it => it.is_oil),
-    water: if gauge.is_wet() { drops.count(it => it.source is not none) } else { 0 },
-    outside: drops.count(it => not it.is_oil and it.source is none),
+    oil: drops.count(it => it.origin is :oil),
+    water: if gauge.is_wet() { drops.count(it => it.origin is :water(_)) } else { 0 },
+    outside: drops.count(it => it.origin is :outside),
   }
 
   // If the totals have run a little high, the field's oil runs out early. A weak producer can least
@@ -94,7 +96,7 @@ fn Meter.sample(self, pumped: Size, inlet: Inlet, past: Past, edit steps: Int) -
   count = max((drops_for_a_lone_month * weight).ceil().to_int_clamped(), fewest_drops)
   if @totals.oil == @totals.pumped() {
     few = @trace(count / 2, inlet, past, edit steps)
-    if few.all(it => it.is_oil) { return few }
+    if few.all(it => it.origin is :oil) { return few }
   }
 
   @trace(count, inlet, past, edit steps)
@@ -106,6 +108,6 @@ fn Meter.trace(self, count: Int, inlet: Inlet, past: Past, edit steps: Int) -> L
   lag = (F64(past.end()) * 2.0.sqrt()).floor_mod(1.0)
   List.filled_by(count, index => {
     turn = (F64(@drops + index + 1) * golden_share).floor_mod(1.0)
-    past.trace(inlet.drop((F64(index) + lag) / F64(count), turn), edit steps)
+    inlet.drop((F64(index) + lag) / F64(count), turn).trace(past, edit steps)
   })
 }

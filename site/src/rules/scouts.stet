@@ -1,4 +1,5 @@
 // Looks for water that hasn't been seen at a producer yet, by following a few of its drops back.
+import ./inlet { Inlet }
 import ./past { Past }
 import ./well { WellId }
 
@@ -24,12 +25,13 @@ pub fn search(
 ) -> List<WellId> {
   var found = List<WellId>()
   if past.injectors().all(it => known.has(it)) { return found }
-  inlet = past.inlet(producer, past.end() - 1)
+  inlet = Inlet(past, producer, past.end() - 1)
   offset = (F64(past.end()) * golden_share).floor_mod(1.0)
   for index in 0..count {
     // New water is widest at the month's end, but a thin band may come and go before then.
     part = if index % 4 == 2 { F64(index) / F64(count) } else { 0.99 }
-    trace = past.trace_pumped(inlet, part, (F64(index) + offset) / F64(count), known, edit steps)
+    trace =
+      inlet.trace_for_new_water(part, (F64(index) + offset) / F64(count), known, past, edit steps)
     if trace.new_source(known) is some(source) { found.push(source) }
   }
 

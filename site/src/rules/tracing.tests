@@ -1,6 +1,8 @@
+import math { tau }
 import random
 import ./field { Rock, Site }
-import ./plan { OpenWell, Plan }
+import ./inlet { Inlet }
+import ./plan { Conditions, OpenWell, Plan }
 import ./samples { in_a_row, pair, steady_plan }
 import ./schedule { Keyframe, Shutdown }
 import ./well { injector, producer }
@@ -14,13 +16,13 @@ fn past_of(plan: Plan) -> Past {
 // A turn of 0 is east of the producer, a quarter is south, and a half is west.
 fn pumped_from(past: Past, time: F64, turn: F64) -> WellId? {
   var steps = 0
-  drop = past.inlet(producer(1), time.to_int_clamped()).drop(time - time.floor(), turn)
-  past.trace(drop, edit steps).source
+  drop = Inlet(past, producer(1), time.to_int_clamped()).drop(time - time.floor(), turn)
+  drop.trace(past, edit steps).source()
 }
 
 fn found_at(past: Past, x: F64, y: F64, time: F64) -> WellId? {
   var steps = 0
-  past.trace(Drop { at: Point { x, y }, time, span: 1.0 }, edit steps).source
+  Drop { at: Point { x, y }, time, span: 1.0 }.trace(past, edit steps).source()
 }
 
 // Water that comes in at an angle θ takes 3 (1 - θ cot θ) / sin² θ times Muskat's 82.6 months.
@@ -97,7 +99,7 @@ test "a careful trace tells water from oil at the very front, though the rates k
   }
 
   drop = Drop { at, time: 120.0, span: 1.0 }
-  expect past_of(plan).trace(drop, edit steps, is_careful: true).source == source
+  expect drop.trace(past_of(plan), edit steps, is_careful: true).source() == source
 }
 
 // One well runs alone for so many months. Its flow is radial, so each drop's path is known exactly.
@@ -119,11 +121,9 @@ fn drawn_turns(edit dice: random.Rng) -> List<Turn> {
   })
 }
 
-type Origin = oil | outside | water(WellId) | close_call
-
-// The rock has half a cubic meter of pores under each square meter. It's a close call if the drop
-// turned near the boundary, or was near the front of an injector's water.
-fn exact_origin(turns: [Turn], end: Point) -> Origin {
+// The rock has half a cubic meter of pores under each square meter. It's none for a close call,
+// where the drop turned near the boundary, or was near the front of an injector's water.
+fn exact_origin(turns: [Turn], end: Point) -> Origin? {
   var at = end
   for turn in turns.reversed() {
     site = turn.open.site.point()
@@ -131,10 +131,10 @@ fn exact_origin(turns: [Turn], end: Point) -> Origin {
     filled = F64(turn.open.rate * turn.months) * 365.25 / 12.0 / 0.5 / (tau / 2.0)
     is_injector = turn.open.id.role == :injector
     if is_injector and square < filled * 0.8 { return :water(turn.open.id) }
-    if is_injector and square < filled * 1.2 { return :close_call }
+    if is_injector and square < filled * 1.2 { return none }
     at = site + (at - site) * (1.0 + (if is_injector { -filled } else { filled }) / square).sqrt()
     if field.clearance(at) < -20.0 { return :outside }
-    if field.clearance(at) < 20.0 { return :close_call }
+    if field.clearance(at) < 20.0 { return none }
   }
 
   :oil
@@ -152,16 +152,8 @@ test "however wells take turns, a drop is traced to where it truly came from" (s
   time = F64(past.end())
   for _ in 0..500 {
     at = Point { x: 500.0 + dice.float() * 800.0, y: 1.0 + dice.float() * 600.0 }
-    found = past.trace(Drop { at, time, span: dice.float() * time }, edit steps)
-    origin: Origin = if found.source is some(source) {
-      :water(source)
-    } else if found.is_oil {
-      :oil
-    } else {
-      :outside
-    }
-
-    if not [origin, :close_call].has(exact_origin(turns, at)) { misses += 1 }
+    found = Drop { at, time, span: dice.float() * time }.trace(past, edit steps)
+    if exact_origin(turns, at) is some(origin) and origin != found.origin { misses += 1 }
   }
 
   // The steps' own small errors misplace about one drop in two million by more than a close call.
@@ -187,11 +179,11 @@ test "a drop that's traced from last year's waypoint has the same source, in few
   expect past.steady_since == 30
   turn = each(0.5, 0.4, 0.3, 0.1)
   var full_steps = 0, saved_steps = 0
-  var repeated = past.trace(past.inlet(producer(1), 36).drop(0.5, turn), edit saved_steps)
+  var repeated = Inlet(past, producer(1), 36).drop(0.5, turn).trace(past, edit saved_steps)
   for month in 48..240 by 12 {
-    repeated = past.trace_a_year_after(repeated, edit saved_steps)
-    expect repeated.source
-      == past.trace(past.inlet(producer(1), month).drop(0.5, turn), edit full_steps).source
+    repeated = repeated.a_year_later(past, edit saved_steps)
+    expect repeated.source()
+      == Inlet(past, producer(1), month).drop(0.5, turn).trace(past, edit full_steps).source()
   }
 
   expect saved_steps * 2 < full_steps
