@@ -6,7 +6,8 @@ import ./mix { Mix }
 import ./past { Past }
 import ./plan { Conditions }
 import ./plume { Plume }
-import ./scouts { golden_share }
+import ./sampling { Purpose }
+import ./scouts
 import ./tracing { Trace }
 import ./well { WellId }
 
@@ -80,8 +81,8 @@ pub fn Gauge.after(self, conditions: Conditions, plumes: [Plume], past: Past) ->
   next.year.push(Intake { month, rate: open.rate, ring })
 
   // A wet producer's own drops may be as many as its scouts, and then they do the looking.
-  count = scouts.share_among(conditions.open.count(it => it.id.role == :producer))
-  has_enough = @is_wet() and drops_for(open.rate, next.pumped(), 0, past) >= count
+  count = sampling.scouts_each(conditions.open.count(it => it.id.role == :producer))
+  has_enough = @is_wet() and purpose_in(past).drops(open.rate, next.pumped()) >= count
   found = if has_enough {
     []
   } else {
@@ -128,36 +129,22 @@ fn Gauge.refine(edit self, past: Past) {
   claim every index, it in @year { it.seen == (old @year)[index].seen }
 
   if not @is_wet() { return }
-  pumped = @pumped()
+  (purpose, pumped) = (purpose_in(past), @pumped())
   loop {
     borders = @year.map(it => it.ring.borders).max() else return
     index = @year.find_where(it => {
-      it.ring.traces.size * 3 < drops_for(it.rate, pumped, borders, past) * 2
+      it.ring.traces.size * 3 < purpose.drops(it.rate, pumped, borders: borders) * 2
     }) else return
 
-    count = drops_for(@year[index].rate, pumped, borders, past)
+    count = purpose.drops(@year[index].rate, pumped, borders: borders)
     @year[index].ring = sample(past, @producer, @year[index].month, count, @sources, edit @steps)
   }
 }
 
-// These set the trade between accuracy and time. If no rate changes, a month gets 9 to 42 drops.
-// Once one has, borders go round the well faster, and their errors cancel less often.
-const drops_for_a_lone_month = 44.0
-const drops_after_a_change = 55.0
-const most_borders = 24
-
-// Each border is somewhere between two drops, so the error grows with the root of their number. The
-// power of 2/3 shares drops among unequal months so that the year's error is least.
-fn drops_for(rate: Size, pumped: Int, borders: Int, past: Past) -> Int {
-  base = if past.steady_since == 0 { drops_for_a_lone_month } else { drops_after_a_change }
-  detail = F64(1 + min(borders, most_borders)).sqrt()
-  weight = (F64(rate) / F64(pumped)).pow(2.0 / 3.0)
-  (base * detail * weight).ceil().to_int_clamped()
+fn purpose_in(past: Past) -> Purpose {
+  if past.is_steady() { :steady_cut } else { :changing_cut }
 }
 
-// Each drop has its own sector round the well, and in a year visits twelve even places in it. The
-// sectors are out of step with each other, or a symmetric pattern's water could slip between them.
-// No drop is due east, where a row of wells has a line of still oil that has no width.
 fn sample(
   past: Past,
   producer: WellId,
@@ -167,11 +154,8 @@ fn sample(
   edit steps: Int,
 ) -> Frozen<Ring> {
   inlet = Inlet(past, producer, month)
-  ring_of(List.filled_by(count, sector => {
-    place = ((F64(month * 5 % 12) + 0.5) / 12.0 + F64(sector) * 2.0.sqrt()).floor_mod(1.0)
-    part = (F64(month % 12 * count + sector + 1) * golden_share).floor_mod(1.0)
-    inlet.trace_for_new_water(part, (F64(sector) + place) / F64(count), known, past, edit steps)
-  }))
+  spots = sampling.cut_spots(count, month)
+  ring_of(spots.map(it => inlet.trace_for_new_water(it, known, past, edit steps)))
 }
 
 pub fn Gauge.mix(self) -> Mix {

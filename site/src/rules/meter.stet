@@ -7,7 +7,7 @@ import ./months
 import ./parcels { Parcels }
 import ./past { Past }
 import ./plan { Conditions }
-import ./scouts { golden_share }
+import ./sampling { Purpose }
 import ./totals { Totals }
 import ./tracing { Trace }
 
@@ -85,15 +85,10 @@ fn share(amount: Size, part: Size, whole: Size) -> Size {
   if part == 0 { 0 } else { amount * part / whole }
 }
 
-// These set the trade between accuracy and time.
-const drops_for_a_lone_month = 200.0
-const fewest_drops = 6
-
 // A month matters by its share of all that has been pumped so far. While that has all been oil,
 // half the drops are enough to show that it still is.
 fn Meter.sample(self, pumped: Size, inlet: Inlet, past: Past, edit steps: Int) -> List<Trace> {
-  weight = (F64(pumped) / F64(@totals.pumped() + pumped)).pow(2.0 / 3.0)
-  count = max((drops_for_a_lone_month * weight).ceil().to_int_clamped(), fewest_drops)
+  count = max(Purpose.totals.drops(pumped, @totals.pumped() + pumped), sampling.fewest_totals_drops)
   if @totals.oil == @totals.pumped() {
     few = @trace(count / 2, inlet, past, edit steps)
     if few.all(it => it.origin is :oil) { return few }
@@ -102,12 +97,7 @@ fn Meter.sample(self, pumped: Size, inlet: Inlet, past: Past, edit steps: Int) -
   @trace(count, inlet, past, edit steps)
 }
 
-// The drops go on turning round the well from where last month's left off, so that their errors
-// cancel. The cut's drops won't do, since they come from the same places every year.
 fn Meter.trace(self, count: Int, inlet: Inlet, past: Past, edit steps: Int) -> List<Trace> {
-  lag = (F64(past.end()) * 2.0.sqrt()).floor_mod(1.0)
-  List.filled_by(count, index => {
-    turn = (F64(@drops + index + 1) * golden_share).floor_mod(1.0)
-    inlet.drop((F64(index) + lag) / F64(count), turn).trace(past, edit steps)
-  })
+  spots = sampling.totals_spots(count, past.end() - 1, @drops)
+  spots.map(it => inlet.drop(it).trace(past, edit steps))
 }

@@ -4,11 +4,9 @@
 import ./current { Current }
 import ./field { Point, Rock }
 import ./plan { Conditions }
-import ./scouts { golden_share }
+import ./sampling { parcel_count }
 import ./sweep { Sweep, Visit }
 import ./well { WellId }
-
-const count = 1600
 
 pub type Parcels {
   // Those that have never been pumped, and never crossed the boundary.
@@ -18,12 +16,10 @@ pub type Parcels {
 } where captured.size == well.max_producers
 
 pub fn Parcels.new() -> Parcels {
-  spread = List.filled_by(count, index => Point {
-    x: (F64(index) + 0.5) / F64(count) * F64(field.width),
-    y: ((F64(index) + 0.5) * golden_share).floor_mod(1.0) * F64(field.height),
-  })
-
-  Parcels { underground: Frozen.of(spread), captured: List.filled(well.max_producers, 0) }
+  Parcels {
+    underground: Frozen.of(sampling.parcel_starts()),
+    captured: List.filled(well.max_producers, 0),
+  }
 }
 
 // The parcels a month later.
@@ -46,10 +42,10 @@ pub fn Parcels.after(self, conditions: Conditions) -> Parcels {
 
 // The oil in the parcels that a producer has captured, in sixteenths of a cubic meter.
 pub fn Parcels.oil_won_by(self, producer: WellId, rock: Rock) -> Size {
-  rock.movable_oil() * @captured[producer.number - 1] / count
+  rock.movable_oil() * @captured[producer.number - 1] / parcel_count
 }
 
 // The oil in those that could still be captured.
 pub fn Parcels.oil_underground(self, rock: Rock) -> Size {
-  rock.movable_oil() * @underground.size / count
+  rock.movable_oil() * @underground.size / parcel_count
 }

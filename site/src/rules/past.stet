@@ -30,6 +30,9 @@ pub fn Past.new() -> Past { Past { strength_sums: [Frozen.of([0.0; most_wells])]
 // How many months it has.
 pub fn Past.end(self) -> Size { @conditions.size }
 
+// Whether every month so far has had the same rates.
+pub fn Past.is_steady(self) -> Bool { @steady_since == 0 }
+
 // Every injector that has been open.
 pub fn Past.injectors(self) -> List<WellId> {
   @wells.map(it => it.id).filter(it => it.role == :injector)

@@ -1,25 +1,18 @@
 // A plume is all the markers of one injector. No marker ever moves to another plume, which is how
 // it keeps its source.
-import math { pi }
 import ./current { Current }
 import ./field { Point, Rock, Site }
 import ./months { Time }
 import ./plan { Conditions, OpenWell }
+import ./sampling
 import ./sweep { Sweep, Visit }
 import ./well { WellId }
-
-// A marker's water fills the movable pores under this many square meters. Its size mustn't depend
-// on the rates, or an edit to a late one would change the early markers.
-const marker_area = 500
 
 pub fn marker_volume(rock: Rock) -> Int {
   claim 50 <= result <= 20_000
 
-  rock.movable_under(marker_area)
+  rock.movable_under(sampling.marker_area)
 }
-
-// Turning by this between markers spreads any run of them evenly round the well.
-const golden_angle = pi * (3.0 - 5.0.sqrt())
 
 // A plume's markers are numbered from 0, in the order of their release.
 pub data Marker { number: Int, at: Point }
@@ -188,7 +181,7 @@ spec fn Outcome.accounts_for(self, departures: [Departure], conditions: Conditio
 }
 
 fn outlet(site: Site, number: Int) -> Point {
-  angle = (F64(number) * golden_angle).floor_mod(2.0 * pi)
+  angle = sampling.marker_angle(number)
   site.point() + Point { x: angle.cos(), y: angle.sin() } * current.wellbore
 }
 

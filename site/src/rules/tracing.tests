@@ -4,6 +4,7 @@ import ./field { Rock, Site }
 import ./inlet { Inlet }
 import ./plan { Conditions, OpenWell, Plan }
 import ./samples { in_a_row, pair, steady_plan }
+import ./sampling { Spot }
 import ./schedule { Keyframe, Shutdown }
 import ./well { injector, producer }
 
@@ -16,7 +17,8 @@ fn past_of(plan: Plan) -> Past {
 // A turn of 0 is east of the producer, a quarter is south, and a half is west.
 fn pumped_from(past: Past, time: F64, turn: F64) -> WellId? {
   var steps = 0
-  drop = Inlet(past, producer(1), time.to_int_clamped()).drop(time - time.floor(), turn)
+  drop =
+    Inlet(past, producer(1), time.to_int_clamped()).drop(Spot { part: time - time.floor(), turn })
   drop.trace(past, edit steps).source()
 }
 
@@ -177,13 +179,13 @@ test "a drop that's traced from last year's waypoint has the same source, in few
 
   past = past_of(plan)
   expect past.steady_since == 30
-  turn = each(0.5, 0.4, 0.3, 0.1)
+  spot = Spot { part: 0.5, turn: each(0.5, 0.4, 0.3, 0.1) }
   var full_steps = 0, saved_steps = 0
-  var repeated = Inlet(past, producer(1), 36).drop(0.5, turn).trace(past, edit saved_steps)
+  var repeated = Inlet(past, producer(1), 36).drop(spot).trace(past, edit saved_steps)
   for month in 48..240 by 12 {
     repeated = repeated.a_year_later(past, edit saved_steps)
     expect repeated.source()
-      == Inlet(past, producer(1), month).drop(0.5, turn).trace(past, edit full_steps).source()
+      == Inlet(past, producer(1), month).drop(spot).trace(past, edit full_steps).source()
   }
 
   expect saved_steps * 2 < full_steps
