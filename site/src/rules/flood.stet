@@ -1,6 +1,6 @@
 // The whole field at one moment.
-import ./gauge { Gauge }
-import ./meter { Meter }
+import ./water_gauge { WaterGauge }
+import ./oil_account { OilAccount }
 import ./months { Time }
 import ./parcels { Parcels }
 import ./past { Past }
@@ -11,12 +11,12 @@ import ./totals { Totals }
 import ./well { WellId }
 
 // There's a plume for every injector that could be drilled, so adding one changes nothing until it
-// opens. There's likewise a gauge and a meter for every producer.
+// opens. There's likewise a water gauge and an oil account for every producer.
 pub type Flood {
   pub readonly plumes: List<Plume>,
   pub readonly swept: Sweep,
-  pub readonly gauges: List<Gauge>,
-  pub readonly meters: List<Meter>,
+  pub readonly gauges: List<WaterGauge>,
+  pub readonly accounts: List<OilAccount>,
   pub readonly parcels: Parcels,
   past: Past,
 }
@@ -24,16 +24,16 @@ pub type Flood {
   claim every index, it in @plumes {
     it.source.role == :injector and it.source.number == index + 1
   }
-  claim @gauges.size == well.max_producers and @meters.size == well.max_producers
+  claim @gauges.size == well.max_producers and @accounts.size == well.max_producers
   claim every index, it in @gauges {
     it.producer.role == :producer and it.producer.number == index + 1
   }
 
 pub fn Flood.new() -> Flood {
   plumes = List.filled_by(well.max_injectors, index => Plume(well.injector(index + 1)))
-  gauges = List.filled_by(well.max_producers, index => Gauge(well.producer(index + 1)))
-  meters = List.filled(well.max_producers, Meter())
-  Flood { plumes, swept: Sweep(), gauges, meters, parcels: Parcels(), past: Past() }
+  gauges = List.filled_by(well.max_producers, index => WaterGauge(well.producer(index + 1)))
+  accounts = List.filled(well.max_producers, OilAccount())
+  Flood { plumes, swept: Sweep(), gauges, accounts, parcels: Parcels(), past: Past() }
 }
 
 pub spec fn Flood.follows(self, before: Flood, conditions: Conditions) -> Bool {
@@ -42,9 +42,9 @@ pub spec fn Flood.follows(self, before: Flood, conditions: Conditions) -> Bool {
 }
 
 // Each producer's month has been added to its totals, and the field has given no oil that it lacks.
-pub spec fn Flood.meters_on_from(self, before: Flood, conditions: Conditions) -> Bool {
-  (every index, it in @meters { it.follows(before.meters[index], conditions, @gauges[index]) })
-    and oil_in(@meters) <= max(oil_in(before.meters), conditions.rock.movable_oil())
+pub spec fn Flood.accounts_follow(self, before: Flood, conditions: Conditions) -> Bool {
+  (every index, it in @accounts { it.follows(before.accounts[index], conditions, @gauges[index]) })
+    and oil_in(@accounts) <= max(oil_in(before.accounts), conditions.rock.movable_oil())
 }
 
 // What was swept stays so, and the cells that the markers are in now are swept too.
@@ -57,7 +57,7 @@ pub spec fn Flood.sweeps_on_from(self, before: Flood, time: Time) -> Bool {
 pub fn Flood.after(self, conditions: Conditions, time: Time) -> Flood {
   claim result.follows(self, conditions)
   claim result.sweeps_on_from(self, time)
-  claim result.meters_on_from(self, conditions)
+  claim result.accounts_follow(self, conditions)
 
   var plumes = List<Plume>(), swept = @swept
   for index, before in @plumes {
@@ -72,54 +72,54 @@ pub fn Flood.after(self, conditions: Conditions, time: Time) -> Flood {
   past.add(conditions)
   gauges = @gauges.map(it => it.after(conditions, plumes, past))
   parcels = @parcels.after(conditions)
-  meters = @meters_after(conditions, gauges, parcels, past)
-  Flood { plumes, swept, gauges, meters, parcels, past }
+  accounts = @accounts_after(conditions, gauges, parcels, past)
+  Flood { plumes, swept, gauges, accounts, parcels, past }
 }
 
-fn Flood.meters_after(
+fn Flood.accounts_after(
   self,
   conditions: Conditions,
-  gauges: [Gauge],
+  gauges: [WaterGauge],
   parcels: Parcels,
   past: Past,
-) -> List<Meter> {
-  require gauges.size == @meters.size
-  claim result.size == @meters.size
-  claim every index, it in result { it.follows(@meters[index], conditions, gauges[index]) }
-  claim oil_in(result) <= max(oil_in(@meters), conditions.rock.movable_oil())
+) -> List<OilAccount> {
+  require gauges.size == @accounts.size
+  claim result.size == @accounts.size
+  claim every index, it in result { it.follows(@accounts[index], conditions, gauges[index]) }
+  claim oil_in(result) <= max(oil_in(@accounts), conditions.rock.movable_oil())
 
   room = max(conditions.rock.movable_oil() - @field_totals().oil, 0)
-  var meters = List<Meter>(), oil_left = room
-  for index, before in @meters {
-    invariant meters.size == index and oil_left >= 0
-    invariant every done, it in meters { it.follows(@meters[done], conditions, gauges[done]) }
-    invariant oil_in(meters) + oil_left == oil_in(@meters[..index]) + room
+  var accounts = List<OilAccount>(), oil_left = room
+  for index, before in @accounts {
+    invariant accounts.size == index and oil_left >= 0
+    invariant every done, it in accounts { it.follows(@accounts[done], conditions, gauges[done]) }
+    invariant oil_in(accounts) + oil_left == oil_in(@accounts[..index]) + room
 
-    meter = before.after(conditions, gauges[index], parcels, past, oil_left)
-    oil_left -= meter.totals.oil - before.totals.oil
-    meters.push(meter)
+    account = before.after(conditions, gauges[index], parcels, past, oil_left)
+    oil_left -= account.totals.oil - before.totals.oil
+    accounts.push(account)
   }
 
-  meters
+  accounts
 }
 
-spec fn oil_in(meters: [Meter]) -> Int { meters.sum(it => it.totals.oil) }
+spec fn oil_in(accounts: [OilAccount]) -> Int { accounts.sum(it => it.totals.oil) }
 
 pub fn Flood.totals_of(self, producer: WellId) -> Totals {
   require producer.role == :producer
 
-  @meters[producer.number - 1].totals
+  @accounts[producer.number - 1].totals
 }
 
 pub fn Flood.field_totals(self) -> Totals {
-  claim result.oil == oil_in(@meters)
+  claim result.oil == oil_in(@accounts)
   claim result.oil + result.water + result.outside
-    == @meters.sum(it => it.totals.oil + it.totals.water + it.totals.outside)
+    == @accounts.sum(it => it.totals.oil + it.totals.water + it.totals.outside)
 
   Totals {
-    oil: @meters.sum(it => it.totals.oil),
-    water: @meters.sum(it => it.totals.water),
-    outside: @meters.sum(it => it.totals.outside),
+    oil: @accounts.sum(it => it.totals.oil),
+    water: @accounts.sum(it => it.totals.water),
+    outside: @accounts.sum(it => it.totals.outside),
   }
 }
 
@@ -135,7 +135,7 @@ pub spec fn Flood.has_delivered(self, source: WellId, producer: WellId) -> Bool 
     and any it in @plumes[source.number - 1].latest.captured { it.producer == producer }
 }
 
-pub fn Flood.gauge_of(self, producer: WellId) -> read Gauge {
+pub fn Flood.gauge_of(self, producer: WellId) -> read WaterGauge {
   require producer.role == :producer
 
   @gauges[producer.number - 1]

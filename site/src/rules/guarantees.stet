@@ -199,7 +199,7 @@ pub proof fn totals_only_grow(forecast: Forecast, pump: Well, month: Month) {
     after == before
   }
 
-  meter_follows(forecast.run, pump.id, month)
+  account_follows(forecast.run, pump.id, month)
 }
 
 // There's no water in a producer's totals before First water.
@@ -210,7 +210,7 @@ pub proof fn water_begins_at_first_water(forecast: Forecast, producer: WellId, t
 
   if time > 0 {
     water_begins_at_first_water(forecast, producer, time - 1)
-    meter_follows(forecast.run, producer, time - 1)
+    account_follows(forecast.run, producer, time - 1)
   }
 }
 
@@ -219,7 +219,7 @@ pub proof fn oil_stays_within_the_pores(plan: Plan, run: History, time: Time) {
   require run.is_of(plan) and time <= run.end()
 
   spec movable = 100 - plan.rock.water_at_start - plan.rock.oil_left_behind
-  claim run.floods[time].meters.sum(it => it.totals.oil) * 10_000
+  claim run.floods[time].accounts.sum(it => it.totals.oil) * 10_000
     <= 2000 * 1200 * plan.rock.thickness * plan.rock.porosity * movable * 16
 
   if time > 0 { oil_stays_within_the_pores(plan, run, time - 1) }

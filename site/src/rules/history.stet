@@ -25,7 +25,7 @@ pub type History {
   claim every month in 0..@conditions.size {
     @floods[month + 1].sweeps_on_from(@floods[month], month + 1)
   }
-  claim every month, it in @conditions { @floods[month + 1].meters_on_from(@floods[month], it) }
+  claim every month, it in @conditions { @floods[month + 1].accounts_follow(@floods[month], it) }
 
 pub fn History.new() -> History {
   History { conditions: [], floods: [Frozen.of(Flood())], closed: [[]] }

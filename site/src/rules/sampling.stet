@@ -5,7 +5,7 @@
 //   what the Sources and Sweep reports count. They're too coarse for the other figures, since one
 //   can be years of a weak producer's pumping.
 // - Drops are traced back from a producer to their origins (tracing.stet). One set of them gives
-//   its water cut (gauge.stet), and another its oil totals (meter.stet).
+//   its water cut (water_gauge.stet), and another its oil totals (oil_account.stet).
 // - Scouts are drops that count toward no figure. They only look for an injector's water that
 //   hasn't been seen at that producer yet, and so date its arrival (scouts.stet).
 // - Parcels are the field's oil, carried forward from where it starts (parcels.stet). They correct

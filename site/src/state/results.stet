@@ -76,7 +76,7 @@ fn work_on(edit run: History, wanted: Plan) -> Bool {
 fn last_months_work(run: History) -> Int {
   (before, after) = (run.floods[run.end() - 1].tally(), run.floods[run.end()].tally())
   flood = run.floods[run.end()]
-  traced = flood.gauges.sum(it => it.steps) + flood.meters.sum(it => it.steps)
+  traced = flood.gauges.sum(it => it.steps) + flood.accounts.sum(it => it.steps)
   carried = after.underground + flood.parcels.underground.size
   steps = carried + 40 * (after.released - before.released) + traced
   steps * (4 + run.conditions[run.end() - 1].open.size)

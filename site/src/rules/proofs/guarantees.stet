@@ -67,14 +67,14 @@ proof fn arrives_anew(forecast: Forecast, source: WellId, producer: WellId, time
   )
 }
 
-proof fn meter_follows(run: History, producer: WellId, month: Month) {
+proof fn account_follows(run: History, producer: WellId, month: Month) {
   require producer.role == :producer and month < run.end()
 
   spec index = producer.number - 1
   spec gauge = run.floods[month + 1].gauges[index]
   claim gauge.producer == producer
-  claim run.floods[month + 1].meters[index].follows(
-    run.floods[month].meters[index],
+  claim run.floods[month + 1].accounts[index].follows(
+    run.floods[month].accounts[index],
     run.conditions[month],
     gauge,
   )

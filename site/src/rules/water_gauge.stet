@@ -1,6 +1,5 @@
-// Says whose water has reached one producer, and measures what it has pumped in the past year. Its
-// markers are too few for that, since one can be years of its output. So evenly spread drops are
-// followed back to their sources.
+// A water gauge watches one producer for water. It says whose has arrived, and how much of the past
+// year's pumping it was, which is the water cut. It forgets a month once that's a year old.
 import ./inlet { Inlet }
 import ./mix { Mix }
 import ./past { Past }
@@ -28,7 +27,7 @@ fn ring_of(take traces: List<Trace>) -> Frozen<Ring> {
 // whose markers it captured.
 type Intake { month: Int, rate: Size, seen: List<WellId> = [], ring: Frozen<Ring> }
 
-pub type Gauge {
+pub type WaterGauge {
   pub readonly producer: WellId,
   // The work that the latest month took.
   pub readonly steps: Int = 0,
@@ -41,17 +40,22 @@ pub type Gauge {
     every it in intake.seen { @sources.has(it) }
   }
 
-pub fn Gauge.new(producer: WellId) -> Gauge { Gauge { producer } }
+pub fn WaterGauge.new(producer: WellId) -> WaterGauge { WaterGauge { producer } }
 
-pub fn Gauge.is_wet(self) -> Bool { not @sources.is_empty() }
+pub fn WaterGauge.is_wet(self) -> Bool { not @sources.is_empty() }
 
 // Whether that injector arrived, or sent a marker, in the past year.
-pub spec fn Gauge.has_seen(self, source: WellId) -> Bool {
+pub spec fn WaterGauge.has_seen(self, source: WellId) -> Bool {
   any it in @year { it.seen.has(source) }
 }
 
 // The rules that tie a gauge to what it was a month before.
-pub spec fn Gauge.follows(self, before: Gauge, conditions: Conditions, plumes: [Plume]) -> Bool {
+pub spec fn WaterGauge.follows(
+  self,
+  before: WaterGauge,
+  conditions: Conditions,
+  plumes: [Plume],
+) -> Bool {
   is_open = conditions.is_open(@producer)
   @grows_from(before) and (is_open or @sources == before.sources) and every it in plumes {
     if is_open and it.has_just_reached(@producer) { @sources.has(it.source) }
@@ -59,19 +63,19 @@ pub spec fn Gauge.follows(self, before: Gauge, conditions: Conditions, plumes: [
 }
 
 // It has lost no source, and has seen each new one.
-pub spec fn Gauge.grows_from(self, before: Gauge) -> Bool {
+pub spec fn WaterGauge.grows_from(self, before: WaterGauge) -> Bool {
   @producer == before.producer
     and (every it in before.sources { @sources.has(it) })
     and (every it in @sources { before.sources.has(it) or @has_seen(it) })
 }
 
 // The gauge a month later. The plumes and the past have already had that month.
-pub fn Gauge.after(self, conditions: Conditions, plumes: [Plume], past: Past) -> Gauge {
+pub fn WaterGauge.after(self, conditions: Conditions, plumes: [Plume], past: Past) -> WaterGauge {
   require every it in plumes { it.source.role == :injector }
   claim result.follows(self, conditions, plumes)
 
   month = past.end() - 1
-  var next = Gauge { ..self, steps: 0, year: @year.filter(it => it.month > month - 12) }
+  var next = WaterGauge { ..self, steps: 0, year: @year.filter(it => it.month > month - 12) }
   open = conditions.open.first_where(it => it.id == @producer) else {
     next.refine(past)
     return next
@@ -98,14 +102,14 @@ pub fn Gauge.after(self, conditions: Conditions, plumes: [Plume], past: Past) ->
   next
 }
 
-fn Gauge.pumped(self) -> Int { @year.sum(it => it.rate) }
+fn WaterGauge.pumped(self) -> Int { @year.sum(it => it.rate) }
 
-fn Gauge.has_traced(self, source: WellId) -> Bool {
+fn WaterGauge.has_traced(self, source: WellId) -> Bool {
   @year.any(intake => intake.ring.traces.any(it => it.source() == source))
 }
 
 // Records that those injectors' water was there in the latest month.
-fn Gauge.see(edit self, injectors: [WellId]) {
+fn WaterGauge.see(edit self, injectors: [WellId]) {
   require @year.size > 0
   require every it in injectors { it.role == :injector }
 
@@ -116,7 +120,7 @@ fn Gauge.see(edit self, injectors: [WellId]) {
 // The drops of a month that's a year old, as they'd be now. That's much quicker than sampling, but
 // it only works if the flow has been steady, and can't vouch for new water. Otherwise the ring is
 // empty.
-fn Gauge.repeat(self, month: Int, past: Past, edit steps: Int) -> Frozen<Ring> {
+fn WaterGauge.repeat(self, month: Int, past: Past, edit steps: Int) -> Frozen<Ring> {
   if month < past.steady_since { return ring_of([]) }
   traces = @year[0].ring.traces.map(it => it.a_year_later(past, edit steps))
   ring_of(if traces.all(it => it.new_source(@sources) is none) { traces } else { [] })
@@ -124,7 +128,7 @@ fn Gauge.repeat(self, month: Int, past: Past, edit steps: Int) -> Frozen<Ring> {
 
 // Samples each month that has under two thirds of the drops it should. That may be the newest, or
 // one that has come to matter more, as when a shutdown leaves it the only one in the year.
-fn Gauge.refine(edit self, past: Past) {
+fn WaterGauge.refine(edit self, past: Past) {
   claim @sources == old @sources and @producer == old @producer and @year.size == (old @year).size
   claim every index, it in @year { it.seen == (old @year)[index].seen }
 
@@ -158,7 +162,7 @@ fn sample(
   ring_of(spots.map(it => inlet.trace_for_new_water(it, known, past, edit steps)))
 }
 
-pub fn Gauge.mix(self) -> Mix {
+pub fn WaterGauge.mix(self) -> Mix {
   claim every index, amount in result.water {
     amount == 0 or @sources.has(well.injector(index + 1))
   }

@@ -1,7 +1,7 @@
-// Splits all that one producer has pumped into oil, water and outside. Each month is split once, by
-// following some of its drops back, and is never revised.
+// An oil account splits all that one producer has ever pumped into oil, water and outside. Each
+// month is entered once, by following some of its drops back, and is never revised.
 import ./field { Rock }
-import ./gauge { Gauge }
+import ./water_gauge { WaterGauge }
 import ./inlet { Inlet }
 import ./months
 import ./parcels { Parcels }
@@ -11,7 +11,7 @@ import ./sampling { Purpose }
 import ./totals { Totals }
 import ./tracing { Trace }
 
-pub type Meter {
+pub type OilAccount {
   pub readonly totals: Totals = Totals {},
   // The work that the latest month took.
   pub readonly steps: Int = 0,
@@ -19,31 +19,36 @@ pub type Meter {
   drops: Int = 0,
 }
 
-pub fn Meter.new() -> Meter { Meter {} }
+pub fn OilAccount.new() -> OilAccount { OilAccount {} }
 
-// The rules that tie a meter to what it was a month before.
-pub spec fn Meter.follows(self, before: Meter, conditions: Conditions, gauge: Gauge) -> Bool {
+// The rules that tie an account to what it was a month before.
+pub spec fn OilAccount.follows(
+  self,
+  before: OilAccount,
+  conditions: Conditions,
+  gauge: WaterGauge,
+) -> Bool {
   month = conditions.rate_of(gauge.producer) * months.in_sixteenths
   @totals.pumped() == before.totals.pumped() + month
     and @totals.grows_from(before.totals)
     and (gauge.is_wet() or @totals.water == before.totals.water)
 }
 
-// The meter a month later. Its gauge, the parcels and the past have already had that month, and the
-// field has only so much oil left to give.
-pub fn Meter.after(
+// The account a month later. The gauge, the parcels and the past have already had that month, and
+// the field has only so much oil left to give.
+pub fn OilAccount.after(
   self,
   conditions: Conditions,
-  gauge: Gauge,
+  gauge: WaterGauge,
   parcels: Parcels,
   past: Past,
   oil_left: Size,
-) -> Meter {
+) -> OilAccount {
   claim result.follows(self, conditions, gauge)
   claim result.totals.oil <= @totals.oil + oil_left
 
   open = conditions.open.first_where(it => it.id == gauge.producer)
-    else return Meter { ..self, steps: 0 }
+    else return OilAccount { ..self, steps: 0 }
   pumped = open.rate * months.in_sixteenths
   var steps = 0
   drops = @sample(pumped, Inlet(past, gauge.producer, past.end() - 1), past, edit steps)
@@ -62,13 +67,13 @@ pub fn Meter.after(
   oil = min(@oil_in(pumped, found, by_parcels, conditions.rock), max(oil_left - spared, 0))
   water = share(pumped - oil, found.water, found.water + found.outside)
   month = Totals { oil, water, outside: pumped - oil - water }
-  Meter { totals: @totals.plus(month), steps, drops: @drops + drops.size }
+  OilAccount { totals: @totals.plus(month), steps, drops: @drops + drops.size }
 }
 
 // The oil in a month's pumping. The drops' small errors add up, and would come to matter to the
 // recovery. So once a producer has pumped a tenth of the movable pores, which is enough for its
 // parcels to be a fair count, it's drawn toward that count over each further tenth.
-fn Meter.oil_in(self, pumped: Size, found: Totals, by_parcels: Size, rock: Rock) -> Size {
+fn OilAccount.oil_in(self, pumped: Size, found: Totals, by_parcels: Size, rock: Rock) -> Size {
   claim result <= pumped
 
   by_drops = share(pumped, found.oil, found.pumped())
@@ -87,7 +92,7 @@ fn share(amount: Size, part: Size, whole: Size) -> Size {
 
 // A month matters by its share of all that has been pumped so far. While that has all been oil,
 // half the drops are enough to show that it still is.
-fn Meter.sample(self, pumped: Size, inlet: Inlet, past: Past, edit steps: Int) -> List<Trace> {
+fn OilAccount.sample(self, pumped: Size, inlet: Inlet, past: Past, edit steps: Int) -> List<Trace> {
   count = max(Purpose.totals.drops(pumped, @totals.pumped() + pumped), sampling.fewest_totals_drops)
   if @totals.oil == @totals.pumped() {
     few = @trace(count / 2, inlet, past, edit steps)
@@ -97,7 +102,7 @@ fn Meter.sample(self, pumped: Size, inlet: Inlet, past: Past, edit steps: Int) -
   @trace(count, inlet, past, edit steps)
 }
 
-fn Meter.trace(self, count: Int, inlet: Inlet, past: Past, edit steps: Int) -> List<Trace> {
+fn OilAccount.trace(self, count: Int, inlet: Inlet, past: Past, edit steps: Int) -> List<Trace> {
   spots = sampling.totals_spots(count, past.end() - 1, @drops)
   spots.map(it => inlet.drop(it).trace(past, edit steps))
 }
