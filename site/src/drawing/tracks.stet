@@ -34,13 +34,13 @@ pub data Band { key source: WellId, path: Text }
 // that they stack when they're painted in order.
 pub fn water_bands(result: Forecast, producer: WellId) -> List<Band> {
   pump = result.plan.find(producer) else return []
-  cuts = List.filled_by(horizon, month => result.water_cuts(producer, month + 1))
+  parts = List.filled_by(horizon, month => result.cut_parts(producer, month + 1))
   sources = result.plan.with_role(:injector)
     .map(it => it.id)
     .filter(id => result.arrival(id, producer) is not none)
   sources.reversed().map(source => {
     path = area(month => {
-      stacked = cuts[month].filter(it => it.source.number <= source.number)
+      stacked = parts[month].filter(it => it.source.number <= source.number)
       whole_rate(stacked.sum(it => it.fraction) * F64(result.rate_in(pump, month)))
     })
 

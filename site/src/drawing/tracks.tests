@@ -36,7 +36,7 @@ test "what shows of each band is its injector's part of that month's rate" {
     expect heights.all(it => it.size == horizon)
     for month in 0..horizon {
       rate = pump.schedule.rate_in(month)
-      parts = forecast.water_cuts(pump.id, month + 1)
+      parts = forecast.cut_parts(pump.id, month + 1)
       expect parts.all(part => bands.any(it => it.source == part.source))
 
       // Each band is painted over those before it, so it shows down to the top of the next.

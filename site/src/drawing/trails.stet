@@ -1,7 +1,7 @@
 // The paths that markers took, read back from a forecast.
 import ../rules/field { Point }
 import ../rules/forecast { Forecast }
-import ../rules/link { Arrival, Link }
+import ../rules/link { TimedCapture, Link }
 import ../rules/months { Time }
 import ../rules/well { WellId }
 import ./paths
@@ -30,20 +30,20 @@ const routes_per_link = 28
 // Points that are closer than this many meters would only make a route's path longer to write.
 const shortest_leg = 20.0
 
-// The routes of a sample of the link's markers that have arrived by `time`. The sample thins out
+// The routes of a sample of the link's markers that were captured by `time`. The sample thins out
 // by halves, so that most of it stays put during play.
 pub fn routes(result: Forecast, link: Link, time: Time) -> Text {
-  arrived = link.arrivals[..link.markers_by(time)]
+  captured = link.captures[..link.markers_by(time)]
   var stride = 1
-  while arrived.size > routes_per_link * stride { stride *= 2 }
-  arrived.filter(it => it.number % stride == 0).map(it => route(result, link, it)).join("")
+  while captured.size > routes_per_link * stride { stride *= 2 }
+  captured.filter(it => it.number % stride == 0).map(it => route(result, link, it)).join("")
 }
 
 // One marker's whole journey, traced back from its producer to its injector.
-pub fn route(result: Forecast, link: Link, arrival: Arrival) -> Text {
+pub fn route(result: Forecast, link: Link, capture: TimedCapture) -> Text {
   var points: List<Point> = [result.site_of(link.producer).point()]
-  for time in reverse 0..arrival.time {
-    point = result.at(time).plume_of(link.source).position_of(arrival.number) else break
+  for time in reverse 0..capture.time {
+    point = result.at(time).plume_of(link.source).position_of(capture.number) else break
     if (point - points[points.size - 1]).length_squared() > shortest_leg * shortest_leg {
       points.push(point)
     }

@@ -56,7 +56,7 @@ test "a producer doesn't close while it's shut, but may as it reopens" {
 
 test "a producer can close at its First water" {
   forecast = Forecast(with_limit(with_shutdown(markerless_flood(), 180, 228), 90))
-  expect closing_of(forecast) == 229 and forecast.breakthrough(producer(1))?.time == 229
+  expect closing_of(forecast) == 229 and forecast.first_water(producer(1))?.time == 229
   expect forecast.water_cut(producer(1), 229) is none
 }
 
@@ -68,7 +68,7 @@ test "a producer can close at the very end" {
 
 test "what's drawn from outside never closes a producer" {
   forecast = Forecast(with_limit(fast_drain(), 50))
-  expect forecast.closing(producer(1)) is none and forecast.breakthrough(producer(1)) is none
+  expect forecast.closing(producer(1)) is none and forecast.first_water(producer(1)) is none
 }
 
 test "several producers can close at once" {

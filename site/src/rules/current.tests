@@ -20,7 +20,7 @@ test "a lone injector's front encloses just the pores that its water fills" {
   expect (end.x - 1000.0 - radius).abs() < 0.5 and end.y == 600.0
 }
 
-// Muskat's breakthrough time for a pair is π φ h d² / 3q, which is 2,513 days or 82.6 months here.
+// Muskat's time for a pair is π φ h d² / 3q, which is 2,513 days or 82.6 months here.
 test "water crosses between a pair of wells in the textbook's time" {
   pair: List<OpenWell> = [open_at(injector(1), 700, 300), open_at(producer(1), 1300, 300)]
   expect carried(pair, 701.0, 600.0, 82.3) is :underground(_)

@@ -43,8 +43,9 @@ pub spec fn Flood.follows(self, before: Flood, conditions: Conditions) -> Bool {
 
 // Each producer's month has been added to its totals, and the field has given no oil that it lacks.
 pub spec fn Flood.accounts_follow(self, before: Flood, conditions: Conditions) -> Bool {
-  (every index, it in @accounts { it.follows(before.accounts[index], conditions, @gauges[index]) })
-    and oil_in(@accounts) <= max(oil_in(before.accounts), conditions.rock.movable_oil())
+  (every index, it in @accounts {
+    it.follows(before.accounts[index], conditions, @gauges[index])
+  }) and oil_in(@accounts) <= max(oil_in(before.accounts), conditions.rock.movable_oil())
 }
 
 // What was swept stays so, and the cells that the markers are in now are swept too.

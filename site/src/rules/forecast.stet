@@ -3,8 +3,8 @@ import ./closing { cut_of }
 import ./field { Site }
 import ./flood { Flood }
 import ./history { History, stays_closed }
-import ./link { Link, are_links_of, captures, links_in }
-import ./mix { Cut }
+import ./link { Link, are_links_of, captures_in, links_in }
+import ./mix { CutPart }
 import ./months { Month, Time }
 import ./plan { Plan }
 import ./schedule { Rate }
@@ -50,11 +50,11 @@ pub fn Forecast.first_difference(self, other: Plan) -> Time? {
   claim if result is some(end) {
     (every month in 0..end { @plan.conditions_in(month) == other.conditions_in(month) })
       and (every time in 1..end { @run.has_closings_of(other, time) })
-      and (plan.first_difference(@plan, other) == end
+      and (plan.first_difference_in_conditions(@plan, other) == end
         or (end > 0 and not @run.has_closings_of(other, end)))
   }
 
-  in_rates = plan.first_difference(@plan, other)
+  in_rates = plan.first_difference_in_conditions(@plan, other)
   for time in 1..=(in_rates else months.horizon) {
     if not @run.closes_alike(other, time) { return time }
   }
@@ -91,9 +91,9 @@ pub fn Forecast.first_arrivals(self) -> List<FirstArrival> {
 }
 
 // When water first reaches a producer. Several injectors' water may get there in the same month.
-pub data Breakthrough { time: Time, sources: List<WellId> }
+pub data FirstWater { time: Time, sources: List<WellId> }
 
-pub fn Forecast.breakthrough(self, producer: WellId) -> Breakthrough? {
+pub fn Forecast.first_water(self, producer: WellId) -> FirstWater? {
   require producer.role == :producer
 
   // Nothing arrives before that time, or ever if there's none.
@@ -109,7 +109,7 @@ pub fn Forecast.breakthrough(self, producer: WellId) -> Breakthrough? {
   }
 
   time = try @run.floods.find_where(it => it.gauge_of(producer).is_wet())
-  Breakthrough { time, sources: @at(time).gauge_of(producer).sources.sorted_by(it => it.number) }
+  FirstWater { time, sources: @at(time).gauge_of(producer).sources.sorted_by(it => it.number) }
 }
 
 // How many of an injector's markers a producer captured between two times.
@@ -120,7 +120,7 @@ pub spec fn Forecast.delivered(
   from: Time,
   to: Time,
 ) -> Int {
-  captures(@run.floods, source, producer).count(it => from < it.time <= to)
+  captures_in(@run.floods, source, producer).count(it => from < it.time <= to)
 }
 
 pub data Share { key source: WellId, markers: Int }
@@ -178,8 +178,8 @@ pub fn Forecast.water_cut(self, producer: WellId, time: Time) -> F64? {
 }
 
 // Each injector's part of what a producer pumped in the year before `time`.
-pub fn Forecast.water_cuts(self, producer: WellId, time: Time) -> List<Cut> {
-  @at(time).gauge_of(producer).mix().cuts()
+pub fn Forecast.cut_parts(self, producer: WellId, time: Time) -> List<CutPart> {
+  @at(time).gauge_of(producer).mix().parts()
 }
 
 // The field's oil by that time, as a fraction of the oil in place.

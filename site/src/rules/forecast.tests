@@ -1,6 +1,6 @@
 import ./examples { Example }
 import ./field { Rock, Site }
-import ./link { Arrival }
+import ./link { TimedCapture }
 import ./samples {
   corner_pair, crossed_pairs, drowned_well, in_a_row, late_markers, markerless_flood, ordinary_pair,
   pair, slow_trio, steady_plan, thick_rock, unmarked_source, with_injector_held, with_shutdown,
@@ -9,29 +9,29 @@ import ./schedule { Keyframe, Schedule, Shutdown }
 import ./well { Role, injector, producer }
 
 // Muskat's formula gives 82.6 months.
-test "a pair breaks through when the textbook says" {
-  expect Forecast(pair()).breakthrough(producer(1))
-    == Breakthrough { time: 83, sources: [injector(1)] }
+test "a pair has its First water when the textbook says" {
+  expect Forecast(pair()).first_water(producer(1))
+    == FirstWater { time: 83, sources: [injector(1)] }
 }
 
 // That's 55% of 82.6 months, and 2,191,500 m³ in markers of 550.
 test "water comes sooner, and in more markers, where some of the pores carry no flow" {
   forecast = Forecast(ordinary_pair())
-  expect first_water(forecast) == 46 and forecast.at(240).tally().released == 3984
+  expect first_water_time(forecast) == 46 and forecast.at(240).tally().released == 3984
 }
 
 test "a producer that's shut throughout stays dry, though water flows over it" {
   var plan = in_a_row([(:injector, 900, 100), (:producer, 1000, 100)])
   plan.reschedule(producer(1), it => it.add_shutdown(Shutdown { from: 0, to: 240 }))
   forecast = Forecast(plan)
-  expect forecast.breakthrough(producer(1)) is none and forecast.links.is_empty()
+  expect forecast.first_water(producer(1)) is none and forecast.links.is_empty()
 }
 
 test "the nearer injector's water comes first, and neither supplies more than it injects" {
   forecast =
     Forecast(in_a_row([(:injector, 800, 300), (:producer, 1000, 400), (:injector, 1100, 100)]))
-  expect forecast.breakthrough(producer(1))?.sources == [injector(2)]
-  expect forecast.water_cuts(producer(1), 0).is_empty()
+  expect forecast.first_water(producer(1))?.sources == [injector(2)]
+  expect forecast.cut_parts(producer(1), 0).is_empty()
 
   // In a year the near one releases 36.5 markers, and the far one 109.6.
   [far, near] = forecast.shares(producer(1), 228, 240) else panic("two injectors feed it")
@@ -41,8 +41,8 @@ test "the nearer injector's water comes first, and neither supplies more than it
 // Water that leaves at an angle θ takes 3 (1 - θ cot θ) / sin² θ times as long as the first. Midway
 // through the last year that gives θ = 1.534, and a cut of θ / π.
 test "a pair's water cut is the textbook's" {
-  [cut] = Forecast(pair()).water_cuts(producer(1), 240) else panic("one injector feeds it")
-  expect (cut.fraction - 0.488).abs() < 0.01
+  [part] = Forecast(pair()).cut_parts(producer(1), 240) else panic("one injector feeds it")
+  expect (part.fraction - 0.488).abs() < 0.01
 }
 
 fn is_within_5(forecast: Forecast, number: Int, years: Int, percent: Int) -> Bool {
@@ -50,7 +50,7 @@ fn is_within_5(forecast: Forecast, number: Int, years: Int, percent: Int) -> Boo
     and (cut * 100.0 - F64(percent)).abs() <= 5.0
 }
 
-test "a steady flood's water cuts are true, though few markers arrive" {
+test "a steady flood's water cuts are true, though few markers are captured" {
   forecast = Forecast(slow_trio())
   for (years, first, second) in [(16, 58, 59), (17, 61, 61), (18, 64, 62)] {
     expect is_within_5(forecast, 1, years, first) and is_within_5(forecast, 2, years, second)
@@ -75,7 +75,7 @@ test "a producer that pumps only water reads 100%" {
 fn expect_cuts(plan: Plan, cuts: [(Time, F64)]) {
   forecast = Forecast(plan)
   for (time, percent) in cuts {
-    [part] = forecast.water_cuts(producer(1), time) else panic("one injector feeds it")
+    [part] = forecast.cut_parts(producer(1), time) else panic("one injector feeds it")
     expect (part.fraction * 100.0 - percent).abs() <= 5.0
     expect forecast.water_cut(producer(1), time) == part.fraction
   }
@@ -145,28 +145,28 @@ fn expect_true_links(forecast: Forecast) {
   listed = forecast.first_arrivals()
   expect listed.map(it => it.time) == listed.map(it => it.time).sorted()
   for pump in forecast.plan.with_role(:producer) {
-    var first: Breakthrough? = none
+    var first: FirstWater? = none
     for source in forecast.plan.with_role(:injector) {
-      var arrivals = List<Arrival>()
+      var captures = List<TimedCapture>()
       for time in 0..=240 {
         for it in forecast.at(time).plume_of(source.id).latest.captured {
-          if it.producer == pump.id { arrivals.push(Arrival { number: it.number, time }) }
+          if it.producer == pump.id { captures.push(TimedCapture { number: it.number, time }) }
         }
       }
 
       links = forecast.links.filter(it => it.source == source.id and it.producer == pump.id)
-      expect links.flat_map(it => it.arrivals) == arrivals and links.size == min(arrivals.size, 1)
+      expect links.flat_map(it => it.captures) == captures and links.size == min(captures.size, 1)
 
       arrival = forecast.arrival(source.id, pump.id)
       entries = listed.filter(it => it.source == source.id and it.producer == pump.id)
       expect entries.size <= 1 and entries.first()?.time == arrival
-      expect (arrival else 241) <= (arrivals.first()?.time else 241)
+      expect (arrival else 241) <= (captures.first()?.time else 241)
       time = arrival else continue
-      if time < (first?.time else 241) { first = Breakthrough { time, sources: [] } }
+      if time < (first?.time else 241) { first = FirstWater { time, sources: [] } }
       if edit first is some(found) and found.time == time { found.sources.push(source.id) }
     }
 
-    expect forecast.breakthrough(pump.id) == first
+    expect forecast.first_water(pump.id) == first
   }
 }
 
@@ -180,8 +180,8 @@ test "two pairs that are far apart each keep their own water" {
   forecast = Forecast(crossed_pairs())
   expect forecast.links.map(it => (it.source, it.producer))
     == [(injector(1), producer(2)), (injector(2), producer(1))]
-  expect forecast.breakthrough(producer(1)) == Breakthrough { time: 16, sources: [injector(2)] }
-  expect forecast.breakthrough(producer(2)) == Breakthrough { time: 7, sources: [injector(1)] }
+  expect forecast.first_water(producer(1)) == FirstWater { time: 16, sources: [injector(2)] }
+  expect forecast.first_water(producer(2)) == FirstWater { time: 7, sources: [injector(1)] }
 }
 
 // Muskat's formula gives 82.6 months for 600 m, and 20.7 for 300 m.
@@ -195,13 +195,13 @@ test "in any direction, first water is never early and only a little late" {
   var plan = Plan()
   _ = plan.add(:injector, Site { x: 1000 - x, y: 600 - y }, Schedule.steady(300))
   _ = plan.add(:producer, Site { x: 1000 + x, y: 600 + y }, Schedule.steady(300))
-  expect earliest <= (Forecast(plan).breakthrough(producer(1))?.time else 0) <= latest
+  expect earliest <= (Forecast(plan).first_water(producer(1))?.time else 0) <= latest
 }
 
-test "an injector has its part of the cut even if none of its markers arrive" {
+test "an injector has its part of the cut even if none of its markers are captured" {
   forecast = Forecast(unmarked_source())
   expect forecast.links.map(it => it.source) == [injector(1)]
-  expect forecast.water_cuts(producer(1), 240).map(it => it.source) == [injector(1), injector(2)]
+  expect forecast.cut_parts(producer(1), 240).map(it => it.source) == [injector(1), injector(2)]
 }
 
 test "a symmetric pattern's water doesn't slip between the drops" {
@@ -223,12 +223,12 @@ test "a weak producer beside a strong injector captures only the water that it p
 }
 
 // P1's First water, or 241 if it stays dry.
-fn first_water(forecast: Forecast) -> Int { forecast.breakthrough(producer(1))?.time else 241 }
+fn first_water_time(forecast: Forecast) -> Int { forecast.first_water(producer(1))?.time else 241 }
 
 test "a flooded producer has its First water and its cuts, though no marker comes" {
   forecast = Forecast(markerless_flood())
-  expect 202 <= first_water(forecast) <= 205
-  expect forecast.breakthrough(producer(1))?.sources == [injector(1)]
+  expect 202 <= first_water_time(forecast) <= 205
+  expect forecast.first_water(producer(1))?.sources == [injector(1)]
   expect forecast.water_cut(producer(1), 201) == 0.0
   expect forecast.water_cut(producer(1), 210) is some(cut) and (cut - 0.39).abs() <= 0.05
   expect is_within_5(forecast, 1, 18, 77) and is_within_5(forecast, 1, 20, 100)
@@ -237,32 +237,32 @@ test "a flooded producer has its First water and its cuts, though no marker come
 
 test "a producer that's flooded while it's shut has its First water once it has pumped again" {
   reopened = Forecast(with_shutdown(markerless_flood(), 180, 228))
-  expect first_water(reopened) == 229 and reopened.water_cut(producer(1), 229) == 1.0
-  expect Forecast(with_shutdown(markerless_flood(), 180, 240)).breakthrough(producer(1)) is none
+  expect first_water_time(reopened) == 229 and reopened.water_cut(producer(1), 229) == 1.0
+  expect Forecast(with_shutdown(markerless_flood(), 180, 240)).first_water(producer(1)) is none
 }
 
 test "two injectors' water counts from when it comes, and the first alone is named" {
   forecast = Forecast(late_markers())
-  expect 188 <= first_water(forecast) <= 193
-  expect forecast.breakthrough(producer(1))?.sources == [injector(1)]
+  expect 188 <= first_water_time(forecast) <= 193
+  expect forecast.first_water(producer(1))?.sources == [injector(1)]
   expect 211 <= (forecast.arrival(injector(2), producer(1)) else 0) <= 217
   expect is_within_5(forecast, 1, 18, 32) and is_within_5(forecast, 1, 20, 63)
-  [one, other] = forecast.water_cuts(producer(1), 240) else panic("two injectors feed it")
+  [one, other] = forecast.cut_parts(producer(1), 240) else panic("two injectors feed it")
   expect (one.fraction - 0.38).abs() <= 0.05 and (other.fraction - 0.25).abs() <= 0.05
 }
 
 test "a shutdown before the first marker leaves First water and the earlier cuts" {
   plan = steady_plan(thick_rock, [(:injector, 900, 600, 400), (:producer, 720, 360, 5)])
   before = Forecast(plan)
-  expect 162 <= first_water(before) <= 164
+  expect 162 <= first_water_time(before) <= 164
   expect is_within_5(before, 1, 14, 35) and is_within_5(before, 1, 15, 94)
   after = Forecast(with_shutdown(plan, 168, 240))
-  expect after.breakthrough(producer(1)) == before.breakthrough(producer(1))
+  expect after.first_water(producer(1)) == before.first_water(producer(1))
   expect monthly_cuts(after)[..168] == monthly_cuts(before)[..168]
 }
 
 test "a close pair's First water doesn't wait for a marker to leave the right way" {
   (x, y, latest) = each((940, 520, 28), (1100, 600, 25))
   plan = steady_plan(thick_rock, [(:injector, 1000, 600, 110), (:producer, x, y, 110)])
-  expect 24 <= first_water(Forecast(plan)) <= latest
+  expect 24 <= first_water_time(Forecast(plan)) <= latest
 }

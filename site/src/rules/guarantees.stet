@@ -3,7 +3,7 @@
 import ./closing { cut_of }
 import ./forecast { Forecast }
 import ./history { History, stays_closed }
-import ./link { Arrival, Link, captured_once, captures, captures_by }
+import ./link { TimedCapture, Link, captured_once, captures_in, captures_by }
 import ./months { Month, Time }
 import ./plan { OpenWell, Plan, are_alike_until, flow_alike, if_open }
 import ./plume { marker_volume }
@@ -49,13 +49,13 @@ spec fn total_rate(of: Well, time: Time) -> Int {
 
 // The reports never count a marker twice, at one producer or at two. Any that they count was
 // released, and is no longer underground at the end.
-pub proof fn markers_arrive_once(forecast: Forecast, one: Link, other: Link, number: Int) {
+pub proof fn markers_are_captured_once(forecast: Forecast, one: Link, other: Link, number: Int) {
   require forecast.links.has(one) and forecast.links.has(other) and one.source == other.source
 
-  spec arrivals = one.arrivals + if other.producer == one.producer { [] } else { other.arrivals }
+  spec captures = one.captures + if other.producer == one.producer { [] } else { other.captures }
   claim forecast.run.floods[months.horizon].plumes[one.source.number - 1].has_room_for(
     number,
-    arrivals.count(it => it.number == number),
+    captures.count(it => it.number == number),
   )
 
   captured_once(forecast.run, months.horizon, one.source, one.producer, other.producer, number)
@@ -115,7 +115,7 @@ pub proof fn water_arrives_by_its_markers(
 pub proof fn producers_stay_wet(forecast: Forecast, producer: WellId, time: Time) {
   require producer.role == :producer
   claim forecast.run.floods[time].gauge_of(producer).is_wet()
-    == (forecast.breakthrough(producer) is some(first) and first.time <= time)
+    == (forecast.first_water(producer) is some(first) and first.time <= time)
 
   if time > 0 {
     producers_stay_wet(forecast, producer, time - 1)
@@ -130,13 +130,13 @@ pub proof fn producers_stay_wet(forecast: Forecast, producer: WellId, time: Time
 pub proof fn cuts_begin_at_first_water(forecast: Forecast, producer: WellId, time: Time) {
   require producer.role == :producer
 
-  spec first_water = forecast.breakthrough(producer)?.time else months.horizon + 1
-  claim if time < first_water { forecast.water_cuts(producer, time).is_empty() }
+  spec first_water = forecast.first_water(producer)?.time else months.horizon + 1
+  claim if time < first_water { forecast.cut_parts(producer, time).is_empty() }
   claim if time <= first_water and forecast.water_cut(producer, time) is some(cut) {
     if time < first_water { cut == 0.0 } else { cut > 0.0 }
   }
 
-  if time == first_water and forecast.breakthrough(producer) is some(first) {
+  if time == first_water and forecast.first_water(producer) is some(first) {
     parts_begin_at_arrival(forecast, first.sources[0], producer, time)
   }
 }
@@ -151,7 +151,7 @@ pub proof fn parts_begin_at_arrival(
   require producer.role == :producer
 
   spec arrival = forecast.arrival(source, producer) else months.horizon + 1
-  claim if forecast.water_cuts(producer, time) returns parts {
+  claim if forecast.cut_parts(producer, time) returns parts {
     time > arrival or (time == arrival) == any it in parts { it.source == source }
   }
 
@@ -162,7 +162,7 @@ pub proof fn parts_begin_at_arrival(
 pub proof fn parts_add_up_to_the_cut(forecast: Forecast, producer: WellId, time: Time) {
   require producer.role == :producer
   claim if forecast.water_cut(producer, time) is some(cut) {
-    (forecast.water_cuts(producer, time).sum(it => it.fraction) - cut).abs() <= 1e-12
+    (forecast.cut_parts(producer, time).sum(it => it.fraction) - cut).abs() <= 1e-12
   }
 }
 
@@ -205,7 +205,7 @@ pub proof fn totals_only_grow(forecast: Forecast, pump: Well, month: Month) {
 // There's no water in a producer's totals before First water.
 pub proof fn water_begins_at_first_water(forecast: Forecast, producer: WellId, time: Time) {
   require producer.role == :producer
-  require time < (forecast.breakthrough(producer)?.time else months.horizon + 1)
+  require time < (forecast.first_water(producer)?.time else months.horizon + 1)
   claim forecast.run.floods[time].totals_of(producer).water == 0
 
   if time > 0 {
@@ -272,7 +272,7 @@ pub proof fn edits_leave_the_green_line(before: Forecast, after: Forecast, end: 
   }
 
   // It ends no sooner than it has to: there either a rate differs, or a closing does.
-  claim if time == end and plan.first_difference(before.plan, after.plan) != end {
+  claim if time == end and plan.first_difference_in_conditions(before.plan, after.plan) != end {
     not are_the_same(before.run.closed[time], after.run.closed[time])
   }
 
@@ -336,7 +336,7 @@ pub proof fn edits_leave_the_past(
 // edit at all, this says that a plan has the same cuts whatever history its forecast began from.
 pub proof fn edits_leave_the_cuts(before: Forecast, after: Forecast, producer: WellId, time: Time) {
   require producer.role == :producer and are_alike_until(before.plan, after.plan, time)
-  claim identical(before.water_cuts(producer, time), after.water_cuts(producer, time))
+  claim identical(before.cut_parts(producer, time), after.cut_parts(producer, time))
 
   spec now = min(time, months.horizon - 1)
   claim if before.run.conditions[now].is_open(producer)
@@ -349,7 +349,7 @@ pub proof fn edits_leave_the_cuts(before: Forecast, after: Forecast, producer: W
 
 // So are the captures up to that time: the same markers reach the same producers in the same
 // months. With the two forecasts swapped, this says that the edit adds no earlier capture either.
-pub proof fn edits_leave_the_arrivals(
+pub proof fn edits_leave_the_captures(
   before: Forecast,
   after: Forecast,
   earlier: Link,
@@ -361,8 +361,8 @@ pub proof fn edits_leave_the_arrivals(
     it.source == earlier.source
       and it.producer == earlier.producer
       and it.first_time() == earlier.first_time()
-      and it.arrivals.filter(arrival => arrival.time <= time)
-        == earlier.arrivals.filter(arrival => arrival.time <= time)
+      and it.captures.filter(capture => capture.time <= time)
+        == earlier.captures.filter(capture => capture.time <= time)
   }
 
   same_captures(before, after, earlier.source, earlier.producer, time)
@@ -383,10 +383,10 @@ pub proof fn edits_leave_the_shares(
     before.delivered(source, producer, from, time) == after.delivered(source, producer, from, time)
   } by {
     same_captures(before, after, source, producer, time)
-    count_within(captures(before.run.floods, source, producer), from, time)
+    count_within(captures_in(before.run.floods, source, producer), from, time)
 
-    // Both counts are then of the same arrivals.
-    count_within(captures(after.run.floods, source, producer), from, time)
+    // Both counts are then of the same captures.
+    count_within(captures_in(after.run.floods, source, producer), from, time)
   }
 
   same_members_sorted(
@@ -420,8 +420,8 @@ pub proof fn edits_leave_first_water(
 ) {
   require producer.role == :producer and are_alike_until(before.plan, after.plan, time)
 
-  spec was = before.breakthrough(producer)
-  spec now = after.breakthrough(producer)
+  spec was = before.first_water(producer)
+  spec now = after.first_water(producer)
   claim min(was?.time else time + 1, time + 1) == min(now?.time else time + 1, time + 1)
   claim if was is some(first) and now is some(again) and first.time <= time {
     every source: WellId { first.sources.has(source) == again.sources.has(source) }

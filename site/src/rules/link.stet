@@ -8,41 +8,44 @@ import ./well { WellId }
 part proofs/link
 
 // A marker's number, and the end of the month in which it was captured.
-pub data Arrival { number: Int, time: Time }
+pub data TimedCapture { number: Int, time: Time }
 
-// The markers that went from one injector to one producer, in the order that they arrived.
+// The markers that went from one injector to one producer, in the order of their capture.
 pub type Link {
   pub readonly source: WellId,
   pub readonly producer: WellId,
-  pub readonly arrivals: List<Arrival>,
-} where arrivals.size > 0
-  claim is_in_order(@arrivals)
+  pub readonly captures: List<TimedCapture>,
+} where captures.size > 0
+  claim is_in_order(@captures)
 
-spec fn is_in_order(arrivals: [Arrival]) -> Bool {
-  every later in 0..arrivals.size {
-    every earlier in 0..later { arrivals[earlier].time <= arrivals[later].time }
+spec fn is_in_order(captures: [TimedCapture]) -> Bool {
+  every later in 0..captures.size {
+    every earlier in 0..later { captures[earlier].time <= captures[later].time }
   }
 }
 
 pub fn Link.first_time(self) -> Time {
-  claim any it in @arrivals { it.time == result }
-  claim every it in @arrivals { result <= it.time }
+  claim any it in @captures { it.time == result }
+  claim every it in @captures { result <= it.time }
 
-  @arrivals[0].time
+  @captures[0].time
 }
 
 pub fn Link.markers_by(self, time: Int) -> Size {
-  claim result == @arrivals.count(it => it.time <= time)
+  claim result == @captures.count(it => it.time <= time)
 
-  @arrivals.partition_point(it => it.time <= time)
+  @captures.partition_point(it => it.time <= time)
 }
 
 // The links hold each capture once, under its own source and producer, and hold nothing else.
 pub spec fn are_links_of(links: [Link], run: History) -> Bool {
-  are_true = every it in links { it.arrivals == captures(run.floods, it.source, it.producer) }
+  are_true = every it in links {
+    it.captures == captures_in(run.floods, it.source, it.producer)
+  }
+
   are_complete = every source: WellId {
     every producer: WellId {
-      captures(run.floods, source, producer).size == 0
+      captures_in(run.floods, source, producer).size == 0
         or any it in links { it.source == source and it.producer == producer }
     }
   }
@@ -60,7 +63,11 @@ spec fn comes_before(one: Link, other: Link) -> Bool {
 }
 
 // Every marker of one injector that a producer captured in these floods, from the start on.
-pub spec fn captures(floods: [Frozen<Flood>], source: WellId, producer: WellId) -> [Arrival] {
+pub spec fn captures_in(
+  floods: [Frozen<Flood>],
+  source: WellId,
+  producer: WellId,
+) -> [TimedCapture] {
   require floods.size <= months.horizon + 1
   claim every it in result { it.time < floods.size }
   claim is_in_order(result)
@@ -68,19 +75,19 @@ pub spec fn captures(floods: [Frozen<Flood>], source: WellId, producer: WellId) 
 
   if floods.size == 0 or source.role != :injector { return [] }
   time = floods.size - 1
-  captures(floods[..time], source, producer)
-    + arrivals_among(floods[time].plumes[source.number - 1].latest.captured, producer, time)
+  captures_in(floods[..time], source, producer)
+    + captures_among(floods[time].plumes[source.number - 1].latest.captured, producer, time)
 }
 
-spec fn arrivals_among(captured: [Capture], producer: WellId, time: Time) -> [Arrival] {
-  captured.filter(it => it.producer == producer).map(it => Arrival { number: it.number, time })
+spec fn captures_among(captured: [Capture], producer: WellId, time: Time) -> [TimedCapture] {
+  captured.filter(it => it.producer == producer).map(it => TimedCapture { number: it.number, time })
 }
 
-// The arrivals from each source to each producer.
-type Routes = Map<(WellId, WellId), List<Arrival>>
+// The captures from each source to each producer.
+type Routes = Map<(WellId, WellId), List<TimedCapture>>
 
-spec fn filed(routes: Routes, source: WellId, producer: WellId) -> [Arrival] {
-  if routes.get((source, producer)) is some(arrivals) { arrivals } else { [] }
+spec fn filed(routes: Routes, source: WellId, producer: WellId) -> [TimedCapture] {
+  if routes.get((source, producer)) is some(captures) { captures } else { [] }
 }
 
 pub fn links_in(run: History) -> List<Link> {
@@ -90,7 +97,7 @@ pub fn links_in(run: History) -> List<Link> {
   for time, moment in run.floods {
     invariant every source: WellId {
       every producer: WellId {
-        filed(routes, source, producer) == captures(run.floods[..time], source, producer)
+        filed(routes, source, producer) == captures_in(run.floods[..time], source, producer)
       }
     }
 
@@ -99,7 +106,7 @@ pub fn links_in(run: History) -> List<Link> {
         every producer: WellId {
           is_done = source.role == :injector and source.number <= index
           filed(routes, source, producer)
-            == captures(run.floods[..if is_done { time + 1 } else { time }], source, producer)
+            == captures_in(run.floods[..if is_done { time + 1 } else { time }], source, producer)
         }
       }
 
@@ -107,7 +114,7 @@ pub fn links_in(run: History) -> List<Link> {
     }
   }
 
-  links = routes.map((route, arrivals) => Link { source: route.0, producer: route.1, arrivals })
+  links = routes.map((route, captures) => Link { source: route.0, producer: route.1, captures })
   prove every it in links {
     it.source.role == :injector and it.producer.role == :producer
   }
@@ -121,8 +128,8 @@ fn file_captures(edit routes: Routes, plume: Plume, time: Time) {
   for index, capture in plume.latest.captured {
     invariant has_filed(routes, old routes, plume.source, plume.latest.captured[..index], time)
 
-    arrival = Arrival { number: capture.number, time }
-    routes.get_or_insert((plume.source, capture.producer), []).push(arrival)
+    timed = TimedCapture { number: capture.number, time }
+    routes.get_or_insert((plume.source, capture.producer), []).push(timed)
   }
 }
 
@@ -137,7 +144,7 @@ spec fn has_filed(
     every producer: WellId {
       filed(routes, source, producer)
         == filed(before, source, producer)
-          + if source == from { arrivals_among(captured, producer, time) } else { [] }
+          + if source == from { captures_among(captured, producer, time) } else { [] }
     }
   }
 }

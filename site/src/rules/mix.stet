@@ -20,10 +20,10 @@ pub fn Mix.water_cut(self) -> F64 {
   if water == 0 { 0.0 } else { F64(water) / F64(water + @other) }
 }
 
-// The fraction of what a producer pumps that is one injector's water.
-pub data Cut { source: WellId, fraction: F64 }
+// One injector's part of a water cut, as a fraction of all that the producer pumped.
+pub data CutPart { source: WellId, fraction: F64 }
 
-pub fn Mix.cuts(self) -> List<Cut> {
+pub fn Mix.parts(self) -> List<CutPart> {
   claim result.is_empty() == (@water.sum() == 0)
   claim every it in result {
     it.source.role == :injector
@@ -34,7 +34,7 @@ pub fn Mix.cuts(self) -> List<Cut> {
   claim (result.sum(it => it.fraction) - @water_cut()).abs() <= 1e-12
 
   whole = @water.sum() + @other
-  var found = List<Cut>()
+  var found = List<CutPart>()
   for index, amount in @water {
     invariant if whole == 0 {
       found.is_empty()
@@ -52,7 +52,7 @@ pub fn Mix.cuts(self) -> List<Cut> {
     spec so_far = found.sum(it => it.fraction)
     prove @water[..index].sum() + amount == @water[..index + 1].sum() <= whole
     if amount > 0 {
-      found.push(Cut { source: well.injector(index + 1), fraction: F64(amount) / F64(whole) })
+      found.push(CutPart { source: well.injector(index + 1), fraction: F64(amount) / F64(whole) })
       prove identical(found.sum(it => it.fraction), so_far + F64(amount) / F64(whole))
       proof adding_stays_near(so_far, @water[..index].sum(), amount, whole, index)
     } else if whole > 0 {
@@ -64,7 +64,7 @@ pub fn Mix.cuts(self) -> List<Cut> {
 }
 
 // There's a part for each injector that has any water, and for no other.
-pub spec fn lists_just(parts: [Cut], water: [Size]) -> Bool {
+pub spec fn lists_just(parts: [CutPart], water: [Size]) -> Bool {
   (every it in parts {
     it.source.number <= water.size and water[it.source.number - 1] > 0
   })
@@ -75,5 +75,5 @@ pub spec fn lists_just(parts: [Cut], water: [Size]) -> Bool {
 
 test "the injectors' parts add up to the cut" (water: [u32; 8], other: u32) {
   mix = Mix { water: water.map(it => Size(it)), other }
-  expect (mix.cuts().sum(it => it.fraction) - mix.water_cut()).abs() < 1e-12
+  expect (mix.parts().sum(it => it.fraction) - mix.water_cut()).abs() < 1e-12
 }

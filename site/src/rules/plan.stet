@@ -167,8 +167,9 @@ pub fn if_open(candidate: Well, month: Month) -> OpenWell? {
   if rate == 0 { none } else { OpenWell { id: candidate.id, site: candidate.site, rate } }
 }
 
-// The first month in which the water could tell the two plans apart, their limits aside.
-pub fn first_difference(one: Plan, other: Plan) -> Month? {
+// The first month in which the plans ask for other conditions. This ignores their limits, which
+// `Forecast.first_difference` doesn't.
+pub fn first_difference_in_conditions(one: Plan, other: Plan) -> Month? {
   claim every month in 0..(result else horizon) {
     one.conditions_in(month) == other.conditions_in(month)
   }

@@ -111,9 +111,9 @@ test "the model gives the known shares" {
 
 fn expect_true_cuts(forecast: Forecast, pump: Well, time: Time) {
   cut = forecast.water_cut(pump.id, time) else return
-  parts = forecast.water_cuts(pump.id, time)
+  parts = forecast.cut_parts(pump.id, time)
   expect 0.0 <= cut <= 1.0 and (parts.sum(it => it.fraction) - cut).abs() < 1e-9
-  if time < (forecast.breakthrough(pump.id)?.time else 241) { expect cut == 0.0 }
+  if time < (forecast.first_water(pump.id)?.time else 241) { expect cut == 0.0 }
   truth = true_shares(forecast.plan, pump, time)
   expect (cut - truth.values().sum()).abs() <= 0.05
   for number in 1..=well.max_injectors {
@@ -172,7 +172,7 @@ test "a water cut and its parts are within 5 points of the true shares" (seed: u
   forecast = Forecast(drawn_plan_in_any_rock(edit dice))
   for pump in forecast.plan.with_role(:producer) {
     // A cut is hardest to get right as the water arrives, and when the well has just reopened.
-    first_water = forecast.breakthrough(pump.id)?.time else 240
+    first_water = forecast.first_water(pump.id)?.time else 240
     reopened = (pump.schedule.shutdowns.last()?.to else 0) + dice.below(3)
     for time in [first_water - 1, first_water, reopened, dice.below(241)] {
       expect_true_cuts(forecast, pump, time)
@@ -318,7 +318,7 @@ test "any equal pair's First water is the textbook's, or a little after it" (see
   plan = steady_plan(rock, [(:injector, 1000, 600, rate), (:producer, x, 600 + south, rate)])
   pores = F64(rock.thickness) * F64(rock.porosity) / 100.0 * F64(east * east + south * south)
   textbook = tau / 2.0 * pores / (3.0 * F64(rate) * 365.25 / 12.0)
-  first_water = F64(Forecast(plan).breakthrough(producer(1))?.time else 241)
+  first_water = F64(Forecast(plan).first_water(producer(1))?.time else 241)
   expect min(textbook, 241.0) <= first_water <= (textbook * 1.041).ceil() + 3.0
 }
 

@@ -28,7 +28,7 @@ pub fn set_help(is_shown: Bool) { @shows_help = is_shown }
 pub fn press(event: KeyEvent) {
   chosen = @listener.press(event, all) else return
 
-  // These can put another piece where the one that's held was.
+  // These can put another piece where the one that's grabbed was.
   if chosen is :undo | :redo { gestures.cancel() }
   match chosen {
     :play => playback.toggle()

@@ -20,38 +20,38 @@ type Grab {
   has_moved: Bool = false,
 }
 
-var held: Grab? = none
+var grabbed: Grab? = none
 
 // This doesn't select the well yet, since that would remove a field before its entry was kept.
 pub fn grab(event: PointerEvent, id: WellId, piece: Piece) {
   if event.button != 0 { return }
   origin = Point { x: event.client_x, y: event.client_y }
-  @held = Grab { id, piece, track: track_of(id) else return, pointer: event.id, origin }
+  @grabbed = Grab { id, piece, track: track_of(id) else return, pointer: event.id, origin }
 }
 
 fn track_of(id: WellId) -> Schedule? { editor.kept.find(id)?.schedule }
 
 // The event has to be heard by the box that the piece moves in, since its size sets the scale.
 pub fn follow(event: PointerEvent) {
-  var grabbed = @held else return
-  if grabbed.pointer != event.id { return }
-  pixels = Point { x: event.client_x, y: event.client_y } - grabbed.origin
-  if not grabbed.has_moved {
+  var current = @grabbed else return
+  if current.pointer != event.id { return }
+  pixels = Point { x: event.client_x, y: event.client_y } - current.origin
+  if not current.has_moved {
     if pixels.length() < slack { return }
 
     // The press may have kept a typed entry, or a key deleted a piece, and so changed its index.
-    track = track_of(grabbed.id) else return cancel()
-    grabbed.piece = moves.find_again(grabbed.piece, grabbed.track, track) else return cancel()
-    grabbed.has_moved = true
+    track = track_of(current.id) else return cancel()
+    current.piece = moves.find_again(current.piece, current.track, track) else return cancel()
+    current.has_moved = true
     editor.begin_draft()
 
     // Only a mouse has taken the focus by now. Otherwise this could remove a field, and its entry.
-    if not (event.touch or event.pen) { editor.select(grabbed.id) }
+    if not (event.touch or event.pen) { editor.select(current.id) }
   }
 
-  distance = distance_for(grabbed.piece, pixels, Point { x: event.width, y: event.height })
-  editor.redraft(it => moves.shift(edit it, grabbed.id, grabbed.piece, distance))
-  @held = grabbed
+  distance = distance_for(current.piece, pixels, Point { x: event.width, y: event.height })
+  editor.redraft(it => moves.shift(edit it, current.id, current.piece, distance))
+  @grabbed = current
 }
 
 fn distance_for(piece: Piece, pixels: Point, box: Point) -> Point {
@@ -65,13 +65,13 @@ fn distance_for(piece: Piece, pixels: Point, box: Point) -> Point {
 }
 
 pub fn release(event: PointerEvent) {
-  if @held?.pointer != event.id { return }
-  @held = none
+  if @grabbed?.pointer != event.id { return }
+  @grabbed = none
   editor.keep_draft()
 }
 
 pub fn cancel() {
-  @held = none
+  @grabbed = none
   editor.drop_draft()
 }
 
@@ -84,7 +84,7 @@ task cancel_on_leaving {
 }
 
 pub fn press(event: KeyEvent, id: WellId, piece: Piece) {
-  // With one of these held, the key is a shortcut of the page's or the browser's.
+  // With one of these down, the key is a shortcut of the page's or the browser's.
   if event.shift or event.ctrl or event.alt or event.meta { return }
   arrow: Arrow = match event.key {
     "ArrowLeft" => :left

@@ -22,14 +22,17 @@ pub live first_arrivals = @latest.first_arrivals()
 pub live never_swept = patches.find(cell => @latest.at(horizon).swept.is_swept(cell))
 
 pub live first_affected = if editor.before_edit is some(before) {
-  first_difference(before, editor.current)
+  first_affected_time(before, editor.current)
 } else {
   none
 }
 
 // Where a change of limit first tells can't be known until one of the two plans is worked out.
-fn first_difference(before: Plan, after: Plan) -> Time? {
-  if before.cut_limit == after.cut_limit { return plan.first_difference(before, after) }
+fn first_affected_time(before: Plan, after: Plan) -> Time? {
+  if before.cut_limit == after.cut_limit {
+    return plan.first_difference_in_conditions(before, after)
+  }
+
   if @latest.plan == before { return @latest.first_difference(after) }
   if @latest.plan == after { @latest.first_difference(before) } else { none }
 }

@@ -12,7 +12,7 @@ data Row { producer: Int, first_water: Time?, water_cut: F64? }
 Row is fields.Fields
 
 fn row_for(id: WellId) -> Row {
-  first_water = results.latest.breakthrough(id)?.time
+  first_water = results.latest.first_water(id)?.time
   Row { producer: id.number, first_water, water_cut: results.latest.water_cut(id, playback.time) }
 }
 
@@ -42,7 +42,7 @@ pub view ArrivalsReport() {
         } else {
           "stays dry"
         }
-        "from" => for source in results.latest.breakthrough(id)?.sources else [] key source {
+        "from" => for source in results.latest.first_water(id)?.sources else [] key source {
           <WellChip id={source}/>
         }
         else => if row.water_cut is some(cut) { {as_percent(cut)} } else { "no flow" }

@@ -68,15 +68,16 @@ fn drag_after_key(tab: BrowserTab, selector: Str, key: Str) {
   tab.pointer_up()
 }
 
-test "a keyframe that's deleted while it's held doesn't hand the drag to another" {
+test "a keyframe that's deleted while it's grabbed doesn't hand the drag to another" {
   set_time_limit(3m)
   tab = open_shut_in()
-  (held, left) = each(("step", "P2 keyframe: 140 at 0y 0m"), ("ramp", "P2 keyframe: 400 at 6y 0m"))
-  drag_after_key(tab, "[data-well=P2] .keyframe.{held}", "delete")
+  (grabbed, left) =
+    each(("step", "P2 keyframe: 140 at 0y 0m"), ("ramp", "P2 keyframe: 400 at 6y 0m"))
+  drag_after_key(tab, "[data-well=P2] .keyframe.{grabbed}", "delete")
   expect tab.count(css("[data-well=P2] .keyframe")) == 1 and tab.is_visible(left)
 }
 
-test "a shutdown that's undone while it's held stays undone" {
+test "a shutdown that's undone while it's grabbed stays undone" {
   set_time_limit(3m)
   tab = open_shut_in()
   tab.click("P2 track")

@@ -126,7 +126,7 @@ test "a rate that's left in its field goes to its own well, if it's a rate at al
 }
 
 // Muskat's time of 82.6 months goes with the thickness, the porosity and the distance squared.
-test "the rock and the sites set the breakthrough" {
+test "the rock and the sites set First water" {
   set_time_limit(3m)
   tab = open_pair()
   enter(tab, "Thickness (m)", "20")
@@ -345,7 +345,7 @@ test "a shutdown that has just been typed in, or its twin, is the one that's dra
 }
 
 // The edit leaves three keyframes, either by sorting them anew or by replacing the last.
-test "Undo and Redo abandon a keyframe that's held, which may no longer be in its place" {
+test "Undo and Redo abandon a keyframe that's grabbed, which may no longer be in its place" {
   set_time_limit(3m)
   tab = open_three_keyframes()
   before = keyframes_of(tab, "P1")

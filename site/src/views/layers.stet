@@ -37,7 +37,7 @@ pub view Routes() {
     if link.first_time() > playback.time { continue }
     <g data-well={link.source.name()}>
       <path class="routes" d={trails.routes(results.latest, link, playback.time)}/>
-      <path class="first-route" d={trails.route(results.latest, link, link.arrivals[0])}/>
+      <path class="first-route" d={trails.route(results.latest, link, link.captures[0])}/>
     </g>
   }
 }

@@ -90,18 +90,18 @@ view WellPin(well: Well) {
 
 // A producer's ring is the color of oil, and fills with each injector's share of what it pumps.
 view CutRing(well: Well) {
-  cuts = results.latest.water_cuts(well.id, playback.time)
+  parts = results.latest.cut_parts(well.id, playback.time)
 
   <circle class="core" r="4.5"/>
   <circle class="ring" r="11"/>
-  for index, cut in cuts key cut.source {
+  for index, part in parts key part.source {
     <circle
       class="ring cut"
       r="11"
       pathLength="100"
-      data-well={cut.source.name()}
-      stroke-dasharray="{(cut.fraction * 100.0).round_to(1)} 100"
-      transform="rotate({(cuts[..index].sum(it => it.fraction) * 360.0 - 90.0).round()})"
+      data-well={part.source.name()}
+      stroke-dasharray="{(part.fraction * 100.0).round_to(1)} 100"
+      transform="rotate({(parts[..index].sum(it => it.fraction) * 360.0 - 90.0).round()})"
     />
   }
 }

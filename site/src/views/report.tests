@@ -9,7 +9,7 @@ import ../rules/samples {
 with test_tabs
 
 // By the textbook, the cut is 28.1% over the tenth year and 48.8% over the last.
-test "the pair's breakthrough and water cut are reported" {
+test "the pair's First water and water cut are reported" {
   tab = open_pair()
   expect tab.texts(css(".first-water td")) == ["P1", "6y 11m", "I1", "28%"]
   tab.click("Skip to the end")
@@ -254,7 +254,8 @@ test "the ledger and both of Sources' tables count the same markers" {
     == [1460, underground_1 + underground_2, produced_1 + produced_2, beyond_1 + beyond_2]
 }
 
-// All but a few of the markers have arrived, so the shares are those of the rates: 150, 50 and 100.
+// All but a few of the markers have been captured, so the shares are those of the rates: 150, 50
+// and 100.
 test "unequal injectors have unequal shares" {
   tab = open_plan(uneven_trio())
   tab.click("Sources")

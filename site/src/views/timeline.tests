@@ -36,7 +36,7 @@ test "a track draws its steps, and a gap for a shutdown" {
 }
 
 // The textbook's water cut for the last year is 48.8%, or 146 m³ a day.
-test "a producer's track and ring fill with water, from its breakthrough on" {
+test "a producer's track and ring fill with water, from its First water on" {
   tab = open_pair()
   tab.click("Water from I1 reaches P1 at 6y 11m")
   expect clock(tab) == "6y 11m"

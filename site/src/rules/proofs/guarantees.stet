@@ -41,8 +41,8 @@ proof fn same_captures(
   time: Time,
 ) {
   require are_alike_until(before.plan, after.plan, time)
-  claim captures(before.run.floods, source, producer).filter(it => it.time <= time)
-    == captures(after.run.floods, source, producer).filter(it => it.time <= time)
+  claim captures_in(before.run.floods, source, producer).filter(it => it.time <= time)
+    == captures_in(after.run.floods, source, producer).filter(it => it.time <= time)
 
   same_floods(before, after, time)
   captures_by(before.run.floods, source, producer, time)
@@ -51,9 +51,9 @@ proof fn same_captures(
   captures_by(after.run.floods, source, producer, time)
 }
 
-proof fn count_within(arrivals: [Arrival], from: Time, to: Time) {
-  claim arrivals.count(it => from < it.time <= to)
-    == arrivals.filter(it => it.time <= to).count(it => from < it.time)
+proof fn count_within(captures: [TimedCapture], from: Time, to: Time) {
+  claim captures.count(it => from < it.time <= to)
+    == captures.filter(it => it.time <= to).count(it => from < it.time)
 }
 
 proof fn arrives_anew(forecast: Forecast, source: WellId, producer: WellId, time: Time) {

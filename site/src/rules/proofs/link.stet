@@ -35,7 +35,7 @@ pub spec fn times_captured(
 ) -> Int {
   require floods.size <= months.horizon + 1
 
-  captures(floods, source, producer).count(it => it.number == number)
+  captures_in(floods, source, producer).count(it => it.number == number)
 }
 
 spec fn taken(captured: [Capture], producer: WellId, number: Int) -> Int {
@@ -64,8 +64,8 @@ proof fn shared_out(captured: [Capture], one: WellId, other: WellId, number: Int
 // What's captured by some time depends on no later flood.
 pub proof fn captures_by(floods: [Frozen<Flood>], source: WellId, producer: WellId, time: Time) {
   require time < floods.size <= months.horizon + 1
-  claim captures(floods, source, producer).filter(it => it.time <= time)
-    == captures(floods[..=time], source, producer)
+  claim captures_in(floods, source, producer).filter(it => it.time <= time)
+    == captures_in(floods[..=time], source, producer)
 
   if time < floods.size - 1 {
     captures_by(floods[..floods.size - 1], source, producer, time)
