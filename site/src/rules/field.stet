@@ -1,6 +1,7 @@
 // The flat oil field. Distances are in meters, east and south from its northwest corner.
 import json { Json }
 import vectors { Vec2 }
+import ./volume { Amount }
 
 pub const width = 2000
 pub const height = 1200
@@ -77,15 +78,15 @@ pub fn Rock.movable_depth(self) -> F64 {
   F64(@thickness * @porosity * @movable_percent()) / 10_000.0
 }
 
-// The movable pores under so many square meters, rounded down to a whole cubic meter.
+// The whole cubic meters of movable pores under so many square meters, rounded down.
 pub fn Rock.movable_under(self, square_meters: Size) -> Size {
   square_meters * @thickness * @porosity * @movable_percent() / 10_000
 }
 
-// The field's pores less the water at start. Like the totals, it's in sixteenths of a cubic meter.
-pub fn Rock.oil_in_place(self) -> Size {
-  area * @thickness * @porosity * (100 - @water_at_start) / 10_000 * 16
+// The field's pores less the water at start.
+pub fn Rock.oil_in_place(self) -> Amount {
+  volume.from_cubic_meters(area * @thickness * @porosity * (100 - @water_at_start) / 10_000)
 }
 
 // The part of that which a flood could win.
-pub fn Rock.movable_oil(self) -> Size { @movable_under(area) * 16 }
+pub fn Rock.movable_oil(self) -> Amount { volume.from_cubic_meters(@movable_under(area)) }

@@ -8,6 +8,7 @@ import ./plan { Conditions }
 import ./plume { Plume }
 import ./sweep { Sweep }
 import ./totals { Totals }
+import ./volume { Sixteenths }
 import ./well { WellId }
 
 // There's a plume for every injector that could be drilled, so adding one changes nothing until it
@@ -104,7 +105,7 @@ fn Flood.accounts_after(
   accounts
 }
 
-spec fn oil_in(accounts: [OilAccount]) -> Int { accounts.sum(it => it.totals.oil) }
+spec fn oil_in(accounts: [OilAccount]) -> Sixteenths { accounts.sum(it => it.totals.oil) }
 
 pub fn Flood.totals_of(self, producer: WellId) -> Totals {
   require producer.role == :producer

@@ -172,7 +172,7 @@ pub proof fn totals_add_up(forecast: Forecast, pump: Well, time: Time) {
   require forecast.plan.wells.has(pump) and pump.id.role == :producer
 
   spec found = forecast.run.floods[time].totals_of(pump.id)
-  claim (found.oil + found.water + found.outside) * 1200
+  claim Int(found.oil + found.water + found.outside) * 1200
     == total_pumped(forecast, pump, time) * 36_525 * 16
 
   if time > 0 {
@@ -194,7 +194,7 @@ pub proof fn totals_only_grow(forecast: Forecast, pump: Well, month: Month) {
   spec before = forecast.run.floods[month].totals_of(pump.id)
   spec after = forecast.run.floods[month + 1].totals_of(pump.id)
   claim after.grows_from(before)
-  claim after.pumped() == before.pumped() + forecast.rate_in(pump, month) * 487
+  claim Int(after.pumped()) == Int(before.pumped()) + forecast.rate_in(pump, month) * 487
   claim if pump.schedule.rate_in(month) == 0 or forecast.is_closed(pump.id, month) {
     after == before
   }
@@ -219,10 +219,16 @@ pub proof fn oil_stays_within_the_pores(plan: Plan, run: History, time: Time) {
   require run.is_of(plan) and time <= run.end()
 
   spec movable = 100 - plan.rock.water_at_start - plan.rock.oil_left_behind
-  claim run.floods[time].accounts.sum(it => it.totals.oil) * 10_000
+  claim Int(run.floods[time].accounts.sum(it => it.totals.oil)) * 10_000
     <= 2000 * 1200 * plan.rock.thickness * plan.rock.porosity * movable * 16
 
-  if time > 0 { oil_stays_within_the_pores(plan, run, time - 1) }
+  if time > 0 {
+    oil_stays_within_the_pores(plan, run, time - 1)
+    prove run.conditions[time - 1].rock == plan.rock
+    prove run.floods[time].accounts_follow(run.floods[time - 1], run.conditions[time - 1])
+    prove Int(plan.rock.movable_oil()) * 10_000
+      <= 2000 * 1200 * plan.rock.thickness * plan.rock.porosity * movable * 16
+  }
 }
 
 // No producer ever reads a cut at the limit, or above it.

@@ -4,9 +4,6 @@ pub const years = 20
 pub const horizon = years * 12
 pub const days_each = 365.25 / 12.0
 
-// A month is 487/16 days, so its volumes are counted exactly in sixteenths of a cubic meter.
-pub const in_sixteenths = 487
-
 // One of the timeline's months. Month 0 is the first.
 pub type Month = Int where 0 <= it < horizon
 

@@ -3,13 +3,13 @@
 import ./field { Rock }
 import ./water_gauge { WaterGauge }
 import ./inlet { Inlet }
-import ./months
 import ./parcels { Parcels }
 import ./past { Past }
 import ./plan { Conditions }
 import ./sampling { Purpose }
 import ./totals { Totals }
 import ./tracing { Trace }
+import ./volume { Amount }
 
 pub type OilAccount {
   pub readonly totals: Totals = Totals {},
@@ -28,11 +28,14 @@ pub spec fn OilAccount.follows(
   conditions: Conditions,
   gauge: WaterGauge,
 ) -> Bool {
-  month = conditions.rate_of(gauge.producer) * months.in_sixteenths
-  @totals.pumped() == before.totals.pumped() + month
+  month = conditions.rate_of(gauge.producer) * 487
+  Int(@totals.pumped()) == Int(before.totals.pumped()) + month
     and @totals.grows_from(before.totals)
     and (gauge.is_wet() or @totals.water == before.totals.water)
 }
+
+// How many of a month's drops had each origin.
+type Counts { oil: Size, water: Size, outside: Size }
 
 // The account a month later. The gauge, the parcels and the past have already had that month, and
 // the field has only so much oil left to give.
@@ -42,19 +45,19 @@ pub fn OilAccount.after(
   gauge: WaterGauge,
   parcels: Parcels,
   past: Past,
-  oil_left: Size,
+  oil_left: Amount,
 ) -> OilAccount {
   claim result.follows(self, conditions, gauge)
   claim result.totals.oil <= @totals.oil + oil_left
 
   open = conditions.open.first_where(it => it.id == gauge.producer)
     else return OilAccount { ..self, steps: 0 }
-  pumped = open.rate * months.in_sixteenths
+  pumped = volume.of_a_month(open.rate)
   var steps = 0
   drops = @sample(pumped, Inlet(past, gauge.producer, past.end() - 1), past, edit steps)
 
   // Water that hasn't been seen to arrive is left out, and the other drops stand in for it.
-  found = Totals {
+  found = Counts {
     oil: drops.count(it => it.origin is :oil),
     water: if gauge.is_wet() { drops.count(it => it.origin is :water(_)) } else { 0 },
     outside: drops.count(it => it.origin is :outside),
@@ -73,17 +76,23 @@ pub fn OilAccount.after(
 // The oil in a month's pumping. The drops' small errors add up, and would come to matter to the
 // recovery. So once a producer has pumped a tenth of the movable pores, which is enough for its
 // parcels to be a fair count, it's drawn toward that count over each further tenth.
-fn OilAccount.oil_in(self, pumped: Size, found: Totals, by_parcels: Size, rock: Rock) -> Size {
+fn OilAccount.oil_in(
+  self,
+  pumped: Amount,
+  found: Counts,
+  by_parcels: Amount,
+  rock: Rock,
+) -> Amount {
   claim result <= pumped
 
-  by_drops = share(pumped, found.oil, found.pumped())
+  by_drops = share(pumped, found.oil, found.oil + found.water + found.outside)
   tenth = rock.movable_oil() / 10
   if by_drops == pumped or @totals.pumped() + pumped < tenth { return by_drops }
   shortfall = by_parcels - @totals.oil - by_drops
-  (by_drops + shortfall * min(pumped, tenth) / tenth).clamp(0, pumped)
+  min(max(by_drops + shortfall * Int(min(pumped, tenth)) / Int(tenth), 0), pumped)
 }
 
-fn share(amount: Size, part: Size, whole: Size) -> Size {
+fn share(amount: Amount, part: Size, whole: Size) -> Amount {
   require part <= whole
   claim result <= amount and (part > 0 or result == 0)
 
@@ -92,8 +101,17 @@ fn share(amount: Size, part: Size, whole: Size) -> Size {
 
 // A month matters by its share of all that has been pumped so far. While that has all been oil,
 // half the drops are enough to show that it still is.
-fn OilAccount.sample(self, pumped: Size, inlet: Inlet, past: Past, edit steps: Int) -> List<Trace> {
-  count = max(Purpose.totals.drops(pumped, @totals.pumped() + pumped), sampling.fewest_totals_drops)
+fn OilAccount.sample(
+  self,
+  pumped: Amount,
+  inlet: Inlet,
+  past: Past,
+  edit steps: Int,
+) -> List<Trace> {
+  count = max(
+    Purpose.totals.drops(Int(pumped), Int(@totals.pumped() + pumped)),
+    sampling.fewest_totals_drops,
+  )
   if @totals.oil == @totals.pumped() {
     few = @trace(count / 2, inlet, past, edit steps)
     if few.all(it => it.origin is :oil) { return few }

@@ -5,9 +5,10 @@ import ./samples {
   corner_pair, fast_drain, limited_flood, markerless_flood, near_and_far, ordinary_pair, pair,
   steady_plan, with_injector_held, with_limit, with_shutdown,
 }
+import ./volume { Sixteenths }
 import ./well { producer }
 
-fn in_thousands(sixteenths: Int) -> F64 { F64(sixteenths) / 16_000.0 }
+fn in_thousands(sixteenths: Sixteenths) -> F64 { F64(sixteenths) / 16_000.0 }
 
 fn totals_at(forecast: Forecast, number: Int, time: Time) -> Totals {
   forecast.at(time).totals_of(producer(number))

@@ -6,6 +6,7 @@ import ./field { Point, Rock }
 import ./plan { Conditions }
 import ./sampling { parcel_count }
 import ./sweep { Sweep, Visit }
+import ./volume { Amount }
 import ./well { WellId }
 
 pub type Parcels {
@@ -40,12 +41,12 @@ pub fn Parcels.after(self, conditions: Conditions) -> Parcels {
   Parcels { underground: Frozen.of(underground), captured }
 }
 
-// The oil in the parcels that a producer has captured, in sixteenths of a cubic meter.
-pub fn Parcels.oil_won_by(self, producer: WellId, rock: Rock) -> Size {
+// The oil in the parcels that a producer has captured.
+pub fn Parcels.oil_won_by(self, producer: WellId, rock: Rock) -> Amount {
   rock.movable_oil() * @captured[producer.number - 1] / parcel_count
 }
 
 // The oil in those that could still be captured.
-pub fn Parcels.oil_underground(self, rock: Rock) -> Size {
+pub fn Parcels.oil_underground(self, rock: Rock) -> Amount {
   rock.movable_oil() * @underground.size / parcel_count
 }

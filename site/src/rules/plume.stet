@@ -6,8 +6,10 @@ import ./months { Time }
 import ./plan { Conditions, OpenWell }
 import ./sampling
 import ./sweep { Sweep, Visit }
+import ./volume { Amount }
 import ./well { WellId }
 
+// In whole cubic meters.
 pub fn marker_volume(rock: Rock) -> Int {
   claim 50 <= result <= 20_000
 
@@ -45,8 +47,8 @@ pub type Plume {
   pub readonly released: Int = 0,
   pub readonly produced: Int = 0,
   pub readonly beyond: Int = 0,
-  // The water that has gone in since the last marker, in sixteenths of a cubic meter.
-  unmarked: Size = 0,
+  // The water that has gone in since the last marker.
+  unmarked: Amount = 0,
 }
   // Every marker is underground, produced or beyond the boundary.
   claim @released == @latest.underground.size + @produced + @beyond
@@ -84,15 +86,15 @@ pub spec fn Plume.has_room_for(self, number: Int, captures: Int) -> Bool {
 }
 
 // All the water that has gone in, in sixteenths of a cubic meter, if a marker is `volume` m³.
-pub spec fn Plume.injected(self, volume: Int) -> Int { @released * volume * 16 + @unmarked }
+pub spec fn Plume.injected(self, volume: Int) -> Int { @released * volume * 16 + Int(@unmarked) }
 
 // Each whole marker's worth of that water has had its marker.
-pub spec fn Plume.is_marked(self, volume: Int) -> Bool { @unmarked < volume * 16 }
+pub spec fn Plume.is_marked(self, volume: Int) -> Bool { Int(@unmarked) < volume * 16 }
 
 // The month's water has all gone in, and has had its markers.
 pub spec fn Plume.keeps_pace(self, before: Plume, conditions: Conditions) -> Bool {
   volume = marker_volume(conditions.rock)
-  @injected(volume) == before.injected(volume) + conditions.rate_of(@source) * months.in_sixteenths
+  @injected(volume) == before.injected(volume) + conditions.rate_of(@source) * 487
     and (@is_marked(volume) or not before.is_marked(volume))
 }
 
@@ -102,7 +104,7 @@ pub fn Plume.after(self, conditions: Conditions, time: Time, edit swept: Sweep) 
   claim swept.grows_from(old swept, time) and (time == 0 or result.latest.lies_in(swept))
 
   var departures = @latest.underground.map(it => Departure { marker: it, time_left: 1.0 })
-  var released = @released, unmarked = @unmarked
+  var released = @released, unmarked: Amount = @unmarked
   if conditions.open.first_where(it => it.id == @source) is some(open) {
     fresh = release(open, conditions.rock, @released, edit unmarked)
     released += fresh.size
@@ -118,22 +120,22 @@ pub fn Plume.after(self, conditions: Conditions, time: Time, edit swept: Sweep) 
 // A marker, and the share of the month for which it travels.
 type Departure { marker: Marker, time_left: F64 }
 
-fn release(open: OpenWell, rock: Rock, first: Int, edit unmarked: Size) -> List<Departure> {
-  spec water = old unmarked + open.rate * months.in_sixteenths
-  claim result.size * marker_volume(rock) * 16 + unmarked == water
-  claim unmarked < marker_volume(rock) * 16
+fn release(open: OpenWell, rock: Rock, first: Int, edit unmarked: Amount) -> List<Departure> {
+  spec water = Int(old unmarked) + open.rate * 487
+  claim result.size * marker_volume(rock) * 16 + Int(unmarked) == water
+  claim Int(unmarked) < marker_volume(rock) * 16
   claim every number: Int {
     result.count(it => it.marker.number == number)
       == if first <= number < first + result.size { 1 } else { 0 }
   }
 
-  injected = open.rate * months.in_sixteenths
-  dose = marker_volume(rock) * 16
+  injected = volume.of_a_month(open.rate)
+  dose = volume.from_cubic_meters(marker_volume(rock))
   unmarked += injected
   var fresh = List<Departure>()
   while unmarked >= dose {
     // Water only goes from `unmarked` into markers, a dose at a time.
-    invariant fresh.size * dose + unmarked == water
+    invariant Int(fresh.size * dose + unmarked) == water
 
     unmarked -= dose
     marker = Marker { number: first + fresh.size, at: outlet(open.site, first + fresh.size) }

@@ -1,8 +1,10 @@
-// What has been pumped, by where it came from, in sixteenths of a cubic meter. Oil was in the field
-// at the start and water came from an injector, and neither has crossed the boundary.
-pub data Totals { oil: Size = 0, water: Size = 0, outside: Size = 0 }
+// What has been pumped, by where it came from. Oil was in the field at the start and water came
+// from an injector, and neither has crossed the boundary.
+import ./volume { Amount, Sixteenths }
 
-pub fn Totals.pumped(self) -> Int { @oil + @water + @outside }
+pub data Totals { oil: Amount = 0, water: Amount = 0, outside: Amount = 0 }
+
+pub fn Totals.pumped(self) -> Sixteenths { @oil + @water + @outside }
 
 // What has been pumped since the totals were those.
 pub fn Totals.since(self, earlier: Totals) -> Totals {

@@ -1,12 +1,13 @@
 // When water first reaches each producer.
 import fields
 import extra/data_table { column }
+import ../drawing/formats { as_percent }
 import ../rules/forecast { FirstArrival }
 import ../rules/months { Time }
 import ../rules/well { WellId }
 import ../state/playback
 import ../state/results
-import ./chips { TimeLink, WellChip, as_percent }
+import ./chips { TimeLink, WellChip }
 
 data Row { producer: Int, first_water: Time?, water_cut: F64? }
 Row is fields.Fields

@@ -1,12 +1,13 @@
 // What was pumped in each of the twenty years, by the selected producer or else the field.
 import ../drawing/chart
+import ../drawing/formats { as_thousands }
 import ../drawing/tracks { percent }
 import ../rules/months { years }
 import ../rules/totals { Totals }
+import ../rules/volume { Sixteenths }
 import ../state/editor
 import ../state/playback
 import ../state/results
-import ./chips { as_thousands }
 
 pub view OilChart() {
   live producer = if editor.selected is some(well) and well.id.role == :producer {
@@ -40,7 +41,7 @@ pub view OilChart() {
   </p>
 }
 
-view Bar(year: Int, totals: Totals, ceiling: Int) {
+view Bar(year: Int, totals: Totals, ceiling: Sixteenths) {
   summary = "{year}y to {year + 1}y: {as_thousands(totals.oil)} oil, "
     + "{as_thousands(totals.water)} water, {as_thousands(totals.outside)} outside"
 
@@ -51,4 +52,6 @@ view Bar(year: Int, totals: Totals, ceiling: Int) {
   </div>
 }
 
-fn height_of(volume: Int, ceiling: Int) -> F64 { (F64(volume) * 100.0 / F64(ceiling)).round_to(2) }
+fn height_of(amount: Sixteenths, ceiling: Sixteenths) -> F64 {
+  (F64(amount) * 100.0 / F64(ceiling)).round_to(2)
+}

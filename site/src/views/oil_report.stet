@@ -1,13 +1,15 @@
 // How much of what has been pumped is oil, and how much of the field's oil that is.
 import fields
 import extra/data_table { column }
+import ../drawing/formats { as_thousands }
 import ../rules/months
 import ../rules/totals { Totals }
+import ../rules/volume { Sixteenths }
+import ../rules/well
 import ../state/playback
 import ../state/results
-import ./chips { TimeLink, WellChip, as_thousands }
+import ./chips { TimeLink, WellChip }
 import ./oil_chart { OilChart }
-import ../rules/well
 
 pub view OilReport() {
   <dl class="figures">
@@ -51,7 +53,7 @@ view Closings() {
 }
 
 // The field's row has no producer.
-data Row { producer: Int?, oil: Int, water: Int, outside: Int }
+data Row { producer: Int?, oil: Sixteenths, water: Sixteenths, outside: Sixteenths }
 Row is fields.Fields
 
 fn row_of(producer: Int?, pumped: Totals) -> Row {

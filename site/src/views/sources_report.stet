@@ -1,12 +1,13 @@
 // Whose water each producer has had, and where each injector's has gone.
 import fields
 import extra/data_table { column }
+import ../drawing/formats { as_percent }
 import ../rules/months
 import ../rules/plume
 import ../rules/well { WellId }
 import ../state/playback
 import ../state/results
-import ./chips { WellChip, as_percent }
+import ./chips { WellChip }
 
 pub view SourcesReport() {
   <h2>"Water produced by {months.label(playback.time)}"</h2>

@@ -1,12 +1,12 @@
 // How much of the field the water has swept, and which patches it never does.
 import fields
 import extra/data_table { column }
+import ../drawing/formats { as_percent }
 import ../rules/months
 import ../rules/patches { hectares }
 import ../rules/sweep { cell_count }
 import ../state/playback
 import ../state/results
-import ./chips { as_percent }
 
 pub view SweepReport() {
   unswept = results.never_swept
