@@ -5,42 +5,9 @@ import ./plan { Plan, flow_alike }
 import ./schedule { Grip, Schedule, max_rate }
 import ./well { WellId }
 
-// A keyframe or a shutdown is known by its place in the well's list.
+// A keyframe or a shutdown is known by its place in the well's list. That can shift, and
+// state/identity.stet keeps track of it.
 pub type Piece = site | keyframe(Size) | shutdown(Size, Grip)
-
-// Where a piece is once its track has been edited. It's none if the track has gained or lost one of
-// its kind, or if there's no telling which it has become.
-pub fn find_again(piece: Piece, before: Schedule, after: Schedule) -> Piece? {
-  match piece {
-    :site => piece
-    :keyframe(index) => :keyframe(try find_keyframe(index, before, after))
-    :shutdown(_, _) => if after.shutdowns.size == before.shutdowns.size { piece } else { none }
-  }
-}
-
-fn find_keyframe(index: Size, before: Schedule, after: Schedule) -> Size? {
-  require index < before.keyframes.size
-
-  // Whichever one keyframe is changed, and wherever that puts it, the right one is found.
-  claim every from in 0..before.keyframes.size {
-    every to in 0..after.keyframes.size {
-      wanted = if from == index { after.keyframes[to] } else { before.keyframes[index] }
-      if after.keyframes.without(to) == before.keyframes.without(from) {
-        result is some(found) and after.keyframes.get(found) == wanted
-      }
-    }
-  }
-
-  // However much has changed, it's never taken for one of the others.
-  claim every other, it in before.keyframes {
-    if result is some(found) and other != index { after.keyframes.get(found) != it }
-  }
-
-  if after.keyframes.size != before.keyframes.size { return none }
-  if after.keyframes.find(before.keyframes[index]) is some(unchanged) { return unchanged }
-  changed = try after.keyframes.find_where(it => not before.keyframes.has(it))
-  if after.keyframes[changed + 1..].all(it => before.keyframes.has(it)) { changed } else { none }
-}
 
 // A site moves by meters east and south. On a track, the distance is months later and rate lower.
 pub fn shift(edit edited: Plan, id: WellId, piece: Piece, distance: Point) {

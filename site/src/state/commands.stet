@@ -1,7 +1,7 @@
 // The keyboard's shortcuts.
 import widgets/shortcuts { Command }
-import ./editor
 import ./gestures
+import ./identity
 import ./placing
 import ./playback
 
@@ -27,14 +27,11 @@ pub fn set_help(is_shown: Bool) { @shows_help = is_shown }
 
 pub fn press(event: KeyEvent) {
   chosen = @listener.press(event, all) else return
-
-  // These can put another piece where the one that's grabbed was.
-  if chosen is :undo | :redo { gestures.cancel() }
   match chosen {
     :play => playback.toggle()
     :skip(count) => playback.seek(playback.time + count)
-    :undo => editor.undo_step()
-    :redo => editor.redo_step()
+    :undo => identity.undo_step()
+    :redo => identity.redo_step()
     :help => set_help(true)
     :cancel => {
       gestures.cancel()

@@ -3,22 +3,15 @@ import ../drawing/tracks
 import ../rules/field { Point }
 import ../rules/months
 import ../rules/moves { Arrow, Piece }
-import ../rules/schedule { Schedule }
 import ../rules/well { WellId }
 import ./editor
+import ./identity { Bookmark }
 
 // A hand wobbles by this many pixels, so a click mustn't move anything.
 const slack = 4.0
 
-// `track` is the well's schedule as it was when the piece was grabbed.
-type Grab {
-  id: WellId,
-  piece: Piece,
-  track: Schedule,
-  pointer: Int,
-  origin: Point,
-  has_moved: Bool = false,
-}
+// `dragged` is none until the pointer has gone further than that.
+type Grab { marked: Bookmark, pointer: Int, origin: Point, dragged: Piece? = none }
 
 var grabbed: Grab? = none
 
@@ -26,31 +19,29 @@ var grabbed: Grab? = none
 pub fn grab(event: PointerEvent, id: WellId, piece: Piece) {
   if event.button != 0 { return }
   origin = Point { x: event.client_x, y: event.client_y }
-  @grabbed = Grab { id, piece, track: track_of(id) else return, pointer: event.id, origin }
+  marked = identity.bookmark(id, piece) else return
+  @grabbed = Grab { marked, pointer: event.id, origin }
 }
-
-fn track_of(id: WellId) -> Schedule? { editor.kept.find(id)?.schedule }
 
 // The event has to be heard by the box that the piece moves in, since its size sets the scale.
 pub fn follow(event: PointerEvent) {
   var current = @grabbed else return
   if current.pointer != event.id { return }
+  id = current.marked.id
   pixels = Point { x: event.client_x, y: event.client_y } - current.origin
-  if not current.has_moved {
+  piece = current.dragged else {
     if pixels.length() < slack { return }
-
-    // The press may have kept a typed entry, or a key deleted a piece, and so changed its index.
-    track = track_of(current.id) else return cancel()
-    current.piece = moves.find_again(current.piece, current.track, track) else return cancel()
-    current.has_moved = true
+    found = identity.find(current.marked) else return cancel()
     editor.begin_draft()
 
     // Only a mouse has taken the focus by now. Otherwise this could remove a field, and its entry.
-    if not (event.touch or event.pen) { editor.select(current.id) }
+    if not (event.touch or event.pen) { editor.select(id) }
+    found
   }
 
-  distance = distance_for(current.piece, pixels, Point { x: event.width, y: event.height })
-  editor.redraft(it => moves.shift(edit it, current.id, current.piece, distance))
+  distance = distance_for(piece, pixels, Point { x: event.width, y: event.height })
+  editor.redraft(it => moves.shift(edit it, id, piece, distance))
+  current.dragged = piece
   @grabbed = current
 }
 

@@ -5,8 +5,8 @@ import ../rules/months { Month, Time, horizon }
 import ../rules/schedule { Approach, Keyframe, Rate, Shutdown }
 import ../rules/well { Well, WellId }
 import ../state/editor
+import ../state/identity
 import ../state/playback
-import ../state/retiming
 import ./number_field { NumberField, whole_number }
 
 pub view Keyframes(well: Well) {
@@ -18,7 +18,7 @@ pub view Keyframes(well: Well) {
       <span>"When"</span><span>"m³/day"</span><span>"Reached by"</span>
     </div>
   }
-  for index, keyframe in well.schedule.keyframes key retiming.key_of(well.id, index) {
+  for index, keyframe in well.schedule.keyframes key identity.key_of(well.id, index) {
     <KeyframeEntry well={well} index={index} keyframe={keyframe}/>
   }
   <button
@@ -58,7 +58,7 @@ view KeyframeEntry(well: Well, index: Size, keyframe: Keyframe) {
     if month != keyframe.month and well.schedule.has_keyframe(month) {
       toasts.show("{well.id.name()} already has a keyframe at {months.label(month)}.")
     } else {
-      retiming.move_keyframe(well.id, index, month)
+      identity.move_keyframe(well.id, index, month)
     }
   }
 

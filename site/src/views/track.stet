@@ -5,9 +5,9 @@ import ../rules/months { Time, horizon }
 import ../rules/well { Well, WellId }
 import ../state/editor
 import ../state/gestures
+import ../state/identity
 import ../state/playback
 import ../state/results
-import ../state/retiming
 import ./handles { KeyframeHandle, ShutdownClip }
 
 pub view Track(well: Well, ceiling: Int) {
@@ -21,7 +21,7 @@ pub view Track(well: Well, ceiling: Int) {
       for index, clip in well.schedule.shutdowns key index {
         <ShutdownClip id={well.id} index={index} clip={clip}/>
       }
-      for index, keyframe in well.schedule.keyframes key retiming.key_of(well.id, index) {
+      for index, keyframe in well.schedule.keyframes key identity.key_of(well.id, index) {
         <KeyframeHandle id={well.id} index={index} keyframe={keyframe} ceiling={ceiling}/>
       }
     </div>
