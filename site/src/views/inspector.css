@@ -8,7 +8,7 @@
 
 .pair { display: grid; grid-template-columns: 1fr 1fr; gap: 8px; margin: 0 }
 .pair > div { display: block }
-label, dt, dd { gap: 2px; margin: 0; color: var(--muted-foreground); font-size: 12px; font-weight: 400 }
+.pair :global(label), dt, dd { gap: 2px; margin: 0; color: var(--muted-foreground); font-size: 12px; font-weight: 400 }
 .pair :global(input) { color: var(--foreground); font-size: 14px }
 dd b { color: var(--foreground); font-size: 17px }
 

@@ -1,13 +1,13 @@
 // Exact figures for the selected well, or for the rock and the limit if no well is selected.
 import icons { Icon }
 import ../rules/field { Site }
+import ../rules/months
+import ../rules/plan
 import ../rules/well { Role, Well }
 import ../state/editor
 import ../state/results
 import ./number_field { NumberField, OptionalNumberField }
 import ./schedule_form { Keyframes, Shutdowns }
-import ../rules/plan
-import ../rules/months
 
 pub view Inspector() {
   <aside class="inspector" aria-label="Inspector" tabindex="-1">
@@ -38,26 +38,20 @@ view WellForm(well: Well) {
     </button>
   </div>
   <div class="pair">
-    <label>
-      "East (m)"
-      <NumberField
-        label="East (m)"
-        number={well.site.x}
-        least={field.setback}
-        most={field.width - field.setback}
-        on.pick={move_to(Site { ..well.site, x: value })}
-      />
-    </label>
-    <label>
-      "South (m)"
-      <NumberField
-        label="South (m)"
-        number={well.site.y}
-        least={field.setback}
-        most={field.height - field.setback}
-        on.pick={move_to(Site { ..well.site, y: value })}
-      />
-    </label>
+    <NumberField
+      label="East (m)"
+      number={well.site.x}
+      least={field.setback}
+      most={field.width - field.setback}
+      on.pick={move_to(Site { ..well.site, x: value })}
+    />
+    <NumberField
+      label="South (m)"
+      number={well.site.y}
+      least={field.setback}
+      most={field.height - field.setback}
+      on.pick={move_to(Site { ..well.site, y: value })}
+    />
   </div>
   if results.latest.closing(well.id) is some(time) {
     <p class="note">"The water-cut limit closes it for good at {months.label(time)}."</p>
@@ -75,59 +69,44 @@ view FieldForm() {
   </ul>
   <h2>"Rock"</h2>
   <div class="pair">
-    <label>
-      "Thickness (m)"
-      <NumberField
-        label="Thickness (m)"
-        number={editor.current.rock.thickness}
-        least={field.min_thickness}
-        most={field.max_thickness}
-        on.pick={editor.change(it => it.rock.thickness = value)}
-      />
-    </label>
-    <label>
-      "Porosity (%)"
-      <NumberField
-        label="Porosity (%)"
-        number={editor.current.rock.porosity}
-        least={field.min_porosity}
-        most={field.max_porosity}
-        on.pick={editor.change(it => it.rock.porosity = value)}
-      />
-    </label>
-    <label>
-      "Water at start (%)"
-      <NumberField
-        label="Water at start (%)"
-        number={editor.current.rock.water_at_start}
-        least={0}
-        most={field.max_unmoving}
-        on.pick={editor.change(it => it.rock.water_at_start = value)}
-      />
-    </label>
-    <label>
-      "Oil left behind (%)"
-      <NumberField
-        label="Oil left behind (%)"
-        number={editor.current.rock.oil_left_behind}
-        least={0}
-        most={field.max_unmoving}
-        on.pick={editor.change(it => it.rock.oil_left_behind = value)}
-      />
-    </label>
+    <NumberField
+      label="Thickness (m)"
+      number={editor.current.rock.thickness}
+      least={field.min_thickness}
+      most={field.max_thickness}
+      on.pick={editor.change(it => it.rock.thickness = value)}
+    />
+    <NumberField
+      label="Porosity (%)"
+      number={editor.current.rock.porosity}
+      least={field.min_porosity}
+      most={field.max_porosity}
+      on.pick={editor.change(it => it.rock.porosity = value)}
+    />
+    <NumberField
+      label="Water at start (%)"
+      number={editor.current.rock.water_at_start}
+      least={0}
+      most={field.max_unmoving}
+      on.pick={editor.change(it => it.rock.water_at_start = value)}
+    />
+    <NumberField
+      label="Oil left behind (%)"
+      number={editor.current.rock.oil_left_behind}
+      least={0}
+      most={field.max_unmoving}
+      on.pick={editor.change(it => it.rock.oil_left_behind = value)}
+    />
   </div>
   <h2>"Closing drowned producers"</h2>
   <div class="pair">
-    <label>
-      "Water-cut limit (%)"
-      <OptionalNumberField
-        label="Water-cut limit (%)"
-        number={editor.current.cut_limit}
-        least={plan.min_cut_limit}
-        most={plan.max_cut_limit}
-        on.pick={editor.change(it => it.cut_limit = value)}
-      />
-    </label>
+    <OptionalNumberField
+      label="Water-cut limit (%)"
+      number={editor.current.cut_limit}
+      least={plan.min_cut_limit}
+      most={plan.max_cut_limit}
+      on.pick={editor.change(it => it.cut_limit = value)}
+    />
   </div>
   <h2>"Field rates at the playhead"</h2>
   <dl class="pair totals">

@@ -4,5 +4,3 @@
 .entry button { width: 24px; min-width: 0; padding: 0 }
 .headings { margin: 0; color: var(--muted-foreground); font-size: 12px; white-space: nowrap }
 .add { width: 100%; margin-top: 2px }
-.hold { display: grid; grid-template-columns: 1fr 2fr; align-items: center; gap: 4px; margin: 6px 0 0 }
-.hold button { width: 100%; height: 28px }

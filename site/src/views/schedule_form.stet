@@ -1,13 +1,14 @@
 // A well's keyframes and shutdowns, as fields to type in.
 import icons { Icon }
 import widgets/toasts
-import ../rules/months { Month, Time, horizon }
-import ../rules/schedule { Approach, Keyframe, Rate, Shutdown }
-import ../rules/well { Well, WellId }
+import ../rules/months { Time, horizon }
+import ../rules/schedule { Approach, Keyframe, Shutdown }
+import ../rules/well { Well }
 import ../state/editor
 import ../state/identity
 import ../state/playback
-import ./number_field { NumberField, whole_number }
+import ./hold { Hold }
+import ./number_field { NumberInput }
 
 pub view Keyframes(well: Well) {
   <h2>"Rate keyframes"</h2>
@@ -32,26 +33,6 @@ pub view Keyframes(well: Well) {
   <Hold id={well.id}/>
 }
 
-view Hold(id: WellId) {
-  var typed: Int? = none
-
-  fn hold() {
-    from = Month.of(playback.time) else return
-    if @typed is some(entry) and Rate.of(entry) is some(rate) {
-      editor.change(it => it.hold(id, from, rate))
-    } else {
-      toasts.show("The rate to hold has to be {whole_number(0, schedule.max_rate)}.")
-    }
-  }
-
-  <form class="hold" novalidate on.submit={hold()}>
-    <input aria-label="Rate to hold" inputmode="numeric" placeholder="m³/day" value={edit @typed}/>
-    <button class="small" disabled={playback.time == horizon}>
-      "Hold from {months.label(playback.time)}"
-    </button>
-  </form>
-}
-
 view KeyframeEntry(well: Well, index: Size, keyframe: Keyframe) {
   fn move_to(time: Time) {
     month = min(time, horizon - 1)
@@ -64,7 +45,7 @@ view KeyframeEntry(well: Well, index: Size, keyframe: Keyframe) {
 
   <div class="entry">
     <TimeField label="Keyframe {index + 1} time" time={keyframe.month} on.pick={move_to(value)}/>
-    <NumberField
+    <NumberInput
       label="Keyframe {index + 1} rate"
       number={keyframe.rate}
       least={0}

@@ -2,6 +2,7 @@ import json
 import test_tabs { BrowserTab, css, open_tab, role, wait }
 import ../driver { clock, enter, open_example, open_file, open_pair, open_plan, open_saved, settle }
 import ../rules/examples { Example }
+import ../rules/months { Time }
 import ../rules/samples { in_a_row, limited_flood }
 import ../rules/schedule { Keyframe }
 
