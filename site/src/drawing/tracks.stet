@@ -41,7 +41,7 @@ pub fn water_bands(result: Forecast, producer: WellId) -> List<Band> {
   sources.reversed().map(source => {
     path = area(month => {
       stacked = parts[month].filter(it => it.source.number <= source.number)
-      whole_rate(stacked.sum(it => it.fraction) * F64(result.rate_in(pump, month)))
+      whole_rate(stacked.sum(it => it.fraction) * F64(result.rate_at(pump, month)))
     })
 
     Band { source, path }

@@ -5,7 +5,7 @@ import ./flood { Flood }
 import ./history { History, stays_closed }
 import ./link { Link, are_links_of, captures_in, links_in }
 import ./mix { CutPart }
-import ./months { Month, Time }
+import ./months { Time }
 import ./plan { Plan }
 import ./schedule { Rate }
 import ./well { Well, WellId }
@@ -62,9 +62,10 @@ pub fn Forecast.first_difference(self, other: Plan) -> Time? {
   in_rates
 }
 
-// The rate at which a well really flows in that month.
-pub fn Forecast.rate_in(self, of: Well, month: Month) -> Rate {
-  if @is_closed(of.id, month) { 0 } else { of.schedule.rate_in(month) }
+// The rate at which a well really flows from that time on. At the very end it's the last month's,
+// unless the well closes just then.
+pub fn Forecast.rate_at(self, of: Well, time: Time) -> Rate {
+  if @is_closed(of.id, time) { 0 } else { of.schedule.rate_in(min(time, months.horizon - 1)) }
 }
 
 // The end of the first month in which an injector's water is found in what a producer pumps.

@@ -194,7 +194,7 @@ pub proof fn totals_only_grow(forecast: Forecast, pump: Well, month: Month) {
   spec before = forecast.run.floods[month].totals_of(pump.id)
   spec after = forecast.run.floods[month + 1].totals_of(pump.id)
   claim after.grows_from(before)
-  claim Int(after.pumped()) == Int(before.pumped()) + forecast.rate_in(pump, month) * 487
+  claim Int(after.pumped()) == Int(before.pumped()) + forecast.rate_at(pump, month) * 487
   claim if pump.schedule.rate_in(month) == 0 or forecast.is_closed(pump.id, month) {
     after == before
   }

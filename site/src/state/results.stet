@@ -37,12 +37,17 @@ fn first_affected_time(before: Plan, after: Plan) -> Time? {
   if @latest.plan == after { @latest.first_difference(before) } else { none }
 }
 
-pub fn is_closed_now(of: Well) -> Bool { @latest.is_closed(of.id, playback.time) }
+// What has stopped a well, whatever its keyframes say. Its name is the word that the page shows.
+pub type Stoppage = closed | shut
 
-// The rate at the playhead. It follows an edit at once, though the closings have to be waited for.
-pub fn rate_now(of: Well) -> Rate {
-  if is_closed_now(of) { 0 } else { of.schedule.rate_in(playback.month) }
+// These two are at the playhead. They follow an edit at once, though the closings have to be waited
+// for.
+pub fn stoppage_now(of: Well) -> Stoppage? {
+  if @latest.is_closed(of.id, playback.time) { return :closed }
+  if of.schedule.is_shut(playback.month) { :shut } else { none }
 }
+
+pub fn rate_now(of: Well) -> Rate { @latest.rate_at(of, playback.time) }
 
 task follow_plan {
   loop {

@@ -2,12 +2,11 @@
 import fields
 import extra/data_table { column }
 import ../drawing/formats { as_percent }
-import ../rules/forecast { FirstArrival }
 import ../rules/months { Time }
 import ../rules/well { WellId }
 import ../state/playback
 import ../state/results
-import ./chips { TimeLink, WellChip }
+import ./chips { EventRow, TimeLink, WellChip }
 
 data Row { producer: Int, first_water: Time?, water_cut: F64? }
 Row is fields.Fields
@@ -57,7 +56,9 @@ pub view ArrivalsReport() {
     <h2>"Every injector's first arrival"</h2>
     <ol class="events">
       for arrival in results.first_arrivals key (arrival.source, arrival.producer) {
-        <ListedArrival arrival={arrival}/>
+        <EventRow time={arrival.time}>
+          <WellChip id={arrival.source}/>" reaches "<WellChip id={arrival.producer}/>
+        </EventRow>
       }
     </ol>
   }
@@ -67,16 +68,4 @@ pub view ArrivalsReport() {
       "may be found much later, or missed."
     </p>
   }
-}
-
-view ListedArrival(arrival: FirstArrival) {
-  is_ahead = arrival.time > playback.time
-
-  <li class.ahead={is_ahead}>
-    <TimeLink time={arrival.time}/>" "
-    <WellChip id={arrival.source}/>
-    " reaches "
-    <WellChip id={arrival.producer}/>
-    if is_ahead { <small>" still to come"</small> }
-  </li>
 }

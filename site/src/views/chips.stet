@@ -12,3 +12,14 @@ pub view TimeLink(time: Time) {
     {months.label(time)}
   </button>
 }
+
+// A row in a list of what happens when, which says if the playhead hasn't got there yet.
+pub view EventRow(time: Time, children: view()) {
+  is_ahead = time > playback.time
+
+  <li class.ahead={is_ahead}>
+    <TimeLink time={time}/>" "
+    children()
+    if is_ahead { <small>" still to come"</small> }
+  </li>
+}

@@ -8,7 +8,7 @@ import ../rules/volume { Sixteenths }
 import ../rules/well
 import ../state/playback
 import ../state/results
-import ./chips { TimeLink, WellChip }
+import ./chips { EventRow, WellChip }
 import ./oil_chart { OilChart }
 
 pub view OilReport() {
@@ -42,12 +42,7 @@ view Closings() {
   if @closings.is_empty() { <p class="note">"No producer reaches it."</p> }
   <ol class="events">
     for (time, producer) in @closings key producer {
-      <li class.ahead={time > playback.time}>
-        <TimeLink time={time}/>" "
-        <WellChip id={producer}/>
-        " closes"
-        if time > playback.time { <small>" still to come"</small> }
-      </li>
+      <EventRow time={time}><WellChip id={producer}/>" closes"</EventRow>
     }
   </ol>
 }

@@ -59,8 +59,6 @@ view PatchNumbers() {
 }
 
 view WellPin(well: Well) {
-  is_shut = well.schedule.is_shut(playback.month)
-
   <button
     class="plain pin"
     class.idle={results.rate_now(well) == 0}
@@ -83,7 +81,7 @@ view WellPin(well: Well) {
     </svg>
     <span class="name">
       {well.id.name()}
-      if results.is_closed_now(well) { <em>" closed"</em> } else if is_shut { <em>" shut"</em> }
+      if results.stoppage_now(well) is some(stoppage) { <em>" {stoppage.name}"</em> }
     </span>
   </button>
 }

@@ -67,12 +67,10 @@ view Head(well: Well) {
     on.click={editor.select(well.id)}
   >
     <b>{well.id.name()}</b>
-    if results.is_closed_now(well) {
-      <em class="rate">"closed"</em>
-    } else if well.schedule.is_shut(playback.month) {
-      <em class="rate">"shut"</em>
+    if results.stoppage_now(well) is some(stoppage) {
+      <em class="rate">{stoppage.name}</em>
     } else {
-      <span class="rate">{well.schedule.rate_in(playback.month).with_commas()}</span>
+      <span class="rate">{results.rate_now(well).with_commas()}</span>
     }
   </button>
 }
@@ -84,7 +82,7 @@ view Graph(well: Well, ceiling: Int) {
     preserveAspectRatio="none"
     aria-hidden="true"
   >
-    <path class="flow-area" d={tracks.area(month => results.latest.rate_in(well, month))}/>
+    <path class="flow-area" d={tracks.area(month => results.latest.rate_at(well, month))}/>
     if well.id.role == :producer { <WaterBands producer={well.id}/> }
     <path class="curve" d={tracks.steps(month => well.schedule.keyed_rate_in(month))}/>
   </svg>
