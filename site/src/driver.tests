@@ -40,6 +40,21 @@ pub fn open_saved(text: Str) -> BrowserTab {
   tab
 }
 
+// Moves the playhead, once the flood has been worked out.
+pub fn seek(tab: BrowserTab, time: Int) {
+  settle(tab)
+  tab.type("Playhead", "{time}")
+}
+
+// What the page shows at that time, in each element that the selector finds.
+pub fn texts_at(tab: BrowserTab, time: Int, selector: Str) -> List<Text> {
+  seek(tab, time)
+  tab.texts(css(selector))
+}
+
+// The markers that are released, underground, produced and beyond the boundary.
+pub const ledger = ".ledger b"
+
 pub fn clock(tab: BrowserTab) -> Text { tab.texts(css(".clock")).join("") }
 
 // The subpaths of an SVG path that's made of straight lines, each as its points.
@@ -54,12 +69,6 @@ pub fn lines_of(tab: BrowserTab, selector: Str) -> List<List<(F64, F64)>> {
   }
 
   lines
-}
-
-// Points at a place in an element, given as shares of its width and height.
-pub fn point_in(tab: BrowserTab, selector: Str, across: F64, down: F64) {
-  box = tab.bounding_box(css(selector))
-  tab.point_at(css(selector), across * box.width, down * box.height)
 }
 
 pub fn enter(tab: BrowserTab, label: Str, text: Str) {

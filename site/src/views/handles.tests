@@ -1,31 +1,28 @@
 import test_tabs { BrowserTab, css, open_tab }
-import ../driver { clock, open_example, point_in, settle }
+import ../driver { clock, open_example, seek }
+import ../pointer { Place, corner_of, place_in }
 
 with test_tabs
 
 // P1 is shut from 6y to 13y, and P2 steps from 140 to 400 at 6y.
 fn open_shut_in() -> BrowserTab { open_example("Shut-in producer") }
 
-fn drag_along(tab: BrowserTab, name: Str, from: Int, to: Int) {
-  point_in(tab, "[data-well={name}] .lane", F64(from) / 240.0, 0.2)
-  tab.pointer_down()
-  point_in(tab, "[data-well={name}] .lane", F64(to) / 240.0, 0.2)
-  tab.pointer_up()
+fn in_lane(tab: BrowserTab, name: Str, month: Int, down: F64 = 0.2) -> Place {
+  place_in(tab, "[data-well={name}] .lane", F64(month) / 240.0, down)
 }
 
 fn markers_at(tab: BrowserTab, time: Int) -> Text? {
-  settle(tab)
-  tab.type("Playhead", "{time}")
+  seek(tab, time)
   tab.attribute(css(".markers"), "d")
 }
 
 test "a shutdown is moved by its middle, and trimmed by its ends" {
   set_time_limit(3m)
   tab = open_shut_in()
-  drag_along(tab, "P1", 100, 112)
+  pointer.drag(tab, in_lane(tab, "P1", 100), [in_lane(tab, "P1", 112)])
   expect tab.is_visible("P1 shutdown: 7y 0m to 14y 0m")
-  drag_along(tab, "P1", 84, 30)
-  drag_along(tab, "P1", 168, 60)
+  pointer.drag(tab, in_lane(tab, "P1", 84), [in_lane(tab, "P1", 30)])
+  pointer.drag(tab, in_lane(tab, "P1", 168), [in_lane(tab, "P1", 60)])
   expect tab.is_visible("P1 shutdown: 2y 6m to 5y 0m") and clock(tab) == "10y 0m"
   tab.press("delete")
   expect tab.count(css(".clip")) == 0
@@ -45,27 +42,18 @@ test "a keyframe that's dragged sideways keeps its rate, and one that's dragged 
   set_time_limit(3m)
   tab = open_shut_in()
   lane = tab.bounding_box(css("[data-well=P2] .lane"))
-  tab.point_at(css(".keyframe.step"), 10.0, 10.0)
-  tab.pointer_down()
-  tab.point_at(css(".keyframe.step"), 14.0 + lane.width / 10.0, 13.0)
-  tab.pointer_up()
+  step = corner_of(css(".keyframe.step"))
+  pointer.drag(tab, step, [step.moved_by(4.0 + lane.width / 10.0, 3.0)])
   expect tab.is_visible("P2 keyframe: 400 at 8y 0m")
-
-  tab.point_at(css(".keyframe.step"), 10.0, 10.0)
-  tab.pointer_down()
-  tab.point_at(css(".keyframe.step"), 13.0, 14.0 + lane.height / 2.0)
-  tab.pointer_up()
+  pointer.drag(tab, step, [step.moved_by(3.0, 4.0 + lane.height / 2.0)])
   expect tab.is_visible("P2 keyframe: 200 at 8y 0m")
 }
 
 // The pointer goes down on a handle, and only moves once the handle has gone.
 fn drag_after_key(tab: BrowserTab, selector: Str, key: Str) {
-  tab.point_at(css(selector), 10.0, 10.0)
-  tab.pointer_down()
+  pointer.press(tab, corner_of(css(selector)))
   tab.press(key)
-  point_in(tab, "[data-well=P2] .lane", 0.8, 0.5)
-  point_in(tab, "[data-well=P2] .lane", 0.9, 0.5)
-  tab.pointer_up()
+  pointer.release(tab, after: [192, 216].map(month => in_lane(tab, "P2", month, down: 0.5)))
 }
 
 test "a keyframe that's deleted while it's grabbed doesn't hand the drag to another" {
@@ -89,8 +77,8 @@ test "a shutdown that's undone while it's grabbed stays undone" {
 test "an empty part of a lane scrubs, and a double click there adds a keyframe" {
   set_time_limit(3m)
   tab = open_shut_in()
-  drag_along(tab, "I1", 30, 50)
-  point_in(tab, "[data-well=I1] .lane", 0.9, 0.5)
+  pointer.drag(tab, in_lane(tab, "I1", 30), [in_lane(tab, "I1", 50)])
+  pointer.move(tab, [in_lane(tab, "I1", 216, down: 0.5)])
   expect clock(tab) == "4y 2m" and tab.attribute("I1 track", "aria-pressed") == "true"
   tab.double_click(css("[data-well=I1] .backdrop"))
   expect tab.is_visible("I1 keyframe: 400 at 10y 0m")

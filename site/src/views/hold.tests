@@ -1,6 +1,9 @@
 import json
 import test_tabs { BrowserTab, css, open_tab, role, wait }
-import ../driver { clock, enter, open_example, open_file, open_pair, open_plan, open_saved, settle }
+import ../driver {
+  clock, enter, open_example, ledger, open_file, open_pair, open_plan, open_saved, seek, settle,
+  texts_at,
+}
 import ../rules/examples { Example }
 import ../rules/months { Time }
 import ../rules/samples { in_a_row, limited_flood }
@@ -28,12 +31,6 @@ fn rows(tab: BrowserTab) -> List<Text> {
   })
 }
 
-fn released_by(tab: BrowserTab, time: Time) -> Text {
-  settle(tab)
-  tab.type("Playhead", "{time}")
-  tab.texts(css(".ledger b"))[0]
-}
-
 // The three figures in a well's row of a table, added up.
 fn row_total(tab: BrowserTab, table: Str, name: Str) -> F64 {
   cells = tab.texts(css("{table} td"))
@@ -43,9 +40,8 @@ fn row_total(tab: BrowserTab, table: Str, name: Str) -> F64 {
 
 // A producer's oil, water and outside at 20y are each rounded, so their sum may be 0.2 off.
 fn expect_pumped(tab: BrowserTab, name: Str, thousands: F64) {
-  settle(tab)
+  seek(tab, 240)
   tab.click("Oil")
-  tab.type("Playhead", "240")
   expect (row_total(tab, ".pumped", name) - thousands).abs() <= 0.2
 }
 
@@ -56,12 +52,12 @@ fn is_saved_as(tab: BrowserTab, example: Example) -> Bool {
 test "a hold steps to its rate at the playhead, and making it again is no second step" {
   set_time_limit(3m)
   tab = open_pair()
-  expect released_by(tab, 240) == "2,191"
+  expect texts_at(tab, 240, ledger)[0] == "2,191"
   hold(tab, "I1", 150, 120)
   expect rows(tab) == ["start 300 at 0y 0m", "step 150 at 10y 0m"]
   expect clock(tab) == "10y 0m" and tab.is_visible(role(:heading, "Injector I1"))
   expect tab.is_visible("That edit changed nothing before 10y 0m.")
-  expect released_by(tab, 240) == "1,643"
+  expect texts_at(tab, 240, ledger)[0] == "1,643"
 
   hold(tab, "I1", 150, 120)
   tab.click("Undo")
@@ -99,8 +95,7 @@ test "a hold at 0 takes the place of the keyframe at the playhead, and leaves th
   hold(tab, "P1", 0, 168)
   expect rows(tab) == ["start 330 at 0y 0m", "step 0 at 14y 0m"]
   for time in [167, 168, 240] {
-    tab.type("Playhead", "{time}")
-    expect (tab.texts(css(".first-water td:last-child"))[0] == "no flow") == (time >= 168)
+    expect (texts_at(tab, time, ".first-water td:last-child")[0] == "no flow") == (time >= 168)
   }
 
   expect_pumped(tab, "P1", 1687.5)
@@ -115,8 +110,7 @@ test "a hold that begins in a shutdown leaves it, and runs from its end" {
   for (time, rate, released) in [
     (150, "shut", 1324), (173, "shut", 1324), (174, "400", 1324), (240, "400", 2127),
   ] {
-    tab.type("Playhead", "{time}")
-    expect tab.texts(css(".track.selected .rate")) == [rate]
+    expect texts_at(tab, time, ".track.selected .rate") == [rate]
     expect row_total(tab, ".injected-water", "I2") == F64(released)
   }
 }
@@ -159,10 +153,10 @@ test "a hold on a ramp changes nothing before the playhead, and one Undo brings 
   set_time_limit(3m)
   tab = open_example("Phased development")
   from = each(24, 48)
-  released = released_by(tab, from)
+  released = texts_at(tab, from, ledger)[0]
   for _ in 0..2 { hold(tab, "I1", 150, from) }
   expect tab.is_visible("That edit changed nothing before {months.label(from)}.")
-  expect released_by(tab, from) == released
+  expect texts_at(tab, from, ledger)[0] == released
     and rows(tab).last() == "step 150 at {months.label(from)}"
   tab.click("Undo")
   expect is_saved_as(tab, :phased)
@@ -212,7 +206,7 @@ test "there's no hold at the very end, but there is for the last month" {
   tab.type("Playhead", "239")
   tab.press_in(rate_field, "enter")
   expect rows(tab) == ["start 300 at 0y 0m", "step 2000 at 19y 11m"]
-  expect released_by(tab, 240) == "2,243"
+  expect texts_at(tab, 240, ledger)[0] == "2,243"
 }
 
 // The first click takes rows away, so the second lands on "Add shutdown" as that moves up.

@@ -1,6 +1,7 @@
 import json
 import test_tabs { BrowserTab, css, open_blank_tab, role, wait }
-import ../driver { enter, open_example, open_pair, open_saved, settle }
+import ../driver { enter, ledger, open_example, open_pair, open_saved, settle, texts_at }
+import ../pointer { Place, corner_of, middle_of }
 import ../rules/field { Rock }
 import ../rules/months
 import ../rules/samples { in_a_row, pair, steady_plan, with_limit }
@@ -9,20 +10,14 @@ import ../rules/well { producer }
 
 with test_tabs
 
-fn ledger_at(tab: BrowserTab, time: Int) -> List<Text> {
-  settle(tab)
-  tab.type("Playhead", "{time}")
-  tab.texts(css(".ledger b"))
-}
-
 test "a shut injector releases no markers until it reopens" {
   set_time_limit(3m)
   tab = open_pair()
   tab.click("I1 track")
   tab.click("Add shutdown")
   expect tab.is_disabled("Add shutdown")
-  expect ledger_at(tab, 120)[0] == "1,095" and ledger_at(tab, 132)[0] == "1,095"
-  expect ledger_at(tab, 133)[0] == "1,104"
+  expect texts_at(tab, 120, ledger)[0] == "1,095" and texts_at(tab, 132, ledger)[0] == "1,095"
+  expect texts_at(tab, 133, ledger)[0] == "1,104"
 }
 
 test "a shut producer captures no markers until it reopens" {
@@ -31,10 +26,10 @@ test "a shut producer captures no markers until it reopens" {
   tab.click("Producer P1")
   tab.click("Add shutdown")
   enter(tab, "Shutdown 1 end", "15")
-  expect ledger_at(tab, 120)[2] == "72" and ledger_at(tab, 180)[2] == "72"
+  expect texts_at(tab, 120, ledger)[2] == "72" and texts_at(tab, 180, ledger)[2] == "72"
 
   // It's under water by then, so it pumps a month's worth of nothing else.
-  expect ledger_at(tab, 181)[2] is "80" | "81" | "82"
+  expect texts_at(tab, 181, ledger)[2] is "80" | "81" | "82"
 }
 
 test "a new keyframe is ramped to from the one before, unless it's made a step" {
@@ -47,11 +42,11 @@ test "a new keyframe is ramped to from the one before, unless it's made a step" 
   expect tab.is_visible("That edit changed nothing before 0y 1m.")
 
   // The rates are 300, 302 … 538, which average 419.
-  expect ledger_at(tab, 120)[0] == "1,530"
+  expect texts_at(tab, 120, ledger)[0] == "1,530"
   tab.type("Keyframe 2 approach", "step")
-  expect ledger_at(tab, 120) == ["1,095", "1,023", "72", "0"]
+  expect texts_at(tab, 120, ledger) == ["1,095", "1,023", "72", "0"]
   tab.click("Remove keyframe 1")
-  expect ledger_at(tab, 120)[0] == "0"
+  expect texts_at(tab, 120, ledger)[0] == "0"
 }
 
 fn flow_of(tab: BrowserTab, name: Str) -> Text? {
@@ -145,7 +140,7 @@ test "the pores that carry no flow bring First water forward, and make the marke
   tab = open_pair()
   enter(tab, "Water at start (%)", "20")
   enter(tab, "Oil left behind (%)", "25")
-  expect ledger_at(tab, 240)[0] == "3,984" and tab.texts(css(".events button")) == ["3y 10m"]
+  expect texts_at(tab, 240, ledger)[0] == "3,984" and tab.texts(css(".events button")) == ["3y 10m"]
   tab.click("Sources")
   expect tab.is_visible("One marker is 550 m³ of water.")
 }
@@ -204,13 +199,6 @@ fn keyframes_of(tab: BrowserTab, name: Str) -> List<Text> {
   })
 }
 
-// Unlike `click`, this lets the target move away between the press and the release.
-fn press_on(tab: BrowserTab, target: Str) {
-  tab.point_at(target, 10.0, 10.0)
-  tab.pointer_down()
-  tab.pointer_up()
-}
-
 type Press = rate_field | remove_button | handle
 
 // The time is only kept as the next press takes the focus, so the keyframes are sorted under it.
@@ -221,18 +209,18 @@ fn expect_press_lands(tab: BrowserTab, retimed: Int, month: Int, press: Press, p
   tab.type("Keyframe {retimed + 1} time", "{month}m")
   match press {
     :rate_field => {
-      press_on(tab, "Keyframe {pressed + 1} rate")
+      pointer.click(tab, corner_of("Keyframe {pressed + 1} rate"))
       tab.type(css("input:focus"), "50")
       tab.press("enter")
       wanted[pressed].1 = 50
     }
     :remove_button => {
       // If the button has moved from under the pointer, there's no click.
-      press_on(tab, "Remove keyframe {pressed + 1}")
+      pointer.click(tab, corner_of("Remove keyframe {pressed + 1}"))
       if tab.count(css("[data-well=P1] .keyframe")) < 3 { _ = wanted.remove(pressed) }
     }
     :handle => {
-      press_on(tab, handle)
+      pointer.click(tab, corner_of(handle))
       tab.press("down")
       wanted[pressed].1 -= 10
     }
@@ -257,24 +245,16 @@ test "whatever is pressed after a typed time changes the keyframe that it showed
   }
 }
 
-// Presses the mouse on a handle, and returns where on the page that is.
-fn grab(tab: BrowserTab, handle: Str) -> (F64, F64) {
-  box = tab.bounding_box(handle)
-  (x, y) = (box.x + box.width / 2.0, box.y + box.height / 2.0)
-  tab.point_at(css("html"), x, y)
-  tab.pointer_down()
-  (x, y)
-}
-
-// Goes so many months later and lanes higher, and lets go. The first four pixels are slack.
-fn drag_on(tab: BrowserTab, from: (F64, F64), later: Int, lanes: F64 = 0.0) {
+// The way to so many months later and lanes higher. The first four pixels are slack.
+fn way_from(tab: BrowserTab, from: Place, later: Int, lanes: F64 = 0.0) -> List<Place> {
   lane = tab.bounding_box(css(".track.selected .lane"))
   across = lane.width * F64(later) / 240.0 + if later < 0 { -4.0 } else { 4.0 }
-  for part in [0.5, 1.0] {
-    tab.point_at(css("html"), from.0 + across * part, from.1 - lane.height * lanes * part)
-  }
+  [0.5, 1.0].map(part => from.moved_by(across * part, -lane.height * lanes * part))
+}
 
-  tab.pointer_up()
+fn drag_keyframe(tab: BrowserTab, handle: Str, later: Int, lanes: F64 = 0.0) {
+  from = middle_of(tab, handle)
+  pointer.drag(tab, from, way_from(tab, from, later, lanes: lanes))
 }
 
 test "a drag after a typed time moves the keyframe that was passed, and they're two steps" {
@@ -283,7 +263,7 @@ test "a drag after a typed time moves the keyframe that was passed, and they're 
   tab.click("P1 track")
   tab.click("Add keyframe")
   tab.type("Keyframe 2 time", "17y")
-  drag_on(tab, grab(tab, "P1 keyframe: 180 at 14y 0m"), -24)
+  drag_keyframe(tab, "P1 keyframe: 180 at 14y 0m", -24)
   expect keyframes_of(tab, "P1") == ["330 at 0y 0m", "180 at 12y 0m", "330 at 17y 0m"]
   tab.click("Undo")
   expect keyframes_of(tab, "P1") == ["330 at 0y 0m", "180 at 14y 0m", "330 at 17y 0m"]
@@ -296,7 +276,7 @@ test "a drag after a typed time moves the keyframe that has just become the firs
   tab = open_example("Phased development")
   tab.click("I1 track")
   tab.type("Keyframe 1 time", "6y")
-  drag_on(tab, grab(tab, "I1 keyframe: 300 at 4y 0m"), -24)
+  drag_keyframe(tab, "I1 keyframe: 300 at 4y 0m", -24)
   expect keyframes_of(tab, "I1") == ["300 at 2y 0m", "130 at 6y 0m"]
 }
 
@@ -316,7 +296,7 @@ test "whichever keyframe has just been typed in, a drag moves the one that was g
         tab.type("Keyframe {typed + 1} time", "{month}m")
       }
 
-      drag_on(tab, grab(tab, handle), 6, lanes: lanes)
+      drag_keyframe(tab, handle, 6, lanes: lanes)
       wanted[typed] = (month, rate)
       wanted[grabbed] = (wanted[grabbed].0 + 6, if lanes > 0.0 { 2000 } else { wanted[grabbed].1 })
       expect keyframes_of(tab, "P1") == in_order(wanted)
@@ -339,8 +319,8 @@ test "a shutdown that has just been typed in, or its twin, is the one that's dra
   // The second is drawn on top, and a shutdown's drag has no slack.
   (typed, ends) = each((1, "10y 0m, 9y 0m"), (2, "8y 0m, 11y 0m"))
   tab.type("Shutdown {typed} end", "10y")
-  from = grab(tab, css(".clip:nth-child(2 of .clip)"))
-  drag_on(tab, (from.0 - 4.0, from.1), 12)
+  from = middle_of(tab, css(".clip:nth-child(2 of .clip)"))
+  pointer.drag(tab, from, way_from(tab, from.moved_by(-4.0, 0.0), 12))
   expect [1, 2].map(row => tab.value("Shutdown {row} end")).join(", ") == ends
 }
 
@@ -354,9 +334,10 @@ test "Undo and Redo abandon a keyframe that's grabbed, which may no longer be in
   enter(tab, label, typed)
   after = keyframes_of(tab, "P1")
   for (key, shown, wanted) in [("ctrl+z", after, before), ("ctrl+shift+z", before, after)] {
-    from = grab(tab, "P1 keyframe: {shown[2]}")
+    from = middle_of(tab, "P1 keyframe: {shown[2]}")
+    pointer.press(tab, from)
     tab.press(key)
-    drag_on(tab, from, 6)
+    pointer.release(tab, after: way_from(tab, from, 6))
     expect keyframes_of(tab, "P1") == wanted
   }
 }
@@ -543,7 +524,7 @@ test "a typed limit is kept when a click takes its field away" {
   set_time_limit(3m)
   tab = open_field(limit_field)
   tab.type(limit_field, "75")
-  press_on(tab, "P1 track")
+  pointer.click(tab, corner_of("P1 track"))
   tab.click("Deselect")
   expect tab.value(limit_field) == "75"
 }
@@ -553,7 +534,7 @@ test "a refused entry gets its range when a click takes its field away" {
   tab = open_saved(json.encode(pair()))
   tab.click("I1 track")
   tab.type("Keyframe 1 rate", each("2001", "abc"))
-  press_on(tab, "P1 track")
+  pointer.click(tab, corner_of("P1 track"))
   expect tab.is_visible("Keyframe 1 rate has to be a whole number from 0 to 2,000.")
   expect not tab.has_text(css("body"), "isn't valid") and tab.is_disabled("Undo")
 }

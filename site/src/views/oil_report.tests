@@ -1,25 +1,22 @@
 import test_tabs { BrowserTab, css }
-import ../driver { clock, enter, open_example, open_pair, open_plan, settle }
+import ../driver { clock, enter, open_example, open_pair, open_plan, settle, texts_at }
 import ../rules/samples { fast_drain, limited_flood, near_and_far, with_limit }
 
 with test_tabs
 
-fn cells_at(tab: BrowserTab, time: Int) -> List<Text> {
-  tab.type("Playhead", "{time}")
-  tab.texts(css(".pumped td"))
-}
+const pumped = ".pumped td"
 
 fn numbers_in(cells: [Text]) -> List<F64> { cells.filter_map(it => it.replace(",", "").to_float()) }
 
 test "the pair's oil in place, totals and recovery follow the playhead" {
   tab = open_pair()
   tab.click("Oil")
-  expect cells_at(tab, 0) == ["P1", "0.0", "0.0", "0.0", "Field", "0.0", "0.0", "0.0"]
-  expect cells_at(tab, 60) == ["P1", "547.9", "0.0", "0.0", "Field", "547.9", "0.0", "0.0"]
+  expect texts_at(tab, 0, pumped) == ["P1", "0.0", "0.0", "0.0", "Field", "0.0", "0.0", "0.0"]
+  expect texts_at(tab, 60, pumped) == ["P1", "547.9", "0.0", "0.0", "Field", "547.9", "0.0", "0.0"]
   expect tab.texts(css(".figures b")) == ["11.4%", "4,800.0"]
 
   // By the textbook there's 1,661 of oil, which is 34.6%, and 530 of water.
-  [oil, water, outside, ..] = numbers_in(cells_at(tab, 240)) else panic("a row of three")
+  [oil, water, outside, ..] = numbers_in(texts_at(tab, 240, pumped)) else panic("a row of three")
   expect (oil + water + outside - 2191.5).abs() < 0.11 and (water - 530.0).abs() < 10.0
   expect tab.texts(css(".figures b"))[0] == "{(oil / 48.0).to_fixed(1)}%"
 }
@@ -27,16 +24,16 @@ test "the pair's oil in place, totals and recovery follow the playhead" {
 test "what's drawn in over the boundary is neither oil nor water" {
   tab = open_plan(fast_drain())
   tab.click("Oil")
-  expect cells_at(tab, 4)[..4] == ["P1", "243.5", "0.0", "0.0"]
+  expect texts_at(tab, 4, pumped)[..4] == ["P1", "243.5", "0.0", "0.0"]
   expect tab.texts(css(".figures b")) == ["25.4%", "960.0"]
-  expect cells_at(tab, 240)[..4] == ["P1", "600.0", "0.0", "14,010.0"]
+  expect texts_at(tab, 240, pumped)[..4] == ["P1", "600.0", "0.0", "14,010.0"]
   expect tab.has_text(css(".report"), "It could be oil or water, and counts as neither.")
 }
 
 test "the field's row adds up the producers'" {
   tab = open_plan(near_and_far())
   tab.click("Oil")
-  figures = numbers_in(cells_at(tab, 240))
+  figures = numbers_in(texts_at(tab, 240, pumped))
   expect tab.texts(css(".pumped td:first-child")) == ["P1", "P2", "Field"]
   expect (figures[0] - 34.0).abs() < 13.0 and (figures[1] - 405.0).abs() < 13.0
   for column in 0..3 {
@@ -47,7 +44,7 @@ test "the field's row adds up the producers'" {
 test "a field with no producers has its oil still in place" {
   tab = open_example("Empty field")
   tab.click("Oil")
-  expect cells_at(tab, 240) == ["Field", "0.0", "0.0", "0.0"]
+  expect texts_at(tab, 240, pumped) == ["Field", "0.0", "0.0", "0.0"]
   expect tab.texts(css(".figures b")) == ["0.0%", "4,800.0"]
 }
 

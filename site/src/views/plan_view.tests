@@ -1,24 +1,14 @@
 import json
 import test_tabs { BrowserTab, css }
-import ../driver { enter, open_example, open_pair, open_saved, point_in, settle }
+import ../driver { enter, open_example, open_pair, open_saved, settle }
+import ../pointer { Place, place_in }
 import ../rules/field { Rock }
 import ../rules/samples { steady_plan }
 
 with test_tabs
 
-fn point_to(tab: BrowserTab, x: F64, y: F64) { point_in(tab, ".ground", x / 2000.0, y / 1200.0) }
-
-fn click_at(tab: BrowserTab, x: F64, y: F64) {
-  point_to(tab, x, y)
-  tab.pointer_down()
-  tab.pointer_up()
-}
-
-// Leaves the pair's producer in mid-drag.
-fn pull_producer(tab: BrowserTab, stops: [F64]) {
-  point_to(tab, 1300.0, 600.0)
-  tab.pointer_down()
-  for x in stops { point_to(tab, x, 600.0) }
+fn on_plan(tab: BrowserTab, east: F64, south: F64 = 600.0) -> Place {
+  place_in(tab, ".ground", east / 2000.0, south / 1200.0)
 }
 
 fn first_water(tab: BrowserTab) -> Text {
@@ -31,13 +21,13 @@ test "wells go where they're placed, but not on top of each other" {
   set_time_limit(3m)
   tab = open_example("Empty field")
   tab.click("Add producer")
-  click_at(tab, 1000.0, 300.0)
+  pointer.click(tab, on_plan(tab, 1000.0, south: 300.0))
   expect first_water(tab) == "stays dry"
   tab.click("Add injector")
-  click_at(tab, 990.0, 300.0)
+  pointer.click(tab, on_plan(tab, 990.0, south: 300.0))
   expect tab.is_visible("That's too close to P1. Keep wells 60 m apart.")
-  click_at(tab, 700.0, 300.0)
-  click_at(tab, 200.0, 900.0)
+  pointer.click(tab, on_plan(tab, 700.0, south: 300.0))
+  pointer.click(tab, on_plan(tab, 200.0, south: 900.0))
   expect tab.texts(css(".pin")) == ["P1", "I1"] and first_water(tab) == "2y 1m"
 }
 
@@ -45,12 +35,11 @@ test "wells go where they're placed, but not on top of each other" {
 test "the water follows a drag, which is one step to undo" {
   set_time_limit(3m)
   tab = open_pair()
-  pull_producer(tab, [1200.0, 1000.0])
+  pointer.press(tab, on_plan(tab, 1300.0), through: [on_plan(tab, 1200.0), on_plan(tab, 1000.0)])
   expect first_water(tab) == "1y 9m"
 
   // This is on top of the injector, so the producer stays where it last fitted.
-  point_to(tab, 710.0, 600.0)
-  tab.pointer_up()
+  pointer.release(tab, after: [on_plan(tab, 710.0)])
   tab.click("Undo")
   expect first_water(tab) == "6y 11m"
   tab.click("Redo")
@@ -60,20 +49,18 @@ test "the water follows a drag, which is one step to undo" {
 test "Escape abandons a drag, even if the pointer goes on moving" {
   set_time_limit(3m)
   tab = open_pair()
-  pull_producer(tab, [1000.0])
+  pointer.press(tab, on_plan(tab, 1300.0), through: [on_plan(tab, 1000.0)])
   tab.press("escape")
-  point_to(tab, 900.0, 600.0)
-  tab.pointer_up()
+  pointer.release(tab, after: [on_plan(tab, 900.0)])
   expect first_water(tab) == "6y 11m"
 }
 
 test "a well that's deleted in mid-drag stays deleted" {
   set_time_limit(3m)
   tab = open_pair()
-  pull_producer(tab, [1000.0])
+  pointer.press(tab, on_plan(tab, 1300.0), through: [on_plan(tab, 1000.0)])
   tab.press("delete")
-  point_to(tab, 900.0, 600.0)
-  tab.pointer_up()
+  pointer.release(tab, after: [on_plan(tab, 900.0)])
   expect tab.texts(css(".pin")) == ["I1"]
 }
 
@@ -145,9 +132,6 @@ test "each arrow moves a well 10 m that way, or as far as it can" {
 test "a drag still rounds a typed site to 10 m" {
   set_time_limit(3m)
   tab = open_saved(json.encode(steady_plan(Rock {}, [(:injector, 703, 604, 0)])))
-  point_to(tab, 703.0, 604.0)
-  tab.pointer_down()
-  point_to(tab, 900.0, 600.0)
-  tab.pointer_up()
+  pointer.drag(tab, on_plan(tab, 703.0, south: 604.0), [on_plan(tab, 900.0)])
   expect tab.value("East (m)") == "900" and tab.value("South (m)") == "600"
 }

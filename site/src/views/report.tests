@@ -1,5 +1,5 @@
 import test_tabs { BrowserTab, css }
-import ../driver { clock, enter, lines_of, open_example, open_pair, open_plan, settle }
+import ../driver { clock, enter, lines_of, open_example, open_pair, open_plan, seek, texts_at }
 import ../rules/field { Rock }
 import ../rules/months
 import ../rules/samples {
@@ -7,6 +7,9 @@ import ../rules/samples {
 }
 
 with test_tabs
+
+const cuts = ".first-water td:last-child"
+const sources = ".produced-water td"
 
 // By the textbook, the cut is 28.1% over the tenth year and 48.8% over the last.
 test "the pair's First water and water cut are reported" {
@@ -41,8 +44,7 @@ test "in other rock and with a limit of 70, its three producers close in turn" {
   enter(tab, "Water at start (%)", "20")
   enter(tab, "Oil left behind (%)", "25")
   enter(tab, "Water-cut limit (%)", "70")
-  settle(tab)
-  expect cuts_at(tab, 240) == ["no flow", "no flow", "no flow"]
+  expect texts_at(tab, 240, cuts) == ["no flow", "no flow", "no flow"]
   tab.click("Oil")
   expect tab.texts(css(".events li")) == ["8y 11m P1 closes", "9y 9m P2 closes", "11y 5m P3 closes"]
   expect tab.texts(css(".pumped tr:last-child td")) == ["Field", "1,701.4", "679.3", "82.3"]
@@ -52,7 +54,7 @@ test "in other rock and with a limit of 70, its three producers close in turn" {
 test "sorting by water cut puts a producer with no flow last, either way" {
   set_time_limit(3m)
   tab = open_example("Phased development")
-  expect cuts_at(tab, 72) == ["5%", "no flow", "0%"]
+  expect texts_at(tab, 72, cuts) == ["5%", "no flow", "0%"]
   for order in ["P3 P1 P2", "P1 P3 P2"] {
     tab.click("Water cut")
     expect tab.texts(css(".first-water td:first-child")).join(" ") == order
@@ -94,18 +96,13 @@ test "a shut producer has no water cut" {
   expect tab.texts(css(".first-water td"))[3] == "no flow"
 }
 
-fn cuts_at(tab: BrowserTab, time: Int) -> List<Text> {
-  tab.type("Playhead", "{time}")
-  tab.texts(css(".first-water td:last-child"))
-}
-
 fn is_within_5(reading: Str, truth: Int) -> Bool {
   (reading.strip_suffix("%") else "").to_int() is some(percent) and (percent - truth).abs() <= 5
 }
 
 test "a producer has no water cut until it has pumped something" {
   tab = open_pair()
-  expect cuts_at(tab, 0) == ["no flow"] and cuts_at(tab, 1) == ["0%"]
+  expect texts_at(tab, 0, cuts) == ["no flow"] and texts_at(tab, 1, cuts) == ["0%"]
 }
 
 test "a wet producer isn't cured by a year's shutdown" {
@@ -113,10 +110,9 @@ test "a wet producer isn't cured by a year's shutdown" {
   tab = open_pair()
   tab.click("P1 track")
   tab.click("Add shutdown")
-  settle(tab)
-  expect is_within_5(cuts_at(tab, 119)[0], 28)
-  for time in 120..=132 { expect cuts_at(tab, time) == ["no flow"] }
-  expect is_within_5(cuts_at(tab, 144)[0], 39)
+  expect is_within_5(texts_at(tab, 119, cuts)[0], 28)
+  for time in 120..=132 { expect texts_at(tab, time, cuts) == ["no flow"] }
+  expect is_within_5(texts_at(tab, 144, cuts)[0], 39)
 }
 
 test "a producer reads its true cut years after its injector is held at 0" {
@@ -125,15 +121,13 @@ test "a producer reads its true cut years after its injector is held at 0" {
   tab.click("I1 track")
   tab.type("Playhead", "60")
   enter(tab, "Rate to hold", "0")
-  settle(tab)
   for (time, truth) in [(180, 37), (184, 35), (192, 31)] {
-    expect is_within_5(cuts_at(tab, time)[0], truth)
+    expect is_within_5(texts_at(tab, time, cuts)[0], truth)
   }
 }
 
 fn yearly_cuts(tab: BrowserTab) -> List<List<Text>> {
-  settle(tab)
-  List.filled_by(21, year => cuts_at(tab, year * 12))
+  List.filled_by(21, year => texts_at(tab, year * 12, cuts))
 }
 
 test "a step in a rate changes only the later water cuts, and Undo brings them all back" {
@@ -154,8 +148,7 @@ test "a step in a rate changes only the later water cuts, and Undo brings them a
 
 // What Arrivals and Sources say has happened by a time.
 fn reports_at(tab: BrowserTab, time: Int) -> List<Text> {
-  settle(tab)
-  tab.type("Playhead", "{time}")
+  seek(tab, time)
   tab.click("Arrivals")
   arrived = tab.texts(css(".events li:not(.ahead)"))
   tab.click("Sources")
@@ -188,21 +181,16 @@ test "the pair's markers are counted by source, and the first took the straight 
   expect tab.count(css(".routes")) == 0
 }
 
-fn sources_at(tab: BrowserTab, time: Int) -> List<Text> {
-  tab.type("Playhead", "{time}")
-  tab.texts(css(".produced-water td"))
-}
-
 test "from First water until a marker comes, Sources says that there's water" {
   tab = open_plan(markerless_flood())
   first_water = months.parse(tab.texts(css(".first-water td"))[1]) else panic("it stays dry")
   tab.click("Sources")
   for time in [192, first_water - 1] {
-    expect sources_at(tab, time) == ["P1", "0", "no water so far"]
+    expect texts_at(tab, time, sources) == ["P1", "0", "no water so far"]
   }
 
   for time in [first_water, 240] {
-    expect sources_at(tab, time) == ["P1", "0", "water, but no marker yet"]
+    expect texts_at(tab, time, sources) == ["P1", "0", "water, but no marker yet"]
   }
 
   expect tab.texts(css(".injected-water td")) == ["I1", "467", "0", "0"]
@@ -212,8 +200,8 @@ test "from First water until a marker comes, Sources says that there's water" {
 test "once a marker has come, Sources counts just the markers" {
   tab = open_plan(late_markers())
   tab.click("Sources")
-  expect sources_at(tab, 224) == ["P1", "0", "water, but no marker yet"]
-  expect sources_at(tab, 225) == ["P1", "1", "I1 100%"]
+  expect texts_at(tab, 224, sources) == ["P1", "0", "water, but no marker yet"]
+  expect texts_at(tab, 225, sources) == ["P1", "1", "I1 100%"]
 }
 
 test "a five-spot's producer gets a quarter of its water from each injector" {

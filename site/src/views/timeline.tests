@@ -1,5 +1,6 @@
 import test_tabs { BrowserTab, css, wait }
-import ../driver { clock, enter, open_example, open_pair, open_plan, point_in, settle }
+import ../driver { clock, enter, open_example, open_pair, open_plan, seek, settle }
+import ../pointer { place_in }
 import ../rules/samples {
   drowned_well, limited_step, markerless_flood, uneven_trio, unmarked_source, with_limit,
   with_shutdown,
@@ -112,8 +113,7 @@ test "several injectors' arcs follow each other round the ring, clockwise from i
 
 // The tracks' rates, the idle pins, the field's rates and P1's cut.
 fn state_at(tab: BrowserTab, time: Int) -> List<Text> {
-  settle(tab)
-  tab.type("Playhead", "{time}")
+  seek(tab, time)
   [".head .rate", ".pin.idle", ".totals b", ".first-water tr:first-child td:last-child"].map(
     it => tab.texts(css(it)).join(" ")
   )
@@ -149,10 +149,8 @@ test "dragging a closing only scrubs" {
   set_time_limit(3m)
   tab = open_plan(limited_step())
   saved = tab.stored(:local, "plan")
-  point_in(tab, "[data-well=P1] .backdrop", 0.15, 0.6)
-  tab.pointer_down()
-  point_in(tab, "[data-well=P1] .backdrop", 0.4, 0.6)
-  tab.pointer_up()
+  backdrop = "[data-well=P1] .backdrop"
+  pointer.drag(tab, place_in(tab, backdrop, 0.15, 0.6), [place_in(tab, backdrop, 0.4, 0.6)])
   expect clock(tab) == "8y 0m" and tab.stored(:local, "plan") == saved
   expect tab.texts(css(".closing")) == ["Closed at 2y 5m"]
 }
