@@ -57,6 +57,15 @@ pub const ledger = ".ledger b"
 
 pub fn clock(tab: BrowserTab) -> Text { tab.texts(css(".clock")).join("") }
 
+// Each keyframe's rate and time, in order.
+pub fn keyframes_of(tab: BrowserTab, name: Str) -> List<Text> {
+  handle = "[data-well={name}] .keyframe"
+  List.filled_by(tab.count(css(handle)), index => {
+    tab.name_of(css("{handle}:nth-child({index + 1} of .keyframe)"))
+      .replace("{name} keyframe: ", "")
+  })
+}
+
 // The subpaths of an SVG path that's made of straight lines, each as its points.
 pub fn lines_of(tab: BrowserTab, selector: Str) -> List<List<(F64, F64)>> {
   path = tab.attribute(css(selector), "d") else panic("it has no path data")

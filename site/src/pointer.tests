@@ -17,6 +17,11 @@ pub fn place_in(tab: BrowserTab, selector: Str, across: F64, down: F64) -> Place
   Place { target: css(selector), x: across * box.width, y: down * box.height }
 }
 
+// A month in a well's lane of the timeline.
+pub fn in_lane(tab: BrowserTab, name: Str, month: Int, down: F64 = 0.2) -> Place {
+  place_in(tab, "[data-well={name}] .lane", F64(month) / 240.0, down)
+}
+
 // Where a target's middle is now. This stays put if the target moves.
 pub fn middle_of(tab: BrowserTab, target: Str) -> Place {
   box = tab.bounding_box(target)

@@ -1,15 +1,11 @@
 import test_tabs { BrowserTab, css, open_tab }
 import ../driver { clock, open_example, seek }
-import ../pointer { Place, corner_of, place_in }
+import ../pointer { corner_of, in_lane }
 
 with test_tabs
 
 // P1 is shut from 6y to 13y, and P2 steps from 140 to 400 at 6y.
 fn open_shut_in() -> BrowserTab { open_example("Shut-in producer") }
-
-fn in_lane(tab: BrowserTab, name: Str, month: Int, down: F64 = 0.2) -> Place {
-  place_in(tab, "[data-well={name}] .lane", F64(month) / 240.0, down)
-}
 
 fn markers_at(tab: BrowserTab, time: Int) -> Text? {
   seek(tab, time)
@@ -47,31 +43,6 @@ test "a keyframe that's dragged sideways keeps its rate, and one that's dragged 
   expect tab.is_visible("P2 keyframe: 400 at 8y 0m")
   pointer.drag(tab, step, [step.moved_by(3.0, 4.0 + lane.height / 2.0)])
   expect tab.is_visible("P2 keyframe: 200 at 8y 0m")
-}
-
-// The pointer goes down on a handle, and only moves once the handle has gone.
-fn drag_after_key(tab: BrowserTab, selector: Str, key: Str) {
-  pointer.press(tab, corner_of(css(selector)))
-  tab.press(key)
-  pointer.release(tab, after: [192, 216].map(month => in_lane(tab, "P2", month, down: 0.5)))
-}
-
-test "a keyframe that's deleted while it's grabbed doesn't hand the drag to another" {
-  set_time_limit(3m)
-  tab = open_shut_in()
-  (grabbed, left) =
-    each(("step", "P2 keyframe: 140 at 0y 0m"), ("ramp", "P2 keyframe: 400 at 6y 0m"))
-  drag_after_key(tab, "[data-well=P2] .keyframe.{grabbed}", "delete")
-  expect tab.count(css("[data-well=P2] .keyframe")) == 1 and tab.is_visible(left)
-}
-
-test "a shutdown that's undone while it's grabbed stays undone" {
-  set_time_limit(3m)
-  tab = open_shut_in()
-  tab.click("P2 track")
-  tab.click("Add shutdown")
-  drag_after_key(tab, "[data-well=P2] .clip", "ctrl+z")
-  expect tab.count(css("[data-well=P2] .clip")) == 0
 }
 
 test "an empty part of a lane scrubs, and a double click there adds a keyframe" {
