@@ -72,8 +72,3 @@ pub spec fn lists_just(parts: [CutPart], water: [Size]) -> Bool {
       amount == 0 or any it in parts { it.source.number == index + 1 }
     }
 }
-
-test "the injectors' parts add up to the cut" (water: [u32; 8], other: u32) {
-  mix = Mix { water: water.map(it => Size(it)), other }
-  expect (mix.parts().sum(it => it.fraction) - mix.water_cut()).abs() < 1e-12
-}

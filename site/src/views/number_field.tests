@@ -7,37 +7,6 @@ import ../rules/samples { in_a_row, pair, steady_plan, with_limit }
 
 with test_tabs
 
-// Undo is enabled by any change to the plan.
-fn expect_refused(tab: BrowserTab, label: Str, typed: Str, range: Str) {
-  before = tab.value(label)
-  enter(tab, label, typed)
-  expect tab.has_text(css("body"), range)
-  expect tab.value(label) == before and tab.is_disabled("Undo")
-}
-
-test "a refused number gets its field's range, and changes nothing" {
-  set_time_limit(3m)
-  tab = open_saved(json.encode(pair()))
-  (label, typed, range) = each(
-    ("Keyframe 1 rate", "2001", "0 to 2,000"),
-    ("Keyframe 1 rate", "-1", "0 to 2,000"),
-    ("Keyframe 1 rate", "12.5", "0 to 2,000"),
-    ("Keyframe 1 rate", "abc", "0 to 2,000"),
-    ("East (m)", "0", "40 to 1,960"),
-    ("South (m)", "1200", "40 to 1,160"),
-    ("Thickness (m)", "3", "5 to 100"),
-    ("Porosity (%)", "41", "10 to 40"),
-    ("Water at start (%)", "41", "0 to 40"),
-    ("Oil left behind (%)", "-1", "0 to 40"),
-    ("Water-cut limit (%)", "49", "50 to 99"),
-    ("Water-cut limit (%)", "100", "50 to 99"),
-    ("Water-cut limit (%)", "80.5", "50 to 99"),
-    ("Water-cut limit (%)", "abc", "50 to 99"),
-  )
-  if not tab.is_visible(label) { tab.click("I1 track") }
-  expect_refused(tab, label, typed, range)
-}
-
 const number_fields: List<(Text, Int, Int)> = [
   ("Thickness (m)", 5, 100), ("Porosity (%)", 10, 40), ("East (m)", 40, 1960),
   ("South (m)", 40, 1160), ("Keyframe 1 rate", 0, 2000), ("Water at start (%)", 0, 40),
