@@ -4,8 +4,8 @@ import ./months { Time }
 import ./plan { CutLimit }
 import ./schedule { Shutdown }
 import ./samples {
-  fast_drain, in_a_row, limited_flood, limited_step, markerless_flood, near_and_far, steady_plan,
-  with_limit, with_shutdown,
+  fast_drain, in_a_row, is_within_5_points, limited_flood, limited_step, markerless_flood,
+  near_and_far, steady_plan, with_limit, with_shutdown,
 }
 import ./well { producer }
 
@@ -49,7 +49,7 @@ test "a higher limit closes a producer later, and leaves all before the old clos
 
 test "a producer doesn't close while it's shut, but may as it reopens" {
   forecast = Forecast(with_shutdown(limited_flood(), 24, 34))
-  expect forecast.water_cut(producer(1), 23) is some(cut) and (cut - 0.46).abs() <= 0.05
+  expect is_within_5_points(forecast.water_cut(producer(1), 23), 0.46)
   expect closing_of(forecast) == 34
   expect forecast.at(240).totals_of(producer(1)) == forecast.at(24).totals_of(producer(1))
 }

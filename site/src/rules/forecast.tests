@@ -2,8 +2,9 @@ import ./examples { Example }
 import ./field { Rock, Site }
 import ./link { TimedCapture }
 import ./samples {
-  corner_pair, crossed_pairs, drowned_well, in_a_row, late_markers, markerless_flood, ordinary_pair,
-  pair, slow_trio, steady_plan, thick_rock, unmarked_source, with_injector_held, with_shutdown,
+  corner_pair, crossed_pairs, drowned_well, in_a_row, is_within_5_points, late_markers,
+  markerless_flood, ordinary_pair, pair, slow_trio, steady_plan, thick_rock, unmarked_source,
+  with_injector_held, with_shutdown,
 }
 import ./schedule { Keyframe, Schedule, Shutdown }
 import ./well { Role, injector, producer }
@@ -45,15 +46,15 @@ test "a pair's water cut is the textbook's" {
   expect (part.fraction - 0.488).abs() < 0.01
 }
 
-fn is_within_5(forecast: Forecast, number: Int, years: Int, percent: Int) -> Bool {
-  forecast.water_cut(producer(number), years * 12) is some(cut)
-    and (cut * 100.0 - F64(percent)).abs() <= 5.0
+fn cut_after(forecast: Forecast, number: Int, years: Int) -> F64? {
+  forecast.water_cut(producer(number), years * 12)
 }
 
 test "a steady flood's water cuts are true, though few markers are captured" {
   forecast = Forecast(slow_trio())
-  for (years, first, second) in [(16, 58, 59), (17, 61, 61), (18, 64, 62)] {
-    expect is_within_5(forecast, 1, years, first) and is_within_5(forecast, 2, years, second)
+  for (years, first, second) in [(16, 0.58, 0.59), (17, 0.61, 0.61), (18, 0.64, 0.62)] {
+    expect is_within_5_points(cut_after(forecast, 1, years), first)
+      and is_within_5_points(cut_after(forecast, 2, years), second)
   }
 }
 
@@ -61,8 +62,8 @@ test "a weak producer's water cut is true beside a strong one" {
   forecast = Forecast(steady_plan(Rock {}, [
     (:injector, 700, 600, 300), (:producer, 1000, 600, 50), (:producer, 500, 350, 250),
   ]))
-  for (years, percent) in [(12, 81), (13, 83), (14, 84)] {
-    expect is_within_5(forecast, 1, years, percent)
+  for (years, truth) in [(12, 0.81), (13, 0.83), (14, 0.84)] {
+    expect is_within_5_points(cut_after(forecast, 1, years), truth)
   }
 }
 
@@ -71,12 +72,12 @@ test "a producer that pumps only water reads 100%" {
   for years in 10..=20 { expect forecast.water_cut(producer(1), years * 12) == 1.0 }
 }
 
-// P1's true cuts are given as pairs of a time and a percentage. I1's part is the whole of each.
+// P1's true cuts are given as pairs of a time and a share. I1's part is the whole of each.
 fn expect_cuts(plan: Plan, cuts: [(Time, F64)]) {
   forecast = Forecast(plan)
-  for (time, percent) in cuts {
+  for (time, truth) in cuts {
     [part] = forecast.cut_parts(producer(1), time) else panic("one injector feeds it")
-    expect (part.fraction * 100.0 - percent).abs() <= 5.0
+    expect is_within_5_points(part.fraction, truth)
     expect forecast.water_cut(producer(1), time) == part.fraction
   }
 }
@@ -86,18 +87,18 @@ test "a cut is true years after an injector by the boundary is stopped, shut or 
   var shut = corner_pair()
   shut.reschedule(injector(1), it => it.add_shutdown(Shutdown { from: 60, to: 240 }))
   for plan in [with_injector_held(corner_pair(), 60, 0), shut] {
-    expect_cuts(plan, [(180, 37.0), (184, 35.0), (192, 31.0)])
+    expect_cuts(plan, [(180, 0.37), (184, 0.35), (192, 0.31)])
   }
 
-  expect_cuts(with_injector_held(corner_pair(), 60, 10), [(180, 44.0)])
+  expect_cuts(with_injector_held(corner_pair(), 60, 10), [(180, 0.44)])
   midway = steady_plan(Rock {}, [(:injector, 1000, 60, 1000), (:producer, 1000, 340, 300)])
-  expect_cuts(with_injector_held(midway, 84, 0), [(180, 53.0), (184, 51.0)])
+  expect_cuts(with_injector_held(midway, 84, 0), [(180, 0.53), (184, 0.51)])
 }
 
 test "a cut is true years after an injector well inside the field is stopped" {
   rock = Rock { thickness: 5, porosity: 10, water_at_start: 20, oil_left_behind: 30 }
   plan = steady_plan(rock, [(:injector, 1160, 820, 1450), (:producer, 1110, 690, 45)])
-  expect_cuts(with_injector_held(plan, 4, 0), [(168, 25.0), (184, 14.0), (192, 11.0)])
+  expect_cuts(with_injector_held(plan, 4, 0), [(168, 0.25), (184, 0.14), (192, 0.11)])
 }
 
 fn monthly_cuts(forecast: Forecast) -> List<(F64?, F64?)> {
@@ -119,7 +120,8 @@ test "a step leaves every earlier water cut, and taking it back restores them al
   after = Forecast(stepped, before.run)
   expect monthly_cuts(Forecast(stepped)) == monthly_cuts(after)
   expect monthly_cuts(after)[..=180] == monthly_cuts(before)[..=180]
-  expect is_within_5(after, 1, 17, 53) and is_within_5(after, 2, 17, 52)
+  expect is_within_5_points(cut_after(after, 1, 17), 0.53)
+    and is_within_5_points(cut_after(after, 2, 17), 0.52)
   expect monthly_cuts(Forecast(slow_trio(), after.run)) == monthly_cuts(before)
 }
 
@@ -230,8 +232,9 @@ test "a flooded producer has its First water and its cuts, though no marker come
   expect 202 <= first_water_time(forecast) <= 205
   expect forecast.first_water(producer(1))?.sources == [injector(1)]
   expect forecast.water_cut(producer(1), 201) == 0.0
-  expect forecast.water_cut(producer(1), 210) is some(cut) and (cut - 0.39).abs() <= 0.05
-  expect is_within_5(forecast, 1, 18, 77) and is_within_5(forecast, 1, 20, 100)
+  expect is_within_5_points(forecast.water_cut(producer(1), 210), 0.39)
+  expect is_within_5_points(cut_after(forecast, 1, 18), 0.77)
+    and is_within_5_points(cut_after(forecast, 1, 20), 1.0)
   expect forecast.at(240).tally().released == 467 and forecast.at(240).tally().underground == 467
 }
 
@@ -246,16 +249,18 @@ test "two injectors' water counts from when it comes, and the first alone is nam
   expect 188 <= first_water_time(forecast) <= 193
   expect forecast.first_water(producer(1))?.sources == [injector(1)]
   expect 211 <= (forecast.arrival(injector(2), producer(1)) else 0) <= 217
-  expect is_within_5(forecast, 1, 18, 32) and is_within_5(forecast, 1, 20, 63)
+  expect is_within_5_points(cut_after(forecast, 1, 18), 0.32)
+    and is_within_5_points(cut_after(forecast, 1, 20), 0.63)
   [one, other] = forecast.cut_parts(producer(1), 240) else panic("two injectors feed it")
-  expect (one.fraction - 0.38).abs() <= 0.05 and (other.fraction - 0.25).abs() <= 0.05
+  expect is_within_5_points(one.fraction, 0.38) and is_within_5_points(other.fraction, 0.25)
 }
 
 test "a shutdown before the first marker leaves First water and the earlier cuts" {
   plan = steady_plan(thick_rock, [(:injector, 900, 600, 400), (:producer, 720, 360, 5)])
   before = Forecast(plan)
   expect 162 <= first_water_time(before) <= 164
-  expect is_within_5(before, 1, 14, 35) and is_within_5(before, 1, 15, 94)
+  expect is_within_5_points(cut_after(before, 1, 14), 0.35)
+    and is_within_5_points(cut_after(before, 1, 15), 0.94)
   after = Forecast(with_shutdown(plan, 168, 240))
   expect after.first_water(producer(1)) == before.first_water(producer(1))
   expect monthly_cuts(after)[..168] == monthly_cuts(before)[..168]

@@ -5,6 +5,11 @@ import ./plan { CutLimit, Plan }
 import ./schedule { Keyframe, Rate, Schedule, Shutdown }
 import ./well { Role }
 
+// Whether there's a cut, or a part of one, and it's as close to the true share as README.md says.
+pub fn is_within_5_points(found: F64?, truth: F64) -> Bool {
+  found is some(fraction) and (fraction - truth).abs() <= 0.05
+}
+
 // Wells at steady rates, each given by its role, east, south and rate.
 pub fn steady_plan(rock: Rock, wells: [(Role, Int, Int, Rate)]) -> Plan {
   var plan = Plan()

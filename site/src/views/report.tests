@@ -3,7 +3,8 @@ import ../driver { clock, enter, lines_of, open_example, open_pair, open_plan, s
 import ../rules/field { Rock }
 import ../rules/months
 import ../rules/samples {
-  corner_pair, crossed_pairs, late_markers, markerless_flood, slow_trio, steady_plan, uneven_trio,
+  corner_pair, crossed_pairs, is_within_5_points, late_markers, markerless_flood, slow_trio,
+  steady_plan, uneven_trio,
 }
 
 with test_tabs
@@ -96,9 +97,7 @@ test "a shut producer has no water cut" {
   expect tab.texts(css(".first-water td"))[3] == "no flow"
 }
 
-fn is_within_5(reading: Str, truth: Int) -> Bool {
-  (reading.strip_suffix("%") else "").to_int() is some(percent) and (percent - truth).abs() <= 5
-}
+fn fraction_in(reading: Str) -> F64? { F64(try reading.strip_suffix("%")?.to_int()) / 100.0 }
 
 test "a producer has no water cut until it has pumped something" {
   tab = open_pair()
@@ -110,9 +109,9 @@ test "a wet producer isn't cured by a year's shutdown" {
   tab = open_pair()
   tab.click("P1 track")
   tab.click("Add shutdown")
-  expect is_within_5(texts_at(tab, 119, cuts)[0], 28)
+  expect is_within_5_points(fraction_in(texts_at(tab, 119, cuts)[0]), 0.28)
   for time in 120..=132 { expect texts_at(tab, time, cuts) == ["no flow"] }
-  expect is_within_5(texts_at(tab, 144, cuts)[0], 39)
+  expect is_within_5_points(fraction_in(texts_at(tab, 144, cuts)[0]), 0.39)
 }
 
 test "a producer reads its true cut years after its injector is held at 0" {
@@ -121,8 +120,8 @@ test "a producer reads its true cut years after its injector is held at 0" {
   tab.click("I1 track")
   tab.type("Playhead", "60")
   enter(tab, "Rate to hold", "0")
-  for (time, truth) in [(180, 37), (184, 35), (192, 31)] {
-    expect is_within_5(texts_at(tab, time, cuts)[0], truth)
+  for (time, truth) in [(180, 0.37), (184, 0.35), (192, 0.31)] {
+    expect is_within_5_points(fraction_in(texts_at(tab, time, cuts)[0]), truth)
   }
 }
 
@@ -141,7 +140,8 @@ test "a step in a rate changes only the later water cuts, and Undo brings them a
   enter(tab, "Keyframe 2 rate", "500")
   after = yearly_cuts(tab)
   expect after[..=15] == before[..=15]
-  expect is_within_5(after[17][0], 53) and is_within_5(after[17][1], 52)
+  expect is_within_5_points(fraction_in(after[17][0]), 0.53)
+    and is_within_5_points(fraction_in(after[17][1]), 0.52)
   tab.click("Undo")
   expect yearly_cuts(tab) == before
 }
