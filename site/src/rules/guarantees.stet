@@ -226,8 +226,6 @@ pub proof fn oil_stays_within_the_pores(plan: Plan, run: History, time: Time) {
     oil_stays_within_the_pores(plan, run, time - 1)
     prove run.conditions[time - 1].rock == plan.rock
     prove run.floods[time].accounts_follow(run.floods[time - 1], run.conditions[time - 1])
-    prove Int(plan.rock.movable_oil()) * 10_000
-      <= 2000 * 1200 * plan.rock.thickness * plan.rock.porosity * movable * 16
   }
 }
 
