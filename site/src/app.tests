@@ -1,9 +1,38 @@
 import json
 import test_tabs { css, role, wait }
-import ./driver { clock, lines_of, open_example, open_pair, open_saved }
+import ./driver { clock, enter, lines_of, open_example, open_pair, open_saved, settle }
 import ./rules/examples { Example }
 
 with test_tabs
+
+// Step 2's table is read back in report.tests.
+test "README.md's worked example runs as shown" {
+  set_time_limit(3m)
+  tab = open_example("Phased development")
+  tab.click("Skip to the end")
+  tab.click("Sources")
+  expect tab.texts(css(".produced-water td"))[..3] == ["P1", "715", "I1 37% I2 38% I3 25%"]
+  tab.click("Sweep")
+  expect tab.texts(css(".areas b"))[1] == "18%"
+  tab.click("Oil")
+  expect tab.texts(css(".figures b"))[0] == "70.8%"
+
+  tab.click("Back to the start")
+  for _ in 0..2 { tab.press("shift+right") }
+  tab.click("Injector I2")
+  expect tab.is_visible("Hold from 2y 0m") and tab.value("Keyframe 1 rate") == "290"
+  enter(tab, "Rate to hold", "150")
+  expect tab.is_visible("That edit changed nothing before 2y 0m.")
+
+  settle(tab)
+  tab.click("Skip to the end")
+  expect tab.texts(css(".figures b"))[0] == "73.3%"
+  tab.click("Arrivals")
+  expect tab.texts(css(".first-water td"))[..4] == ["P1", "6y 4m", "I2", "73%"]
+  tab.click("Undo")
+  settle(tab)
+  expect tab.texts(css(".first-water td"))[..4] == ["P1", "5y 6m", "I2", "81%"]
+}
 
 test "it plays a year and a half a second, stops at the end, and then starts over" {
   tab = open_example("Empty field")

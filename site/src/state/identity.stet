@@ -11,8 +11,8 @@
 //   other edit abandons it (editor.stet).
 //
 // So a new kind of edit needs nothing from here, with two exceptions. If it can sort keyframes
-// anew, it has to move their keys as `move_keyframe` does. If a key can set it off, and it can swap
-// one piece for another, it has to call `abandon_grab` first, as Undo and Redo do.
+// anew, it has to move their keys as `move_keyframe` does. If a shortcut can set it off, and it can
+// swap one piece for another, it has to call `abandon_grab` first, as Undo and Redo do.
 import ../rules/months { Month, horizon }
 import ../rules/moves { Piece }
 import ../rules/schedule { Schedule }
@@ -51,7 +51,8 @@ pub fn find(marked: Bookmark) -> Piece? {
 
 fn track_of(id: WellId) -> Schedule? { editor.kept.find(id)?.schedule }
 
-// These are for the keys, which can be pressed while a pointer has hold of a piece.
+// These are for the shortcuts, which can be pressed while a pointer has grabbed a piece. The top
+// bar's buttons go straight to the editor, which leaves the gap that README.md gives.
 pub fn undo_step() {
   abandon_grab()
   editor.undo_step()
