@@ -1,7 +1,6 @@
 // The whole field at one moment.
-import ./water_gauge { WaterGauge }
-import ./oil_account { OilAccount }
 import ./months { Time }
+import ./oil_account { OilAccount }
 import ./parcels { Parcels }
 import ./past { Past }
 import ./plan { Conditions }
@@ -9,6 +8,7 @@ import ./plume { Plume }
 import ./sweep { Sweep }
 import ./totals { Totals }
 import ./volume { Sixteenths }
+import ./water_gauge { WaterGauge }
 import ./well { WellId }
 
 // There's a plume for every injector that could be drilled, so adding one changes nothing until it

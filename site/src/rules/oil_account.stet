@@ -1,7 +1,6 @@
 // An oil account splits all that one producer has ever pumped into oil, water and outside. Each
 // month is entered once, by following some of its drops back, and is never revised.
 import ./field { Rock }
-import ./water_gauge { WaterGauge }
 import ./inlet { Inlet }
 import ./parcels { Parcels }
 import ./past { Past }
@@ -10,6 +9,7 @@ import ./sampling { Purpose }
 import ./totals { Totals }
 import ./tracing { Trace }
 import ./volume { Amount }
+import ./water_gauge { WaterGauge }
 
 pub type OilAccount {
   pub readonly totals: Totals = Totals {},
